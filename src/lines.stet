@@ -1,0 +1,152 @@
+// Splits a report into lines, and each line into its wording and its numbers.
+
+// Stands for a number in a line's wording. No line can contain this byte.
+const number_mark: u8 = '\n'
+
+const digits = ascii_set("0123456789")
+const hex_digits = ascii_set("0123456789abcdefABCDEF")
+const digits_and_points = ascii_set("0123456789.")
+const name_bytes = ascii_set_where(c => c is 'a'..='z' | 'A'..='Z' | '0'..='9' | '_')
+
+// Where a number is in its line.
+data Span { start: Size, end: Size }
+
+pub type Line { pub readonly line_number: Int, pub readonly text: [u8], spans: List<Span> }
+
+// Returns the lines that aren't blank, without the spaces around them.
+pub fn split(report: [u8]) -> List<Line> {
+  var lines = List<Line>()
+  for index, padded in report.lines() {
+    text = padded.trim()
+    if text.is_empty() { continue }
+    lines.push(Line { line_number: index + 1, text, spans: find_numbers(text) })
+  }
+
+  lines
+}
+
+pub fn Line.number_count(self) -> Size { @spans.size }
+
+pub fn Line.number(self, index: Int) -> [u8] { @text[@spans[index].start..@spans[index].end] }
+
+// Returns the text between a number and the one before it. With `number_count()` as the index,
+// that's the text after the last number.
+pub fn Line.text_before(self, index: Int) -> [u8] {
+  start = if index == 0 { 0 } else { @spans[index - 1].end }
+  end = if index == @spans.size { @text.size } else { @spans[index].start }
+  @text[start..end]
+}
+
+// Returns the line with a mark in place of each number. Padding changes with a number's width and
+// sign, so spaces beside a number are dropped, and any other run of spaces counts as one.
+pub fn Line.wording(self) -> List<u8> {
+  var wording = List<u8>()
+  for index in 0..=@spans.size {
+    if index > 0 { wording.push(number_mark) }
+    start = wording.size
+    for word in @text_before(index).words() {
+      if wording.size > start { wording.push(' ') }
+      wording.extend(word)
+    }
+  }
+
+  wording
+}
+
+// Returns whether a number is written with no fraction and no exponent. A point at its end may be
+// a sentence's full stop.
+pub fn is_whole(number: [u8]) -> Bool {
+  unsigned = number[skip_sign(number, 0)..].trim_end_chars(".")
+  end = if has_hex_prefix(unsigned) {
+    unsigned.skip(2, hex_digits)
+  } else {
+    unsigned.skip(0, digits)
+  }
+
+  end == unsigned.size
+}
+
+fn find_numbers(text: [u8]) -> List<Span> {
+  var spans = List<Span>(), at = 0
+  while at < text.size {
+    rest = text[at..]
+    size = if at > 0 and is_punctuation(text[at - 1], rest[0]) { none } else { number_size(rest) }
+    match size {
+      none => at += word_size(rest)
+      // A second point makes it a version or an address, such as 1.2.3.
+      some(n) if starts_fraction(rest[n..]) => at += rest.skip(n, digits_and_points)
+      some(n) => {
+        spans.push(Span { start: at, end: at + n })
+        at += n
+      }
+    }
+  }
+
+  spans
+}
+
+// Returns whether a sign or a point belongs to the text before it, as in "node-5", "No.5" and
+// "total....5". After a digit, a sign starts a number, since full columns touch: "1.5-2.5".
+fn is_punctuation(previous: u8, byte: u8) -> Bool {
+  byte is '+' | '-' | '.' and (previous.is_letter() or previous == byte)
+}
+
+// Returns the size of the name that `text` starts with, such as H2O or v1.2, or else 1.
+fn word_size(text: [u8]) -> Int {
+  end = text.skip(0, name_bytes)
+  if end == 0 { return 1 }
+  is_version = text[end - 1].is_digit() and starts_fraction(text[end..])
+  if is_version { text.skip(end, digits_and_points) } else { end }
+}
+
+// Returns the size of the number that `text` starts with.
+fn number_size(text: [u8]) -> Int? {
+  sign_size = skip_sign(text, 0)
+  unsigned = text[sign_size..]
+  sign_size + try (hex_size(unsigned) else decimal_size(unsigned) else non_finite_size(unsigned))
+}
+
+fn hex_size(text: [u8]) -> Int? {
+  if not has_hex_prefix(text) { return none }
+  end = try skip_mantissa(text, 2, hex_digits)
+  skip_exponent(text, end, "pP")
+}
+
+fn decimal_size(text: [u8]) -> Int? {
+  end = try skip_mantissa(text, 0, digits)
+
+  // Fortran writes 1.5D+03, always with a point. Without one, it's a word, as in 1d12h.
+  skip_exponent(text, end, if text[..end].has('.') { "eEdD" } else { "eE" })
+}
+
+fn non_finite_size(text: [u8]) -> Int? {
+  word = text[..text.skip(0, name_bytes)]
+  if ["nan", "inf", "infinity"].any(name => word.equals_no_case_ascii(name)) {
+    word.size
+  } else {
+    none
+  }
+}
+
+fn skip_sign(text: [u8], at: Int) -> Int {
+  if text.get(at) is some('+' | '-') { at + 1 } else { at }
+}
+
+// Skips digits with at most one point among them. Returns none if there's no digit.
+fn skip_mantissa(text: [u8], start: Int, allowed: AsciiSet) -> Int? {
+  point = text.skip(start, allowed)
+  end = if text.get(point) is some('.') { text.skip(point + 1, allowed) } else { point }
+  if point > start or end > point + 1 { end } else { none }
+}
+
+// Skips an exponent that starts with one of `letters`, if there is one.
+fn skip_exponent(text: [u8], start: Int, letters: Str) -> Int {
+  if start == text.size or not letters.bytes.has(text[start]) { return start }
+  first_digit = skip_sign(text, start + 1)
+  end = text.skip(first_digit, digits)
+  if end > first_digit { end } else { start }
+}
+
+fn has_hex_prefix(text: [u8]) -> Bool { text is ['0', 'x' | 'X', ..] }
+
+fn starts_fraction(text: [u8]) -> Bool { text is ['.', '0'..='9', ..] }

@@ -1,0 +1,54 @@
+// Returns the text with each number that was found in angle brackets.
+fn marked(report: [u8]) -> List<u8> {
+  var out = List<u8>()
+  for line in split(report) {
+    for index in 0..line.number_count() {
+      out.extend(concat([line.text_before(index), "<", line.number(index), ">"]))
+    }
+
+    out.extend(line.text_before(line.number_count()))
+  }
+
+  out
+}
+
+fn wording_of(text: Str) -> List<u8> { split(text)[0].wording() }
+
+test "numbers are found in each form that programs print" {
+  expect marked("1 -2.5 +.5 3. 1e-9 6.02E+23") == "<1> <-2.5> <+.5> <3.> <1e-9> <6.02E+23>"
+  expect marked("1.5D+03 0x1.8p-3 0xFF") == "<1.5D+03> <0x1.8p-3> <0xFF>"
+  expect marked("nan -NaN +Infinity inf") == "<nan> <-NaN> <+Infinity> <inf>"
+}
+
+test "a number may touch punctuation, a unit or the next column" {
+  expect marked("x=-1,y=(2.5ms) ±0.1") == "x=<-1>,y=(<2.5>ms) ±<0.1>"
+  expect marked("1.0E+00-2.0E-01") == "<1.0E+00><-2.0E-01>"
+  expect marked("3eV 2e+ 0x 1d") == "<3>eV <2>e+ <0>x <1>d"
+  expect marked("node-5 No.5 sum....5 sum...-.5") == "node-<5> No.<5> sum....<5> sum...<-.5>"
+}
+
+test "names, versions and addresses are wording" {
+  text = each("H2O", "x86_64", "v1.25", "12.2.0", "10.0.0.1", "info", "nano", "- + . -.")
+  expect marked(text) == text
+}
+
+test "wording ignores numbers and padding, and nothing else" {
+  expect wording_of("total  energy =  1.5 eV") == wording_of("total\tenergy =-10.25eV")
+  expect wording_of("a b 1") != wording_of(each("ab 1", "A b 1", "a b 1 2", "a 1 b", "a b"))
+}
+
+test "blank lines are skipped but counted" {
+  expect split("a\r\n \r\n\nb").map(line => line.line_number) == [1, 4]
+  expect split("").is_empty()
+}
+
+test "a whole number has no fraction or exponent" {
+  expect ["0", "-12", "007", "12.", "0xFE"].all(number => is_whole(number))
+  expect not ["1.0", ".5", "1e3", "0x1p3", "nan"].any(number => is_whole(number))
+}
+
+test "no byte of a line is lost" (picks: List<u8>) {
+  alphabet = "01.+-eDxpinfa_é".bytes
+  text = picks.map(pick => alphabet[Int(pick) % alphabet.size])
+  expect marked(text).filter(byte => byte is not '<' | '>') == text
+}
