@@ -1,0 +1,42 @@
+import ./doubles
+
+fn distance(low_text: Str, high_text: Str) -> Distance {
+  [:finite(low), :finite(high)] = doubles.read_all([low_text.bytes, high_text.bytes]) else {
+    panic("a number isn't finite")
+  }
+
+  between(low_text, low, high_text, high)
+}
+
+test "a gap is what it looks like on the page" {
+  expect distance("1.0", "1.1").abs == 0.1
+  expect distance("0.7", "1.0").rel == 0.3
+  expect distance("-4", "-3").rel == 0.25
+  expect distance("-1", "1").rel == 2.0
+  expect distance("0", "1e-300").rel == 1.0
+}
+
+test "last digits are counted in the number that's printed more finely" {
+  expect distance("1.234", "1.236").digits == 2.0
+  expect distance("9.999E+02", "1.000D+03").digits == 1.0
+  expect distance("1.4999999", "1.5").digits == 1.0
+  expect distance("1", "1.875").digits == 875.0
+  expect distance("0.10000000000000001", "0.10000000000000002").digits == 1.0
+  expect distance("9.999999999999999778e-01", "1.000000000000000222e+00").digits == 2442.0
+}
+
+test "steps are counted across zero" { expect distance("-5e-324", "5e-324").ulps == 2 }
+
+test "a hexadecimal number has no last digit" {
+  expect distance("0x1p0", "2")
+    == Distance { abs: 1.0, rel: 0.5, digits: F64.infinity(), ulps: 1 << 52 }
+}
+
+test "extreme numbers are measured" {
+  widest = distance("-1.7976931348623157e308", "0x1.fffffffffffffp1023")
+  expect widest.abs == F64.infinity() and widest.rel == 2.0 and widest.ulps == 0xffdf_ffff_ffff_fffe
+  expect distance("1e-300", "1e300").abs == 1e300
+  expect distance("1." + "0".repeat(60), "1.5").abs == 0.5
+  expect distance(each("0e2000000000", "1e-2000000000", "0e99999999999999999999"), "1").abs == 1.0
+  expect distance("2.4703282292062327e-324", "2.4703282292062328e-324").abs > 0.0
+}
