@@ -1,0 +1,70 @@
+// Judges one pair of numbers.
+import ./distances { Distance }
+import ./doubles { Double }
+import ./lines
+import ./tolerances { Tolerance }
+
+pub data Number { text: [u8], double: Double }
+
+pub type Difference =
+  | equal
+  | apart(Distance)
+  | other_identifier
+  | not_finite  // At least one is NaN, infinite or too large for a double.
+
+// `is_marked` says whether a whole number in this place is an identifier.
+pub fn difference(a: Number, b: Number, is_marked: Bool) -> Difference {
+  if a.text == b.text { return :equal }
+  if is_marked and (lines.is_whole(a.text) or lines.is_whole(b.text)) { return :other_identifier }
+
+  match (a.double, b.double) {
+    // The lower number always goes first, so that rounding can't depend on the files' order.
+    (:finite(x), :finite(y)) if x.rank < y.rank => :apart(distances.between(a.text, x, b.text, y))
+    (:finite(x), :finite(y)) if y.rank < x.rank => :apart(distances.between(b.text, y, a.text, x))
+    (:finite(_), :finite(_)) | (:not_a_number, :not_a_number) => :equal
+    (:plus_infinity, :plus_infinity) | (:minus_infinity, :minus_infinity) => :equal
+    else => :not_finite
+  }
+}
+
+pub fn Difference.passes(self, tolerance: Tolerance) -> Bool {
+  match self {
+    :equal => true
+    :apart(distance) => tolerance.allows(distance)
+    :other_identifier | :not_finite => false
+  }
+}
+
+pub proof fn a_number_matches_itself(a: Number, b: Number, is_marked: Bool, tolerance: Tolerance) {
+  require a.text == b.text
+
+  claim difference(a, b, is_marked).passes(tolerance)
+}
+
+pub proof fn order_does_not_matter(a: Number, b: Number, is_marked: Bool, tolerance: Tolerance) {
+  claim difference(a, b, is_marked).passes(tolerance)
+    == difference(b, a, is_marked).passes(tolerance)
+}
+
+pub proof fn loosening_fails_nothing(found: Difference, tight: Tolerance, loose: Tolerance) {
+  require loose.is_as_loose_as(tight)
+
+  claim if found.passes(tight) { found.passes(loose) }
+}
+
+pub proof fn identifiers_are_exact(a: Number, b: Number, tolerance: Tolerance) {
+  require every byte in a.text { '0' <= byte <= '9' }
+
+  claim difference(a, b, true).passes(tolerance) == (a.text == b.text)
+}
+
+pub proof fn no_tolerance_hides_nan_or_infinity(
+  a: Number,
+  b: Number,
+  is_marked: Bool,
+  tolerance: Tolerance,
+) {
+  require a.text != b.text, a.double is :finite(_), b.double is not :finite(_)
+
+  claim not difference(a, b, is_marked).passes(tolerance)
+}

@@ -1,0 +1,32 @@
+fn differ(a: Str, b: Str, is_marked: Bool = false) -> Difference {
+  values = doubles.read_all([a.bytes, b.bytes])
+  difference(
+    Number { text: a, double: values[0] },
+    Number { text: b, double: values[1] },
+    is_marked,
+  )
+}
+
+test "other spellings of one value are equal" {
+  (a, b) =
+    each(("1", "1.00"), ("0.0", "-0.0"), ("nan", "-NaN"), ("inf", "+Infinity"), ("-inf", "-INF"))
+  expect differ(a, b) == :equal
+}
+
+test "what isn't finite is never near anything" {
+  (a, b) =
+    each(("1", "nan"), ("1e308", "inf"), ("inf", "-inf"), ("1e999", "2e999"), ("1e999", "inf"))
+  expect differ(a, b) == :not_finite
+}
+
+test "identifiers that share a double still differ" {
+  expect differ("9007199254740992", "9007199254740993") == :equal
+  expect differ("9007199254740992", "9007199254740993", is_marked: true) == :other_identifier
+  long = "7".repeat(100_000)
+  expect differ(long + "1", long + "2", is_marked: true) == :other_identifier
+  expect differ("7", each("007", "7.0", "-7"), is_marked: true) == :other_identifier
+}
+
+test "a mark leaves fractions to their tolerance" {
+  expect differ("1.0", "1.1", is_marked: true).passes(Tolerance { abs: 0.1 })
+}
