@@ -1,0 +1,50 @@
+// Decides which line of one report goes with which line of the other. No tolerance has a say.
+import diff
+
+// What a line is recognized by.
+pub data Signature { wording: List<u8>, identifiers: List<u8> }
+
+pub Signature is Ordered
+
+// Returns the indexes of the lines that go together, in order. Such lines have the same wording.
+pub fn pair_up(before: List<Signature>, after: List<Signature>) -> List<(Int, Int)> {
+  if before == after { return List.filled_by(before.size, index => (index, index)) }
+
+  // A diff breaks ties in favor of one side, so the sides are put in a fixed order first.
+  if before < after { search(before, after) } else { search(after, before).map(((j, i)) => (i, j)) }
+}
+
+// Rows of a table all have the same wording. Matching identifiers first keeps one missing row from
+// shifting all that follow it. What's left between those matches is paired by wording alone.
+fn search(left: [Signature], right: [Signature]) -> List<(Int, Int)> {
+  var pairs = List<(Int, Int)>(), left_start = 0, right_start = 0
+  for (left_end, right_end) in in_common(left, right) + [(left.size, right.size)] {
+    if left_start < left_end and right_start < right_end {
+      left_gap = left[left_start..left_end].map(line => line.wording)
+      right_gap = right[right_start..right_end].map(line => line.wording)
+      for (i, j) in in_common(left_gap, right_gap) { pairs.push((left_start + i, right_start + j)) }
+    }
+
+    if left_end < left.size { pairs.push((left_end, right_end)) }
+    left_start = left_end + 1
+    right_start = right_end + 1
+  }
+
+  pairs
+}
+
+// Pairs the items that a diff keeps, each as early as it can be. So if one log ran for more
+// iterations, it's the last ones that are left over.
+fn in_common<T: Key>(left: [T], right: [T]) -> List<(Int, Int)> {
+  var pairs = List<(Int, Int)>(), i = 0, j = 0
+  for change in diff.items(left, right) {
+    :same(kept, _) = change else continue
+    while left[i] != left[kept] { i += 1 }
+    while right[j] != left[kept] { j += 1 }
+    pairs.push((i, j))
+    i += 1
+    j += 1
+  }
+
+  pairs
+}

@@ -1,0 +1,42 @@
+// Each word stands for a line. Its first letter is the wording, and the rest is an identifier.
+fn signatures(text: Str) -> List<Signature> {
+  text.bytes.words().map(word => Signature { wording: word[..1], identifiers: word[1..] })
+}
+
+fn paired(before: Str, after: Str) -> List<(Int, Int)> {
+  pair_up(signatures(before), signatures(after))
+}
+
+test "an added or reworded line doesn't shift the rest" {
+  expect paired("a b c", "a x b y") == [(0, 0), (1, 2)]
+  expect paired("", "a").is_empty()
+}
+
+test "extra iterations are the last ones" {
+  expect paired("x a b a b z", "y a b z") == [(1, 1), (2, 2), (5, 3)]
+}
+
+test "identifiers show which row is missing" {
+  expect paired("r1 r2 r3", "r1 r3") == [(0, 0), (2, 1)]
+}
+
+test "a row whose identifier changed is still paired" {
+  expect paired("r1 r2 r3", "r1 r9 r3") == [(0, 0), (1, 1), (2, 2)]
+}
+
+type Sample = a | b | r1 | r2 | r3
+
+test "pairs are in order, share their wording, and don't depend on which file is first" (
+  first: List<Sample>,
+  second: List<Sample>,
+) {
+  before = signatures(first.map(line => line.name).join(" "))
+  after = signatures(second.map(line => line.name).join(" "))
+  pairs = pair_up(before, after)
+  for at, (i, j) in pairs {
+    expect before[i].wording == after[j].wording
+    if at > 0 { expect pairs[at - 1].0 < i and pairs[at - 1].1 < j }
+  }
+
+  expect pair_up(after, before) == pairs.map(((i, j)) => (j, i))
+}
