@@ -1,0 +1,29 @@
+// Returns the labels of all the report's numbers, with slashes between them.
+fn all_labels(report: Str) -> List<u8> {
+  var labeler = Labeler.new(), found = List<List<u8>>()
+  report_lines = lines.split(report)
+  for line in report_lines { found.append(labeler.labels_of(line).map(normalized)) }
+  found.join("/")
+}
+
+test "a number is labeled by the words before it" {
+  expect all_labels("** total   energy = 1.5 eV, time (s): 2") == "total energy/time (s)"
+  expect all_labels("λ = 1 ± 2") == "λ/λ"
+}
+
+test "numbers without words of their own share a label" {
+  expect all_labels("force: [1, 2] mass 3") == "force/force/mass"
+  expect all_labels("12 tests passed") == "tests passed"
+}
+
+test "a table's numbers are labeled by its heading" {
+  heading = each("# step energy", "step,energy", "| step | energy |\n|---|---|")
+  expect all_labels("{heading}\n1 2.5\n2, 3.5") == "step/energy/step/energy"
+  expect all_labels("time (s)  free energy\n1 2") == "time (s)/free energy"
+}
+
+test "a heading that doesn't name each column labels them all" {
+  expect all_labels("Stress:\n1 2") == "Stress/Stress"
+  expect all_labels("block 7\n1 2") == "block/block/block"
+  expect all_labels("1 nan") == "unlabeled/unlabeled"
+}
