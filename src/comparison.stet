@@ -19,7 +19,7 @@ pub data Comparison {
   changes: List<Change>,
   groups: List<Group>,
   pair_count: Int,
-}
+} where every change in changes { change.group < groups.size }
 
 pub fn Comparison.of(before: [Line], after: [Line], identifiers: [Selector]) -> Comparison {
   from before, after
