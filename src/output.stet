@@ -1,0 +1,133 @@
+// Words a verdict for a person.
+import printf
+import unicode
+import ./comparison { Change, Comparison, Excerpt }
+import ./rules { Group, Rule }
+import ./tolerances { Tolerance }
+import ./verdicts { FailingGroup, Verdict }
+
+// `top` limits how many lines and numbers are listed. The groups and the counts cover them all.
+pub fn describe(compared: Comparison, given: [Rule], verdict: Verdict, top: Size?) -> Text {
+  var sections = List<Text>()
+  if top != 0 {
+    for (side, unpaired) in [("old", compared.removed[..]), ("new", compared.added[..])] {
+      if not unpaired.is_empty() { sections.push(line_section(side, unpaired, top)) }
+    }
+
+    if not verdict.failures.is_empty() {
+      sections.push(number_section(compared.groups, verdict.failures, top))
+    }
+  }
+
+  failing = verdicts.failing_groups(compared.groups, verdict.failures)
+  if not failing.is_empty() { sections.push(group_section(failing, given)) }
+  sections.push(summary(compared, verdict))
+  sections.join("\n")
+}
+
+fn line_section(side: Str, unpaired: [Excerpt], top: Size?) -> Text {
+  listed = unpaired.first_items(top else unpaired.size)
+  var text = "Lines only in the {side} report:\n"
+  for line in listed {
+    shown = printf.replace_control_chars(line.text.replace("\t", " ").utf8_lossy())
+    text.add("{line.line_number}: {shown}\n")
+  }
+
+  text + and_more(unpaired.size - listed.size)
+}
+
+fn number_section(groups: [Group], failures: [Change], top: Size?) -> Text {
+  listed = failures.first_items(top else failures.size)
+  var rows: List<List<Text>> = [["lines", "rel", "abs", "number"]]
+  for failure in listed {
+    (rel, abs): (Text, Text) = match failure.difference {
+      :apart(gap) => (rounded_up(gap.rel), rounded_up(gap.abs))
+      :other_identifier => ("identifier", "-")
+      :not_finite => ("not finite", "-")
+      :equal => panic("equal numbers never fail")
+    }
+
+    // This goes last, so that one very long identifier doesn't widen every row.
+    change = concat([
+      group_name(groups[failure.group]),
+      ": ",
+      failure.before.text,
+      " -> ",
+      failure.after.text,
+    ])
+    rows.push([
+      "{failure.before.line_number}:{failure.after.line_number}",
+      rel,
+      abs,
+      change.utf8_lossy(),
+    ])
+  }
+
+  "Numbers that differ, worst first:\n"
+    + unicode.format_table(rows, [])
+    + and_more(failures.size - listed.size)
+}
+
+fn and_more(count: Int) -> Text {
+  if count == 0 { "" } else { "... and {count} more\n" }
+}
+
+fn group_section(failing: [FailingGroup], given: [Rule]) -> Text {
+  var rows: List<List<Text>> = [["group", "failures", "tolerance", "abs", "rel", "digits", "ulps"]]
+  for entry in failing {
+    current = tolerance_text(rules.tolerance_for(given, entry.group))
+    var row: List<Text> = [group_name(entry.group), "{entry.failure_count}", current]
+    row.append(match entry.widest {
+      some(gap) => [rounded_up(gap.abs), rounded_up(gap.rel), rounded_up(gap.digits), "{gap.ulps}"]
+      none => ["-", "-", "-", "-"]
+    })
+
+    rows.push(row)
+  }
+
+  "To pass, a group needs its tolerance with any one limit raised to:\n"
+    + unicode.format_table(rows, [])
+}
+
+fn summary(compared: Comparison, verdict: Verdict) -> Text {
+  word = if verdict.is_match { "MATCH" } else { "DIFFER" }
+  tolerated = compared.changes.size - verdict.failures.size
+  unpaired = compared.removed.size + compared.added.size
+  "{word}: {compared.pair_count.with_noun("number", "numbers")} compared, {tolerated} tolerated, "
+    + "{verdict.failures.size} failed, {unpaired.with_noun("line", "lines")} unpaired\n"
+}
+
+// Returns a selector for the group, which can be pasted into a rule.
+fn group_name(group: Group) -> Text {
+  var name = "", at = 0
+  while at < group.label.size {
+    (c, size) = group.label.decode_char(at) else ('\0', 1)
+    if c is '*' | '?' | '\\' { name.push('\\') }
+    name.push_char(if c.is_unsafe_to_print() { '?' } else { c })
+    at += size
+  }
+
+  "{name}@{group.column}"
+}
+
+fn tolerance_text(tolerance: Tolerance) -> Text {
+  var limits = List<Text>()
+  if tolerance.abs > 0.0 { limits.push("abs={tolerance.abs}") }
+  if tolerance.rel > 0.0 { limits.push("rel={tolerance.rel}") }
+  if tolerance.digits > 0.0 { limits.push("digits={tolerance.digits}") }
+  if tolerance.ulps > 0 { limits.push("ulps={tolerance.ulps}") }
+  if limits.is_empty() { "none" } else { limits.join(",") }
+}
+
+// Prints a gap to two significant digits. It's rounded up, so that it's enough as a limit.
+fn rounded_up(gap: F64) -> Text {
+  (all_digits, last_place) = gap.decimal_digits() else return "-"
+  var digits = all_digits, place = last_place
+  while digits >= 100 {
+    digits = digits.ceil_div(10)
+    place += 1
+  }
+
+  rounded = F64.from_decimal(digits, place)
+  if rounded.is_finite() { printf.format_double(rounded, 'g', 6) } else { "{gap}" }
+}
