@@ -1,0 +1,70 @@
+// These tests run the real main, and the real C library, on a simulated machine.
+import server/scenarios { CommandResult, run_command, write_file }
+
+const demo_old: [u8] = embed "../demo/old.txt"
+const demo_new: [u8] = embed "../demo/new.txt"
+const demo_output: [u8] = embed "../demo/output.txt"
+
+fn with_reports(before: [u8], after: [u8], scene: fn()) {
+  scenarios.run(main, autostart: false, () => {
+    write_file("old", before)
+    write_file("new", after)
+    scene()
+  })
+}
+
+test "the README's example" with scenarios {
+  with_reports(demo_old, demo_new, () => {
+    expect run_command("old new --tol digits=1 --tol drift:abs=1e-12 --id job")
+      == CommandResult { exit_code: 1, stdout: demo_output.utf8_lossy() }
+  })
+}
+
+test "a match prints one line, and a selector that selects nothing gets a warning" with scenarios {
+  with_reports("x = 1.0", "x = 1.1", () => {
+    expect run_command("old new -t @1:abs=0.1 -t y:abs=0 -i z") == CommandResult {
+      stdout: "MATCH: 1 number compared, 1 tolerated, 0 failed, 0 lines unpaired\n",
+      stderr: "numcmp: warning: --tol y:abs=0 selects no number\n"
+        + "numcmp: warning: --id z selects no number\n",
+    }
+  })
+}
+
+test "--top shortens the lists, but not the verdict or what a group needs" with scenarios {
+  with_reports("a\u{1b}\nb\nx 100\nx 1", "x 110\nx 2", () => {
+    stdout = """
+      Lines only in the old report:
+      1: a\u{fffd}
+      ... and 1 more
+
+      Numbers that differ, worst first:
+      lines  rel  abs  number
+      4:2    0.5  1    x@1: 1 -> 2
+      ... and 1 more
+
+      To pass, a group needs its tolerance with any one limit raised to:
+      group  failures  tolerance  abs  rel  digits  ulps
+      x@1    2         none       10   0.5  10      4503599627370496
+
+      DIFFER: 2 numbers compared, 0 tolerated, 2 failed, 2 lines unpaired
+
+      """
+    expect run_command("old new --top 1") == CommandResult { exit_code: 1, stdout }
+    expect run_command("old new --top 0").stdout.starts_with("To pass")
+  })
+}
+
+test "trouble exits with 2, and gives no verdict" with scenarios {
+  (arguments, message) = each(
+    ("old gone", `"gone": no such file or folder`),
+    ("old new -t abs=-1", "--tol abs=-1: a limit has to be a finite number, 0 or more"),
+    ("old new -t :abs=1", "--tol :abs=1: expected LABEL"),
+    ("old new -i @0", "--id @0: expected LABEL"),
+    ("old", "too few arguments"),
+  )
+
+  with_reports("", "", () => {
+    ran = run_command(arguments)
+    expect ran.exit_code == 2 and ran.stdout == "" and ran.stderr.contains(message)
+  })
+}
