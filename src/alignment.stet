@@ -8,10 +8,19 @@ pub Signature is Ordered
 
 // Returns the indexes of the lines that go together, in order. Such lines have the same wording.
 pub fn pair_up(before: List<Signature>, after: List<Signature>) -> List<(Int, Int)> {
-  if before == after { return List.filled_by(before.size, index => (index, index)) }
+  claim if has_same_wording(before, after) {
+    result.size == before.size and every at, pair in result { pair == (at, at) }
+  }
+
+  // Only such reports can match, so a verdict never depends on the search.
+  if has_same_wording(before, after) { return List.filled_by(before.size, index => (index, index)) }
 
   // A diff breaks ties in favor of one side, so the sides are put in a fixed order first.
   if before < after { search(before, after) } else { search(after, before).map(((j, i)) => (i, j)) }
+}
+
+fn has_same_wording(before: [Signature], after: [Signature]) -> Bool {
+  before.size == after.size and every at, line in before { line.wording == after[at].wording }
 }
 
 // Rows of a table all have the same wording. Matching identifiers first keeps one missing row from

@@ -22,6 +22,11 @@ test "identifiers show which row is missing" {
 
 test "a row whose identifier changed is still paired" {
   expect paired("r1 r2 r3", "r1 r9 r3") == [(0, 0), (1, 1), (2, 2)]
+  expect paired("r1 r2 r3", "r1 r9 r3 r4") == [(0, 0), (1, 1), (2, 2)]
+}
+
+test "reports with the same wording pair line for line, even if an identifier recurs" {
+  expect paired("r6 r10", "r10 r10") == [(0, 0), (1, 1)]
 }
 
 type Sample = a | b | r1 | r2 | r3

@@ -68,3 +68,106 @@ test "trouble exits with 2, and gives no verdict" with scenarios {
     expect ran.exit_code == 2 and ran.stdout == "" and ran.stderr.contains(message)
   })
 }
+
+type Name = energy | mass | job
+type Hundredths = Int where -300 <= it <= 300
+type Drift = Int where -4 <= it <= 4
+type Slack = Int where 0 <= it <= 4
+
+// A line that's in both reports, with a number that moves by `drift` hundredths.
+data Row { name: Name, amount: Hundredths, drift: Drift }
+
+// `abs` and `rel` are in hundredths.
+data Limits { abs: Slack, rel: Slack, digits: Slack }
+
+fn Limits.text(self) -> Text { "abs={@abs}e-2,rel={@rel}e-2,digits={@digits}" }
+
+fn row_text(name: Name, amount: Int) -> Text {
+  if name is :job { return "job {"9".repeat(30)}{amount + 1000}\n" }
+  sign = if amount < 0 { "-" } else { " " }
+  "{name.name} ={sign}{amount.abs() / 100}.{(amount.abs() % 100).zero_pad(2)}\n"
+}
+
+fn with_rows(rows: [Row], scene: fn()) {
+  before = rows.map(row => row_text(row.name, row.amount)).join("")
+  after = rows.map(row => row_text(row.name, row.amount + row.drift)).join("")
+  with_reports(before, after, scene)
+}
+
+// The model uses only whole numbers, so it has no rounding to share with the program.
+fn model_passes(row: Row, limits: Limits) -> Bool {
+  gap = row.drift.abs()
+  if row.name is :job { return gap == 0 }
+  size = max(row.amount.abs(), (row.amount + row.drift).abs())
+  gap <= limits.abs or gap <= limits.digits or gap * 100 <= limits.rel * size
+}
+
+// Returns the words of each row in the table that has this title.
+fn table_rows(stdout: Str, title: Str) -> List<List<Text>> {
+  section = stdout.split_text("\n\n").first_where(part => part.starts_with(title)) else return []
+  section.lines()[2..].map(row => row.words().map(word => "{word}"))
+}
+
+fn failing_lines(stdout: Str) -> List<Text> {
+  table_rows(stdout, "Numbers").map(row => row[0]).sorted()
+}
+
+test "the same numbers fail as in a plain model, in either order" (
+  rows: List<Row>,
+  usual: Limits,
+  for_mass: Limits,
+) with scenarios {
+  var expected = List<Text>()
+  for index, row in rows {
+    limits = if row.name is :mass { for_mass } else { usual }
+    if not model_passes(row, limits) { expected.push("{index + 1}:{index + 1}") }
+  }
+
+  with_rows(rows, () => {
+    for files in ["old new", "new old"] {
+      ran = run_command("{files} -t mass:{for_mass.text()} -t {usual.text()} -i job")
+      expect failing_lines(ran.stdout) == expected.sorted()
+      expect ran.exit_code == if expected.is_empty() { 0 } else { 1 }
+    }
+  })
+}
+
+test "giving each group what it's said to need makes it pass" (rows: List<Row>) with scenarios {
+  with_rows(rows, () => {
+    needs = table_rows(run_command("old new -t abs=0.01").stdout, "To pass")
+    for at, limit in ["abs", "abs=0.01,rel", "abs=0.01,digits", "abs=0.01,ulps"] {
+      advice = needs.map(row => " -t {row[0]}:{limit}={row[3 + at]}").join("")
+      expect run_command("old new -t abs=0.01{advice}").exit_code == 0
+    }
+  })
+}
+
+fn odd_report(picks: [u8]) -> List<u8> {
+  pieces = [
+    "\n", " ", "  ", "id", "x", "0", "1", "99", ".", "-", "e", "e308", "0x", "nan", "inf", ",",
+  ]
+  var report = List<u8>()
+  for pick in picks {
+    if pick < 240 { report.extend(pieces[Int(pick) % pieces.size]) } else { report.push(pick) }
+  }
+
+  report
+}
+
+test "any file matches itself, and neither swapping nor loosening creates a failure" (
+  picks: List<u8>,
+  edits: List<(u8, u8)>,
+) with scenarios {
+  var edited = picks + [0]
+  for (at, pick) in edits.first_items(2) { edited[Int(at) % edited.size] = pick }
+  with_reports(odd_report(picks), odd_report(edited), () => {
+    expect run_command("old old -i id").exit_code == 0
+    tight = run_command("old new -i id -t digits=1")
+    swapped = run_command("new old -i id -t digits=1")
+    loose = run_command("old new -i id -t digits=9,rel=0.99")
+    expect tight.exit_code <= 1 and swapped.exit_code == tight.exit_code
+    expect swapped.stdout.lines().last() == tight.stdout.lines().last()
+    expect loose.exit_code <= tight.exit_code
+    expect failing_lines(loose.stdout).all(line => failing_lines(tight.stdout).has(line))
+  })
+}
