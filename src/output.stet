@@ -91,10 +91,11 @@ fn group_section(failing: [FailingGroup], given: [Rule]) -> Text {
 
 fn summary(compared: Comparison, verdict: Verdict) -> Text {
   word = if verdict.is_match { "MATCH" } else { "DIFFER" }
-  tolerated = compared.changes.size - verdict.failures.size
-  unpaired = compared.removed.size + compared.added.size
-  "{word}: {compared.pair_count.with_noun("number", "numbers")} compared, {tolerated} tolerated, "
-    + "{verdict.failures.size} failed, {unpaired.with_noun("line", "lines")} unpaired\n"
+  numbers = compared.pair_count.with_noun("number", "numbers")
+  tolerated = (compared.changes.size - verdict.failures.size).with_commas()
+  failed = verdict.failures.size.with_commas()
+  unpaired = (compared.removed.size + compared.added.size).with_noun("line", "lines")
+  "{word}: {numbers} compared, {tolerated} tolerated, {failed} failed, {unpaired} unpaired\n"
 }
 
 // Returns a selector for the group, which can be pasted into a rule.

@@ -1,0 +1,44 @@
+#!/bin/sh
+# Runs the built program, $PROGRAM, on large reports and on pipes.
+set -e
+
+# Checks the exit code and the last line of a run, and leaves what it printed in the file out.
+check() {
+  expected="$1 $2"
+  shift 2
+  code=0
+  "$PROGRAM" "$@" > out || code=$?
+  actual="$code $(tail -n 1 out)"
+  if [ "$actual" != "$expected" ]; then
+    echo "$*: expected '$expected', but got '$actual'"
+    exit 1
+  fi
+}
+
+# Every energy moves in its final digit. One really changes, and one row in each hundred is lost.
+awk 'BEGIN {
+  print "step energy" > "old"
+  print "step energy" > "new"
+  for (i = 1; i <= 50000; i++) {
+    printf "%d %d.0000001\n", i, i > "old"
+    if (i % 100) printf "%d %d.%s\n", i, i, (i == 777 ? "5000001" : "0000002") > "new"
+  }
+}'
+summary='DIFFER: 99,000 numbers compared, 49,499 tolerated, 1 failed, 500 lines unpaired'
+check 1 "$summary" new old --id step --tol digits=1
+check 1 "$summary" old new --id step --tol digits=1
+grep -qF 'energy@2: 777.0000001 -> 777.5000001' out
+
+cat old | check 0 'MATCH: 100,000 numbers compared, 0 tolerated, 0 failed, 0 lines unpaired' old /dev/stdin
+
+# Two identifiers of a million digits differ only in the last.
+printf 'job 1%0999999d\n' 1 > old
+printf 'job 1%0999999d\n' 2 > new
+check 1 'DIFFER: 1 number compared, 0 tolerated, 1 failed, 0 lines unpaired' old new --id job --tol rel=2
+grep -q '^1:1 *identifier' out
+
+# Output that was lost mustn't look like a verdict.
+code=0
+"$PROGRAM" old old > /dev/full 2> err || code=$?
+test "$code" = 2
+grep -q 'the output is incomplete' err
