@@ -27,3 +27,14 @@ test "a heading that doesn't name each column labels them all" {
   expect all_labels("block 7\n1 2") == "block/block/block"
   expect all_labels("1 nan") == "unlabeled/unlabeled"
 }
+
+test "a table may have columns of words" {
+  expect all_labels("id name mass\n7 H 1.008\n8 H2O 18.0") == "id/mass/id/mass"
+  expect all_labels("name,x,y\nann,1,2") == "x/y"
+}
+
+test "a title isn't taken for the heading of a line with its own labels" {
+  expect all_labels("Final results\nenergy 1.5") == "energy"
+  expect all_labels("Results of the run\nx 1 y 2") == "x/y"
+  expect all_labels("The final results\nforce: 1 2") == "force/force"
+}
