@@ -12,3 +12,30 @@
 4. Whole numbers marked as identifiers are compared digit for digit, however long they are.
 5. No tolerance hides a changed word, a missing line, or a number that became NaN or infinite.
 6. If I give a group the tolerance that it's said to need, the group passes.
+
+## Other rules
+- Blank lines, spaces beside a number and the width of other gaps are ignored. Case matters. Reports
+  needn't be UTF-8.
+- A number is decimal or hexadecimal as in C, or nan, inf or infinity, or has Fortran's D exponent.
+  A comma always separates numbers.
+- Digits in a name (H2O, v1.2) and dotted versions (1.2.3) are wording. Letters straight after a
+  number are its unit, and a sign or a point straight after a letter is punctuation (node-5).
+- Unmarked numbers that read as the same double are equal, as 0, -0.0 and 1e-999 are. So are long
+  whole numbers that round to the same double, and any two NaNs.
+- A number that's too large for a double matches only the same text.
+- Tolerances apply to unmarked whole numbers too, so `digits=1` lets a count be off by one.
+- `digits` doesn't apply to hexadecimal numbers.
+- Gaps are worked out from the printed digits where they fit (38 digits, and 18 for the gap), so 1.0
+  and 1.1 meet `abs=0.1`. Otherwise they're worked out in doubles.
+- Where `--id` applies and either number is whole, the texts have to be the same, so 7 isn't 007, +7
+  or 7.0. Two fractions there are left to their tolerance.
+- Reports with the same wording throughout pair line for line, whatever their identifiers. Otherwise
+  lines with the same identifiers pair first, and repeated lines pair from the top.
+- A number with no words before it shares the previous number's label, or else the line's first.
+- A table's heading is the nearest paired line above that has words. If it doesn't name each column,
+  it labels all of a row of bare numbers. With no such line, the label is `unlabeled`.
+- A row with words in it is labeled by the heading only if it has two or more numbers, one of them
+  with no words before it, and no `:` or `=`.
+- Worst first means unpaired lines, then identifiers and what isn't finite, then the largest
+  relative gap. Printed gaps are rounded up to two digits, and `-` means that no limit would do.
+- A selector that selects no paired number gets a warning, which doesn't change the verdict.
