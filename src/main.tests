@@ -69,6 +69,96 @@ test "trouble exits with 2, and gives no verdict" with scenarios {
   })
 }
 
+// Runs a command on two reports that differ, and checks all that it prints.
+fn expect_differences(before: Str, after: Str, options: Str, stdout: Str) {
+  with_reports(before, after, () => {
+    expect run_command("old new {options}") == CommandResult { exit_code: 1, stdout }
+  })
+}
+
+test "an identifier below a note is still compared digit for digit" with scenarios {
+  top = "job energy temp\n90071992547409920001 2.0 300.0\nwarning: step was halved\n"
+  before = "{top}90071992547409920002 3.0 301.0\n"
+  after = "{top}90071992547409920003 3.0 301.0\n"
+  stdout = """
+    Numbers that differ, worst first:
+    lines  rel         abs  number
+    4:4    identifier  -    job@1: 90071992547409920002 -> 90071992547409920003
+
+    To pass, a group needs its tolerance with any one limit raised to:
+    group  failures  tolerance  abs  rel  digits  ulps
+    job@1  1         none       -    -    -       -
+
+    DIFFER: 6 numbers compared, 0 tolerated, 1 failed, 0 lines unpaired
+
+    """
+  expect_differences(before, after, "--id job", stdout)
+}
+
+test "a column's tolerance still applies below a note" with scenarios {
+  top = "step energy temp\n1 2.000 300.0\ncheckpoint 1 written\n"
+  (before, after) = ("{top}2 3.000 301.0\n", "{top}2 3.020 301.1\n")
+  stdout = """
+    Numbers that differ, worst first:
+    lines  rel     abs   number
+    4:4    0.0067  0.02  energy@2: 3.000 -> 3.020
+
+    To pass, a group needs its tolerance with any one limit raised to:
+    group     failures  tolerance  abs   rel     digits  ulps
+    energy@2  1         abs=0.001  0.02  0.0067  20      45035996273705
+
+    DIFFER: 7 numbers compared, 1 tolerated, 1 failed, 0 lines unpaired
+
+    """
+  expect_differences(before, after, "--tol rel=0.01 --tol energy:abs=0.001", stdout)
+}
+
+test "a missing row is found below a note that only one report has" with scenarios {
+  top = "step energy temp\n1 2.0 300.0\n"
+  before = "{top}2 3.0 301.0\n3 4.0 302.0\n4 5.0 303.0\n5 6.0 304.0\n"
+  after = "{top}warning: step was halved\n2 3.0 301.0\n4 5.0 303.0\n5 6.0 304.0\n"
+  stdout = """
+    Lines only in the old report:
+    4: 3 4.0 302.0
+
+    Lines only in the new report:
+    3: warning: step was halved
+
+    DIFFER: 12 numbers compared, 0 tolerated, 0 failed, 2 lines unpaired
+
+    """
+  expect_differences(before, after, "--id step", stdout)
+}
+
+test "a note's own numbers keep their labels" with scenarios {
+  top = "step energy temp\n1 2.0 300.0\nwarning: step halved\n"
+  with_reports("{top}residual = 0.5\n2 3.0 301.0\n", "{top}residual = 0.7\n2 3.5 301.0\n", () => {
+    expect run_command("old new --tol energy:abs=0.5 --tol residual:abs=0.2") == CommandResult {
+      stdout: "MATCH: 7 numbers compared, 2 tolerated, 0 failed, 0 lines unpaired\n",
+    }
+  })
+}
+
+test "a new heading or a line that ends in a colon closes a table" with scenarios {
+  top = "step energy\n1 2.0\natom charge\n-----\n"
+  (before, after) = ("{top}1 0.5\nStress:\n4.0 8.0\n", "{top}1 1.0\nStress:\n5.0 8.0\n")
+  stdout = """
+    Numbers that differ, worst first:
+    lines  rel  abs  number
+    5:5    0.5  0.5  charge@2: 0.5 -> 1.0
+    7:7    0.2  1    Stress@1: 4.0 -> 5.0
+
+    To pass, a group needs its tolerance with any one limit raised to:
+    group     failures  tolerance  abs  rel  digits  ulps
+    charge@2  1         none       0.5  0.5  5       4503599627370496
+    Stress@1  1         none       1    0.2  10      1125899906842624
+
+    DIFFER: 6 numbers compared, 0 tolerated, 2 failed, 0 lines unpaired
+
+    """
+  expect_differences(before, after, "--tol energy:abs=9 --tol atom:abs=9", stdout)
+}
+
 type Name = energy | mass | job
 type Hundredths = Int where -300 <= it <= 300
 type Drift = Int where -4 <= it <= 4

@@ -31,6 +31,21 @@ grep -qF 'energy@2: 777.0000001 -> 777.5000001' out
 
 cat old | check 0 'MATCH: 100,000 numbers compared, 0 tolerated, 0 failed, 0 lines unpaired' old /dev/stdin
 
+# Ten rows are lost, and the new report has 11 warnings between its rows.
+awk 'BEGIN {
+  print "step energy temp pressure" > "old"
+  print "step energy temp pressure" > "new"
+  for (i = 1; i <= 10000; i++) {
+    row = sprintf("%d %d.5 %d.25 %d.125", i, i, i, i)
+    print row > "old"
+    if (i % 1000 != 500) print row > "new"
+    if (i % 900 == 0) print "warning: step was halved" > "new"
+  }
+}'
+summary='DIFFER: 39,960 numbers compared, 0 tolerated, 0 failed, 21 lines unpaired'
+check 1 "$summary" old new --id step
+check 1 "$summary" new old --id step
+
 # Two identifiers of a million digits differ only in the last.
 printf 'job 1%0999999d\n' 1 > old
 printf 'job 1%0999999d\n' 2 > new
