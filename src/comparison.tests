@@ -34,3 +34,148 @@ test "a heading's padding labels the same way in either order" {
   (a, b) = ("x  y z\n1 2", "x y  z\n1 3")
   expect found(a, b) == ["y z@2 2 3"] and found(b, a) == ["y z@2 3 2"]
 }
+
+table Note   | text: Str {
+  warning    | "warning: step was halved"
+  three_wide | "warning: step halved"
+  no_colon   | "the step was halved"
+  numbered   | "checkpoint 1 written"
+  result     | "residual = 0.5"
+  short_row  | "7 8"
+}
+
+type Holder = old_report | new_report | both
+
+// A row is the same in both reports, has a new energy, or is lost or renumbered.
+type Step = same_row | moved_row | odd_row | note(Note, Holder)
+
+test "no note changes a row's label, its identifier mark or its partner" (
+  steps: List<Step>,
+  loses_rows: Bool,
+  pairs_first_row: Bool,
+) {
+  var before: List<Text> = ["job energy temp", "0 2.0 300"]
+  var after: List<Text> = [
+    "job energy temp",
+    if pairs_first_row { "0 2.0 300" } else { "0 2.0 300 *" },
+  ]
+  var removed = List<Text>(), added = List<Text>(), changes = List<Text>()
+  if not pairs_first_row {
+    removed.push("-2")
+    added.push("+2")
+  }
+
+  for at, step in steps {
+    // All of these are the same double, so only an identifier's mark tells them apart.
+    job = "{"9".repeat(30)}{at + 1000}"
+    if step is not :note(_, _) { before.push("{job} 2.0 300") }
+    match step {
+      :same_row => after.push("{job} 2.0 300")
+      :moved_row => {
+        after.push("{job} 2.5 300")
+        changes.push("energy@2 2.0 2.5")
+      }
+      :odd_row if loses_rows => removed.push("-{before.size}")
+      :odd_row => {
+        other = "{"9".repeat(30)}0000"
+        after.push("{other} 2.0 300")
+        changes.push("job@1 {job} {other}")
+      }
+      // The marks give each kind of holder its own wording, so it's plain which notes should pair.
+      :note(note, :old_report) => {
+        before.push("< {note.text}")
+        removed.push("-{before.size}")
+      }
+      :note(note, :new_report) => {
+        after.push("> {note.text}")
+        added.push("+{after.size}")
+      }
+      :note(note, :both) => {
+        before.push(note.text)
+        after.push(note.text)
+      }
+    }
+  }
+
+  expect found(before.join("\n"), after.join("\n"), ["job"]) == removed + added + changes
+}
+
+// Each # stands for a number. `cells` is 0 for a line that isn't a row, and `names` are the ones
+// that a line could give to columns.
+table Sample  | text: Str               | cells: Int | names: Str {
+  two_names   | "a b"                   | 0          | "a b"
+  three_names | "c d e"                 | 0          | "c d e"
+  other_names | "f g h"                 | 0          | "f g h"
+  title       | "some more of the same" | 0          | "some more of the same"
+  warning     | "warning: step halved"  | 0          | "warning step halved"
+  colon_title | "Stress tensor:"        | 0          | "Stress tensor"
+  numbered    | "checkpoint # written"  | 0          | ""
+  block       | "block #:"              | 0          | ""
+  ruler       | "-----"                 | 0          | ""
+  narrow_row  | "# #"                   | 2          | ""
+  wide_row    | "# # #"                 | 3          | ""
+  worded_row  | "# H #"                 | 3          | ""
+  named_row   | "ann # #"               | 3          | ""
+}
+
+// Returns the labels that the rule of open tables gives to each line that it covers.
+fn model_labels(samples: [Sample]) -> List<List<Text>?> {
+  var labeled = List<List<Text>?>(), open = List<Text>()
+  var nearest = Sample.ruler, previous = Sample.ruler
+  for sample in samples {
+    names = nearest.names.words().map(name => "{name}")
+    is_named = sample.cells > 0 and sample.cells == names.size
+    is_new_heading = previous == nearest and not nearest.text.has(':')
+    if is_named and (open.is_empty() or is_new_heading) { open = names }
+
+    labeled.push(match sample {
+      :narrow_row | :wide_row if sample.cells == open.size => open
+      :worded_row if sample.cells == open.size => [open[0], open[2]]
+      else => none
+    })
+
+    if sample.text.ends_with(":") { open = [] }
+    if sample is not :ruler { previous = sample }
+    if not is_named and sample is not :ruler | :narrow_row | :wide_row { nearest = sample }
+  }
+
+  labeled
+}
+
+test "tables open and close as in a plain model, and other lines go by the nearest words" (
+  sections: List<(Sample, Sample)>,
+) {
+  // Rows are made common, so that many tables open.
+  samples = sections.flat_map(((first, second)) => {
+    List<Sample>() + [first, if second.cells > 0 { second } else { :wide_row }, second]
+  })
+
+  report = samples.map(sample => sample.text).join("\n")
+  (before, after) = (report.replace("#", "1"), report.replace("#", "2"))
+  report_lines = lines.split(before)
+  var labeler = Labeler.new(), expected = List<Text>()
+  for at, in_table in model_labels(samples) {
+    nearby = labeler.labels_of(report_lines[at]).map(label => label.utf8_lossy())
+    for index, label in in_table else nearby { expected.push("{label}@{index + 1} 1 2") }
+  }
+
+  expect found(before, after) == expected
+}
+
+test "swapping reports with tables and notes only swaps what's found" (
+  edits: List<(Sample, Holder)>,
+) {
+  var before = "", after = ""
+  for (sample, holder) in edits {
+    if holder is not :new_report { before.add("{sample.text.replace("#", "1")}\n") }
+    if holder is not :old_report { after.add("{sample.text.replace("#", "2")}\n") }
+  }
+
+  (old_lines, new_lines) = (lines.split(before), lines.split(after))
+  identifiers = [Selector.parse("c")]
+  forward = Comparison.of(old_lines, new_lines, identifiers)
+  backward = Comparison.of(new_lines, old_lines, identifiers)
+  expect backward.groups == forward.groups
+  expect backward.changes.map(change => (change.group, change.difference))
+    == forward.changes.map(change => (change.group, change.difference))
+}
