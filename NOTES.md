@@ -4,6 +4,8 @@
 - Is a "last-digit" tolerance counted in the last printed digit, or in neighboring doubles? The spec
   suggests both, so there are both: `digits` and `ulps`.
 - Does a line that only one file has fail the comparison? It does here, whatever the tolerances.
+- Should a note between a heading and its first row be passed over? No table is open yet, so it
+  isn't. If only one report has such a note, `--id` can't line up that table's rows.
 
 ## Rules that must always hold
 1. A file always matches itself.
@@ -12,6 +14,8 @@
 4. Whole numbers marked as identifiers are compared digit for digit, however long they are.
 5. No tolerance hides a changed word, a missing line, or a number that became NaN or infinite.
 6. If I give a group the tolerance that it's said to need, the group passes.
+7. Putting a note between two rows of a table never changes the label, the tolerance or the
+   identifier mark of a row that the open table covers.
 
 ## Other rules
 - Blank lines, spaces beside a number and the width of other gaps are ignored. Case matters. Reports
@@ -32,10 +36,15 @@
 - Reports with the same wording throughout pair line for line, whatever their identifiers. Otherwise
   lines with the same identifiers pair first, and repeated lines pair from the top.
 - A number with no words before it shares the previous number's label, or else the line's first.
-- A table's heading is the nearest paired line above that has words. If it doesn't name each column,
-  it labels all of a row of bare numbers. With no such line, the label is `unlabeled`.
-- A row with words in it is labeled by the heading only if it has two or more numbers, one of them
-  with no words before it, and no `:` or `=`.
+- A row is a line of bare numbers. A line with words in it is a row only if it has two or more
+  numbers, one of them with no words before it, and no `:` or `=`.
+- A row that no open table covers goes by the nearest paired line above that has words. If that
+  doesn't name each column, it labels all of a row of bare numbers. With no such line, the label is
+  `unlabeled`.
+- A line with a colon in it can open a table if none is open. A row that ends in a colon still takes
+  its table's names, and then closes it.
+- Each report's tables are found from its own lines. If they give a pair of rows different labels, a
+  heading counts only if it's paired, and the nearer one wins.
 - Worst first means unpaired lines, then identifiers and what isn't finite, then the largest
   relative gap. Printed gaps are rounded up to two digits, and `-` means that no limit would do.
 - A selector that selects no paired number gets a warning, which doesn't change the verdict.

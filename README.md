@@ -52,6 +52,24 @@ A selector is `LABEL`, `@COLUMN` or `LABEL@COLUMN`, which is also how groups are
 NOTES.md has the finer rules. Two reports of a million rows (74 MB each) take about 7 seconds and
 700 MB.
 
+## Tables
+
+Once a heading has named each column of a row, its table is open. Any later row that has as many
+cells, and no words before its first number, takes those names, whatever notes lie between. That
+holds for tolerances, for identifiers and for lining up rows. A note that only one report has is
+still listed as unpaired, and fails the comparison.
+
+Two things close a table, and any other line is a note:
+- A line that ends in a colon.
+- A new heading, which is a line with no number and no colon that names each column of the row right
+  after it. Rulers such as `-----` are passed over.
+
+A note can't always be told from a title, so the rule has limits:
+- A note with one word for each column and no colon is taken for a heading. So is one that commas or
+  wide gaps split into one phrase for each column.
+- A title with no colon doesn't close a table, so rows of the same width below it keep the table's
+  names.
+
 ## What's proved
 
 For one pair of numbers, given the doubles that the C code read:
@@ -67,11 +85,11 @@ For the differences that were found between two reports:
 
 ## What's only tested
 
-- Finding the numbers, wording and labels, reading numbers in C, and measuring the gaps.
+- Finding the numbers, wording, tables and labels, reading numbers in C, and measuring the gaps.
 - Choosing the rule for a number, lining up reports whose wording differs, and collecting the
   differences.
 - Grouping and ordering the failures, rounding up the limits that they need, and the rest of the output.
 
 So for whole files, matching oneself and swapping are tested, on generated reports. So is pasting
-the printed limits back in. Indexes and arithmetic that the compiler can't prove safe are checked
-at run time.
+the printed limits back in, and that a note changes nothing about a table's rows. Indexes and
+arithmetic that the compiler can't prove safe are checked at run time.

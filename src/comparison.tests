@@ -35,6 +35,26 @@ test "a heading's padding labels the same way in either order" {
   expect found(a, b) == ["y z@2 2 3"] and found(b, a) == ["y z@2 3 2"]
 }
 
+test "a note right below a new heading in one report doesn't keep the earlier table's names" {
+  (a, b) = ("a b\n1 2\nx y\n3 4", "a b\n1 2\nx y\nwarning: too slow\n3 5")
+  expect found(a, b) == ["+4", "y@2 4 5"] and found(b, a) == ["-4", "y@2 5 4"]
+}
+
+test "a table that both reports have labels its rows, even if its heading is unpaired" {
+  expect found("x y\n1 2\nnote: slow\n3 4", "# x y\n1 2\nnote: slow\n3 5")
+    == ["-1", "+1", "y@2 4 5"]
+}
+
+test "a heading that has named rows of two widths keeps both below a note" {
+  top = "step  total energy\n1 2\n1 2 3\nnote: too slow by far"
+  expect found("{top}\n1 2\n1 2 3", "{top}\n1 4\n1 2 4") == ["total energy@2 2 4", "energy@3 3 4"]
+}
+
+test "a row with an exponent doesn't come between a heading and its table" {
+  top = "x y\n1e0\n1 2\nnote: too slow"
+  expect found("{top}\n3 4", "{top}\n3 5") == ["y@2 4 5"]
+}
+
 table Note   | text: Str {
   warning    | "warning: step was halved"
   three_wide | "warning: step halved"
@@ -54,13 +74,12 @@ test "no note changes a row's label, its identifier mark or its partner" (
   loses_rows: Bool,
   pairs_first_row: Bool,
 ) {
-  var before: List<Text> = ["job energy temp", "0 2.0 300"]
-  var after: List<Text> = [
-    "job energy temp",
-    if pairs_first_row { "0 2.0 300" } else { "0 2.0 300 *" },
-  ]
+  top: List<Text> = ["job energy temp", "0 2.0 300"]
+  var before = copy top, after = copy top
   var removed = List<Text>(), added = List<Text>(), changes = List<Text>()
   if not pairs_first_row {
+    before[1].add(" <")
+    after[1].add(" >")
     removed.push("-2")
     added.push("+2")
   }
@@ -151,12 +170,14 @@ test "tables open and close as in a plain model, and other lines go by the neare
   })
 
   report = samples.map(sample => sample.text).join("\n")
-  (before, after) = (report.replace("#", "1"), report.replace("#", "2"))
+
+  // The letter in an exponent mustn't count as a word.
+  (before, after) = (report.replace("#", "1e0"), report.replace("#", "2"))
   report_lines = lines.split(before)
   var labeler = Labeler.new(), expected = List<Text>()
   for at, in_table in model_labels(samples) {
     nearby = labeler.labels_of(report_lines[at]).map(label => label.utf8_lossy())
-    for index, label in in_table else nearby { expected.push("{label}@{index + 1} 1 2") }
+    for index, label in in_table else nearby { expected.push("{label}@{index + 1} 1e0 2") }
   }
 
   expect found(before, after) == expected

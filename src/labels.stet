@@ -13,14 +13,26 @@ pub type Labeler { heading: read Line? = none }
 
 pub fn Labeler.new() -> Labeler { Labeler {} }
 
-// Returns a label for each of the line's numbers.
-pub fn Labeler.labels_of(edit self, take line: read Line) -> List<[u8]> {
-  first = first_label(line)
-  if @heading is some(heading) and (first is none or looks_like_row(line)) {
-    if column_labels(heading, line) is some(labels) { return labels }
+// Returns a label for each of the line's numbers. If an open table covers the line, `in_table` has
+// its labels, which outrank the words nearby.
+pub fn Labeler.labels_of(
+  edit self,
+  take line: read Line,
+  take in_table: List<[u8]>? = none,
+) -> List<[u8]> {
+  labels = in_table else return @nearby_labels(line)
+
+  // A line with words may still label the rows below it that the table doesn't cover.
+  if has_words(line) { _ = @nearby_labels(line) }
+  labels
+}
+
+fn Labeler.nearby_labels(edit self, take line: read Line) -> List<[u8]> {
+  if @heading is some(heading) and is_row(line) and column_names(heading, line) is some(names) {
+    return by_column(names, line)
   }
 
-  if first is some(label) {
+  if first_label(line) is some(label) {
     @heading = line
     return own_labels(line, label)
   }
@@ -29,8 +41,9 @@ pub fn Labeler.labels_of(edit self, take line: read Line) -> List<[u8]> {
   List.filled(line.number_count(), first_label(heading) else panic("a heading has words"))
 }
 
-// Tells a row that has words in it, such as "7 H 1.008", from a line such as "x 1 y 2".
-fn looks_like_row(line: Line) -> Bool {
+// Tells a row, which may have words in it as "7 H 1.008" does, from a line such as "x 1 y 2".
+pub fn is_row(line: Line) -> Bool {
+  if not has_words(line) { return line.number_count() > 0 }
   line.number_count() >= 2
     and line.text.find_in(ascii_set(":=")) is none
     and any index in 0..line.number_count() { not has_letter(line.text_before(index)) }
@@ -47,22 +60,37 @@ fn own_labels(line: Line, first: [u8]) -> List<[u8]> {
   labels
 }
 
-// Labels a row by the heading's column names, if it has one for each of the row's words and
-// numbers.
-fn column_labels(heading: Line, row: Line) -> List<[u8]>? {
+// Each word and each number is a cell.
+pub fn cell_count(row: Line) -> Int {
+  var count = row.number_count()
+  for index in 0..=row.number_count() { count += word_count(row.text_before(index)) }
+  count
+}
+
+// Gives each of the row's numbers the name of its cell.
+pub fn by_column(names: [[u8]], row: Line) -> List<[u8]> {
+  from names
+
+  var labels = List<[u8]>(), words = 0
+  for index in 0..row.number_count() {
+    words += word_count(row.text_before(index))
+    labels.push(names[words + index])
+  }
+
+  labels
+}
+
+// Returns the heading's names, if it has one for each of the row's cells.
+pub fn column_names(heading: Line, row: Line) -> List<[u8]>? {
   from heading
 
   if heading.number_count() > 0 { return none }
-  var number_cells = List<Int>(), cell_count = word_count(row.text_before(0))
-  for index in 0..row.number_count() {
-    number_cells.push(cell_count)
-    cell_count += 1 + word_count(row.text_before(index + 1))
-  }
+  count = cell_count(row)
 
   // Wide gaps are tried first, since a name such as "time (s)" has a space in it.
   for gap in ["  ", " "] {
     names = names_in(heading.text, gap)
-    if names.size == cell_count { return number_cells.map(cell => names[cell]) }
+    if names.size == count { return names }
   }
 
   none
@@ -76,6 +104,10 @@ fn names_in(text: [u8], gap: Str) -> List<[u8]> {
 
 fn word_count(text: [u8]) -> Size {
   if has_letter(text) { names_in(text, " ").size } else { 0 }
+}
+
+pub fn has_words(line: Line) -> Bool {
+  any index in 0..=line.number_count() { has_letter(line.text_before(index)) }
 }
 
 fn first_label(line: Line) -> [u8]? {
@@ -93,7 +125,7 @@ fn label_in(text: [u8]) -> [u8]? {
   phrase.trim_start_chars(leading_marks).trim_end_chars(trailing_marks)
 }
 
-fn has_letter(text: [u8]) -> Bool {
+pub fn has_letter(text: [u8]) -> Bool {
   text.any(byte => byte.is_letter())
     or (not text.is_ascii() and text.utf8_lossy().chars.any(c => unicode.is_letter(c)))
 }

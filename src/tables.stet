@@ -1,0 +1,74 @@
+// Finds a report's tables. A table stays open through notes, so that its rows keep their names.
+import ./labels
+import ./lines { Line }
+
+// The names that a heading, at this position in the report, gave to the cells of a row.
+data Columns { heading: Int, names: List<[u8]> }
+
+// `covering` has an item for each line. If a table covers the line, it's a position in `columns`.
+pub type Tables { report: [Line], columns: List<Columns>, covering: List<Int?> }
+
+pub fn Tables.of(report: [Line]) -> Tables {
+  var finder = Finder { report }, covering = List<Int?>()
+  for at in 0..report.size { covering.push(finder.read_line(at)) }
+  Tables { report, columns: take finder.columns, covering }
+}
+
+// Returns the position of the heading of the table that covers a line.
+pub fn Tables.heading_of(self, at: Int) -> Int? { @columns[try @covering[at]].heading }
+
+// Returns a label for each of a line's numbers, if a table covers it.
+pub fn Tables.labels_of(self, at: Int) -> List<[u8]>? {
+  labels.by_column(@columns[try @covering[at]].names, @report[at])
+}
+
+type Finder {
+  report: [Line],
+  columns: List<Columns> = [],
+  // The open table has the columns from here on. It may have several, since a heading such as
+  // "step  total energy" can name rows of two cells and rows of three.
+  open: Int = 0,
+  nearest: Int? = none,     // The nearest line with words, which may name the next row's columns.
+  may_close: Bool = false,  // Whether that line has no colon, and no row has followed it yet.
+}
+
+// Returns the position of the columns that cover the line.
+fn Finder.read_line(edit self, at: Int) -> Int? {
+  line = @report[at]
+  has_words = labels.has_words(line)
+  var covering: Int? = none
+  if labels.is_row(line) {
+    // Most rows fit the open table and can't change it, which saves splitting a heading again.
+    if not has_words and not @may_close { covering = @find_open(line) }
+    if covering is none {
+      if not @name_columns(line) and has_words { @nearest = none }
+      covering = @find_open(line)
+    }
+
+    @may_close = false
+  } else if has_words {
+    @nearest = at
+    @may_close = not line.text.has(':')
+  }
+
+  if line.text.ends_with(":") { @open = @columns.size }
+  covering
+}
+
+// Returns whether the nearest line with words names each of the row's columns. If so, it opens a
+// table, unless it's only a note in one that's open.
+fn Finder.name_columns(edit self, row: Line) -> Bool {
+  heading = @nearest else return false
+  names = labels.column_names(@report[heading], row) else return false
+  if @may_close { @open = @columns.size }
+  if @columns[@open..].all(known => known.heading == heading and known.names != names) {
+    @columns.push(Columns { heading, names })
+  }
+
+  true
+}
+
+fn Finder.find_open(self, row: Line) -> Int? {
+  if labels.has_letter(row.text_before(0)) { return none }
+  @open + try @columns[@open..].find_where(known => known.names.size == labels.cell_count(row))
+}
