@@ -159,6 +159,41 @@ test "a new heading or a line that ends in a colon closes a table" with scenario
   expect_differences(before, after, "--tol energy:abs=9 --tol atom:abs=9", stdout)
 }
 
+test "an identifier beside an empty cell is still compared digit for digit" with scenarios {
+  top = "job,energy,temp\n1,2.0,300.0\n"
+  (before, after) = ("{top}90071992547409920002,,301.0\n", "{top}90071992547409920003,,301.0\n")
+  stdout = """
+    Numbers that differ, worst first:
+    lines  rel         abs  number
+    3:3    identifier  -    job@1: 90071992547409920002 -> 90071992547409920003
+
+    To pass, a group needs its tolerance with any one limit raised to:
+    group  failures  tolerance  abs  rel  digits  ulps
+    job@1  1         none       -    -    -       -
+
+    DIFFER: 5 numbers compared, 0 tolerated, 1 failed, 0 lines unpaired
+
+    """
+  expect_differences(before, after, "--id job", stdout)
+}
+
+test "an empty cell counts for a number's label, but not for its column" with scenarios {
+  (before, after) = ("job,energy,temp\n1,2.0,\n2,,4.0\n", "job,energy,temp\n1,2.1,\n2,,5.0\n")
+  stdout = """
+    Numbers that differ, worst first:
+    lines  rel  abs  number
+    3:3    0.2  1    temp@2: 4.0 -> 5.0
+
+    To pass, a group needs its tolerance with any one limit raised to:
+    group   failures  tolerance  abs  rel  digits  ulps
+    temp@2  1         none       1    0.2  10      1125899906842624
+
+    DIFFER: 4 numbers compared, 1 tolerated, 1 failed, 0 lines unpaired
+
+    """
+  expect_differences(before, after, "--tol energy:abs=1", stdout)
+}
+
 type Name = energy | mass | job
 type Hundredths = Int where -300 <= it <= 300
 type Drift = Int where -4 <= it <= 4
