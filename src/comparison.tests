@@ -200,3 +200,41 @@ test "swapping reports with tables and notes only swaps what's found" (
   expect backward.changes.map(change => (change.group, change.difference))
     == forward.changes.map(change => (change.group, change.difference))
 }
+
+// One column of a comma-separated table, with its cell in each of two rows.
+data Field { has_name: Bool, is_padded: Bool, is_filled: (Bool, Bool) }
+
+test "a number takes the name above its cell, whichever cells and names are empty" (
+  others: List<Field>,
+  named: Field,
+  position: u8,
+  note: Note?,
+) {
+  // A heading has at least one name, and a row has at least one number.
+  var fields = copy others
+  fields.insert(Int(position) % (others.size + 1), Field {
+    ..named,
+    has_name: true,
+    is_filled: (true, true),
+  })
+
+  names = List.filled_by(fields.size, at => if fields[at].has_name { "field c{at}" } else { "" })
+  var report = names.join(",") + "\n", expected = List<Text>()
+  for is_first in [true, false] {
+    var cells = List<Text>(), column = 0
+    for at, field in fields {
+      is_filled = if is_first { field.is_filled.0 } else { field.is_filled.1 }
+      cells.push("{if field.is_padded { " " } else { "" }}{if is_filled { "#" } else { "" }}")
+      if not is_filled { continue }
+      column += 1
+      expected.push("{if field.has_name { names[at] } else { "unlabeled" }}@{column} 1 2")
+    }
+
+    report.add(cells.join(",") + "\n")
+
+    // With one column, a note that has no colon would be a heading.
+    if note is some(between) { report.add("note: {between.text}\n") }
+  }
+
+  expect found(report.replace("#", "1"), report.replace("#", "2")) == expected
+}
