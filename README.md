@@ -66,9 +66,14 @@ Two things close a table, and any other line is a note:
 
 A note can't always be told from a title, so the rule has limits:
 - A note with one word for each column and no colon is taken for a heading. So is one that commas or
-  wide gaps split into one phrase for each column.
+  wide gaps split into one cell for each column, as in `restart,,`.
 - A title with no colon doesn't close a table, so rows of the same width below it keep the table's
   names.
+
+Where a heading and a row have the same number of comma-separated cells, counting the empty ones,
+and no cell has two numbers, each number takes the name above its own cell. A number under an empty
+name is `unlabeled`. Its column is still its position among the line's numbers, so under
+`job,energy,temp`, the 301.0 in `2,,301.0` is `temp@2`.
 
 ## What's proved
 
@@ -91,5 +96,5 @@ For the differences that were found between two reports:
 - Grouping and ordering the failures, rounding up the limits that they need, and the rest of the output.
 
 So for whole files, matching oneself and swapping are tested, on generated reports. So is pasting
-the printed limits back in, and that a note changes nothing about a table's rows. Indexes and
-arithmetic that the compiler can't prove safe are checked at run time.
+the printed limits back in, and that neither a note nor an empty cell relabels a table's numbers.
+Indexes and arithmetic that the compiler can't prove safe are checked at run time.

@@ -29,7 +29,7 @@ pub fn Labeler.labels_of(
 
 fn Labeler.nearby_labels(edit self, take line: read Line) -> List<[u8]> {
   if @heading is some(heading) and is_row(line) and column_names(heading, line) is some(names) {
-    return by_column(names, line)
+    return by_column(heading, names, line)
   }
 
   if first_label(line) is some(label) {
@@ -60,21 +60,35 @@ fn own_labels(line: Line, first: [u8]) -> List<[u8]> {
   labels
 }
 
-// Each word and each number is a cell.
-pub fn cell_count(row: Line) -> Int {
+// Returns whether a row's cells are the stretches between its commas, including empty ones.
+// Otherwise, each word and each number is a cell.
+fn splits_at_commas(heading: Line, row: Line) -> Bool {
+  commas = comma_count(heading.text)
+  commas > 0
+    and comma_count(row.text) == commas
+    and every index in 1..row.number_count() { row.text_before(index).has(',') }
+}
+
+fn comma_count(text: [u8]) -> Int { text.count(byte => byte == ',') }
+
+pub fn cell_count(heading: Line, row: Line) -> Int {
+  if splits_at_commas(heading, row) { return comma_count(row.text) + 1 }
   var count = row.number_count()
   for index in 0..=row.number_count() { count += word_count(row.text_before(index)) }
   count
 }
 
 // Gives each of the row's numbers the name of its cell.
-pub fn by_column(names: [[u8]], row: Line) -> List<[u8]> {
+pub fn by_column(heading: Line, names: [[u8]], row: Line) -> List<[u8]> {
   from names
 
-  var labels = List<[u8]>(), words = 0
+  at_commas = splits_at_commas(heading, row)
+  var labels = List<[u8]>(), cell = 0
   for index in 0..row.number_count() {
-    words += word_count(row.text_before(index))
-    labels.push(names[words + index])
+    gap = row.text_before(index)
+    cell += if at_commas { comma_count(gap) } else { word_count(gap) }
+    labels.push(names[cell])
+    if not at_commas { cell += 1 }
   }
 
   labels
@@ -85,7 +99,11 @@ pub fn column_names(heading: Line, row: Line) -> List<[u8]>? {
   from heading
 
   if heading.number_count() > 0 { return none }
-  count = cell_count(row)
+  if splits_at_commas(heading, row) {
+    return heading.text.split(',').map(cell => label_in(cell) else unlabeled.bytes)
+  }
+
+  count = cell_count(heading, row)
 
   // Wide gaps are tried first, since a name such as "time (s)" has a space in it.
   for gap in ["  ", " "] {

@@ -33,6 +33,16 @@ test "a table may have columns of words" {
   expect all_labels("name,x,y\nann,1,2") == "x/y"
 }
 
+test "commas line up a row's cells with the heading's, including empty ones" {
+  expect all_labels(",x,y\n0,,2\n,1,") == "unlabeled/y/x"
+  expect all_labels("id,city,mass\n7,New York,2.5 kg\n8,,3") == "id/mass/id/mass"
+}
+
+test "commas don't decide if their counts differ, or a cell has two numbers" {
+  expect all_labels("a,b,c\n1,2,3,\n1,2 3,") == "a/b/c/a/b/c"
+  expect all_labels("a,b,c\n1,2") == "c/c"
+}
+
 test "a title isn't taken for the heading of a line with its own labels" {
   expect all_labels("Final results\nenergy 1.5") == "energy"
   expect all_labels("Results of the run\nx 1 y 2") == "x/y"

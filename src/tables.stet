@@ -19,7 +19,8 @@ pub fn Tables.heading_of(self, at: Int) -> Int? { @columns[try @covering[at]].he
 
 // Returns a label for each of a line's numbers, if a table covers it.
 pub fn Tables.labels_of(self, at: Int) -> List<[u8]>? {
-  labels.by_column(@columns[try @covering[at]].names, @report[at])
+  columns = @columns[try @covering[at]]
+  labels.by_column(@report[columns.heading], columns.names, @report[at])
 }
 
 type Finder {
@@ -70,5 +71,7 @@ fn Finder.name_columns(edit self, row: Line) -> Bool {
 
 fn Finder.find_open(self, row: Line) -> Int? {
   if labels.has_letter(row.text_before(0)) { return none }
-  @open + try @columns[@open..].find_where(known => known.names.size == labels.cell_count(row))
+  @open + try @columns[@open..].find_where(known => {
+    known.names.size == labels.cell_count(@report[known.heading], row)
+  })
 }
