@@ -55,6 +55,11 @@ test "a row with an exponent doesn't come between a heading and its table" {
   expect found("{top}\n3 4", "{top}\n3 5") == ["y@2 4 5"]
 }
 
+test "a row that ends in a colon is the last of its table" {
+  top = "x y\n1 2\nnote: too slow"
+  expect found("{top}\n1 2:\n1 2:", "{top}\n1 3:\n1 4:") == ["y@2 2 3", "note: too slow@2 2 4"]
+}
+
 table Note   | text: Str {
   warning    | "warning: step was halved"
   three_wide | "warning: step halved"

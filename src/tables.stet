@@ -10,8 +10,23 @@ pub type Tables { report: [Line], columns: List<Columns>, covering: List<Int?> }
 
 pub fn Tables.of(report: [Line]) -> Tables {
   var finder = Finder { report }, covering = List<Int?>()
-  for at in 0..report.size { covering.push(finder.read_line(at)) }
+  for at, line in report {
+    is_repeat = at > 0 and repeats(report[at - 1], line)
+    covering.push(if is_repeat { covering[at - 1] } else { finder.read_line(at) })
+  }
+
   Tables { report, columns: take finder.columns, covering }
+}
+
+// A line that only changes the numbers of the one above is in the same table, unless that one
+// closed it. Skipping such lines keeps a long block of rows quick.
+fn repeats(above: Line, line: Line) -> Bool {
+  line.number_count() > 0
+    and line.number_count() == above.number_count()
+    and not above.text.ends_with(":")
+    and every index in 0..=line.number_count() {
+      line.text_before(index).trim() == above.text_before(index).trim()
+    }
 }
 
 // Returns the position of the heading of the table that covers a line.
