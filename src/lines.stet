@@ -56,6 +56,11 @@ pub fn Line.wording(self) -> List<u8> {
 // Returns whether a number is written with no fraction and no exponent. A point at its end may be
 // a sentence's full stop.
 pub fn is_whole(number: [u8]) -> Bool {
+  claim if spells_whole_number(number) { result }
+  claim if any at in 1..number.size { number[at - 1] == '.' and number[at].is_digit() } {
+    not result
+  }
+
   unsigned = number[skip_sign(number, 0)..].trim_end_chars(".")
   end = if has_hex_prefix(unsigned) {
     unsigned.skip(2, hex_digits)
@@ -64,6 +69,19 @@ pub fn is_whole(number: [u8]) -> Bool {
   }
 
   end == unsigned.size
+}
+
+// Whether the text is decimal or hexadecimal digits, perhaps with a sign before them and a full
+// stop after them.
+pub spec fn spells_whole_number(text: [u8]) -> Bool {
+  start = if text is ['+' | '-', ..] { 1 } else { 0 }
+  end = if text is [.., '.'] { text.size - 1 } else { text.size }
+  is_hex = start + 2 < end and text[start] == '0' and text[start + 1] is 'x' | 'X'
+  if is_hex {
+    every at in start + 2..end { text[at] is '0'..='9' | 'a'..='f' | 'A'..='F' }
+  } else {
+    start < end and every at in start..end { text[at] is '0'..='9' }
+  }
 }
 
 fn find_numbers(text: [u8]) -> List<Span> {

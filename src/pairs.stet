@@ -53,7 +53,7 @@ pub proof fn loosening_fails_nothing(found: Difference, tight: Tolerance, loose:
 }
 
 pub proof fn identifiers_are_exact(a: Number, b: Number, tolerance: Tolerance) {
-  require every byte in a.text { '0' <= byte <= '9' }
+  require lines.spells_whole_number(a.text) or lines.spells_whole_number(b.text)
 
   claim difference(a, b, true).passes(tolerance) == (a.text == b.text)
 }

@@ -27,6 +27,18 @@ test "identifiers that share a double still differ" {
   expect differ("7", each("007", "7.0", "-7"), is_marked: true) == :other_identifier
 }
 
+test "an identifier may have a sign, hexadecimal digits or a full stop" {
+  (start, end) = each(("-9", ""), ("+9", ""), ("0xFa", ""), ("-0Xf", "."), ("9", "."))
+  (a, b) = ("{start}00000000000000000001{end}", "{start}00000000000000000002{end}")
+  expect differ(a, b) == :equal
+  expect differ(a, b, is_marked: true) == :other_identifier
+}
+
+test "one whole number is enough to make a marked pair an identifier" {
+  (a, b) = each(("7", "7.0"), ("7.0", "7"), ("7", "7"))
+  expect differ(a, b, is_marked: true).passes(Tolerance { abs: 1.0 }) == (a == b)
+}
+
 test "a mark leaves fractions to their tolerance" {
   expect differ("1.0", "1.1", is_marked: true).passes(Tolerance { abs: 0.1 })
 }
