@@ -1,4 +1,5 @@
 // Splits a report into lines, and each line into its wording and its numbers.
+part proofs/wording
 
 // Stands for a number in a line's wording. No line can contain this byte.
 const number_mark: u8 = '\n'
@@ -12,9 +13,19 @@ const name_bytes = ascii_set_where(c => c is 'a'..='z' | 'A'..='Z' | '0'..='9' |
 data Span { start: Size, end: Size }
 
 pub type Line { pub readonly line_number: Int, pub readonly text: [u8], spans: List<Span> }
+  // So every byte of the line is either in one number or in the text around them.
+  claim are_in_order(@spans, @text.size)
+
+spec fn are_in_order(spans: [Span], size: Int) -> Bool {
+  (every span in spans { span.start <= span.end <= size })
+    and every at in 1..spans.size { spans[at - 1].end <= spans[at].start }
+}
 
 // Returns the lines that aren't blank, without the spaces around them.
 pub fn split(report: [u8]) -> List<Line> {
+  claim result.map(line => line.text)
+    == report.line_list().map(line => line.trim()).filter(text => text.size > 0)
+
   var lines = List<Line>()
   for index, padded in report.lines() {
     text = padded.trim()
@@ -40,17 +51,46 @@ pub fn Line.text_before(self, index: Int) -> [u8] {
 // Returns the line with a mark in place of each number. Padding changes with a number's width and
 // sign, so spaces beside a number are dropped, and any other run of spaces counts as one.
 pub fn Line.wording(self) -> List<u8> {
+  claim result == wording_of_line(self)
+
   var wording = List<u8>()
-  for index in 0..=@spans.size {
+  for index in 0..@spans.size + 1 {
+    invariant wording == phrases_of(self)[..index].join([number_mark])
+
     if index > 0 { wording.push(number_mark) }
-    start = wording.size
-    for word in @text_before(index).words() {
-      if wording.size > start { wording.push(' ') }
-      wording.extend(word)
-    }
+    add_words(edit wording, @text_before(index))
   }
 
   wording
+}
+
+fn add_words(edit wording: List<u8>, text: [u8]) {
+  claim wording == old wording + text.word_list().join(" ")
+
+  start = wording.size
+  spec var done: [[u8]] = []
+  for word in text.words() {
+    invariant done + _rest.remaining() == text.word_list()
+    invariant wording == old wording + done.join(" ") and (wording.size > start) == (done.size > 0)
+
+    proof words_are_not_empty(text)
+    if wording.size > start { wording.push(' ') }
+    wording.extend(word)
+    spec done = done + [word]
+  }
+}
+
+// Whether two lines have as many numbers, and the same words before, between and after them.
+pub spec fn has_same_words(a: Line, b: Line) -> Bool {
+  a.number_count() == b.number_count() and every index in 0..=a.number_count() {
+    a.text_before(index).word_list() == b.text_before(index).word_list()
+  }
+}
+
+pub spec fn wording_of_line(line: Line) -> [u8] { phrases_of(line).join([number_mark]) }
+
+spec fn phrases_of(line: Line) -> [[u8]] {
+  range_list(0, line.number_count() + 1).map(index => line.text_before(index).word_list().join(" "))
 }
 
 // Returns whether a number is written with no fraction and no exponent. A point at its end may be
@@ -85,6 +125,8 @@ pub spec fn spells_whole_number(text: [u8]) -> Bool {
 }
 
 fn find_numbers(text: [u8]) -> List<Span> {
+  claim are_in_order(result, text.size)
+
   var spans = List<Span>(), at = 0
   while at < text.size {
     rest = text[at..]
