@@ -1,12 +1,10 @@
 // Finds everything that differs between two reports. It never sees a tolerance, so no tolerance can
 // change how lines are paired or numbers are grouped.
-import ./alignment { Signature }
 import ./doubles
-import ./labels { Labeler }
 import ./lines { Line }
+import ./pairing { Pairing }
 import ./pairs { Difference, Number }
 import ./rules { Group, Selector }
-import ./tables { Tables }
 
 // A number or a whole line, as one of the reports has it.
 pub data Excerpt { line_number: Int, text: [u8] }
@@ -25,103 +23,39 @@ pub data Comparison {
 pub fn Comparison.of(before: [Line], after: [Line], identifiers: [Selector]) -> Comparison {
   from before, after
 
-  (old_tables, new_tables) = (Tables.of(before), Tables.of(after))
-  paired = alignment.pair_up(
-    signatures(before, old_tables, identifiers),
-    signatures(after, new_tables, identifiers),
-  )
-
-  var labeler = Labeler.new(), groups = Map<Group, Size>(), changes = List<Change>()
-  for (i, j) in paired {
-    a = before[i]
-    b = after[j]
-    in_table = table_labels(old_tables, i, new_tables, j, paired)
-
-    // Only paired lines are labeled, so that a warning in one report can't become a heading. The
-    // two may be padded differently, so the choice between them mustn't depend on their order.
-    line_groups = groups_of(labeler.labels_of(if a.text < b.text { a } else { b }, in_table))
-    ids = line_groups.map(group => groups.get_or_insert(group, groups.size))
-    for (index, x, y) in respelled_numbers(a, b) {
-      difference = pairs.difference(x, y, is_marked(line_groups[index], identifiers))
-      if difference is :equal { continue }
-      changes.push(Change {
-        group: ids[index],
-        before: Excerpt { line_number: a.line_number, text: x.text },
-        after: Excerpt { line_number: b.line_number, text: y.text },
-        difference,
-      })
-    }
+  paired = Pairing.of(before, after, identifiers)
+  marks = paired.groups.map(group => rules.is_marked(group, identifiers))
+  var changes = List<Change>()
+  for pair in paired.pairs {
+    changes.append(changes_in(before[pair.before], after[pair.after], pair.group_ids, marks))
   }
 
   Comparison {
-    removed: unpaired(before, paired.map(pair => pair.0)),
-    added: unpaired(after, paired.map(pair => pair.1)),
+    removed: unpaired(before, paired.pairs.map(pair => pair.before)),
+    added: unpaired(after, paired.pairs.map(pair => pair.after)),
     changes,
-    groups: groups.keys(),
-    pair_count: paired.sum(pair => before[pair.0].number_count()),
+    groups: paired.groups,
+    pair_count: paired.pairs.sum(pair => pair.group_ids.size),
   }
 }
 
-// Returns the labels that an open table gives to a pair of lines. The reports can disagree, when
-// one has a line that closes a table or keeps it from opening. Then a heading counts only if it's
-// paired, and the nearer one wins.
-fn table_labels(
-  before: Tables,
-  i: Int,
-  after: Tables,
-  j: Int,
-  paired: [(Int, Int)],
-) -> List<[u8]>? {
-  from before, after
+// `marks` says, for each group, whether its whole numbers are identifiers.
+fn changes_in(a: Line, b: Line, group_ids: [Size], marks: [Bool]) -> List<Change> {
+  from a, b
 
-  (a, b) = (before.labels_of(i), after.labels_of(j))
-  if a == b { return a }
-  old_heading = find_pair(paired, pair => pair.0, before.heading_of(i))
-  new_heading = find_pair(paired, pair => pair.1, after.heading_of(j))
-  match (old_heading, new_heading) {
-    (none, none) => none
-    (some(x), some(y)) if x == y => if try a < try b { a } else { b }
-    (some(x), some(y)) if x < y => b
-    (some(_), _) => a
-    (none, some(_)) => b
-  }
-}
-
-// Returns the position of the pair that has the line at `index` on one side.
-fn find_pair(paired: [(Int, Int)], side: fn((Int, Int)) -> Int, index: Int?) -> Int? {
-  wanted = try index
-  at = paired.partition_point(pair => side(pair) < wanted)
-  if side(try paired.get(at)) == wanted { at } else { none }
-}
-
-fn groups_of(line_labels: [[u8]]) -> List<Group> {
-  List.filled_by(line_labels.size, at => Group {
-    label: labels.normalized(line_labels[at]),
-    column: at + 1,
-  })
-}
-
-fn is_marked(group: Group, identifiers: [Selector]) -> Bool {
-  identifiers.any(selector => selector.selects(group))
-}
-
-fn signatures(report: [Line], its_tables: Tables, identifiers: [Selector]) -> List<Signature> {
-  var labeler = Labeler.new(), found = List<Signature>()
-  for at, line in report {
-    var marked = List<u8>()
-    if not identifiers.is_empty() {
-      for index, group in groups_of(labeler.labels_of(line, its_tables.labels_of(at))) {
-        number = line.number(index)
-        if lines.is_whole(number) and is_marked(group, identifiers) {
-          marked += concat([number, " "])
-        }
-      }
-    }
-
-    found.push(Signature { wording: line.wording(), identifiers: marked })
+  var changes = List<Change>()
+  for (index, x, y) in respelled_numbers(a, b) {
+    difference = pairs.difference(x, y, marks[group_ids[index]])
+    if difference is :equal { continue }
+    changes.push(Change {
+      group: group_ids[index],
+      before: Excerpt { line_number: a.line_number, text: x.text },
+      after: Excerpt { line_number: b.line_number, text: y.text },
+      difference,
+    })
   }
 
-  found
+  changes
 }
 
 // Reads the numbers that two lines with the same wording print differently, with each pair's index.

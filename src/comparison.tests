@@ -1,3 +1,5 @@
+import ./labels { Labeler }
+
 // Describes each unpaired line and each change.
 fn found(before: Str, after: Str, identifiers: [Str] = []) -> List<Text> {
   (old_lines, new_lines) = (lines.split(before), lines.split(after))

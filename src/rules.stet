@@ -40,6 +40,10 @@ pub fn Selector.selects(self, group: Group) -> Bool {
   if @pattern is some(pattern) { glob.matches_wildcard(pattern, group.label) } else { true }
 }
 
+pub fn is_marked(group: Group, identifiers: [Selector]) -> Bool {
+  identifiers.any(selector => selector.selects(group))
+}
+
 // A label counts for more than a column.
 fn Selector.specificity(self) -> (Bool, Bool) { (@pattern is not none, @column is not none) }
 
