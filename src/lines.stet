@@ -16,6 +16,9 @@ pub type Line { pub readonly line_number: Int, pub readonly text: [u8], spans: L
   // So every byte of the line is either in one number or in the text around them.
   claim are_in_order(@spans, @text.size)
 
+Span is Ordered
+pub Line is Ordered
+
 spec fn are_in_order(spans: [Span], size: Int) -> Bool {
   (every span in spans { span.start <= span.end <= size })
     and every at in 1..spans.size { spans[at - 1].end <= spans[at].start }
@@ -38,11 +41,17 @@ pub fn split(report: [u8]) -> List<Line> {
 
 pub fn Line.number_count(self) -> Size { @spans.size }
 
-pub fn Line.number(self, index: Int) -> [u8] { @text[@spans[index].start..@spans[index].end] }
+pub fn Line.number(self, index: Int) -> [u8] {
+  require 0 <= index < @number_count()
+
+  @text[@spans[index].start..@spans[index].end]
+}
 
 // Returns the text between a number and the one before it. With `number_count()` as the index,
 // that's the text after the last number.
 pub fn Line.text_before(self, index: Int) -> [u8] {
+  require 0 <= index <= @number_count()
+
   start = if index == 0 { 0 } else { @spans[index - 1].end }
   end = if index == @spans.size { @text.size } else { @spans[index].start }
   @text[start..end]

@@ -12,6 +12,69 @@ pub data Pair { before: Int, after: Int, group_ids: List<Size> }
 pub data Pairing { pairs: List<Pair>, groups: List<Group> }
 
 pub fn Pairing.of(before: [Line], after: [Line], identifiers: [Selector]) -> Pairing {
+  claim result.fits(before, after)
+
+  // With the reports in a fixed order, no rule for labels can favor one of them.
+  if after < before {
+    pair_and_group(after, before, identifiers).swapped()
+  } else {
+    pair_and_group(before, after, identifiers)
+  }
+}
+
+// Whether only lines with the same words are paired, each once and in order, and each of their
+// numbers has a group for its column. If all the lines have the same words, they're all paired.
+pub spec fn Pairing.fits(self, before: [Line], after: [Line]) -> Bool {
+  (every pair in @pairs { pair.fits(before, after, @groups) })
+    and (every at in 1..@pairs.size {
+      @pairs[at - 1].before < @pairs[at].before and @pairs[at - 1].after < @pairs[at].after
+    })
+    and (if has_same_lines(before, after) { @is_line_for_line(before.size) })
+}
+
+pub spec fn Pair.fits(self, before: [Line], after: [Line], groups: [Group]) -> Bool {
+  0 <= @before < before.size
+    and 0 <= @after < after.size
+    and lines.has_same_words(before[@before], after[@after])
+    and @group_ids.size == before[@before].number_count()
+    and every index, id in @group_ids { id < groups.size and groups[id].column == index + 1 }
+}
+
+pub spec fn Pairing.is_line_for_line(self, size: Int) -> Bool {
+  @pairs.size == size and every at, pair in @pairs { pair.before == at and pair.after == at }
+}
+
+// Whether the reports differ only in their numbers and their padding.
+pub spec fn has_same_lines(before: [Line], after: [Line]) -> Bool {
+  before.size == after.size and every at, line in before { lines.has_same_words(line, after[at]) }
+}
+
+pub proof fn swapping_keeps_the_groups(before: [Line], after: [Line], identifiers: [Selector]) {
+  require has_same_lines(before, after)
+
+  claim if Pairing.of(before, after, identifiers) returns forward
+      and Pairing.of(after, before, identifiers) returns backward {
+    forward == backward
+  }
+
+  prove not (before < after and after < before)
+  prove before < after or after < before or before == after
+  prove has_same_lines(after, before)
+}
+
+fn Pairing.swapped(take self) -> Pairing {
+  claim result.groups == @groups
+    and result.pairs == @pairs.map(pair => Pair { ..pair, before: pair.after, after: pair.before })
+  claim if every pair in @pairs { pair.before == pair.after } { result == self }
+
+  var pairing = self
+  for edit pair in pairing.pairs { swap(edit pair.before, edit pair.after) }
+  pairing
+}
+
+fn pair_and_group(before: [Line], after: [Line], identifiers: [Selector]) -> Pairing {
+  claim result.fits(before, after)
+
   (old_tables, new_tables) = (Tables.of(before), Tables.of(after))
   paired = alignment.pair_up(
     signatures(before, old_tables, identifiers),
@@ -19,18 +82,54 @@ pub fn Pairing.of(before: [Line], after: [Line], identifiers: [Selector]) -> Pai
   )
 
   var labeler = Labeler.new(), groups = Map<Group, Size>(), pairs = List<Pair>()
-  for (i, j) in paired {
+  for at, (i, j) in paired {
+    invariant is_numbered(groups)
+    invariant pairs.size == at and every k, pair in pairs {
+      (pair.before, pair.after) == paired[k] and pair.fits(before, after, groups.keys())
+    }
+
+    proof lines.wording_is_the_words(before[i], after[j])
     in_table = table_labels(old_tables, i, new_tables, j, paired)
 
     // Only paired lines are labeled, so that a warning in one report can't become a heading. The
-    // two may be padded differently, so the choice between them mustn't depend on their order.
+    // two may be padded differently, and only their own text decides which one is read.
     line = if before[i].text < after[j].text { before[i] } else { after[j] }
     line_groups = groups_of(line, labeler.labels_of(line, in_table))
-    group_ids = line_groups.map(group => groups.get_or_insert(group, groups.size))
+    group_ids = ids_of(line_groups, edit groups)
     pairs.push(Pair { before: i, after: j, group_ids })
   }
 
+  prove every at in 0..min(before.size, after.size) {
+    (lines.wording_of_line(before[at]) == lines.wording_of_line(after[at]))
+      == lines.has_same_words(before[at], after[at])
+  } by {
+    lines.wording_is_the_words(before[at], after[at])
+  }
+
   Pairing { pairs, groups: groups.keys() }
+}
+
+// Returns each group's position in `known`, which gains the ones that are new.
+fn ids_of(groups: [Group], edit known: Map<Group, Size>) -> List<Size> {
+  proved require is_numbered(known)
+  claim is_numbered(known) and (old known).keys().is_prefix_of(known.keys())
+  claim result.size == groups.size
+    and every at, id in result { id < known.size and known.keys()[id] == groups[at] }
+
+  var ids = List<Size>()
+  for done, group in groups {
+    invariant is_numbered(known) and (old known).keys().is_prefix_of(known.keys())
+    invariant ids.size == done
+      and every at, id in ids { id < known.size and known.keys()[id] == groups[at] }
+
+    ids.push(known.get_or_insert(group, known.size))
+  }
+
+  ids
+}
+
+spec fn is_numbered(known: Map<Group, Size>) -> Bool {
+  every at, entry in known.entry_list() { entry.value == at }
 }
 
 // Returns the labels that an open table gives to a pair of lines. The reports can disagree, when
@@ -66,6 +165,8 @@ fn find_pair(paired: [(Int, Int)], side: fn((Int, Int)) -> Int, index: Int?) -> 
 }
 
 fn groups_of(line: Line, line_labels: [[u8]]) -> List<Group> {
+  claim result.size == line.number_count() and every at, group in result { group.column == at + 1 }
+
   List.filled_by(line.number_count(), at => Group {
     label: labels.normalized(line_labels[at]),
     column: at + 1,
@@ -73,6 +174,9 @@ fn groups_of(line: Line, line_labels: [[u8]]) -> List<Group> {
 }
 
 fn signatures(report: [Line], its_tables: Tables, identifiers: [Selector]) -> List<Signature> {
+  claim result.size == report.size
+    and every at, line in report { result[at].wording == lines.wording_of_line(line) }
+
   var labeler = Labeler.new(), found = List<Signature>()
   for at, line in report {
     var marked = List<u8>()
