@@ -1,8 +1,8 @@
 // Finds everything that differs between two reports. It never sees a tolerance, so no tolerance can
 // change how lines are paired or numbers are grouped.
-import ./doubles
+import ./doubles { Double, Readings }
 import ./lines { Line }
-import ./pairing { Pairing }
+import ./pairing { Pair, Pairing }
 import ./pairs { Difference, Number }
 import ./rules { Group, Selector }
 
@@ -23,32 +23,141 @@ pub data Comparison {
 pub fn Comparison.of(before: [Line], after: [Line], identifiers: [Selector]) -> Comparison {
   from before, after
 
-  paired = Pairing.of(before, after, identifiers)
-  marks = paired.groups.map(group => rules.is_marked(group, identifiers))
-  var changes = List<Change>()
-  for pair in paired.pairs {
-    changes.append(changes_in(before[pair.before], after[pair.after], pair.group_ids, marks))
+  // A changed word or a missing line always leaves a line unpaired, and nothing else does.
+  claim (result.removed.size == 0 and result.added.size == 0)
+    == pairing.has_same_lines(before, after)
+
+  // No pair of numbers is skipped, and each is judged with its own group's identifier mark.
+  claim if Pairing.of(before, after, identifiers) returns paired {
+    result.groups == paired.groups and every readings: Readings {
+      if doubles.agrees_with(readings) {
+        identical(result.changes, paired.pairs.flat_map(pair => {
+          expected_changes(before, after, pair, paired.groups, identifiers, readings)
+        }))
+      }
+    }
   }
 
+  paired = Pairing.of(before, after, identifiers)
+  var changes = List<Change>()
+  for at, pair in paired.pairs {
+    invariant every readings: Readings {
+      if doubles.agrees_with(readings) {
+        identical(changes, paired.pairs[..at].flat_map(done => {
+          expected_changes(before, after, done, paired.groups, identifiers, readings)
+        }))
+      }
+    }
+
+    changes.append(changes_in(before, after, pair, paired.groups, identifiers))
+  }
+
+  removed = unpaired(before, paired.pairs.map(pair => pair.before))
+  added = unpaired(after, paired.pairs.map(pair => pair.after))
+  proof pairing.full_pairing_is_line_for_line(paired, before, after)
   Comparison {
-    removed: unpaired(before, paired.pairs.map(pair => pair.before)),
-    added: unpaired(after, paired.pairs.map(pair => pair.after)),
+    removed,
+    added,
     changes,
     groups: paired.groups,
     pair_count: paired.pairs.sum(pair => pair.group_ids.size),
   }
 }
 
-// `marks` says, for each group, whether its whole numbers are identifiers.
-fn changes_in(a: Line, b: Line, group_ids: [Size], marks: [Bool]) -> List<Change> {
-  from a, b
+// A change for each of a pair of lines' numbers that aren't equal.
+pub spec fn expected_changes(
+  before: [Line],
+  after: [Line],
+  pair: Pair,
+  groups: [Group],
+  identifiers: [Selector],
+  readings: Readings,
+) -> [Change] {
+  require pair.fits(before, after, groups)
 
+  range_list(0, pair.group_ids.size).filter_map(index => {
+    expected_change(
+      before[pair.before],
+      after[pair.after],
+      index,
+      pair.group_ids[index],
+      rules.is_marked(groups[pair.group_ids[index]], identifiers),
+      readings,
+    )
+  })
+}
+
+pub spec fn expected_change(
+  a: Line,
+  b: Line,
+  index: Int,
+  group: Size,
+  is_marked: Bool,
+  readings: Readings,
+) -> Change? {
+  require 0 <= index < a.number_count(), index < b.number_count()
+
+  difference = difference_of(a.number(index), b.number(index), is_marked, readings)
+  if difference is :equal { return none }
+  Change {
+    group,
+    before: Excerpt { line_number: a.line_number, text: a.number(index) },
+    after: Excerpt { line_number: b.line_number, text: b.number(index) },
+    difference,
+  }
+}
+
+pub spec fn difference_of(x: [u8], y: [u8], is_marked: Bool, readings: Readings) -> Difference {
+  require x.size <= 1 << 48, y.size <= 1 << 48
+
+  pairs.difference(
+    Number { text: x, double: readings.double_of(x) },
+    Number { text: y, double: readings.double_of(y) },
+    is_marked,
+  )
+}
+
+fn changes_in(
+  before: [Line],
+  after: [Line],
+  pair: Pair,
+  groups: [Group],
+  identifiers: [Selector],
+) -> List<Change> {
+  from before, after
+  proved require pair.fits(before, after, groups)
+
+  claim every readings: Readings {
+    if doubles.agrees_with(readings) {
+      identical(result, expected_changes(before, after, pair, groups, identifiers, readings))
+    }
+  }
+
+  a = before[pair.before]
+  b = after[pair.after]
   var changes = List<Change>()
-  for (index, x, y) in respelled_numbers(a, b) {
-    difference = pairs.difference(x, y, marks[group_ids[index]])
+  for index, doubles_read in read_respelled(a, b) {
+    invariant every readings: Readings {
+      if doubles.agrees_with(readings) {
+        identical(changes, range_list(0, index).filter_map(done => {
+          expected_change(
+            a,
+            b,
+            done,
+            pair.group_ids[done],
+            rules.is_marked(groups[pair.group_ids[done]], identifiers),
+            readings,
+          )
+        }))
+      }
+    }
+
+    (x, y) = doubles_read else continue
+    group = pair.group_ids[index]
+    difference = pairs.difference(x, y, rules.is_marked(groups[group], identifiers))
     if difference is :equal { continue }
     changes.push(Change {
-      group: group_ids[index],
+      group,
       before: Excerpt { line_number: a.line_number, text: x.text },
       after: Excerpt { line_number: b.line_number, text: y.text },
       difference,
@@ -58,27 +167,72 @@ fn changes_in(a: Line, b: Line, group_ids: [Size], marks: [Bool]) -> List<Change
   changes
 }
 
-// Reads the numbers that two lines with the same wording print differently, with each pair's index.
-fn respelled_numbers(a: Line, b: Line) -> List<(Int, Number, Number)> {
-  var indexes = List<Int>(), texts = List<[u8]>()
-  for index in 0..a.number_count() {
-    if a.number(index) == b.number(index) { continue }
-    indexes.push(index)
-    texts.extend([a.number(index), b.number(index)])
+// Reads each pair of numbers in two lines, or gives none for a pair that's printed the same.
+fn read_respelled(a: Line, b: Line) -> List<(Number, Number)?> {
+  proved require a.number_count() == b.number_count()
+
+  claim result.size == a.number_count() and every index, found in result {
+    match found {
+      none => a.number(index) == b.number(index)
+      some((x, y)) => x.text == a.number(index) and y.text == b.number(index)
+    }
   }
 
-  if texts.is_empty() { return [] }
-  values = doubles.read_all(texts)
-  numbers = List.filled_by(texts.size, at => Number { text: texts[at], double: values[at] })
-  List.filled_by(indexes.size, at => (indexes[at], numbers[2 * at], numbers[2 * at + 1]))
+  claim every readings: Readings {
+    if doubles.agrees_with(readings) {
+      every found in result {
+        if found is some((x, y)) {
+          identical(x.double, readings.double_of(x.text))
+            and identical(y.double, readings.double_of(y.text))
+        }
+      }
+    }
+  }
+
+  var starts = List<Int?>(), texts = List<[u8]>()
+  for index in 0..a.number_count() {
+    invariant starts.size == index and every done, start in starts {
+      match start {
+        none => a.number(done) == b.number(done)
+        some(at) => 0 <= at < texts.size - 1
+          and texts[at] == a.number(done)
+          and texts[at + 1] == b.number(done)
+      }
+    }
+
+    if a.number(index) == b.number(index) {
+      starts.push(none)
+    } else {
+      starts.push(texts.size)
+      texts.extend([a.number(index), b.number(index)])
+    }
+  }
+
+  values = if texts.is_empty() { List<Double>() } else { doubles.read_all(texts) }
+  starts.map(start => start.map(at => {
+    (
+      Number { text: texts[at], double: values[at] },
+      Number { text: texts[at + 1], double: values[at + 1] },
+    )
+  }))
 }
 
 fn unpaired(report: [Line], paired_indexes: [Int]) -> List<Excerpt> {
   from report
 
+  claim (result.size == 0) == every index in 0..report.size { paired_indexes.has(index) }
+
   var is_paired = List.filled(report.size, false), left = List<Excerpt>()
-  for index in paired_indexes { is_paired[index] = true }
+  for at, index in paired_indexes {
+    invariant is_paired.size == report.size
+      and every i, flag in is_paired { flag == paired_indexes[..at].has(i) }
+
+    is_paired[index] = true
+  }
+
   for index, line in report {
+    invariant (left.size == 0) == every done in 0..index { is_paired[done] }
+
     if not is_paired[index] {
       left.push(Excerpt { line_number: line.line_number, text: line.text })
     }

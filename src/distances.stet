@@ -11,7 +11,10 @@ pub data Distance {
 }
 
 // A decimal number as it's printed, which is `digits` times 10 to the power `place`.
-data Printed { digits: i128?, place: i32 }
+data Printed { digits: Units?, place: i32 }
+
+// The lowest i128 is left out, since its magnitude doesn't fit.
+type Units = i128 where it > i128.min_value()
 
 const smallest_double = 5e-324
 
@@ -49,7 +52,7 @@ fn exact_gap(low: Printed, high: Printed, place: i32) -> (Int, i128)? {
   (gap, max(low_units.abs(), high_units.abs()))
 }
 
-fn Printed.in_units_of(self, place: i32) -> i128? {
+fn Printed.in_units_of(self, place: i32) -> Units? {
   var units = try @digits
   if units == 0 { return 0 }
   for _ in Int(place)..Int(@place) { units = try units.checked_mul(10) }
@@ -66,7 +69,7 @@ fn printed(text: [u8]) -> Printed? {
 }
 
 // Returns none if there are too many digits to fit.
-fn digits_of(mantissa: [u8]) -> i128? {
+fn digits_of(mantissa: [u8]) -> Units? {
   var total: i128 = 0
   for byte in mantissa {
     if byte.is_digit() {

@@ -33,3 +33,16 @@ pub fn read_all(numbers: [[u8]]) -> List<Double> {
 
   Doubles.read_spaced(text)
 }
+
+// A double for every text. Claims hold for any such table that the C code agrees with, so all that
+// they assume of it is that it always reads a text the same way.
+pub data Readings { listed: Map<List<u8>, Double>, unlisted: Double }
+
+pub spec fn Readings.double_of(self, text: [u8]) -> Double { @listed.get(text) else @unlisted }
+
+// Whether each number that has been read so far came back as the table says.
+pub spec fn agrees_with(readings: Readings) -> Bool {
+  every read_all(numbers) returned values {
+    identical(values, numbers.map(number => readings.double_of(number)))
+  }
+}

@@ -1,5 +1,7 @@
 // Pairs the lines of two reports, and puts each pair of numbers in a group. It never calls C, so
 // claims can compare one call with another.
+part proofs/unpaired
+
 import ./alignment { Signature }
 import ./labels { Labeler }
 import ./lines { Line }

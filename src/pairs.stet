@@ -14,6 +14,9 @@ pub type Difference =
 
 // `is_marked` says whether a whole number in this place is an identifier.
 pub fn difference(a: Number, b: Number, is_marked: Bool) -> Difference {
+  claim never panics
+  claim terminates
+
   if a.text == b.text { return :equal }
   if is_marked and (lines.is_whole(a.text) or lines.is_whole(b.text)) { return :other_identifier }
 
