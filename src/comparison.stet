@@ -75,36 +75,36 @@ pub spec fn expected_changes(
 ) -> [Change] {
   require pair.fits(before, after, groups)
 
-  range_list(0, pair.group_ids.size).filter_map(index => {
-    expected_change(
-      before[pair.before],
-      after[pair.after],
-      index,
-      pair.group_ids[index],
-      rules.is_marked(groups[pair.group_ids[index]], identifiers),
-      readings,
-    )
-  })
+  first_changes(before, after, pair, pair.group_ids.size, groups, identifiers, readings)
 }
 
-pub spec fn expected_change(
-  a: Line,
-  b: Line,
-  index: Int,
-  group: Size,
-  is_marked: Bool,
+// The same, for the first `count` numbers.
+pub spec fn first_changes(
+  before: [Line],
+  after: [Line],
+  pair: Pair,
+  count: Int,
+  groups: [Group],
+  identifiers: [Selector],
   readings: Readings,
-) -> Change? {
-  require 0 <= index < a.number_count(), index < b.number_count()
+) -> [Change] {
+  require pair.fits(before, after, groups), 0 <= count <= pair.group_ids.size
+  decreases count
 
-  difference = difference_of(a.number(index), b.number(index), is_marked, readings)
-  if difference is :equal { return none }
-  Change {
-    group,
-    before: Excerpt { line_number: a.line_number, text: a.number(index) },
-    after: Excerpt { line_number: b.line_number, text: b.number(index) },
-    difference,
-  }
+  if count == 0 { return [] }
+  earlier = first_changes(before, after, pair, count - 1, groups, identifiers, readings)
+  (a, b, group) = (before[pair.before], after[pair.after], pair.group_ids[count - 1])
+  (x, y) = (a.number(count - 1), b.number(count - 1))
+  difference = difference_of(x, y, rules.is_marked(groups[group], identifiers), readings)
+  if difference is :equal { return earlier }
+  earlier + [
+    Change {
+      group,
+      before: Excerpt { line_number: a.line_number, text: x },
+      after: Excerpt { line_number: b.line_number, text: y },
+      difference,
+    },
+  ]
 }
 
 pub spec fn difference_of(x: [u8], y: [u8], is_marked: Bool, readings: Readings) -> Difference {
@@ -136,23 +136,14 @@ fn changes_in(
   a = before[pair.before]
   b = after[pair.after]
   var changes = List<Change>()
-  for index, doubles_read in read_respelled(a, b) {
+  for index, respelled in read_respelled(a, b) {
     invariant every readings: Readings {
       if doubles.agrees_with(readings) {
-        identical(changes, range_list(0, index).filter_map(done => {
-          expected_change(
-            a,
-            b,
-            done,
-            pair.group_ids[done],
-            rules.is_marked(groups[pair.group_ids[done]], identifiers),
-            readings,
-          )
-        }))
+        identical(changes, first_changes(before, after, pair, index, groups, identifiers, readings))
       }
     }
 
-    (x, y) = doubles_read else continue
+    (x, y) = respelled else continue
     group = pair.group_ids[index]
     difference = pairs.difference(x, y, rules.is_marked(groups[group], identifiers))
     if difference is :equal { continue }

@@ -5,8 +5,11 @@ import cli
 import io
 import system
 import ./comparison { Comparison }
+import ./doubles { Readings }
 import ./lines
 import ./output
+import ./pairing { Pairing }
+import ./reports
 import ./rules { Group, Rule, Selector }
 import ./tolerances
 import ./verdicts
@@ -62,10 +65,53 @@ fn warn_if_unused(option: Str, selector: Selector, groups: [Group]) {
 
 // Returns whether the reports match.
 fn run(options: Options) -> Bool {
+  // The verdict is about the files and the options that were named.
+  claim if succeeds {
+    any compare(before, after, identifiers, given, _) returned is_match {
+      result == is_match
+        and was_read(options.before.path(), before)
+        and was_read(options.after.path(), after)
+        and identifiers.size == options.identifiers.size
+        and (every at, text in options.identifiers {
+          if Selector.parse(text) returns parsed { parsed == identifiers[at] }
+        })
+        and given.size == options.tolerances.size
+        and every at, text in options.tolerances {
+          if Rule.parse(text) returns parsed { identical(parsed, given[at]) }
+        }
+    }
+  }
+
   given = options.tolerances.map(text => parse_rule(text))
   identifiers = options.identifiers.map(text => parse_identifier(text))
   before = read_report(options.before.path())
   after = read_report(options.after.path())
+  compare(before, after, identifiers, given, options)
+}
+
+spec fn was_read(path: Path, report: [u8]) -> Bool {
+  any io.read(from, _) returned contents { from == path and contents == report }
+}
+
+// Prints the differences, and returns whether the reports match.
+fn compare(
+  before: [u8],
+  after: [u8],
+  identifiers: [Selector],
+  given: [Rule],
+  options: Options,
+) -> Bool {
+  claim if succeeds
+      and lines.split(before) returns old_lines
+      and lines.split(after) returns new_lines
+      and Pairing.of(old_lines, new_lines, identifiers) returns paired {
+    every readings: Readings {
+      if doubles.agrees_with(readings) {
+        result == reports.matches(old_lines, new_lines, paired, identifiers, given, readings)
+      }
+    }
+  }
+
   before_lines = lines.split(before)
   after_lines = lines.split(after)
   compared = Comparison.of(before_lines, after_lines, identifiers)
@@ -78,6 +124,18 @@ fn run(options: Options) -> Bool {
   }
 
   verdict = verdicts.judge(compared, given)
+  spec paired = Pairing.of(before_lines, after_lines, identifiers)
+  prove every readings: Readings {
+    if doubles.agrees_with(readings) {
+      verdict.is_match
+        == reports.matches(before_lines, after_lines, paired, identifiers, given, readings)
+    }
+  } by {
+    reports.the_changes_decide(
+      compared, before_lines, after_lines, paired, identifiers, given, readings,
+    )
+  }
+
   io.write_stdout(output.describe(compared, given, verdict, options.top)) catch e {
     // A reader such as `head` has seen all that it wants.
     if e.reason is not :closed { fail Trouble { message: "the output is incomplete: {e}" } }
@@ -87,6 +145,10 @@ fn run(options: Options) -> Bool {
 }
 
 fn main() -> u8 {
+  claim if run returned true { result == 0 }
+  claim (result == 1) == (run returned false)
+  claim if run failed _ { result == 2 }
+
   options = cli.read<Options>("numcmp") catch e { return cli.report(e) }
   is_match = run(options) catch trouble {
     return io.report(2, "numcmp: {system.unquoted_line(trouble.message)}")

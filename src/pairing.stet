@@ -46,6 +46,14 @@ pub spec fn Pairing.is_line_for_line(self, size: Int) -> Bool {
   @pairs.size == size and every at, pair in @pairs { pair.before == at and pair.after == at }
 }
 
+// The group of a number, by its pair of lines and its position on them.
+pub spec fn Pairing.group_at(self, at: Int, index: Int) -> Group {
+  require 0 <= at < @pairs.size, 0 <= index < @pairs[at].group_ids.size
+  require @pairs[at].group_ids[index] < @groups.size
+
+  @groups[@pairs[at].group_ids[index]]
+}
+
 // Whether the reports differ only in their numbers and their padding.
 pub spec fn has_same_lines(before: [Line], after: [Line]) -> Bool {
   before.size == after.size and every at, line in before { lines.has_same_words(line, after[at]) }

@@ -36,12 +36,42 @@ pub fn Rule.parse(text: Str) -> Rule {
 }
 
 pub fn Selector.selects(self, group: Group) -> Bool {
+  claim if @has_no_wildcard() { result == @names(group) }
+
+  proof if @pattern is some(pattern) { plain_pattern_matches_itself(pattern, group.label) }
   if @column is some(column) and column != group.column { return false }
   if @pattern is some(pattern) { glob.matches_wildcard(pattern, group.label) } else { true }
 }
 
 pub fn is_marked(group: Group, identifiers: [Selector]) -> Bool {
+  claim result == any selector in identifiers { selector.selects(group) }
+  claim if is_named(group, identifiers) { result }
+
   identifiers.any(selector => selector.selects(group))
+}
+
+// Whether a selector with no wildcard gives the group's label, its column or both.
+pub spec fn is_named(group: Group, selectors: [Selector]) -> Bool {
+  any selector in selectors { selector.has_no_wildcard() and selector.names(group) }
+}
+
+spec fn Selector.names(self, group: Group) -> Bool {
+  (@column is none or @column == group.column)
+    and (if @pattern is some(label) { label == group.label })
+}
+
+spec fn Selector.has_no_wildcard(self) -> Bool {
+  if @pattern is some(pattern) { is_plain(pattern) }
+}
+
+spec fn is_plain(pattern: [u8]) -> Bool {
+  every byte in pattern { byte is not '*' | '?' | '\\' }
+}
+
+proof fn plain_pattern_matches_itself(pattern: [u8], label: [u8]) {
+  claim if is_plain(pattern) { glob.matches_bytewise(pattern, label) == (pattern == label) }
+
+  if pattern.size > 0 and label.size > 0 { plain_pattern_matches_itself(pattern[1..], label[1..]) }
 }
 
 // A label counts for more than a column.
@@ -49,14 +79,42 @@ fn Selector.specificity(self) -> (Bool, Bool) { (@pattern is not none, @column i
 
 // Returns the position of the most specific selector for the group. Among equals, the last wins.
 fn find_winner(selectors: [Selector], group: Group) -> Int? {
+  claim match result {
+    none => every selector in selectors { not selector.selects(group) }
+    some(winner) => wins(selectors, winner, group)
+  }
+
   var winner: Int? = none
   for at, selector in selectors {
+    invariant match winner {
+      none => every earlier in selectors[..at] { not earlier.selects(group) }
+      some(best) => wins(selectors[..at], best, group)
+    }
+
     if not selector.selects(group) { continue }
     if winner is some(best) and selector.specificity() < selectors[best].specificity() { continue }
     winner = at
   }
 
   winner
+}
+
+spec fn wins(selectors: [Selector], winner: Int, group: Group) -> Bool {
+  0 <= winner < selectors.size
+    and selectors[winner].selects(group)
+    and every at, other in selectors {
+      if other.selects(group) { (rank_of(other), at) <= (rank_of(selectors[winner]), winner) }
+    }
+}
+
+// From the top: a label and a column, a label, a column, and neither.
+spec fn rank_of(selector: Selector) -> Int {
+  match (selector.pattern, selector.column) {
+    (some(_), some(_)) => 3
+    (some(_), none) => 2
+    (none, some(_)) => 1
+    (none, none) => 0
+  }
 }
 
 // With no rule, numbers have to be equal.

@@ -15,6 +15,7 @@ pub fn judge(compared: Comparison, given: [Rule]) -> Verdict {
   from compared
 
   claim result.is_match == should_match(compared, given)
+  claim every group in compared.groups { rules.tolerance_for(given, group) returns _ }
 
   limits = compared.groups.map(group => rules.tolerance_for(given, group))
   var failures =
@@ -24,7 +25,7 @@ pub fn judge(compared: Comparison, given: [Rule]) -> Verdict {
   Verdict { is_match, failures }
 }
 
-spec fn should_match(compared: Comparison, given: [Rule]) -> Bool {
+pub spec fn should_match(compared: Comparison, given: [Rule]) -> Bool {
   compared.removed.size == 0 and compared.added.size == 0 and every change in compared.changes {
     compared.groups.get(change.group) is some(group)
       and change.difference.passes(rules.tolerance_for(given, group))

@@ -1,0 +1,135 @@
+// Ties the changes that a comparison lists, and that a verdict goes by, to the reports' numbers.
+part of reports
+
+pub proof fn the_changes_decide(
+  compared: Comparison,
+  before: [Line],
+  after: [Line],
+  paired: Pairing,
+  identifiers: [Selector],
+  given: [Rule],
+  readings: Readings,
+) {
+  require paired.fits(before, after), compared.groups == paired.groups
+  require every group in paired.groups { rules.tolerance_for(given, group) returns _ }
+  require (compared.removed.size == 0 and compared.added.size == 0)
+    == pairing.has_same_lines(before, after)
+  require identical(compared.changes, paired.pairs.flat_map(pair => {
+    comparison.expected_changes(before, after, pair, paired.groups, identifiers, readings)
+  }))
+
+  claim verdicts.should_match(compared, given)
+    == matches(before, after, paired, identifiers, given, readings)
+
+  lines_decide(before, after, paired.pairs, paired.groups, identifiers, given, readings)
+  prove verdicts.should_match(compared, given)
+    == (pairing.has_same_lines(before, after) and all_pass(compared.changes, paired.groups, given))
+}
+
+proof fn lines_decide(
+  before: [Line],
+  after: [Line],
+  pairs: [Pair],
+  groups: [Group],
+  identifiers: [Selector],
+  given: [Rule],
+  readings: Readings,
+) {
+  require every pair in pairs { pair.fits(before, after, groups) }
+  require every group in groups { rules.tolerance_for(given, group) returns _ }
+
+  spec changes = pairs.flat_map(
+    pair => comparison.expected_changes(before, after, pair, groups, identifiers, readings)
+  )
+  claim all_pass(changes, groups, given) == every pair in pairs {
+    numbers_pass(before, after, pair, pair.group_ids.size, groups, identifiers, given, readings)
+  }
+
+  if pairs.last() is some(last) {
+    rest = pairs[..pairs.size - 1]
+    lines_decide(before, after, rest, groups, identifiers, given, readings)
+    numbers_decide(before, after, last, last.group_ids.size, groups, identifiers, given, readings)
+    earlier = rest.flat_map(
+      pair => comparison.expected_changes(before, after, pair, groups, identifiers, readings)
+    )
+    latest = comparison.expected_changes(before, after, last, groups, identifiers, readings)
+    prove identical(changes, earlier + latest)
+    both_pass(earlier, latest, groups, given)
+  }
+}
+
+proof fn numbers_decide(
+  before: [Line],
+  after: [Line],
+  pair: Pair,
+  count: Int,
+  groups: [Group],
+  identifiers: [Selector],
+  given: [Rule],
+  readings: Readings,
+) {
+  require pair.fits(before, after, groups), 0 <= count <= pair.group_ids.size
+  require every group in groups { rules.tolerance_for(given, group) returns _ }
+
+  claim all_pass(
+    comparison.first_changes(before, after, pair, count, groups, identifiers, readings),
+    groups,
+    given,
+  ) == numbers_pass(before, after, pair, count, groups, identifiers, given, readings)
+
+  if count > 0 {
+    numbers_decide(before, after, pair, count - 1, groups, identifiers, given, readings)
+    earlier =
+      comparison.first_changes(before, after, pair, count - 1, groups, identifiers, readings)
+    changes = comparison.first_changes(before, after, pair, count, groups, identifiers, readings)
+    (a, b, id) = (before[pair.before], after[pair.after], pair.group_ids[count - 1])
+    is_marked = rules.is_marked(groups[id], identifiers)
+    last = comparison.difference_of(a.number(count - 1), b.number(count - 1), is_marked, readings)
+    passes = last.passes(rules.tolerance_for(given, groups[id]))
+    prove identical(changes, earlier + changes[earlier.size..])
+    prove all_pass(changes[earlier.size..], groups, given) == passes
+    prove passes == number_passes(a, b, count - 1, groups[id], identifiers, given, readings)
+    both_pass(earlier, changes[earlier.size..], groups, given)
+  }
+}
+
+proof fn both_pass(first: [Change], second: [Change], groups: [Group], given: [Rule]) {
+  claim all_pass(first + second, groups, given)
+    == (all_pass(first, groups, given) and all_pass(second, groups, given))
+
+  prove every at, change in first { identical((first + second)[at], change) }
+  prove every at, change in second { identical((first + second)[first.size + at], change) }
+}
+
+spec fn all_pass(changes: [Change], groups: [Group], given: [Rule]) -> Bool {
+  every change in changes {
+    groups.get(change.group) is some(group)
+      and change.difference.passes(rules.tolerance_for(given, group))
+  }
+}
+
+// Whether the first `count` numbers on a pair of lines pass.
+spec fn numbers_pass(
+  before: [Line],
+  after: [Line],
+  pair: Pair,
+  count: Int,
+  groups: [Group],
+  identifiers: [Selector],
+  given: [Rule],
+  readings: Readings,
+) -> Bool {
+  require pair.fits(before, after, groups), 0 <= count <= pair.group_ids.size
+
+  every index in 0..count {
+    number_passes(
+      before[pair.before],
+      after[pair.after],
+      index,
+      groups[pair.group_ids[index]],
+      identifiers,
+      given,
+      readings,
+    )
+  }
+}

@@ -1,0 +1,137 @@
+// Says when two whole reports match, and proves the rules that always hold of that. main.stet
+// claims that this is the verdict that the command gives.
+part proofs/changes
+
+import ./comparison { Change, Comparison }
+import ./doubles { Readings }
+import ./lines { Line }
+import ./pairing { Pair, Pairing }
+import ./rules { Group, Rule, Selector }
+import ./verdicts
+
+// Whether the reports have the same words, and each pair of numbers passes by its group's mark and
+// tolerance.
+pub spec fn matches(
+  before: [Line],
+  after: [Line],
+  paired: Pairing,
+  identifiers: [Selector],
+  given: [Rule],
+  readings: Readings,
+) -> Bool {
+  require paired.fits(before, after)
+
+  pairing.has_same_lines(before, after) and every at, line in before {
+    every index in 0..line.number_count() {
+      number_passes(
+        line,
+        after[at],
+        index,
+        paired.group_at(at, index),
+        identifiers,
+        given,
+        readings,
+      )
+    }
+  }
+}
+
+pub spec fn number_passes(
+  a: Line,
+  b: Line,
+  index: Int,
+  group: Group,
+  identifiers: [Selector],
+  given: [Rule],
+  readings: Readings,
+) -> Bool {
+  opaque
+
+  require 0 <= index < a.number_count(), index < b.number_count()
+
+  is_marked = rules.is_marked(group, identifiers)
+  difference = comparison.difference_of(a.number(index), b.number(index), is_marked, readings)
+  difference.passes(rules.tolerance_for(given, group))
+}
+
+pub proof fn a_report_matches_itself(
+  report: [Line],
+  identifiers: [Selector],
+  given: [Rule],
+  readings: Readings,
+) {
+  claim if Pairing.of(report, report, identifiers) returns paired {
+    matches(report, report, paired, identifiers, given, readings)
+  }
+}
+
+pub proof fn swapping_keeps_the_verdict(
+  before: [Line],
+  after: [Line],
+  identifiers: [Selector],
+  given: [Rule],
+  readings: Readings,
+) {
+  claim if Pairing.of(before, after, identifiers) returns forward
+      and Pairing.of(after, before, identifiers) returns backward {
+    matches(before, after, forward, identifiers, given, readings)
+      == matches(after, before, backward, identifiers, given, readings)
+  }
+
+  prove pairing.has_same_lines(before, after) == pairing.has_same_lines(after, before)
+
+  if pairing.has_same_lines(before, after) {
+    pairing.swapping_keeps_the_groups(before, after, identifiers)
+  }
+}
+
+pub proof fn loosening_keeps_the_match(
+  before: [Line],
+  after: [Line],
+  paired: Pairing,
+  identifiers: [Selector],
+  tight: [Rule],
+  loose: [Rule],
+  readings: Readings,
+) {
+  require paired.fits(before, after), rules.is_loosened(tight, loose)
+
+  claim if matches(before, after, paired, identifiers, tight, readings) {
+    matches(before, after, paired, identifiers, loose, readings)
+  }
+}
+
+// What a user can count on when reports match, whatever the tolerances were.
+pub proof fn a_match_hides_nothing(
+  before: [Line],
+  after: [Line],
+  paired: Pairing,
+  identifiers: [Selector],
+  given: [Rule],
+  readings: Readings,
+) {
+  require paired.fits(before, after), matches(before, after, paired, identifiers, given, readings)
+
+  // No line is missing, and no word has changed.
+  claim before.size == after.size
+    and every at, line in before { lines.has_same_words(line, after[at]) }
+
+  // No number has become NaN or infinite, or has stopped being so.
+  claim every at, line in before {
+    every index in 0..line.number_count() {
+      (readings.double_of(line.number(index)) is :finite(_))
+        == (readings.double_of(after[at].number(index)) is :finite(_))
+    }
+  }
+
+  // No whole number has changed in a group that an `--id` selects.
+  claim every at, line in before {
+    every index in 0..line.number_count() {
+      (x, y) = (line.number(index), after[at].number(index))
+      if rules.is_marked(paired.group_at(at, index), identifiers) returns true
+          and (lines.spells_whole_number(x) or lines.spells_whole_number(y)) {
+        x == y
+      }
+    }
+  }
+}
