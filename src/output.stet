@@ -19,8 +19,11 @@ pub fn describe(compared: Comparison, given: [Rule], verdict: Verdict, top: Size
     }
   }
 
-  failing = verdicts.failing_groups(compared.groups, verdict.failures)
-  if not failing.is_empty() { sections.push(group_section(failing, given)) }
+  failing = verdicts.failing_groups(verdict.failures)
+  if not failing.is_empty() {
+    sections.push(group_section(compared.groups, failing, given))
+  }
+
   sections.push(summary(compared, verdict))
   sections.join("\n")
 }
@@ -72,11 +75,12 @@ fn and_more(count: Int) -> Text {
   if count == 0 { "" } else { "... and {count} more\n" }
 }
 
-fn group_section(failing: [FailingGroup], given: [Rule]) -> Text {
+fn group_section(groups: [Group], failing: [FailingGroup], given: [Rule]) -> Text {
   var rows: List<List<Text>> = [["group", "failures", "tolerance", "abs", "rel", "digits", "ulps"]]
   for entry in failing {
-    current = tolerance_text(rules.tolerance_for(given, entry.group))
-    var row: List<Text> = [group_name(entry.group), "{entry.failure_count}", current]
+    group = groups[entry.group]
+    current = tolerance_text(rules.tolerance_for(given, group))
+    var row: List<Text> = [group_name(group), "{entry.failure_count}", current]
     row.append(match entry.widest {
       some(gap) => [rounded_up(gap.abs), rounded_up(gap.rel), rounded_up(gap.digits), "{gap.ulps}"]
       none => ["-", "-", "-", "-"]

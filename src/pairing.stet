@@ -14,7 +14,7 @@ pub data Pair { before: Int, after: Int, group_ids: List<Size> }
 pub data Pairing { pairs: List<Pair>, groups: List<Group> }
 
 pub fn Pairing.of(before: [Line], after: [Line], identifiers: [Selector]) -> Pairing {
-  claim result.fits(before, after)
+  claim result.fits(before, after) and has_no_repeats(result.groups)
 
   // With the reports in a fixed order, no rule for labels can favor one of them.
   if after < before {
@@ -54,6 +54,12 @@ pub spec fn Pairing.group_at(self, at: Int, index: Int) -> Group {
   @groups[@pairs[at].group_ids[index]]
 }
 
+pub spec fn has_no_repeats(groups: [Group]) -> Bool {
+  every at, group in groups {
+    every earlier in 0..at { groups[earlier] != group }
+  }
+}
+
 // Whether the reports differ only in their numbers and their padding.
 pub spec fn has_same_lines(before: [Line], after: [Line]) -> Bool {
   before.size == after.size and every at, line in before { lines.has_same_words(line, after[at]) }
@@ -83,7 +89,7 @@ fn Pairing.swapped(take self) -> Pairing {
 }
 
 fn pair_and_group(before: [Line], after: [Line], identifiers: [Selector]) -> Pairing {
-  claim result.fits(before, after)
+  claim result.fits(before, after) and has_no_repeats(result.groups)
 
   (old_tables, new_tables) = (Tables.of(before), Tables.of(after))
   paired = alignment.pair_up(

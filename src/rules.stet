@@ -135,3 +135,13 @@ pub proof fn loosening_tightens_no_group(tight: [Rule], loose: [Rule], group: Gr
 
   claim tolerance_for(loose, group).is_as_loose_as(tolerance_for(tight, group))
 }
+
+// A rule that gives a group's label and column outranks all the rules before it.
+pub proof fn a_group_takes_its_own_rule(given: [Rule], group: Group) {
+  require given.last() is some(last)
+    and last.selector.pattern is not none
+    and last.selector.column is not none
+    and last.selector.selects(group)
+
+  claim identical(tolerance_for(given, group), given[given.size - 1].tolerance)
+}

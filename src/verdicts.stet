@@ -2,13 +2,14 @@
 import ./comparison { Change, Comparison }
 import ./distances { Distance }
 import ./pairs { Difference }
-import ./rules { Group, Rule }
+import ./rules { Rule }
 import ./tolerances { Tolerance }
 
 pub data Verdict { is_match: Bool, failures: List<Change> }
 
-// `widest` is none if no tolerance would let the group pass.
-pub data FailingGroup { group: Group, failure_count: Size, widest: Distance? }
+// `group` is a position in the comparison's `groups`. `widest` is none if no tolerance would let
+// the group pass.
+pub data FailingGroup { group: Size, failure_count: Size, widest: Distance? }
 
 // The failures come worst first.
 pub fn judge(compared: Comparison, given: [Rule]) -> Verdict {
@@ -16,6 +17,9 @@ pub fn judge(compared: Comparison, given: [Rule]) -> Verdict {
 
   claim result.is_match == should_match(compared, given)
   claim every group in compared.groups { rules.tolerance_for(given, group) returns _ }
+  claim is_permutation(result.failures, compared.changes.filter(change => {
+    not change.difference.passes(rules.tolerance_for(given, compared.groups[change.group]))
+  }))
 
   limits = compared.groups.map(group => rules.tolerance_for(given, group))
   var failures =
@@ -44,26 +48,72 @@ fn worst_first(difference: Difference) -> (F64, F64) {
 }
 
 // The groups come in the order of their first failures.
-pub fn failing_groups(groups: [Group], failures: [Change]) -> List<FailingGroup> {
+pub fn failing_groups(failures: [Change]) -> List<FailingGroup> {
+  claim every failure in failures {
+    any entry in result { entry.group == failure.group }
+  }
+
+  claim every entry in result {
+    differences = differences_in(failures, entry.group)
+    entry.failure_count == differences.size and is_enough(entry.widest, differences)
+  }
+
   var by_group = Map<Size, List<Difference>>()
-  for failure in failures {
+  for at, failure in failures {
+    invariant every id: Size {
+      identical(by_group.get(id) else [], differences_in(failures[..at], id))
+    }
+
+    invariant every done in failures[..at] { by_group.has(done.group) }
+
     by_group.get_or_insert(failure.group, []).push(failure.difference)
   }
 
   by_group.map((id, differences) => {
-    FailingGroup { group: groups[id], failure_count: differences.size, widest: widest(differences) }
+    FailingGroup { group: id, failure_count: differences.size, widest: widest(differences) }
   })
 }
 
-// Returns the largest gap by each measure, or none if some difference has no measure.
-fn widest(differences: [Difference]) -> Distance? {
-  claim if result is some(needed) {
+spec fn differences_in(changes: [Change], group: Size) -> [Difference] {
+  changes.filter(change => change.group == group).map(change => change.difference)
+}
+
+spec fn is_enough(gap: Distance?, differences: [Difference]) -> Bool {
+  if gap is some(needed) {
     every tolerance: Tolerance {
       if tolerance.allows(needed) {
         every found in differences { found.passes(tolerance) }
       }
     }
   }
+}
+
+// Loosening a group's tolerance until it allows the widest gap lets the whole group pass, including
+// the numbers that passed before.
+pub proof fn a_group_passes_with_what_it_needs(
+  compared: Comparison,
+  given: [Rule],
+  raised: Tolerance,
+) {
+  claim if judge(compared, given) returns verdict
+      and failing_groups(verdict.failures) returns failing {
+    every entry in failing {
+      every change in compared.changes {
+        if change.group == entry.group
+            and entry.widest is some(needed)
+            and raised.allows(needed)
+            and raised.is_as_loose_as(rules.tolerance_for(given, compared.groups[change.group])) {
+          change.difference.passes(raised)
+        }
+      }
+    }
+  }
+}
+
+// Returns the largest gap by each measure, or none if some difference has no measure.
+fn widest(differences: [Difference]) -> Distance? {
+  claim is_enough(result, differences)
+  claim (result is none) == any found in differences { found is :other_identifier | :not_finite }
 
   var needed = Distance { abs: 0.0, rel: 0.0, digits: 0.0, ulps: 0 }
   for difference in differences {

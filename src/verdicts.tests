@@ -8,7 +8,7 @@ test "failures come worst first, and a group needs its widest gap by each measur
   expect not verdict.is_match
   expect verdict.failures.map(failure => failure.before.line_number) == [3, 5, 2, 1]
 
-  failing = failing_groups(compared.groups, verdict.failures)
+  failing = failing_groups(verdict.failures)
   expect failing.map(entry => entry.failure_count) == [1, 1, 2]
   expect failing[0].widest is none
   expect failing[2].widest == Distance { abs: 10.0, rel: 0.5, digits: 10.0, ulps: 1 << 52 }
