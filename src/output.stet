@@ -2,6 +2,7 @@
 import printf
 import unicode
 import ./comparison { Change, Comparison, Excerpt }
+import ./distances { Distance }
 import ./rules { Group, Rule }
 import ./tolerances { Tolerance }
 import ./verdicts { FailingGroup, Verdict }
@@ -82,7 +83,7 @@ fn group_section(groups: [Group], failing: [FailingGroup], given: [Rule]) -> Tex
     current = tolerance_text(rules.tolerance_for(given, group))
     var row: List<Text> = [group_name(group), "{entry.failure_count}", current]
     row.append(match entry.widest {
-      some(gap) => [rounded_up(gap.abs), rounded_up(gap.rel), rounded_up(gap.digits), "{gap.ulps}"]
+      some(gap) => needed_limits(gap)
       none => ["-", "-", "-", "-"]
     })
 
@@ -91,6 +92,41 @@ fn group_section(groups: [Group], failing: [FailingGroup], given: [Rule]) -> Tex
 
   "To pass, a group needs its tolerance with any one limit raised to:\n"
     + unicode.format_table(rows, [])
+}
+
+// Returns the cells for abs, rel, digits and ulps.
+fn needed_limits(gap: Distance) -> List<Text> {
+  claim result.size == 4 and result[3].to_u64() == gap.ulps
+
+  // Any one of the others is enough too, once it's read back as `--tol` reads it.
+  claim every tolerance: Tolerance {
+    if is_at_least(tolerance.abs, result[0])
+        or is_at_least(tolerance.rel, result[1])
+        or is_at_least(tolerance.digits, result[2]) {
+      tolerance.allows(gap)
+    }
+  }
+
+  [limit_for(gap.abs), limit_for(gap.rel), limit_for(gap.digits), "{gap.ulps}"]
+}
+
+spec fn is_at_least(limit: F64, text: Str) -> Bool {
+  text != "-" and tolerances.parse_limit(text) returns printed and printed <= limit
+}
+
+// Nothing is proved of how std prints a double, so the text is read back to check it.
+fn limit_for(gap: F64) -> Text {
+  claim if gap.is_finite() {
+    tolerances.parse_limit(result) returns limit and gap <= limit
+  } else {
+    result == "-"
+  }
+
+  if not gap.is_finite() { return "-" }
+  text = rounded_up(gap)
+  limit = tolerances.parse_limit(text) catch _ { panic("a printed gap can be read as a limit") }
+  if limit < gap { panic("a printed gap is never rounded down") }
+  text
 }
 
 fn summary(compared: Comparison, verdict: Verdict) -> Text {
@@ -127,12 +163,24 @@ fn tolerance_text(tolerance: Tolerance) -> Text {
 // Prints a gap to two significant digits. It's rounded up, so that it's enough as a limit.
 fn rounded_up(gap: F64) -> Text {
   (all_digits, last_place) = gap.decimal_digits() else return "-"
-  var digits = all_digits, place = last_place
+  (digits, dropped) = first_two_digits(all_digits)
+  rounded = F64.from_decimal(digits, last_place + dropped)
+  if rounded.is_finite() { printf.format_double(rounded, 'g', 6) } else { "{gap}" }
+}
+
+// Rounds a number up to two digits, and returns them with how many digits were dropped.
+fn first_two_digits(number: Int) -> (Int, Size) {
+  claim result.0 < 100 and (result.1 == 0 or result.0 >= 10)
+  claim (result.0 - 1) * 10.power(result.1) < number <= result.0 * 10.power(result.1)
+
+  var digits = number, dropped = 0
   while digits >= 100 {
+    invariant dropped >= 0 and (dropped == 0 or digits >= 10)
+    invariant (digits - 1) * 10.power(dropped) < number <= digits * 10.power(dropped)
+
     digits = digits.ceil_div(10)
-    place += 1
+    dropped += 1
   }
 
-  rounded = F64.from_decimal(digits, place)
-  if rounded.is_finite() { printf.format_double(rounded, 'g', 6) } else { "{gap}" }
+  (digits, dropped)
 }

@@ -13,6 +13,22 @@ test "a printed gap is enough as a limit, with little to spare" (exponent: u16, 
   }
 }
 
+test "each power of two and of ten, and its neighbors, can be printed as a limit" {
+  powers = List.filled_by(2098, at => 2.0.pow(F64(at - 1074)))
+    + List.filled_by(632, at => F64.from_decimal(1, at - 323))
+  for power in powers {
+    for bits in [power.bits() - 1, power.bits(), power.bits() + 1] {
+      gap = F64.from_bits(bits)
+      expect gap <= Tolerance.parse("abs={limit_for(gap)}").abs
+    }
+  }
+}
+
+test "no limit is offered for a measure that doesn't apply" {
+  gap = Distance { abs: 0.101, rel: 0.5, digits: F64.infinity(), ulps: u64.max_value() }
+  expect needed_limits(gap) == ["0.11", "0.5", "-", "18446744073709551615"]
+}
+
 test "a group's name selects the group, whatever bytes its label has" (picks: List<u8>) {
   alphabet = concat(["a *?\\:@é\u{200e}", [0, 0x1b, 0xff]])
   label = concat(["x", picks.map(pick => alphabet[Int(pick) % alphabet.size])])

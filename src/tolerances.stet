@@ -44,7 +44,7 @@ pub fn Tolerance.parse(text: Str) -> Tolerance {
   tolerance
 }
 
-fn parse_limit(text: Str) -> Limit {
+pub fn parse_limit(text: Str) -> Limit {
   amount = text.to_float() else fail Problem.bad_limit
   Limit.of(amount) else fail Problem.bad_limit
 }
