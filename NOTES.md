@@ -41,6 +41,7 @@
 - Reports with the same wording throughout pair line for line, whatever their identifiers. Otherwise
   lines with the same identifiers pair first, and repeated lines pair from the top.
 - A number with no words before it shares the previous number's label, or else the line's first.
+- A byte order mark is no part of a label. It's still wording, so it fails if only one report has it.
 - A row is a line of bare numbers. A line with words in it is a row only if it has two or more
   numbers, one of them with no words before it, and no `:` or `=`.
 - A row that no open table covers goes by the nearest paired line above that has words. If that

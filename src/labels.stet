@@ -4,6 +4,9 @@ import ./lines { Line }
 
 const unlabeled = "unlabeled"
 
+// Spreadsheets put this before the first name in a file.
+const byte_order_mark = "\u{feff}"
+
 const separators = ascii_set(",;|")
 const leading_marks = ascii_set_where(c => c is not 'a'..='z' | 'A'..='Z' | '0'..='9' | '_')
 const trailing_marks = leading_marks.without(")]%")
@@ -140,7 +143,8 @@ fn first_label(line: Line) -> [u8]? {
 fn label_in(text: [u8]) -> [u8]? {
   if not has_letter(text) { return none }
   phrase = try text.split_in(separators).last_where(has_letter)
-  phrase.trim_start_chars(leading_marks).trim_end_chars(trailing_marks)
+  unmarked = phrase.strip_prefix(byte_order_mark) else phrase
+  unmarked.trim_start_chars(leading_marks).trim_end_chars(trailing_marks)
 }
 
 pub fn has_letter(text: [u8]) -> Bool {

@@ -194,6 +194,15 @@ test "an empty cell counts for a number's label, but not for its column" with sc
   expect_differences(before, after, "--tol energy:abs=1", stdout)
 }
 
+test "a byte order mark doesn't hide the first column's identifiers" with scenarios {
+  top = "\u{feff}" + each("job,energy\n", "\"job\",\"energy\"\n", "# job energy\n", "job ")
+  with_reports("{top}90071992547409920001,2.0", "{top}90071992547409920002,2.0", () => {
+    ran = run_command("old new --id job")
+    expect ran.exit_code == 1 and ran.stderr == ""
+    expect ran.stdout.contains("job@1: 90071992547409920001 -> 90071992547409920002")
+  })
+}
+
 type Name = energy | mass | job
 type Hundredths = Int where -300 <= it <= 300
 type Drift = Int where -4 <= it <= 4
