@@ -42,6 +42,8 @@
   lines with the same identifiers pair first, and repeated lines pair from the top.
 - A number with no words before it shares the previous number's label, or else the line's first.
 - A byte order mark is no part of a label. It's still wording, so it fails if only one report has it.
+- In a label or a selector, a control character or a byte that isn't UTF-8 counts as U+FFFD. Labels
+  that differ only in those share a group.
 - A row is a line of bare numbers. A line with words in it is a row only if it has two or more
   numbers, one of them with no words before it, and no `:` or `=`.
 - A row that no open table covers goes by the nearest paired line above that has words. If that

@@ -7,6 +7,8 @@ const unlabeled = "unlabeled"
 // Spreadsheets put this before the first name in a file.
 const byte_order_mark = "\u{feff}"
 
+const replacement: Char = '\u{fffd}'
+
 const separators = ascii_set(",;|")
 const leading_marks = ascii_set_where(c => c is not 'a'..='z' | 'A'..='Z' | '0'..='9' | '_')
 const trailing_marks = leading_marks.without(")]%")
@@ -153,5 +155,17 @@ pub fn has_letter(text: [u8]) -> Bool {
 }
 
 // Returns a label with one space between its words. That's how rules see it, so that the padding
-// in one file can't change which rule applies.
-pub fn normalized(label: [u8]) -> List<u8> { label.words().list().join(" ") }
+// in one file can't change which rule applies. U+FFFD stands for whatever can't be printed, so that
+// each group has a name that selects no other.
+pub fn normalized(label: [u8]) -> List<u8> {
+  spaced = label.words().list().join(" ")
+  if spaced.all(byte => byte is ' '..='~') { return spaced }
+  var printable = "", at = 0
+  while at < spaced.size {
+    (c, size) = spaced.decode_char(at) else (replacement, 1)
+    printable.push_char(if c.is_unsafe_to_print() { replacement } else { c })
+    at += size
+  }
+
+  printable.into_bytes()
+}

@@ -276,6 +276,18 @@ test "giving each group what it's said to need makes it pass" (rows: List<Row>) 
   })
 }
 
+test "one group's advice can't undo another's, whatever bytes their labels have" with scenarios {
+  endings: List<[u8]> = [[0xe1], [0xe2], [0x1b], "y", "\u{fffd}", "\u{200e}"]
+  (first, second) = (endings[each(0..6)], endings[each(0..6)])
+  before = concat(["x", first, " 1\nx", second, " 1"])
+  after = concat(["x", first, " 9\nx", second, " 2"])
+  with_reports(before, after, () => {
+    needs = table_rows(run_command("old new").stdout, "To pass")
+    advice = needs.map(row => " -t {row[0]}:abs={row[3]}").join("")
+    expect run_command("old new{advice}").exit_code == 0
+  })
+}
+
 fn odd_report(picks: [u8]) -> List<u8> {
   pieces = [
     "\n", " ", "  ", "id", "x", "0", "1", "99", ".", "-", "e", "e308", "0x", "nan", "inf", ",",

@@ -140,12 +140,10 @@ fn summary(compared: Comparison, verdict: Verdict) -> Text {
 
 // Returns a selector for the group, which can be pasted into a rule.
 fn group_name(group: Group) -> Text {
-  var name = "", at = 0
-  while at < group.label.size {
-    (c, size) = group.label.decode_char(at) else ('\0', 1)
+  var name = ""
+  for c in group.label.utf8_lossy().chars {
     if c is '*' | '?' | '\\' { name.push('\\') }
-    name.push_char(if c.is_unsafe_to_print() { '?' } else { c })
-    at += size
+    name.push_char(c)
   }
 
   "{name}@{group.column}"

@@ -1,4 +1,5 @@
 import ./labels
+import ./rules { Selector }
 
 test "gaps are rounded up to two digits" {
   expect [0.1, 0.101, 2442.0, 9.91e-7, F64.infinity()].map(rounded_up)
@@ -34,6 +35,30 @@ test "a group's name selects the group, whatever bytes its label has" (picks: Li
   label = concat(["x", picks.map(pick => alphabet[Int(pick) % alphabet.size])])
   group = Group { label: labels.normalized(label), column: 3 }
   expect Rule.parse("{group_name(group)}:abs=1").selector.selects(group)
+}
+
+table Piece | bytes: [u8] {
+  letter    | "y"
+  star      | "*"
+  question  | "?"
+  backslash | "\\"
+  accented  | "é"
+  latin_1   | [0xe9]
+  escape    | [0x1b]
+}
+
+type Pieces = List<Piece> where it.size <= 3
+
+fn group_of(pieces: Pieces) -> Group {
+  Group {
+    label: labels.normalized(concat(["x", pieces.flat_map(piece => copy piece.bytes)])),
+    column: 1,
+  }
+}
+
+test "a group's name selects no other group" (first: Pieces, second: Pieces) {
+  (named, other) = (group_of(first), group_of(second))
+  expect Selector.parse(group_name(named)).selects(other) == (named == other)
 }
 
 test "a printed tolerance reads back" (tolerance: Tolerance) {

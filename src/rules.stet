@@ -1,5 +1,6 @@
 // Chooses the tolerance for a number, and whether it's an identifier, by its label and column.
 import glob
+import ./labels
 import ./tolerances { Tolerance }
 
 // A number's position among the numbers on its line.
@@ -16,7 +17,7 @@ pub data BadSelector {}
 // Reads LABEL, @COLUMN or LABEL@COLUMN.
 pub fn Selector.parse(text: Str) -> Selector {
   (label, column_text) = text.trim().cut_last('@')
-  pattern: Text? = if label.is_blank() { none } else { label.words().list().join(" ") }
+  pattern: Text? = if label.is_blank() { none } else { labels.normalized(label).utf8_lossy() }
   digits = column_text else {
     if pattern is none { fail BadSelector {} }
     return Selector { pattern }

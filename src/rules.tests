@@ -24,6 +24,11 @@ test "among equally specific rules, the last wins" {
   expect chosen(["*energy:ulps=9", "free energy:ulps=2"], "free energy", 1) == 2
 }
 
+test "a label that can't be printed is selected by its own text, a wildcard or its printed name" {
+  group = Group { label: labels.normalized(concat(["x\u{200e}", [0xe9]])), column: 1 }
+  expect Selector.parse(each("x\u{200e}?", "x??", "x\u{fffd}\u{fffd}")).selects(group)
+}
+
 test "a pattern has to match the whole label" {
   expect chosen(["energy:ulps=1"], "free energy", 1) == 0
   expect chosen(["*energy:ulps=1"], "free energy", 1) == 1
