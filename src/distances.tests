@@ -25,10 +25,36 @@ test "last digits are counted in the number that's printed more finely" {
   expect distance("9.999999999999999778e-01", "1.000000000000000222e+00").digits == 2442.0
 }
 
+type Whole = Int where -100_000 <= it <= 100_000
+type Step = Int where 1 <= it <= 100_000
+type Exponent = Int where -200 <= it <= 200
+type Zeros = Int where 0 <= it <= 45
+
+fn is_near(found: F64, exact: F64) -> Bool { (found - exact).abs() <= exact * 1e-9 }
+
+// Zeros after the point change no value. Enough of them overflow the printed digits, and leave the
+// gap to doubles.
+test "a gap agrees with whole-number arithmetic, however it's spelled" (
+  low: Whole,
+  step: Step,
+  exponent: Exponent,
+  zeros: Zeros,
+) {
+  high = low + step
+  for letter in ["e", "E", "d", "D"] {
+    for padding in [zeros, 45] {
+      gap = distance("{low}.{letter}{exponent}", "{high}.{"0".repeat(padding)}{letter}{exponent}")
+      expect is_near(gap.abs, F64.from_decimal(step, exponent))
+      expect is_near(gap.rel, F64(step) / F64(max(low.abs(), high.abs())))
+      expect is_near(gap.digits, F64.from_decimal(step, padding))
+    }
+  }
+}
+
 test "steps are counted across zero" { expect distance("-5e-324", "5e-324").ulps == 2 }
 
 test "a hexadecimal number has no last digit" {
-  expect distance("0x1p0", "2")
+  expect distance(each("0x1p0", "0X1P0", "0X1"), "2")
     == Distance { abs: 1.0, rel: 0.5, digits: F64.infinity(), ulps: 1 << 52 }
 }
 

@@ -12,6 +12,10 @@ test "each spelling of a number has its value" {
   expect finite(each("13", "+13.", "1.3e1", ".13E+02", "1.3D+01", "0xd", "0x1.Ap3")).value == 13.0
 }
 
+test "a number's letters may be in either case" {
+  expect finite(each("1.3d+01", "0XD", "0Xd", "0x1.aP3")).value == 13.0
+}
+
 test "what isn't finite is told apart" {
   expect read_one(each("nan", "-NaN")) == :not_a_number
   expect read_one("Infinity") == :plus_infinity

@@ -17,6 +17,7 @@ fn wording_of(text: Str) -> List<u8> { split(text)[0].wording() }
 test "numbers are found in each form that programs print" {
   expect marked("1 -2.5 +.5 3. 1e-9 6.02E+23") == "<1> <-2.5> <+.5> <3.> <1e-9> <6.02E+23>"
   expect marked("1.5D+03 0x1.8p-3 0xFF") == "<1.5D+03> <0x1.8p-3> <0xFF>"
+  expect marked("1.5d+03 0X1.8P-3") == "<1.5d+03> <0X1.8P-3>"
   expect marked("nan -NaN +Infinity inf") == "<nan> <-NaN> <+Infinity> <inf>"
 }
 

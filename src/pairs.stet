@@ -71,3 +71,16 @@ pub proof fn no_tolerance_hides_nan_or_infinity(
 
   claim not difference(a, b, is_marked).passes(tolerance)
 }
+
+pub proof fn what_is_not_finite_matches_only_its_kind(
+  a: Number,
+  b: Number,
+  is_marked: Bool,
+  tolerance: Tolerance,
+) {
+  require a.text != b.text, a.double is not :finite(_)
+
+  claim if difference(a, b, is_marked).passes(tolerance) {
+    a.double == b.double and a.double is not :too_large
+  }
+}
