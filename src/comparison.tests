@@ -32,6 +32,27 @@ test "marked identifiers line up a table's rows" {
     == ["-3", "mass@2 0.7 0.8"]
 }
 
+test "a marked fraction doesn't line up rows" {
+  expect found("t\n0.1\n0.2\n0.3", "t\n0.2\n0.3", ["t"]) == ["-4", "t@1 0.1 0.2", "t@1 0.2 0.3"]
+}
+
+test "two identifiers in a row don't run together" {
+  expect found("a b\n1 23\n12 3", "a b\n12 3", ["*"]) == ["-2"]
+}
+
+test "a table that only one report closes still marks identifiers, whichever report sorts first" {
+  (old_job, new_job) = ("90071992547409920001", "90071992547409920002")
+  top = "job x\n1 2\n"
+  a = "{top}note: too slow\n{old_job} 2"
+  b = "{top}{each("A:", "z:")}\n{new_job} 2"
+  expect found(a, b, ["job"]) == ["-3", "+3", "job@1 {old_job} {new_job}"]
+  expect found(b, a, ["job"]) == ["-3", "+3", "job@1 {new_job} {old_job}"]
+}
+
+test "two headings that differ label nothing" {
+  expect found("x y\n1 2", "p q\n1 3") == ["-1", "+1", "unlabeled@2 2 3"]
+}
+
 test "a heading's padding labels the same way in either order" {
   (a, b) = ("x  y z\n1 2", "x y  z\n1 3")
   expect found(a, b) == ["y z@2 2 3"] and found(b, a) == ["y z@2 3 2"]

@@ -48,3 +48,13 @@ test "a title isn't taken for the heading of a line with its own labels" {
   expect all_labels("Results of the run\nx 1 y 2") == "x/y"
   expect all_labels("The final results\nforce: 1 2") == "force/force"
 }
+
+test "each separator ends a name, even with no space beside it" {
+  separator = each(",", ";", "|", "\t")
+  expect all_labels("job id{separator}mass\n1 2") == "job id/mass"
+  if separator != "\t" { expect all_labels("done{separator}job 1") == "job" }
+}
+
+test "a line with a colon or an equals sign isn't a row" {
+  expect all_labels("a b c\nx {each(":", "=")} 1 2") == "x/x"
+}
