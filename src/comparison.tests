@@ -43,8 +43,8 @@ test "two identifiers in a row don't run together" {
 test "a table that only one report closes still marks identifiers, whichever report sorts first" {
   (old_job, new_job) = ("90071992547409920001", "90071992547409920002")
   top = "job x\n1 2\n"
-  a = "{top}note: too slow\n{old_job} 2"
-  b = "{top}{each("A:", "z:")}\n{new_job} 2"
+  a = "{top}note: too slow\nwarning: step halved\n{old_job} 2"
+  b = "{top}{each("A:", "z:")}\nwarning: step halved\n{new_job} 2"
   expect found(a, b, ["job"]) == ["-3", "+3", "job@1 {old_job} {new_job}"]
   expect found(b, a, ["job"]) == ["-3", "+3", "job@1 {new_job} {old_job}"]
 }

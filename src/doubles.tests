@@ -42,6 +42,14 @@ test "a double reads back, and its rank agrees with its bits" (exponent: u16, fr
   expect finite("-{value}") == Finite { value: -value, rank: -Int(bits) }
 }
 
+// The proofs about whole reports assume this, and nothing else, of the C code.
+test "a text reads the same, whatever is read before it" (picks: List<u8>) {
+  samples: List<[u8]> = ["1e999", "inf", "-inf", "1e-999", "nan", "0.1", "0xd", "1.5D+03", "-7"]
+  alone = samples.map(sample => read_all([sample])[0])
+  chosen = picks.map(pick => Int(pick) % samples.size)
+  expect read_all(chosen.map(at => samples[at])) == chosen.map(at => alone[at])
+}
+
 test "strtod reads the whole of every number that's found" (picks: List<u8>) {
   pieces = [
     "0", "19", ".", "+", "-", "e", "D", "0x", "p", "f", "inf", "inity", "nan", "(", ")", " ",
