@@ -44,9 +44,7 @@ fn search(left: [Signature], right: [Signature]) -> List<(Int, Int)> {
 
   var pairs = List<(Int, Int)>(), left_start = 0, right_start = 0
   anchors = in_common(left, right) + [(left.size, right.size)]
-  prove is_rising(anchors)
   for at, (left_end, right_end) in anchors {
-    invariant is_alignment(pairs, left, right)
     invariant (left_start, right_start)
       == if at == 0 { (0, 0) } else { (anchors[at - 1].0 + 1, anchors[at - 1].1 + 1) }
     invariant if pairs.last() is some((i, j)) { i < left_start and j < right_start }

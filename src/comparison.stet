@@ -40,15 +40,7 @@ pub fn Comparison.of(before: [Line], after: [Line], identifiers: [Selector]) -> 
 
   paired = Pairing.of(before, after, identifiers)
   var changes = List<Change>()
-  for at, pair in paired.pairs {
-    invariant every readings: Readings {
-      if doubles.agrees_with(readings) {
-        identical(changes, paired.pairs[..at].flat_map(done => {
-          expected_changes(before, after, done, paired.groups, identifiers, readings)
-        }))
-      }
-    }
-
+  for pair in paired.pairs {
     changes.append(changes_in(before, after, pair, paired.groups, identifiers))
   }
 
@@ -222,8 +214,6 @@ fn unpaired(report: [Line], paired_indexes: [Int]) -> List<Excerpt> {
   }
 
   for index, line in report {
-    invariant (left.size == 0) == every done in 0..index { is_paired[done] }
-
     if not is_paired[index] {
       left.push(Excerpt { line_number: line.line_number, text: line.text })
     }

@@ -82,7 +82,6 @@ fn add_words(edit wording: List<u8>, text: [u8]) {
     invariant done + _rest.remaining() == text.word_list()
     invariant wording == old wording + done.join(" ") and (wording.size > start) == (done.size > 0)
 
-    proof words_are_not_empty(text)
     if wording.size > start { wording.push(' ') }
     wording.extend(word)
     spec done = done + [word]

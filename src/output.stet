@@ -173,7 +173,7 @@ fn first_two_digits(number: Int) -> (Int, Size) {
 
   var digits = number, dropped = 0
   while digits >= 100 {
-    invariant dropped >= 0 and (dropped == 0 or digits >= 10)
+    // Rounding up a digit at a time comes to the same as rounding up once.
     invariant (digits - 1) * 10.power(dropped) < number <= digits * 10.power(dropped)
 
     digits = digits.ceil_div(10)

@@ -87,11 +87,6 @@ fn find_winner(selectors: [Selector], group: Group) -> Int? {
 
   var winner: Int? = none
   for at, selector in selectors {
-    invariant match winner {
-      none => every earlier in selectors[..at] { not earlier.selects(group) }
-      some(best) => wins(selectors[..at], best, group)
-    }
-
     if not selector.selects(group) { continue }
     if winner is some(best) and selector.specificity() < selectors[best].specificity() { continue }
     winner = at

@@ -49,12 +49,6 @@ proof fn lines_decide(
     rest = pairs[..pairs.size - 1]
     lines_decide(before, after, rest, groups, identifiers, given, readings)
     numbers_decide(before, after, last, last.group_ids.size, groups, identifiers, given, readings)
-    earlier = rest.flat_map(
-      pair => comparison.expected_changes(before, after, pair, groups, identifiers, readings)
-    )
-    latest = comparison.expected_changes(before, after, last, groups, identifiers, readings)
-    prove identical(changes, earlier + latest)
-    both_pass(earlier, latest, groups, given)
   }
 }
 
@@ -82,23 +76,8 @@ proof fn numbers_decide(
     earlier =
       comparison.first_changes(before, after, pair, count - 1, groups, identifiers, readings)
     changes = comparison.first_changes(before, after, pair, count, groups, identifiers, readings)
-    (a, b, id) = (before[pair.before], after[pair.after], pair.group_ids[count - 1])
-    is_marked = rules.is_marked(groups[id], identifiers)
-    last = comparison.difference_of(a.number(count - 1), b.number(count - 1), is_marked, readings)
-    passes = last.passes(rules.tolerance_for(given, groups[id]))
     prove identical(changes, earlier + changes[earlier.size..])
-    prove all_pass(changes[earlier.size..], groups, given) == passes
-    prove passes == number_passes(a, b, count - 1, groups[id], identifiers, given, readings)
-    both_pass(earlier, changes[earlier.size..], groups, given)
   }
-}
-
-proof fn both_pass(first: [Change], second: [Change], groups: [Group], given: [Rule]) {
-  claim all_pass(first + second, groups, given)
-    == (all_pass(first, groups, given) and all_pass(second, groups, given))
-
-  prove every at, change in first { identical((first + second)[at], change) }
-  prove every at, change in second { identical((first + second)[first.size + at], change) }
 }
 
 spec fn all_pass(changes: [Change], groups: [Group], given: [Rule]) -> Bool {

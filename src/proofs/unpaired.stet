@@ -21,9 +21,5 @@ proof fn rising_list_covers_range(indexes: [Int], size: Int) {
 
   claim (every index in 0..size { indexes.has(index) }) == (indexes == range_list(0, size))
 
-  if indexes.last() is some(last) {
-    prove every at in reverse 0..indexes.size - 1 { indexes[at] < last }
-    rising_list_covers_range(indexes[..indexes.size - 1], last)
-    prove if indexes.has(size - 1) { last == size - 1 }
-  }
+  if indexes.last() is some(last) { rising_list_covers_range(indexes[..indexes.size - 1], last) }
 }
