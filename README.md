@@ -50,7 +50,7 @@ A selector is `LABEL`, `@COLUMN` or `LABEL@COLUMN`, which is also how groups are
   both label and column, then a label, then a column, then neither. Among equals, the last wins.
 
 NOTES.md has the finer rules. Two reports of a million rows (74 MB each) take about 7 seconds and
-700 MB.
+800 MB.
 
 ## Tables
 
@@ -77,24 +77,44 @@ name is `unlabeled`. Its column is still its position among the line's numbers, 
 
 ## What's proved
 
-For one pair of numbers, given the doubles that the C code read:
-- A number matches the same text, and swapping the two doesn't change whether they pass.
-- A marked identifier that's written in plain decimal digits matches only the same digits.
-- No tolerance lets a finite number match a NaN or an infinity.
+The proofs cover every run that reaches a verdict, from the two files that are read to the exit
+code. They assume only that the C code reads the same text as the same double each time.
 
-For the differences that were found between two reports:
-- The reports match exactly when no line is unpaired and each pair passes its group's tolerance.
+The reports match exactly when they have the same words, line for line, and each pair of numbers
+passes by its group's identifier mark and tolerance. From that, for whole files (src/reports.stet):
+- A file matches itself, and swapping the two never changes the verdict.
 - Raising limits in any of the rules never makes a pair fail, or turns a match into a failure.
-- Reports with the same wording throughout are paired line for line.
-- A tolerance that allows the widest gap worked out for some failures lets all of them pass.
+- No tolerance hides a changed word, or a missing line that isn't blank.
+- No tolerance lets a number that C reads as finite match one that it doesn't.
+- In a group that an `--id` selects, a whole number matches only the same text. It may be decimal or
+  hexadecimal, of any length, with a sign or a full stop, and in either report.
+
+On the way there:
+- Only lines with the same words are paired, each once and in order.
+- Each pair of numbers is in one group, which has its column. A selector with no wildcard or
+  backslash selects just the groups that it names. So `--id @2` reaches every line's second number,
+  and `--id job` every number that was labeled `job`.
+- The most specific `--tol` applies, and among equals the last.
+- NaN matches only NaN, and an infinity only one with the same sign.
+
+For the advice to a failing group:
+- The failures are just the changes that don't pass, and each is counted in its group.
+- Loosening the group's tolerance until it allows the widest gap lets the whole group pass.
+- A last `--tol` that selects the group by label and column is the one that applies.
+- A gap's digits are rounded up, and no further than two digits need.
+- Each limit that's offered, read as `--tol` reads one, allows the widest gap. For `abs`, `rel` and
+  `digits` that's checked on every call, and the program would stop rather than print too low a one.
 
 ## What's only tested
 
-- Finding the numbers, wording, tables and labels, reading numbers in C, and measuring the gaps.
-- Choosing the rule for a number, lining up reports whose wording differs, and collecting the
-  differences.
-- Grouping and ordering the failures, rounding up the limits that they need, and the rest of the output.
+- Which parts of a line are numbers, and so which are words.
+- Finding tables and labels, including that neither a note nor an empty cell relabels a table's
+  numbers. So that a number gets the label that you'd expect is only tested.
+- Reading numbers in C, and measuring the `abs`, `rel` and `digits` gaps.
+- Reading the options, and which labels a wildcard selects.
+- Which lines are paired when the reports' words differ. They fail however they're paired.
+- Ordering the failures and laying out the output, including each group's name and which cell has
+  which limit. So pasting the printed advice back in is tested, on generated reports.
 
-So for whole files, matching oneself and swapping are tested, on generated reports. So is pasting
-the printed limits back in, and that neither a note nor an empty cell relabels a table's numbers.
-Indexes and arithmetic that the compiler can't prove safe are checked at run time.
+Judging one pair of numbers is proved not to panic. Elsewhere, indexes and arithmetic that the
+compiler can't prove safe are checked at run time.
