@@ -78,7 +78,8 @@ name is `unlabeled`. Its column is still its position among the line's numbers, 
 ## What's proved
 
 The proofs cover every run that reaches a verdict, from the two files that are read to the exit
-code. They assume only that the C code reads the same text as the same double each time.
+code. Of `doubles.read_all` and the C code behind it, they assume only that the same text always
+reads as the same double.
 
 The reports match exactly when they have the same words, line for line, and each pair of numbers
 passes by its group's identifier mark and tolerance. From that, for whole files (src/reports.stet):

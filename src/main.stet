@@ -145,6 +145,8 @@ fn compare(
 }
 
 fn main() -> u8 {
+  // Apart from --help and the like, nothing but a match exits with 0.
+  claim if result == 0 { run returned true or cli.read<Options> failed _ }
   claim if run returned true { result == 0 }
   claim (result == 1) == (run returned false)
   claim if run failed _ { result == 2 }
