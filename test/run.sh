@@ -3,11 +3,12 @@
 set -e
 
 # Checks the exit code and the last line of a run, and leaves what it printed in the file out.
+# None of these runs should take more than a second or two.
 check() {
   expected="$1 $2"
   shift 2
   code=0
-  "$PROGRAM" "$@" > out || code=$?
+  timeout 30 "$PROGRAM" "$@" > out || code=$?
   actual="$code $(tail -n 1 out)"
   if [ "$actual" != "$expected" ]; then
     echo "$*: expected '$expected', but got '$actual'"
@@ -45,6 +46,14 @@ awk 'BEGIN {
 summary='DIFFER: 39,960 numbers compared, 0 tolerated, 0 failed, 21 lines unpaired'
 check 1 "$summary" old new --id step
 check 1 "$summary" new old --id step
+
+# A line of 5,000 names is followed by a long column of numbers.
+awk 'BEGIN {
+  for (i = 1; i < 5000; i++) printf "gene%d,", i
+  print "total"
+  for (i = 1; i <= 200000; i++) print i ".5"
+}' > old
+check 0 'MATCH: 200,000 numbers compared, 0 tolerated, 0 failed, 0 lines unpaired' old old
 
 # Two identifiers of a million digits differ only in the last.
 printf 'job 1%0999999d\n' 1 > old
