@@ -55,6 +55,25 @@ awk 'BEGIN {
 }' > old
 check 0 'MATCH: 200,000 numbers compared, 0 tolerated, 0 failed, 0 lines unpaired' old old
 
+# One long line mustn't cost anything for each row below it, whether it's a list of names, a title
+# or a note in an open table, and whether or not the rows are alike.
+for top in '' 'step energy\n1 2.0\nnote: '; do
+  for separator in ',' ' ' '\t'; do
+    for odd_row in '7.5 8.5' '7.5,8.5,9.5'; do
+      awk -v top="$top" -v separator="$separator" -v odd_row="$odd_row" 'BEGIN {
+        printf "%s", top
+        for (i = 1; i < 5000; i++) printf "gene%d%s", i, separator
+        print "total"
+        for (i = 1; i <= 50000; i++) print i " 2.5\n" odd_row
+      }' > old
+      timeout 30 "$PROGRAM" old old --id @1 > out || {
+        echo "too slow, or no match, with '$top', '$separator' and '$odd_row'"
+        exit 1
+      }
+    done
+  done
+done
+
 # Two identifiers of a million digits differ only in the last.
 printf 'job 1%0999999d\n' 1 > old
 printf 'job 1%0999999d\n' 2 > new
