@@ -13,8 +13,30 @@ const separators = ascii_set(",;|")
 const leading_marks = ascii_set_where(c => c is not 'a'..='z' | 'A'..='Z' | '0'..='9' | '_')
 const trailing_marks = leading_marks.without(")]%")
 
+// A line with words, which may label the rows below it. It's split just once, since a long line may
+// have any number of rows below it.
+pub type Heading {
+  title: [u8],
+  // The names that it has for columns, by where it's split. A line with a number in it has none.
+  at_commas: List<[u8]> = [],
+  at_wide_gaps: List<[u8]> = [],
+  at_spaces: List<[u8]> = [],
+}
+
+// Returns none if the line has no words.
+pub fn Heading.of(line: Line) -> Heading? {
+  title = try first_label(line)
+  if line.number_count() > 0 { return Heading { title } }
+  Heading {
+    title,
+    at_commas: line.text.split(',').map(cell => label_in(cell) else unlabeled.bytes),
+    at_wide_gaps: names_in(line.text, "  "),
+    at_spaces: names_in(line.text, " "),
+  }
+}
+
 // Labels a report's lines, which it has to be given in order.
-pub type Labeler { heading: read Line? = none }
+pub type Labeler { heading: Heading? = none }
 
 pub fn Labeler.new() -> Labeler { Labeler {} }
 
@@ -37,13 +59,12 @@ fn Labeler.nearby_labels(edit self, take line: read Line) -> List<[u8]> {
     return by_column(heading, names, line)
   }
 
-  if first_label(line) is some(label) {
-    @heading = line
-    return own_labels(line, label)
+  if Heading.of(line) is some(heading) {
+    @heading = heading
+    return own_labels(line, heading.title)
   }
 
-  heading = @heading else return List.filled(line.number_count(), unlabeled.bytes)
-  List.filled(line.number_count(), first_label(heading) else panic("a heading has words"))
+  List.filled(line.number_count(), @heading?.title else unlabeled.bytes)
 }
 
 // Tells a row, which may have words in it as "7 H 1.008" does, from a line such as "x 1 y 2".
@@ -67,16 +88,15 @@ fn own_labels(line: Line, first: [u8]) -> List<[u8]> {
 
 // Returns whether a row's cells are the stretches between its commas, including empty ones.
 // Otherwise, each word and each number is a cell.
-fn splits_at_commas(heading: Line, row: Line) -> Bool {
-  commas = comma_count(heading.text)
-  commas > 0
-    and comma_count(row.text) == commas
+fn splits_at_commas(heading: Heading, row: Line) -> Bool {
+  heading.at_commas.size > 1
+    and comma_count(row.text) + 1 == heading.at_commas.size
     and every index in 1..row.number_count() { row.text_before(index).has(',') }
 }
 
 fn comma_count(text: [u8]) -> Int { text.count(byte => byte == ',') }
 
-pub fn cell_count(heading: Line, row: Line) -> Int {
+pub fn cell_count(heading: Heading, row: Line) -> Int {
   if splits_at_commas(heading, row) { return comma_count(row.text) + 1 }
   var count = row.number_count()
   for index in 0..=row.number_count() { count += word_count(row.text_before(index)) }
@@ -84,7 +104,7 @@ pub fn cell_count(heading: Line, row: Line) -> Int {
 }
 
 // Gives each of the row's numbers the name of its cell.
-pub fn by_column(heading: Line, names: [[u8]], row: Line) -> List<[u8]> {
+pub fn by_column(heading: Heading, names: [[u8]], row: Line) -> List<[u8]> {
   from names
 
   at_commas = splits_at_commas(heading, row)
@@ -100,23 +120,15 @@ pub fn by_column(heading: Line, names: [[u8]], row: Line) -> List<[u8]> {
 }
 
 // Returns the heading's names, if it has one for each of the row's cells.
-pub fn column_names(heading: Line, row: Line) -> List<[u8]>? {
+pub fn column_names(heading: Heading, row: Line) -> List<[u8]>? {
   from heading
 
-  if heading.number_count() > 0 { return none }
-  if splits_at_commas(heading, row) {
-    return heading.text.split(',').map(cell => label_in(cell) else unlabeled.bytes)
-  }
-
+  if splits_at_commas(heading, row) { return heading.at_commas }
   count = cell_count(heading, row)
 
   // Wide gaps are tried first, since a name such as "time (s)" has a space in it.
-  for gap in ["  ", " "] {
-    names = names_in(heading.text, gap)
-    if names.size == count { return names }
-  }
-
-  none
+  if heading.at_wide_gaps.size == count { return heading.at_wide_gaps }
+  if heading.at_spaces.size == count { heading.at_spaces } else { none }
 }
 
 fn names_in(text: [u8], gap: Str) -> List<[u8]> {

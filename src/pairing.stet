@@ -96,10 +96,10 @@ fn pair_and_group(before: [Line], after: [Line], identifiers: [Selector]) -> Pai
     signatures(after, new_tables, identifiers),
   )
 
-  var labeler = Labeler.new(), groups = Map<Group, Size>(), pairs = List<Pair>()
+  var labeler = Labeler.new(), grouper = Grouper {}, pairs = List<Pair>()
   for at, (i, j) in paired {
     invariant pairs.size == at and every k, pair in pairs {
-      (pair.before, pair.after) == paired[k] and pair.fits(before, after, groups.keys())
+      (pair.before, pair.after) == paired[k] and pair.fits(before, after, grouper.ids.keys())
     }
 
     proof lines.wording_is_the_words(before[i], after[j])
@@ -108,8 +108,7 @@ fn pair_and_group(before: [Line], after: [Line], identifiers: [Selector]) -> Pai
     // Only paired lines are labeled, so that a warning in one report can't become a heading. The
     // two may be padded differently, and only their own text decides which one is read.
     line = if before[i].text < after[j].text { before[i] } else { after[j] }
-    line_groups = groups_of(line, labeler.labels_of(line, in_table))
-    group_ids = ids_of(line_groups, edit groups)
+    group_ids = grouper.ids_of(line, labeler.labels_of(line, in_table))
     pairs.push(Pair { before: i, after: j, group_ids })
   }
 
@@ -118,30 +117,51 @@ fn pair_and_group(before: [Line], after: [Line], identifiers: [Selector]) -> Pai
       == lines.has_same_words(before[at], after[at])
   }
 
-  Pairing { pairs, groups: groups.keys() }
+  Pairing { pairs, groups: grouper.ids.keys() }
 }
 
-// Returns each group's position in `known`, which gains the ones that are new.
-fn ids_of(groups: [Group], edit known: Map<Group, Size>) -> List<Size> {
-  proved require is_numbered(known)
-  claim is_numbered(known) and (old known).keys().is_prefix_of(known.keys())
-  claim result.size == groups.size
-    and every at, id in result { id < known.size and known.keys()[id] == groups[at] }
+// Numbers the groups in the order that they're first seen.
+type Grouper {
+  ids: Map<Group, Size> = Map(),
+  // The latest label of each size at each place on a line, with its group. So a long title isn't
+  // normalized and hashed again for each row below it.
+  recent: Map<(Size, Int), ([u8], Size)> = Map(),
+}
+  claim every at, entry in @ids.entry_list() { entry.value == at }
+  claim every (_, index), (label, id) in @recent { is_group_of(@ids.keys(), id, label, index) }
 
-  var ids = List<Size>()
-  for done, group in groups {
-    invariant is_numbered(known) and (old known).keys().is_prefix_of(known.keys())
-    invariant ids.size == done
-      and every at, id in ids { id < known.size and known.keys()[id] == groups[at] }
+spec fn is_group_of(groups: [Group], id: Size, label: [u8], index: Int) -> Bool {
+  id < groups.size
+    and groups[id].column == index + 1
+    and groups[id].label == labels.normalized(label)
+}
 
-    ids.push(known.get_or_insert(group, known.size))
+// Returns the group of each of a line's numbers.
+fn Grouper.ids_of(edit self, line: Line, take line_labels: List<[u8]>) -> List<Size> {
+  claim (old @ids).keys().is_prefix_of(@ids.keys())
+  claim result.size == line.number_count()
+    and every index, id in result { is_group_of(@ids.keys(), id, line_labels[index], index) }
+
+  var found = List<Size>()
+  for index in 0..line.number_count() {
+    invariant (old @ids).keys().is_prefix_of(@ids.keys())
+    invariant found.size == index
+      and every done, id in found { is_group_of(@ids.keys(), id, line_labels[done], done) }
+
+    found.push(@id_of(line_labels[index], index))
   }
 
-  ids
+  found
 }
 
-spec fn is_numbered(known: Map<Group, Size>) -> Bool {
-  every at, entry in known.entry_list() { entry.value == at }
+fn Grouper.id_of(edit self, take label: [u8], index: Size) -> Size {
+  claim (old @ids).keys().is_prefix_of(@ids.keys())
+  claim is_group_of(@ids.keys(), result, label, index)
+
+  if @recent.get((label.size, index)) is some((seen, id)) and seen == label { return id }
+  id = @ids.get_or_insert(Group { label: labels.normalized(label), column: index + 1 }, @ids.size)
+  @recent[(label.size, index)] = (label, id)
+  id
 }
 
 // Returns the labels that an open table gives to a pair of lines. The reports can disagree, when
@@ -176,28 +196,22 @@ fn find_pair(paired: [(Int, Int)], side: fn((Int, Int)) -> Int, index: Int?) -> 
   if side(try paired.get(at)) == wanted { at } else { none }
 }
 
-fn groups_of(line: Line, line_labels: [[u8]]) -> List<Group> {
-  claim result.size == line.number_count() and every at, group in result { group.column == at + 1 }
-
-  List.filled_by(line.number_count(), at => Group {
-    label: labels.normalized(line_labels[at]),
-    column: at + 1,
-  })
-}
-
 fn signatures(report: [Line], its_tables: Tables, identifiers: [Selector]) -> List<Signature> {
   claim result.size == report.size
     and every at, line in report { result[at].wording == lines.wording_of_line(line) }
 
-  var labeler = Labeler.new(), found = List<Signature>()
+  var labeler = Labeler.new(), grouper = Grouper {}, is_marked = List<Bool>()
+  var found = List<Signature>()
   for at, line in report {
     var marked = List<u8>()
     if not identifiers.is_empty() {
-      for index, group in groups_of(line, labeler.labels_of(line, its_tables.labels_of(at))) {
-        number = line.number(index)
-        if lines.is_whole(number) and rules.is_marked(group, identifiers) {
-          marked += concat([number, " "])
+      for index, id in grouper.ids_of(line, labeler.labels_of(line, its_tables.labels_of(at))) {
+        if id == is_marked.size {
+          is_marked.push(rules.is_marked(grouper.ids.key_at(id), identifiers))
         }
+
+        number = line.number(index)
+        if is_marked[id] and lines.is_whole(number) { marked += concat([number, " "]) }
       }
     }
 

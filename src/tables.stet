@@ -1,9 +1,9 @@
 // Finds a report's tables. A table stays open through notes, so that its rows keep their names.
-import ./labels
+import ./labels { Heading }
 import ./lines { Line }
 
 // The names that a heading, at this position in the report, gave to the cells of a row.
-data Columns { heading: Int, names: List<[u8]> }
+data Columns { at: Int, heading: Heading, names: List<[u8]> }
 
 // `covering` has an item for each line. If a table covers the line, it's a position in `columns`.
 pub type Tables { report: [Line], columns: List<Columns>, covering: List<Int?> }
@@ -30,12 +30,12 @@ fn repeats(above: Line, line: Line) -> Bool {
 }
 
 // Returns the position of the heading of the table that covers a line.
-pub fn Tables.heading_of(self, at: Int) -> Int? { @columns[try @covering[at]].heading }
+pub fn Tables.heading_of(self, at: Int) -> Int? { @columns[try @covering[at]].at }
 
 // Returns a label for each of a line's numbers, if a table covers it.
 pub fn Tables.labels_of(self, at: Int) -> List<[u8]>? {
   columns = @columns[try @covering[at]]
-  labels.by_column(@report[columns.heading], columns.names, @report[at])
+  labels.by_column(columns.heading, columns.names, @report[at])
 }
 
 type Finder {
@@ -44,7 +44,8 @@ type Finder {
   // The open table has the columns from here on. It may have several, since a heading such as
   // "step  total energy" can name rows of two cells and rows of three.
   open: Int = 0,
-  nearest: Int? = none,     // The nearest line with words, which may name the next row's columns.
+  // The nearest line with words, which may name the next row's columns, and its position.
+  nearest: (Int, Heading)? = none,
   may_close: Bool = false,  // Whether that line has no colon, and no row has followed it yet.
 }
 
@@ -63,7 +64,7 @@ fn Finder.read_line(edit self, at: Int) -> Int? {
 
     @may_close = false
   } else if has_words {
-    @nearest = at
+    @nearest = Heading.of(line).map(heading => (at, heading))
     @may_close = not line.text.has(':')
   }
 
@@ -74,11 +75,11 @@ fn Finder.read_line(edit self, at: Int) -> Int? {
 // Returns whether the nearest line with words names each of the row's columns. If so, it opens a
 // table, unless it's only a note in one that's open.
 fn Finder.name_columns(edit self, row: Line) -> Bool {
-  heading = @nearest else return false
-  names = labels.column_names(@report[heading], row) else return false
+  (at, heading) = @nearest else return false
+  names = labels.column_names(heading, row) else return false
   if @may_close { @open = @columns.size }
-  if @columns[@open..].all(known => known.heading == heading and known.names != names) {
-    @columns.push(Columns { heading, names })
+  if @columns[@open..].all(known => known.at == at and known.names != names) {
+    @columns.push(Columns { at, heading, names })
   }
 
   true
@@ -87,6 +88,6 @@ fn Finder.name_columns(edit self, row: Line) -> Bool {
 fn Finder.find_open(self, row: Line) -> Int? {
   if labels.has_letter(row.text_before(0)) { return none }
   @open + try @columns[@open..].find_where(known => {
-    known.names.size == labels.cell_count(@report[known.heading], row)
+    known.names.size == labels.cell_count(known.heading, row)
   })
 }
