@@ -203,6 +203,20 @@ test "a byte order mark doesn't hide the first column's identifiers" with scenar
   })
 }
 
+// Checks that a changed job number, which stands where the report has a $, fails as an identifier.
+fn expect_job_to_fail(report: Str) {
+  (old_job, new_job) = ("90071992547409920002", "90071992547409920003")
+  with_reports(report.replace("$", old_job), report.replace("$", new_job), () => {
+    ran = run_command("old new --id job")
+    expect ran.exit_code == 1 and ran.stderr == ""
+    expect ran.stdout.contains("identifier") and ran.stdout.contains("{old_job} -> {new_job}")
+  })
+}
+
+test "a note that a spreadsheet has padded with commas doesn't hide identifiers" with scenarios {
+  expect_job_to_fail("job,energy,temp\n1,2.0,300.0\n{each("restart,,", ",lost,")}\n$,2.0,301.0")
+}
+
 type Name = energy | mass | job
 type Hundredths = Int where -300 <= it <= 300
 type Drift = Int where -4 <= it <= 4
