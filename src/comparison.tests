@@ -266,3 +266,32 @@ test "a number takes the name above its cell, whichever cells and names are empt
 
   expect found(report.replace("#", "1"), report.replace("#", "2")) == expected
 }
+
+type Width = Int where 2 <= it <= 6
+
+// A line with one filled cell, at a position that isn't the last.
+data Padded { text: Note, position: u8 }
+
+test "a line with one name and empty cells after it changes no row's labels" (
+  width: Width,
+  notes: List<Padded>,
+) {
+  names = List.filled_by(width, at => "c{at}")
+  row = List.filled(width, "#").join(",")
+  var report = "{names.join(",")}\n{row}\n"
+  for note in notes {
+    filled = Int(note.position) % (width - 1)
+    cells = List.filled_by(width, at => if at == filled { note.text.text } else { "" })
+    report.add("{cells.join(",")}\n{row}\n")
+  }
+
+  each_row = List.filled_by(width, at => "{names[at]}@{at + 1} 1 2")
+  expect found(report.replace("#", "1"), report.replace("#", "2"))
+    == List.filled(notes.size + 1, each_row).flat_map(changes => changes)
+}
+
+test "a heading with an empty name still closes a table" {
+  expect found("a,b\n1,2\n,y\n1,2", "a,b\n1,2\n,y\n1,3") == ["y@2 2 3"]
+  expect found("a,b,c\n1,2,3\nx,y,\n1,2,", "a,b,c\n1,2,3\nx,y,\n1,3,") == ["y@2 2 3"]
+  expect found("x,\n1,\ny,\n2,", "x,\n1,\ny,\n3,") == ["y@1 2 3"]
+}
