@@ -6,8 +6,6 @@
 - Does a line that only one file has fail the comparison? It does here, whatever the tolerances.
 - Should a note between a heading and its first row be passed over? No table is open yet, so it
   isn't. If only one report has such a note, `--id` can't line up that table's rows.
-- Does an empty name count as naming its column? It does here, so that `,energy,temp` opens a table
-  and closes the one above. But then so does a note that's padded with commas, such as `restart,,`.
 - Should `7,ann,` be a row? It has words and just one number, so it isn't, and `--id` misses the 7.
 
 ## Rules that must always hold
@@ -49,7 +47,8 @@
 - A row that no open table covers goes by the nearest paired line above that has words. If that
   doesn't name each column, it labels all of a row of bare numbers. With no such line, the label is
   `unlabeled`.
-- A comma-separated name with no letter in it, such as `#`, counts as empty.
+- A comma-separated name with no letter in it, such as `#`, counts as empty. A heading may have empty
+  names, as `,energy,temp` does.
 - A line with a colon in it can open a table if none is open. A row that ends in a colon still takes
   its table's names, and then closes it.
 - Each report's tables are found from its own lines. If they give a pair of rows different labels, a

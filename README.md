@@ -66,7 +66,8 @@ Two things close a table, and any other line is a note:
 
 A note can't always be told from a title, so the rule has limits:
 - A note with one word for each column and no colon is taken for a heading. So is one that commas or
-  wide gaps split into one cell for each column, as in `restart,,`.
+  wide gaps split into one cell for each column. But a single name with empty cells after it, as in
+  `restart,,`, doesn't close a table that has several names.
 - A title with no colon doesn't close a table, so rows of the same width below it keep the table's
   names.
 

@@ -131,6 +131,12 @@ pub fn column_names(heading: Heading, row: Line) -> List<[u8]>? {
   if heading.at_spaces.size == count { heading.at_spaces } else { none }
 }
 
+// Returns whether there's just one name, with empty cells after it. That's how a spreadsheet saves
+// a note.
+pub fn has_lone_name(names: [[u8]]) -> Bool {
+  names.last() == unlabeled.bytes and names.count(name => name != unlabeled.bytes) == 1
+}
+
 fn names_in(text: [u8], gap: Str) -> List<[u8]> {
   from text
 

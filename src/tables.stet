@@ -77,7 +77,9 @@ fn Finder.read_line(edit self, at: Int) -> Int? {
 fn Finder.name_columns(edit self, row: Line) -> Bool {
   (at, heading) = @nearest else return false
   names = labels.column_names(heading, row) else return false
-  if @may_close { @open = @columns.size }
+  is_padded_note = labels.has_lone_name(names)
+    and @columns[@open..].any(known => not labels.has_lone_name(known.names))
+  if @may_close and not is_padded_note { @open = @columns.size }
   if @columns[@open..].all(known => known.at == at and known.names != names) {
     @columns.push(Columns { at, heading, names })
   }
