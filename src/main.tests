@@ -217,6 +217,31 @@ test "a note that a spreadsheet has padded with commas doesn't hide identifiers"
   expect_job_to_fail("job,energy,temp\n1,2.0,300.0\n{each("restart,,", ",lost,")}\n$,2.0,301.0")
 }
 
+test "an identifier keeps its name, whatever is in the cells beside it" with scenarios {
+  expect_job_to_fail(
+    each(
+      "job\tenergy\ttemp\n1\t2.0\t300.0\n$\t\t301.0",
+      "job\tenergy\ttemp\n1\t2.0\t300.0\n$\t2.0\t",
+      "job\tcity\ttemp\n1\tRome\t300.0\n$\tNew York\t301.0",
+      "job;energy;temp\n1;2.0;300.0\n$;;301.0",
+      "job | energy | temp\n1 | 2.0 | 300.0\n$ | | 301.0",
+      "| job | energy | temp |\n|---|---|---|\n| 1 | 2.0 | 300.0 |\n| $ | | 301.0 |",
+      "job,name,temp\n1,ann,300.0\n$,\"Smith, J\",301.0",
+      "job,ended,temp\n1,,300.0\n$,2027-01-06 12:30:01,301.0",
+      "job change temp\n$ - 300.0\n2 0.5 301.0",
+      "job energy temp\n1 2.0 300.0\n$******** 301.0",
+    )
+  )
+}
+
+test "a date doesn't give every column the last one's tolerance" with scenarios {
+  top = "date,temp,energy\n2027-01-06"
+  with_reports("{top},300.0,2.0", "{top},340.0,2.0", () => {
+    ran = run_command("old new --tol energy:abs=50")
+    expect ran.exit_code == 1 and ran.stdout.contains("temp@4: 300.0 -> 340.0")
+  })
+}
+
 type Name = energy | mass | job
 type Hundredths = Int where -300 <= it <= 300
 type Drift = Int where -4 <= it <= 4
