@@ -295,3 +295,52 @@ test "a heading with an empty name still closes a table" {
   expect found("a,b,c\n1,2,3\nx,y,\n1,2,", "a,b,c\n1,2,3\nx,y,\n1,3,") == ["y@2 2 3"]
   expect found("x,\n1,\ny,\n2,", "x,\n1,\ny,\n3,") == ["y@1 2 3"]
 }
+
+// What a cell may hold. Each # stands for a number, and each / for the table's separator.
+table Filling | text: Str            | is_one_word: Bool {
+  number      | "#"                  | true
+  empty       | ""                   | false
+  dash        | "-"                  | true
+  stars       | "*****"              | true
+  word        | "ok"                 | true
+  two_words   | "New York"           | false
+  quoted      | `"Smith/ ""J""/ Jr"` | false
+  date        | "#-#-#"              | false
+  with_unit   | "# kg"               | false
+}
+
+table Layout | separator: Str | padding: Str | border: Str {
+  commas     | ","            | ""           | ""
+  tabs       | "\t"           | ""           | ""
+  semicolons | ";"            | " "          | ""
+  boxed      | "|"            | " "          | "|"
+  spaces     | " "            | ""           | ""
+}
+
+fn Layout.line(self, cells: [Text]) -> Text {
+  padded = cells.map(cell => "{@padding}{cell.replace("/", @separator)}{@padding}")
+  "{@border}{padded.join(@separator)}{@border}\n"
+}
+
+test "a number takes the name above its cell, whatever parts the cells and whatever they hold" (
+  layout: Layout,
+  columns: List<(Filling, Filling)>,
+  starts_empty: Bool,
+  has_note: Bool,
+) {
+  // Two numbers make each line a row. Spaces can't part a cell that's empty or has a space in it.
+  lead: List<Filling> = if starts_empty { [:empty, :number, :number] } else { [:number, :number] }
+  rows = [lead + columns.map(pair => pair.0), lead + columns.map(pair => pair.1)].map(row => {
+    row.map(cell => if layout is :spaces and not cell.is_one_word { Filling.dash } else { cell })
+  })
+
+  var report = layout.line(List.filled_by(rows[0].size, at => "c{at}")), expected = List<Text>()
+  for row in rows {
+    report.add(layout.line(row.map(cell => "{cell.text}")))
+    if has_note { report.add("note: too slow\n") }
+    for at, cell in row { expected.append(List.filled(cell.text.count("#"), "c{at}")) }
+  }
+
+  changes = found(report.replace("#", "1"), report.replace("#", "2"))
+  expect changes.map(change => "{change.cut('@').0}") == expected
+}
