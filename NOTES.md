@@ -17,8 +17,8 @@
 6. If I give a group the tolerance that it's said to need, the group passes.
 7. Putting a note between two rows of a table never changes the label, the tolerance or the
    identifier mark of a row that the open table covers.
-8. In a comma-separated row of bare numbers, under a heading with as many cells, emptying a cell
-   never changes the label of another number.
+8. In a comma-separated row of bare numbers with at most one in each cell, under a heading with as
+   many cells, emptying a cell never changes the label of another number.
 
 ## Other rules
 - Blank lines, spaces beside a number and the width of other gaps are ignored. Case matters. Reports
@@ -47,8 +47,10 @@
 - A row that no open table covers goes by the nearest paired line above that has words. If that
   doesn't name each column, it labels all of a row of bare numbers. With no such line, the label is
   `unlabeled`.
-- A comma-separated name with no letter in it, such as `#`, counts as empty. A heading may have empty
-  names, as `,energy,temp` does.
+- A name with no letter in it, such as `#`, counts as empty. A heading may have empty names, as
+  `,energy,temp` does. Unless commas part it, it needs two real ones to be split at its separators.
+- If a heading has two tabs together, or has bars but doesn't start with one, they may be there for
+  looks. So they part a row's cells only if its words and numbers don't fit the heading.
 - A line with a colon in it can open a table if none is open. A row that ends in a colon still takes
   its table's names, and then closes it.
 - Each report's tables are found from its own lines. If they give a pair of rows different labels, a

@@ -65,16 +65,20 @@ Two things close a table, and any other line is a note:
   after it. Rulers such as `-----` are passed over.
 
 A note can't always be told from a title, so the rule has limits:
-- A note with one word for each column and no colon is taken for a heading. So is one that commas or
-  wide gaps split into one cell for each column. But a single name with empty cells after it, as in
-  `restart,,`, doesn't close a table that has several names.
+- A note with one word for each column and no colon is taken for a heading. So is one that separators
+  or wide gaps split into one cell for each column. But a single name with empty cells after it, as
+  in `restart,,`, doesn't close a table that has several names.
 - A title with no colon doesn't close a table, so rows of the same width below it keep the table's
   names.
 
-Where a heading and a row have the same number of comma-separated cells, counting the empty ones,
-and no cell has two numbers, each number takes the name above its own cell. A number under an empty
-name is `unlabeled`. Its column is still its position among the line's numbers, so under
+Where commas, tabs, semicolons or bars split a heading and a row into the same number of cells,
+counting the empty ones, each number takes the name above its own cell. A cell may be quoted or hold
+a date and a time, but otherwise no space may part two numbers in it. A number under an empty name
+is `unlabeled`. Its column is still its position among the line's numbers, so under
 `job,energy,temp`, the 301.0 in `2,,301.0` is `temp@2`.
+
+Elsewhere each word and each number is a cell. So are dashes or stars that stand for a missing
+number, if the row has no words before its first number.
 
 ## What's proved
 

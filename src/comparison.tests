@@ -344,3 +344,11 @@ test "a number takes the name above its cell, whatever parts the cells and whate
   changes = found(report.replace("#", "1"), report.replace("#", "2"))
   expect changes.map(change => "{change.cut('@').0}") == expected
 }
+
+test "a note that's indented or boxed like the rows isn't a heading" {
+  (start, end) = each(("\t", ""), ("| ", " |"))
+  top = ["x y", "1 2", "the step was halved"].map(text => "{start}{text}{end}\n").join("")
+  expect found("{top}{start}3 4{end}", "{top}{start}3 5{end}") == ["y@2 4 5"]
+  expect found("x\ty\n1\t2\n\tit was halved\n3\t4", "x\ty\n1\t2\n\tit was halved\n3\t5")
+    == ["y@2 4 5"]
+}

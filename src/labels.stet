@@ -1,5 +1,6 @@
 // Names each number after the words that a reader would know it by.
 import unicode
+import ./cells { Separator }
 import ./lines { Line }
 
 const unlabeled = "unlabeled"
@@ -10,6 +11,7 @@ const byte_order_mark = "\u{feff}"
 const replacement: Char = '\u{fffd}'
 
 const separators = ascii_set(",;|")
+const placeholder_marks = ascii_set("-*")
 const leading_marks = ascii_set_where(c => c is not 'a'..='z' | 'A'..='Z' | '0'..='9' | '_')
 const trailing_marks = leading_marks.without(")]%")
 
@@ -18,7 +20,7 @@ const trailing_marks = leading_marks.without(")]%")
 pub type Heading {
   title: [u8],
   // The names that it has for columns, by where it's split. A line with a number in it has none.
-  at_commas: List<[u8]> = [],
+  at_separators: List<Split> = [],
   at_wide_gaps: List<[u8]> = [],
   at_spaces: List<[u8]> = [],
 }
@@ -29,10 +31,100 @@ pub fn Heading.of(line: Line) -> Heading? {
   if line.number_count() > 0 { return Heading { title } }
   Heading {
     title,
-    at_commas: line.text.split(',').map(cell => label_in(cell) else unlabeled.bytes),
+    at_separators: Separator.all.filter_map(separator => Split.of(line, separator)),
     at_wide_gaps: names_in(line.text, "  "),
     at_spaces: names_in(line.text, " "),
   }
+}
+
+// A heading's names, where a separator parts them. Unless `is_sure`, it may only be there for
+// looks.
+data Split { separator: Separator, names: List<[u8]>, is_sure: Bool }
+
+fn Split.of(heading: Line, separator: Separator) -> Split? {
+  from heading
+
+  names = cells.split(heading, separator).map(cell => label_in(cell) else unlabeled.bytes)
+
+  // A note that's indented by a tab, or boxed in bars, has several cells too.
+  count = if separator is :comma { names.size } else { name_count(names) }
+  if count < 2 { return none }
+
+  is_sure = match separator {
+    :comma | :semicolon => true
+    :tab => not heading.text.contains("\t\t")  // Tabs may pad the columns.
+    :bar => heading.text.starts_with("|")      // A bar may rule off several columns.
+  }
+
+  Split { separator, names, is_sure }
+}
+
+fn name_count(names: [[u8]]) -> Size { names.count(name => name != unlabeled.bytes) }
+
+// Returns whether there's just one name, with empty cells after it. That's how a spreadsheet saves
+// a note.
+pub fn Heading.has_lone_name(self) -> Bool {
+  @at_separators.any(split => {
+    split.names.last() == unlabeled.bytes and name_count(split.names) == 1
+  })
+}
+
+// A label for each of a row's numbers, and how many cells the row has.
+pub data Naming { labels: List<[u8]>, width: Size }
+
+// Returns none unless the heading has a name for each of the row's cells. The surest way to find
+// the cells is tried first.
+pub fn Heading.naming(self, row: Line) -> Naming? {
+  from self
+
+  @by_separator(row, is_sure: true)
+    else @by_words(row, word_count)
+    else @by_separator(row, is_sure: false)
+    else @by_placeholders(row)
+}
+
+fn Heading.by_separator(self, row: Line, is_sure: Bool) -> Naming? {
+  from self
+
+  for split in @at_separators {
+    if split.is_sure != is_sure { continue }
+    row_cells = cells.split(row, split.separator)
+    if row_cells.size == split.names.size and cells.of_numbers(row, row_cells) is some(found) {
+      return Naming { labels: found.map(cell => split.names[cell]), width: row_cells.size }
+    }
+  }
+
+  none
+}
+
+// Each number is a cell, and `cells_in` counts those in the text around the numbers.
+fn Heading.by_words(self, row: Line, cells_in: fn([u8]) -> Size) -> Naming? {
+  from self
+
+  var found = List<Int>(), width = 0
+  for index in 0..row.number_count() {
+    width += cells_in(row.text_before(index))
+    found.push(width)
+    width += 1
+  }
+
+  width += cells_in(row.text_before(row.number_count()))
+
+  // Wide gaps are tried first, since a name such as "time (s)" has a space in it.
+  names = if @at_wide_gaps.size == width { @at_wide_gaps[..] } else { @at_spaces[..] }
+  if names.size != width { return none }
+  Naming { labels: found.map(cell => names[cell]), width }
+}
+
+// Dashes or stars may stand for a missing number, but not in a line such as "range 1 - 2".
+fn Heading.by_placeholders(self, row: Line) -> Naming? {
+  from self
+
+  if has_letter(row.text_before(0)) { return none }
+  @by_words(row, gap => {
+    word_count(gap)
+      + gap.words().list().count(word => word.all(byte => placeholder_marks.has(byte)))
+  })
 }
 
 // Labels a report's lines, which it has to be given in order.
@@ -55,8 +147,8 @@ pub fn Labeler.labels_of(
 }
 
 fn Labeler.nearby_labels(edit self, take line: read Line) -> List<[u8]> {
-  if @heading is some(heading) and is_row(line) and column_names(heading, line) is some(names) {
-    return by_column(heading, names, line)
+  if @heading is some(heading) and is_row(line) and heading.naming(line) is some(naming) {
+    return naming.labels
   }
 
   if Heading.of(line) is some(heading) {
@@ -84,57 +176,6 @@ fn own_labels(line: Line, first: [u8]) -> List<[u8]> {
   }
 
   labels
-}
-
-// Returns whether a row's cells are the stretches between its commas, including empty ones.
-// Otherwise, each word and each number is a cell.
-fn splits_at_commas(heading: Heading, row: Line) -> Bool {
-  heading.at_commas.size > 1
-    and comma_count(row.text) + 1 == heading.at_commas.size
-    and every index in 1..row.number_count() { row.text_before(index).has(',') }
-}
-
-fn comma_count(text: [u8]) -> Int { text.count(byte => byte == ',') }
-
-pub fn cell_count(heading: Heading, row: Line) -> Int {
-  if splits_at_commas(heading, row) { return comma_count(row.text) + 1 }
-  var count = row.number_count()
-  for index in 0..=row.number_count() { count += word_count(row.text_before(index)) }
-  count
-}
-
-// Gives each of the row's numbers the name of its cell.
-pub fn by_column(heading: Heading, names: [[u8]], row: Line) -> List<[u8]> {
-  from names
-
-  at_commas = splits_at_commas(heading, row)
-  var labels = List<[u8]>(), cell = 0
-  for index in 0..row.number_count() {
-    gap = row.text_before(index)
-    cell += if at_commas { comma_count(gap) } else { word_count(gap) }
-    labels.push(names[cell])
-    if not at_commas { cell += 1 }
-  }
-
-  labels
-}
-
-// Returns the heading's names, if it has one for each of the row's cells.
-pub fn column_names(heading: Heading, row: Line) -> List<[u8]>? {
-  from heading
-
-  if splits_at_commas(heading, row) { return heading.at_commas }
-  count = cell_count(heading, row)
-
-  // Wide gaps are tried first, since a name such as "time (s)" has a space in it.
-  if heading.at_wide_gaps.size == count { return heading.at_wide_gaps }
-  if heading.at_spaces.size == count { heading.at_spaces } else { none }
-}
-
-// Returns whether there's just one name, with empty cells after it. That's how a spreadsheet saves
-// a note.
-pub fn has_lone_name(names: [[u8]]) -> Bool {
-  names.last() == unlabeled.bytes and names.count(name => name != unlabeled.bytes) == 1
 }
 
 fn names_in(text: [u8], gap: Str) -> List<[u8]> {

@@ -58,3 +58,16 @@ test "each separator ends a name, even with no space beside it" {
 test "a line with a colon or an equals sign isn't a row" {
   expect all_labels("a b c\nx {each(":", "=")} 1 2") == "x/x"
 }
+
+test "a separator that's only there for looks doesn't decide" {
+  expect all_labels("job\t\tenergy\ttemp\n1\t2\t\t3") == "job/energy/temp"
+  expect all_labels("step status | energy\n1 ok | 2") == "step/energy"
+  expect all_labels("\tstep energy\n\t1 ok") == "ok"
+  expect all_labels("step pos(x,y) energy\n1 (2,3) 4") == "step/pos(x/y)/energy"
+  expect all_labels("i x, y\n1: 2, 3") == "i/x/y"
+}
+
+test "a dash is a cell only where the row needs one, and starts with no words" {
+  expect all_labels("low high\n1 - 2") == "low/high"
+  expect all_labels("Summary of the run\nrange 1 - 2") == "range/range"
+}

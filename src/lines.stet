@@ -12,7 +12,12 @@ const name_bytes = ascii_set_where(c => c is 'a'..='z' | 'A'..='Z' | '0'..='9' |
 // Where a number is in its line.
 data Span { start: Size, end: Size }
 
-pub type Line { pub readonly line_number: Int, pub readonly text: [u8], spans: List<Span> }
+pub type Line {
+  pub readonly line_number: Int,
+  pub readonly text: [u8],
+  spans: List<Span>,
+  pub readonly padded: [u8],  // The text with the spaces around it, where a tab may part a cell.
+}
   // So every byte of the line is either in one number or in the text around them.
   claim are_in_order(@spans, @text.size)
 
@@ -33,7 +38,7 @@ pub fn split(report: [u8]) -> List<Line> {
   for index, padded in report.lines() {
     text = padded.trim()
     if text.is_empty() { continue }
-    lines.push(Line { line_number: index + 1, text, spans: find_numbers(text) })
+    lines.push(Line { line_number: index + 1, text, spans: find_numbers(text), padded })
   }
 
   lines

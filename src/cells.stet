@@ -1,0 +1,54 @@
+// Splits a table's lines into cells at a separator.
+import ./lines { Line }
+
+pub table Separator | byte: u8 {
+  comma             | ','
+  tab               | '\t'
+  semicolon         | ';'
+  bar               | '|'
+}
+
+// Returns the line's cells, including empty ones. A cell in quotes may have the separator in it.
+pub fn split(line: Line, separator: Separator) -> List<[u8]> {
+  from line
+
+  text = line.padded
+
+  // An odd quote is an inch or a ditto mark.
+  has_quoted_cells = text.count(byte => byte == '"') % 2 == 0
+  var found = List<[u8]>(), start = 0, is_quoted = false
+  for at, byte in text {
+    if byte == '"' and has_quoted_cells {
+      is_quoted = not is_quoted and text[start..].trim_start().starts_with("\"")
+    } else if byte == separator.byte and not is_quoted {
+      found.push(text[start..at])
+      start = at + 1
+    }
+  }
+
+  found.push(text[start..])
+  found
+}
+
+// Returns which of a row's cells each of its numbers is in. Returns none if a space parts two
+// numbers in a cell, as in "1 (2,3) 4", since then these aren't the row's columns. But a time may
+// follow a date.
+pub fn of_numbers(row: Line, row_cells: [[u8]]) -> List<Int>? {
+  var found = List<Int>(), cell = 0, cell_end = row_cells[0].size
+  var at = row.padded.size - row.padded.trim_start().size
+  for index in 0..row.number_count() {
+    gap = row.text_before(index)
+    at += gap.size
+    while at > cell_end {
+      cell += 1
+      cell_end += 1 + row_cells[cell].size
+    }
+
+    is_spaced = found.last() == cell and gap.any(byte => byte.is_space())
+    if is_spaced and row.text_before(index + 1) != ":" { return none }
+    found.push(cell)
+    at += row.number(index).size
+  }
+
+  found
+}
