@@ -293,6 +293,7 @@ test "a line with one name and empty cells after it changes no row's labels" (
 test "a heading with an empty name still closes a table" {
   expect found("a,b\n1,2\n,y\n1,2", "a,b\n1,2\n,y\n1,3") == ["y@2 2 3"]
   expect found("a,b,c\n1,2,3\nx,y,\n1,2,", "a,b,c\n1,2,3\nx,y,\n1,3,") == ["y@2 2 3"]
+  expect found("a b\n1 2\nx y,\n1 2", "a b\n1 2\nx y,\n1 3") == ["y@2 2 3"]
   expect found("x,\n1,\ny,\n2,", "x,\n1,\ny,\n3,") == ["y@1 2 3"]
 }
 

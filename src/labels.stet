@@ -61,16 +61,13 @@ fn Split.of(heading: Line, separator: Separator) -> Split? {
 
 fn name_count(names: [[u8]]) -> Size { names.count(name => name != unlabeled.bytes) }
 
-// Returns whether there's just one name, with empty cells after it. That's how a spreadsheet saves
-// a note.
-pub fn Heading.has_lone_name(self) -> Bool {
-  @at_separators.any(split => {
-    split.names.last() == unlabeled.bytes and name_count(split.names) == 1
-  })
-}
-
 // A label for each of a row's numbers, and how many cells the row has.
-pub data Naming { labels: List<[u8]>, width: Size }
+pub data Naming {
+  labels: List<[u8]>,
+  width: Size,
+  // Whether there's just one name, with empty cells after it, as when a spreadsheet saves a note.
+  has_lone_name: Bool = false,
+}
 
 // Returns none unless the heading has a name for each of the row's cells. The surest way to find
 // the cells is tried first.
@@ -90,7 +87,11 @@ fn Heading.by_separator(self, row: Line, is_sure: Bool) -> Naming? {
     if split.is_sure != is_sure { continue }
     row_cells = cells.split(row, split.separator)
     if row_cells.size == split.names.size and cells.of_numbers(row, row_cells) is some(found) {
-      return Naming { labels: found.map(cell => split.names[cell]), width: row_cells.size }
+      return Naming {
+        labels: found.map(cell => split.names[cell]),
+        width: row_cells.size,
+        has_lone_name: split.names.last() == unlabeled.bytes and name_count(split.names) == 1,
+      }
     }
   }
 

@@ -4,7 +4,7 @@ import ./lines { Line }
 
 // A heading at this position in the report, and the widths of the rows that it has named. There may
 // be several, since "step  total energy" can name rows of two cells and rows of three.
-data Table { at: Int, heading: Heading, widths: List<Size> }
+data Table { at: Int, heading: Heading, widths: List<Size>, has_lone_name: Bool }
 
 // `covering` has an item for each line. If a table covers the line, it's a position in `found`.
 pub type Tables { report: [Line], found: List<Table>, covering: List<Int?> }
@@ -59,14 +59,14 @@ fn Finder.read_line(edit self, at: Int, take line: read Line) -> Int? {
 // table, unless it's only a note in one that's open.
 fn Finder.name_columns(edit self, row: Line) -> Bool {
   (at, heading) = @nearest else return false
-  width = (heading.naming(row) else return false).width
+  labels.Naming { width, has_lone_name, .. } = heading.naming(row) else return false
   if @is_open and edit @found.last() is some(open) {
     if open.at == at { open.widths.push_unique(width) }
-    is_padded_note = heading.has_lone_name() and not open.heading.has_lone_name()
+    is_padded_note = has_lone_name and not open.has_lone_name
     if is_padded_note or not @may_close { return true }
   }
 
-  @found.push(Table { at, heading, widths: [width] })
+  @found.push(Table { at, heading, widths: [width], has_lone_name })
   @is_open = true
   true
 }
