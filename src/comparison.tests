@@ -353,3 +353,13 @@ test "a note that's indented or boxed like the rows isn't a heading" {
   expect found("x\ty\n1\t2\n\tit was halved\n3\t4", "x\ty\n1\t2\n\tit was halved\n3\t5")
     == ["y@2 4 5"]
 }
+
+fn job_lines(job: Int) -> Text {
+  "job {job}\n" + ["energy", "temp", "pressure", "volume"].map(name => "{name} {job}.5\n").join("")
+}
+
+test "a lost job and a new one don't shift the jobs between them" {
+  (before, after) = ([1, 2, 3].map(job_lines).join(""), [2, 3, 4].map(job_lines).join(""))
+  expect found(before, "{after}done", ["job"])
+    == ["-1", "-2", "-3", "-4", "-5", "+11", "+12", "+13", "+14", "+15", "+16"]
+}
