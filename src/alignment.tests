@@ -45,3 +45,26 @@ test "pairs are in order, share their wording, and don't depend on which file is
 
   expect pair_up(after, before) == pairs.map(((i, j)) => (j, i))
 }
+
+type Fate = kept | lost | added
+type BodySize = Int where 0 <= it <= 8
+
+test "a line whose identifier is in each report once is paired, and so are the lines below it" (
+  jobs: List<Fate>,
+  body_size: BodySize,
+) {
+  // The first word keeps the reports from having the same wording throughout.
+  var before: List<Text> = ["a"], after: List<Text> = ["b"], expected = List<(Int, Int)>()
+  for job, fate in jobs {
+    block = "j{job}{" x".repeat(body_size)}".words().map(word => "{word}")
+    if fate is :kept {
+      expected.append(List.filled_by(block.size, at => (before.size + at, after.size + at)))
+    }
+
+    if fate is not :added { before.extend(block) }
+    if fate is not :lost { after.extend(block) }
+  }
+
+  pairs = paired(before.join(" "), after.join(" "))
+  expect expected.all(pair => pairs.has(pair))
+}
