@@ -37,7 +37,8 @@
 - Where `--id` applies and either number is whole, the texts have to be the same, so 7 isn't 007, +7
   or 7.0. Two fractions there are left to their tolerance.
 - Reports with the same wording throughout pair line for line, whatever their identifiers. Otherwise
-  lines with the same identifiers pair first, and repeated lines pair from the top.
+  lines with the same identifiers pair first, and repeated lines pair from the top. Identifiers that
+  recur get no more weight than a line that has none.
 - A number with no words before it shares the previous number's label, or else the line's first.
 - A byte order mark is no part of a label. It's still wording, so it fails if only one report has it.
 - In a label or a selector, a control character or a byte that isn't UTF-8 counts as U+FFFD. Labels

@@ -17,7 +17,11 @@ pub fn pair_up(before: List<Signature>, after: List<Signature>) -> List<(Int, In
   if has_same_wording(before, after) { return List.filled_by(before.size, index => (index, index)) }
 
   // A diff breaks ties in favor of one side, so the sides are put in a fixed order first.
-  if before < after { search(before, after) } else { search(after, before).map(((j, i)) => (i, j)) }
+  if before < after {
+    best_of(before, after)
+  } else {
+    best_of(after, before).map(((j, i)) => (i, j))
+  }
 }
 
 // Whether each pair is two lines with the same wording, and no line is used twice or out of order.
@@ -37,22 +41,48 @@ pub fn has_same_wording(before: [Signature], after: [Signature]) -> Bool {
   before.size == after.size and every at, line in before { line.wording == after[at].wording }
 }
 
-// Rows of a table all have the same wording. Matching identifiers first keeps one missing row from
-// shifting all that follow it. What's left between those matches is paired by wording alone.
-fn search(left: [Signature], right: [Signature]) -> List<(Int, Int)> {
+// A diff counts all lines alike, so it would give up a job's line to pair two lines that have no
+// identifier. Starting from unique identifiers prevents that. But one can be unique by chance, as
+// the last step of the longest loop is, so that start has to pair more identifiers to be chosen.
+fn best_of(left: [Signature], right: [Signature]) -> List<(Int, Int)> {
   claim is_alignment(result, left, right)
 
+  plain = search(left, right, :signatures)
+  paired = identified_count(plain, left, right)
+  if paired == min(left.count(is_identified), right.count(is_identified)) { return plain }
+  anchored = search(left, right, :unique_identifiers)
+  if identified_count(anchored, left, right) > paired { anchored } else { plain }
+}
+
+fn is_identified(line: Signature) -> Bool { not line.identifiers.is_empty() }
+
+fn identified_count(pairs: [(Int, Int)], left: [Signature], right: [Signature]) -> Size {
+  pairs.count(((i, j)) => is_identified(left[i]) and left[i] == right[j])
+}
+
+// Rows of a table all have the same wording. Matching identifiers first keeps one missing row from
+// shifting all that follow it.
+type Clue = unique_identifiers | signatures | wording
+
+// Pairs lines by one clue, and what's left between those by the weaker ones.
+fn search(left: [Signature], right: [Signature], clue: Clue) -> List<(Int, Int)> {
+  claim is_alignment(result, left, right)
+
+  (found, weaker) = match clue {
+    :unique_identifiers => (uniquely_identified(left, right), Clue.signatures)
+    :signatures => (in_common(left, right), Clue.wording)
+    :wording => return in_common(left.map(line => line.wording), right.map(line => line.wording))
+  }
+
   var pairs = List<(Int, Int)>(), left_start = 0, right_start = 0
-  anchors = in_common(left, right) + [(left.size, right.size)]
+  anchors = found + [(left.size, right.size)]
   for at, (left_end, right_end) in anchors {
     invariant (left_start, right_start)
       == if at == 0 { (0, 0) } else { (anchors[at - 1].0 + 1, anchors[at - 1].1 + 1) }
     invariant if pairs.last() is some((i, j)) { i < left_start and j < right_start }
 
     if left_start < left_end and right_start < right_end {
-      left_gap = left[left_start..left_end].map(line => line.wording)
-      right_gap = right[right_start..right_end].map(line => line.wording)
-      between = in_common(left_gap, right_gap)
+      between = search(left[left_start..left_end], right[right_start..right_end], weaker)
       pairs.append(between.map(((i, j)) => (left_start + i, right_start + j)))
     }
 
@@ -62,6 +92,34 @@ fn search(left: [Signature], right: [Signature]) -> List<(Int, Int)> {
   }
 
   pairs
+}
+
+// Pairs lines that have identifiers, and are each the only such line in their report.
+fn uniquely_identified(left: [Signature], right: [Signature]) -> List<(Int, Int)> {
+  claim is_alignment(result, left, right)
+
+  (in_left, in_right) = (unique_positions(left), unique_positions(right))
+  partners = right.map(line => {
+    if in_right.get(line) is some(some(_)) { in_left.get(line) else none } else { none }
+  })
+
+  in_common(List.filled_by(left.size, at => some(at)), partners)
+}
+
+// Returns the position of each line that has identifiers, or none for one that recurs.
+fn unique_positions(report: [Signature]) -> Map<Signature, Int?> {
+  claim every line, position in result {
+    if position is some(at) { 0 <= at < report.size and report[at] == line }
+  }
+
+  var positions = Map<Signature, Int?>()
+  for at, line in report {
+    if is_identified(line) {
+      positions[line] = if positions.has(line) { none } else { at }
+    }
+  }
+
+  positions
 }
 
 // Pairs the items that a diff keeps, each as early as it can be. So if one log ran for more

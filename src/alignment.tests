@@ -68,3 +68,8 @@ test "a line whose identifier is in each report once is paired, and so are the l
   pairs = paired(before.join(" "), after.join(" "))
   expect expected.all(pair => pairs.has(pair))
 }
+
+test "a step number that happens to be unique doesn't pair one section with another" {
+  pairs = paired("a i1 i2 i3 b i1 i2 c i1 i2", "a i1 i2 b i1 i2 c i1 i2 i3")
+  expect pairs == [(0, 0), (1, 1), (2, 2), (4, 3), (5, 4), (6, 5), (7, 6), (8, 7), (9, 8)]
+}
