@@ -242,6 +242,20 @@ test "a date doesn't give every column the last one's tolerance" with scenarios 
   })
 }
 
+test "a tolerance doesn't apply to each digit of a UTF-16 number" with scenarios {
+  (before, after) = ("energy = 100.5\r\n", "energy = 211.5\r\n")
+  with_reports(utf16(before), utf16(after), () => {
+    expect run_command("old new --tol digits=1").exit_code == 1
+    expect run_command("old old").exit_code == 0
+  })
+}
+
+fn utf16(ascii: Str) -> List<u8> {
+  var encoded: List<u8> = [0xff, 0xfe]
+  for byte in ascii.bytes { encoded.extend([byte, 0]) }
+  encoded
+}
+
 type Name = energy | mass | job
 type Hundredths = Int where -300 <= it <= 300
 type Drift = Int where -4 <= it <= 4
