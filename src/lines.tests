@@ -53,3 +53,25 @@ test "no byte of a line is lost" (picks: List<u8>) {
   text = picks.map(pick => alphabet[Int(pick) % alphabet.size])
   expect marked(text).filter(byte => byte is not '<' | '>') == text
 }
+
+type Zeros = Int where 1 <= it <= 3
+
+// UTF-16 and UTF-32, in either byte order, put zeros before or after each of these characters.
+test "no piece of a number in a wide encoding is taken for a number" (
+  picks: List<u8>,
+  zeros: Zeros,
+  is_big_endian: Bool,
+) {
+  alphabet = "019.+-ex, \n".bytes
+  padding = List.filled(zeros, u8(0))
+  report = picks.flat_map(pick => {
+    byte = [alphabet[Int(pick) % alphabet.size]]
+    if is_big_endian { concat([padding, byte]) } else { concat([byte, padding]) }
+  })
+
+  expect split(report).all(line => line.number_count() == 0)
+}
+
+test "a name that's padded with zero bytes doesn't hide the numbers on its line" {
+  expect marked("mass\u{0}\u{0}1.5 7") == "mass\u{0}\u{0}<1.5> <7>"
+}
