@@ -22,7 +22,8 @@
 
 ## Other rules
 - Blank lines, spaces beside a number and the width of other gaps are ignored. Case matters. Reports
-  needn't be UTF-8.
+  needn't be UTF-8. A lone digit beside a zero byte is wording, so UTF-16 and UTF-32 reports have no
+  numbers, and no tolerance applies to them.
 - A number is decimal or hexadecimal as in C, or nan, inf or infinity, or has Fortran's D exponent.
   A comma always separates numbers.
 - Digits in a name (H2O, v1.2) and dotted versions (1.2.3) are wording. Letters straight after a

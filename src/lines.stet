@@ -148,6 +148,9 @@ fn find_numbers(text: [u8]) -> List<Span> {
       none => at += word_size(rest)
       // A second point makes it a version or an address, such as 1.2.3.
       some(n) if starts_fraction(rest[n..]) => at += rest.skip(n, digits_and_points)
+      // In UTF-16, each digit has a zero byte beside it. A tolerance mustn't apply to them one by
+      // one.
+      some(1) if text.get(at - 1) is some(0) or text.get(at + 1) is some(0) => at += 1
       some(n) => {
         spans.push(Span { start: at, end: at + n })
         at += n
