@@ -4,9 +4,29 @@
 - Is a "last-digit" tolerance counted in the last printed digit, or in neighboring doubles? The spec
   suggests both, so there are both: `digits` and `ulps`.
 - Does a line that only one file has fail the comparison? It does here, whatever the tolerances.
-- Should a note between a heading and its first row be passed over? No table is open yet, so it
-  isn't. If only one report has such a note, `--id` can't line up that table's rows.
-- Should `7,ann,` be a row? It has words and just one number, so it isn't, and `--id` misses the 7.
+- Should the rule for tables cover more rows? Each of these rows loses its columns' names. If other
+  rows keep theirs there's no warning, so `--id job` can miss a changed job and give MATCH. `--id
+  @N` doesn't depend on names. The rule could take any line with as many cells as the heading, or
+  the program could warn of rows that a table doesn't cover.
+  - A line that has words and isn't a row: `7,ann,`, `7 failed`, `ann,7,ok,2.0`, or one with a
+    colon, as in `7,error: diverged,2.0` or a time such as 2027-01-06T12:30:01.
+  - A row that starts with a word, as `ann,7,2.0` does, anywhere below a note or an odd row.
+  - A row with more or fewer cells, as in `7 2.0 converged`, `7,2.0 ± 0.1,300` or `12:30:01 7 2.0`.
+    Under `job,energy,temp`, all of `7,2.0` is even labeled `temp`, and gets that tolerance.
+  - Rows below a note that comes between a heading and its first row, or below a note that's taken
+    for a heading, as `step halved` is in a table of two columns.
+- Should two long whole numbers that aren't marked be equal because they're the same double? They
+  are here. If they weren't, a missed identifier would at least fail where there's no tolerance.
+- Should a comma-separated cell with a date in it take the name above it? The rule for tables left
+  out cells with two numbers, but that gave a whole row the last column's tolerance, so here it
+  does.
+- Should `--id` line up reports whose wording is the same throughout? It doesn't here. If one row is
+  lost and another is added, every row between them is listed as differing. The verdict is right.
+- Should `1,234,567.89`, or Fortran's `0.1234-100` with no E, be one number? They're several here,
+  so `digits=1` lets the first be off by a million, and the second by a factor of ten.
+- Should `digits` apply to whole numbers? It does here, so `digits=1` lets `errors 0` become
+  `errors 1`.
+- Should UTF-16 reports be decoded? They aren't, so they have to match exactly.
 
 ## Rules that must always hold
 1. A file always matches itself.
@@ -41,7 +61,8 @@
   lines with the same identifiers pair first, and repeated lines pair from the top. Identifiers that
   recur get no more weight than a line that has none.
 - A number with no words before it shares the previous number's label, or else the line's first.
-- A byte order mark is no part of a label. It's still wording, so it fails if only one report has it.
+- A byte order mark is no part of a label. It's still wording, so it fails if only one report has
+  it.
 - In a label or a selector, a control character or a byte that isn't UTF-8 counts as U+FFFD. Labels
   that differ only in those share a group.
 - A row is a line of bare numbers. A line with words in it is a row only if it has two or more

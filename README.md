@@ -65,11 +65,13 @@ Two things close a table, and any other line is a note:
   after it. Rulers such as `-----` are passed over.
 
 A note can't always be told from a title, so the rule has limits:
-- A note with one word for each column and no colon is taken for a heading. So is one that separators
-  or wide gaps split into one cell for each column. But a single name with empty cells after it, as
-  in `restart,,`, doesn't close a table that has several names.
+- A note with one word for each column and no colon is taken for a heading. So is one that
+  separators or wide gaps split into one cell for each column. But a single name with empty cells
+  after it, as in `restart,,`, doesn't close a table that has several names.
 - A title with no colon doesn't close a table, so rows of the same width below it keep the table's
   names.
+- A row that the table doesn't cover may lose its names with no warning, and with them its `--id`.
+  NOTES.md's open questions list such rows.
 
 Where commas, tabs, semicolons or bars split a heading and a row into the same number of cells,
 counting the empty ones, each number takes the name above its own cell. A cell may be quoted or hold
@@ -116,7 +118,9 @@ For the advice to a failing group:
 - Which parts of a line are numbers, and so which are words.
 - Finding tables and labels, including that neither a note nor an empty cell relabels a table's
   numbers. So that a number gets the label that you'd expect is only tested.
-- Reading numbers in C, and measuring the `abs`, `rel` and `digits` gaps.
+- Reading numbers in C, measuring the `abs`, `rel` and `digits` gaps, and that a gap over all of
+  its limits fails.
+- That a group's advice is no looser than its widest gap needs.
 - Reading the options, and which labels a wildcard selects.
 - Which lines are paired when the reports' words differ. They fail however they're paired.
 - Ordering the failures and laying out the output, including each group's name and which cell has
