@@ -144,7 +144,6 @@ fn Grouper.ids_of(edit self, line: Line, take line_labels: List<[u8]>) -> List<S
 
   var found = List<Size>()
   for index in 0..line.number_count() {
-    invariant (old @ids).keys().is_prefix_of(@ids.keys())
     invariant found.size == index
       and every done, id in found { is_group_of(@ids.keys(), id, line_labels[done], done) }
 

@@ -22,6 +22,8 @@ pub proof fn the_changes_decide(
     == matches(before, after, paired, identifiers, given, readings)
 
   lines_decide(before, after, paired.pairs, paired.groups, identifiers, given, readings)
+
+  // A verdict has two parts: the words, and the changes, which the lemma ties to the numbers.
   prove verdicts.should_match(compared, given)
     == (pairing.has_same_lines(before, after) and all_pass(compared.changes, paired.groups, given))
 }

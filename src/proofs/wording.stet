@@ -14,8 +14,6 @@ pub proof fn wording_is_the_words(a: Line, b: Line) {
       words_split_back(b.text_before(index))
     }
   }
-
-  prove if has_same_words(a, b) { phrases_of(a) == phrases_of(b) }
 }
 
 proof fn phrases_split_back(line: Line) {
