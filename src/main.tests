@@ -256,6 +256,47 @@ fn utf16(ascii: Str) -> List<u8> {
   encoded
 }
 
+test "an identifier in a row with words and a colon is compared digit for digit" with scenarios {
+  top = "name,job,status,energy\nann,1,ok,2.0\nwarning: slow\nbob,2,,\n"
+  before = "{top}cy,90071992547409920001,error: diverged,3.0\n"
+  after = "{top}cy,90071992547409920002,error: diverged,3.0\n"
+  stdout = """
+    Numbers that differ, worst first:
+    lines  rel         abs  number
+    5:5    identifier  -    job@1: 90071992547409920001 -> 90071992547409920002
+
+    To pass, a group needs its tolerance with any one limit raised to:
+    group  failures  tolerance  abs  rel  digits  ulps
+    job@1  1         none       -    -    -       -
+
+    DIFFER: 5 numbers compared, 0 tolerated, 1 failed, 0 lines unpaired
+
+    """
+  expect_differences(before, after, "--id job", stdout)
+}
+
+test "a row with one number, or a time, keeps its identifier" with scenarios {
+  expect_job_to_fail(each("job,name,energy\n$,ann,", "time,job,energy\n2027-01-06T12:30:01,$,2.0"))
+}
+
+test "a row with a time opens a table, and a note with as many cells stays a note" with scenarios {
+  top = "time,job,energy\n2027-01-06T12:30:01,7,"
+  (before, after) = ("{top}2.0\nposition: 1.0, 2.0, 3.0\n", "{top}2.1\nposition: 1.0, 2.5, 3.0\n")
+  stdout = """
+    Numbers that differ, worst first:
+    lines  rel  abs  number
+    3:3    0.2  0.5  position@2: 2.0 -> 2.5
+
+    To pass, a group needs its tolerance with any one limit raised to:
+    group       failures  tolerance  abs  rel  digits  ulps
+    position@2  1         none       0.5  0.2  5       1125899906842624
+
+    DIFFER: 10 numbers compared, 1 tolerated, 1 failed, 0 lines unpaired
+
+    """
+  expect_differences(before, after, "--tol energy:abs=1", stdout)
+}
+
 type Name = energy | mass | job
 type Hundredths = Int where -300 <= it <= 300
 type Drift = Int where -4 <= it <= 4
