@@ -342,8 +342,59 @@ test "a number takes the name above its cell, whatever parts the cells and whate
     for at, cell in row { expected.append(List.filled(cell.text.count("#"), "c{at}")) }
   }
 
-  changes = found(report.replace("#", "1"), report.replace("#", "2"))
-  expect changes.map(change => "{change.cut('@').0}") == expected
+  expect labels_in(report) == expected
+}
+
+// Returns the label of each number that a # stands for.
+fn labels_in(report: Str) -> List<Text> {
+  found(report.replace("#", "1"), report.replace("#", "2")).map(change => "{change.cut('@').0}")
+}
+
+// What a cell of a row with text may hold, written as a Filling is.
+table Entry     | text: Str         | has_leading_words: Bool {
+  number        | "#"               | false
+  empty         | ""                | false
+  word          | "ann"             | false
+  two_words     | "New York"        | false
+  message       | "error: diverged" | false
+  quoted        | `"Smith/ J"`      | false
+  timestamp     | "#-#-#T12:#:#"    | false
+  date_and_time | "#-#-# #:#"       | false
+  with_unit     | "# kg"            | false
+  setting       | "tries=#"         | true
+}
+
+// A row has one number alone in a cell, at `position`, and `entries` in turn in the others.
+data TextRow { entries: List<Entry>, position: u8, is_quoted: Bool, note_below: Note? }
+
+fn TextRow.cells(self, width: Width) -> List<Text> {
+  alone = Int(@position) % width
+  List.filled_by(width, at => {
+    entry = if @entries.is_empty() { Entry.word } else { @entries[at % @entries.size] }
+    if at == alone {
+      return if @is_quoted { "\"#\"" } else { "#" }
+    }
+
+    if at < alone and entry.has_leading_words { "" } else { "{entry.text}" }
+  })
+}
+
+test "a row with a number alone in a cell takes the names above it, whatever text it has" (
+  width: Width,
+  rows: List<TextRow>,
+) {
+  for (separator, border) in [(",", ""), ("\t", ""), (";", ""), (" | ", ""), ("|", "|")] {
+    names = List.filled_by(width, at => "c{at}")
+    var report = "{border}{names.join(separator)}{border}\n", expected = List<Text>()
+    for row in rows {
+      cells = row.cells(width)
+      report.add("{border}{cells.join("/").replace("/", separator)}{border}\n")
+      if row.note_below is some(note) { report.add("note: {note.text}\n") }
+      for at, cell in cells { expected.append(List.filled(cell.count("#"), names[at])) }
+    }
+
+    expect labels_in(report) == expected
+  }
 }
 
 test "a note that's indented or boxed like the rows isn't a heading" {
