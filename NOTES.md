@@ -8,9 +8,6 @@
   rows keep theirs there's no warning, so `--id job` can miss a changed job and give MATCH. `--id
   @N` doesn't depend on names. The rule could take any line with as many cells as the heading, or
   the program could warn of rows that a table doesn't cover.
-  - A line that has words and isn't a row: `7,ann,`, `7 failed`, `ann,7,ok,2.0`, or one with a
-    colon, as in `7,error: diverged,2.0` or a time such as 2027-01-06T12:30:01.
-  - A row that starts with a word, as `ann,7,2.0` does, anywhere below a note or an odd row.
   - A row with more or fewer cells, as in `7 2.0 converged`, `7,2.0 ± 0.1,300` or `12:30:01 7 2.0`.
     Under `job,energy,temp`, all of `7,2.0` is even labeled `temp`, and gets that tolerance.
   - Rows below a note that comes between a heading and its first row, or below a note that's taken
@@ -39,6 +36,7 @@
    identifier mark of a row that the open table covers.
 8. In a comma-separated row of bare numbers with at most one in each cell, under a heading with as
    many cells, emptying a cell never changes the label of another number.
+9. In a row with text that a table covers, a number takes the name above its own cell.
 
 ## Other rules
 - Blank lines, spaces beside a number and the width of other gaps are ignored. Case matters. Reports
@@ -65,15 +63,20 @@
   it.
 - In a label or a selector, a control character or a byte that isn't UTF-8 counts as U+FFFD. Labels
   that differ only in those share a group.
-- A row is a line of bare numbers. A line with words in it is a row only if it has two or more
-  numbers, one of them with no words before it, and no `:` or `=`.
+- A row is a line of bare numbers. A line with words in it is a row if it has two or more numbers,
+  one of them with no words before it, and no `:` or `=`, or else by README.md's rule for rows with
+  text.
 - A row that no open table covers goes by the nearest paired line above that has words. If that
   doesn't name each column, it labels all of a row of bare numbers. With no such line, the label is
   `unlabeled`.
 - A name with no letter in it, such as `#`, counts as empty. A heading may have empty names, as
   `,energy,temp` does. Unless commas part it, it needs two real ones to be split at its separators.
 - If a heading has two tabs together, or has bars but doesn't start with one, they may be there for
-  looks. So they part a row's cells only if its words and numbers don't fit the heading.
+  looks. So a row whose words and numbers fit the heading goes by those, if it's a row without the
+  rule for rows with text, and it fails that rule, has a filled cell under an empty name between
+  tabs, or has a number in a cell of several words under a name of several words.
+- If several separators fit a row, one that meets the rule for rows with text comes first. Among
+  equals, the order is commas, tabs, semicolons and bars.
 - A line with a colon in it can open a table if none is open. A row that ends in a colon still takes
   its table's names, and then closes it.
 - Each report's tables are found from its own lines. If they give a pair of rows different labels, a

@@ -79,6 +79,11 @@ a date and a time, but otherwise no space may part two numbers in it. A number u
 is `unlabeled`. Its column is still its position among the line's numbers, so under
 `job,energy,temp`, the 301.0 in `2,,301.0` is `temp@2`.
 
+**Rows with text.** A line that's split that way is a row, whatever words or colons it has, if some
+cell holds just one number, quoted or not, and its first number has no words before it in its own
+cell. So `cy,7,error: diverged` is a row, and `position: 1.0, 2.0, 3.0` is a note. Such a row can
+open a table, and an open table covers it below any notes, even if it starts with a word.
+
 Elsewhere each word and each number is a cell. So are dashes or stars that stand for a missing
 number, if the row has no words before its first number.
 

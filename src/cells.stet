@@ -35,7 +35,7 @@ pub fn split(line: Line, separator: Separator) -> List<[u8]> {
 // follow a date.
 pub fn of_numbers(row: Line, row_cells: [[u8]]) -> List<Int>? {
   var found = List<Int>(), cell = 0, cell_end = row_cells[0].size
-  var at = row.padded.size - row.padded.trim_start().size
+  var at = indent(row)
   for index in 0..row.number_count() {
     gap = row.text_before(index)
     at += gap.size
@@ -52,3 +52,18 @@ pub fn of_numbers(row: Line, row_cells: [[u8]]) -> List<Int>? {
 
   found
 }
+
+// Returns what's before a row's first number in its cell, given the cells before that one.
+pub fn lead_in(row: Line, earlier_cells: [[u8]]) -> [u8] {
+  from row
+
+  row.padded[earlier_cells.sum(cell => cell.size + 1)..indent(row) + row.text_before(0).size]
+}
+
+// Returns a cell without the spaces and the quotes around it.
+pub fn contents(cell: [u8]) -> [u8] {
+  text = cell.trim()
+  if text is ['"', .., '"'] { text[1..text.size - 1].trim() } else { text }
+}
+
+fn indent(line: Line) -> Int { line.padded.size - line.padded.trim_start().size }

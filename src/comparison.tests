@@ -414,3 +414,23 @@ test "a lost job and a new one don't shift the jobs between them" {
   expect found(before, "{after}done", ["job"])
     == ["-1", "-2", "-3", "-4", "-5", "+11", "+12", "+13", "+14", "+15", "+16"]
 }
+
+test "a line with a colon is a note, unless a number is alone and none follows words or a space" {
+  top = "a,b,c\n1,2,3\n"
+  expect labels_in("{top}position: #, #, #") == ["position", "position", "position"]
+  expect labels_in("{top}sizes:, # kg, # kg") == ["sizes", "kg"]
+  expect labels_in("{top}#,error: # #,#") == ["error", "error", "error", "error"]
+}
+
+test "a row with text that ends in a colon is the last of its table" {
+  expect labels_in("job,status\n#,failed:\n#,#") == ["job", "failed", "failed"]
+}
+
+test "a comma in a name and a cell doesn't outrank the separator that leaves a number alone" {
+  report = "job/name, first/energy\n#/Smith, J/#".replace("/", each(";", "\t", "|"))
+  expect labels_in(report) == ["job", "energy"]
+}
+
+test "bars part a row whose words fit the heading only by chance" {
+  expect labels_in("job | last error | mass | temp\n# | too slow | # kg |") == ["job", "mass"]
+}

@@ -67,35 +67,79 @@ pub data Naming {
   width: Size,
   // Whether there's just one name, with empty cells after it, as when a spreadsheet saves a note.
   has_lone_name: Bool = false,
+  // Whether the heading's separators show that the line is a row, whatever words it has.
+  is_delimited: Bool = false,
 }
 
-// Returns none unless the heading has a name for each of the row's cells. The surest way to find
-// the cells is tried first.
-pub fn Heading.naming(self, row: Line) -> Naming? {
+// Returns none unless the line is a row, and the heading has a name for each of its cells. The
+// surest way to find the cells is tried first.
+pub fn Heading.naming(self, line: Line) -> Naming? {
   from self
 
-  @by_separator(row, is_sure: true)
-    else @by_words(row, word_count)
-    else @by_separator(row, is_sure: false)
-    else @by_placeholders(row)
-}
-
-fn Heading.by_separator(self, row: Line, is_sure: Bool) -> Naming? {
-  from self
-
-  for split in @at_separators {
-    if split.is_sure != is_sure { continue }
-    row_cells = cells.split(row, split.separator)
-    if row_cells.size == split.names.size and cells.of_numbers(row, row_cells) is some(found) {
-      return Naming {
-        labels: found.map(cell => split.names[cell]),
-        width: row_cells.size,
-        has_lone_name: split.names.last() == unlabeled.bytes and name_count(split.names) == 1,
-      }
-    }
+  (separated, is_sure) = @by_separator(line) else {
+    if not looks_like_row(line) { return none }
+    return @by_words(line, word_count) else @by_placeholders(line)
   }
 
-  none
+  if separated.is_delimited and is_sure { return separated }
+  if not looks_like_row(line) {
+    return if separated.is_delimited { separated } else { none }
+  }
+
+  if not is_sure and @by_words(line, word_count) is some(worded) {
+    return Naming { ..worded, is_delimited: separated.is_delimited }
+  }
+
+  separated
+}
+
+// Of the separators that fit the line, one that shows it to be a row comes first, then a sure one.
+fn Heading.by_separator(self, line: Line) -> (Naming, Bool)? {
+  from self
+
+  var best: (Naming, Bool)? = none
+  for split in @at_separators {
+    (naming, is_sure) = split.naming(line) else continue
+    if best is some((other, was_sure))
+        and (other.is_delimited, was_sure) >= (naming.is_delimited, is_sure) {
+      continue
+    }
+
+    best = (naming, is_sure)
+  }
+
+  best
+}
+
+// Also returns whether the separator is sure to part this line's cells.
+fn Split.naming(self, line: Line) -> (Naming, Bool)? {
+  from self
+
+  row_cells = cells.split(line, @separator)
+  if row_cells.size != @names.size { return none }
+  found = try cells.of_numbers(line, row_cells)
+  is_delimited = (any index, cell in found {
+    cells.contents(row_cells[cell]) == line.number(index)
+  }) and not has_letter(cells.lead_in(line, row_cells[..found[0]]))
+
+  naming = Naming {
+    labels: found.map(cell => @names[cell]),
+    width: row_cells.size,
+    has_lone_name: @names.last() == unlabeled.bytes and name_count(@names) == 1,
+    is_delimited,
+  }
+
+  (naming, @is_sure or (is_delimited and not @may_be_for_looks(row_cells, found)))
+}
+
+// Tabs that pad the columns leave a filled cell under an empty name. A separator that rules off
+// several columns leaves a number with other words, under several names.
+fn Split.may_be_for_looks(self, row_cells: [[u8]], take numbered: List<Int>) -> Bool {
+  is_padding = @separator is :tab
+    and any at, cell in row_cells { @names[at] == unlabeled.bytes and not cell.trim().is_empty() }
+
+  numbered.dedup()
+  is_padding or numbered.any(at => @names[at].has(' ') and row_cells[at].trim().has(' '))
 }
 
 // Each number is a cell, and `cells_in` counts those in the text around the numbers.
@@ -148,7 +192,8 @@ pub fn Labeler.labels_of(
 }
 
 fn Labeler.nearby_labels(edit self, take line: read Line) -> List<[u8]> {
-  if @heading is some(heading) and is_row(line) and heading.naming(line) is some(naming) {
+  if @heading is some(heading) and heading.naming(line) is some(naming) {
+    if is_title(line) { @heading = Heading.of(line) }
     return naming.labels
   }
 
@@ -160,8 +205,12 @@ fn Labeler.nearby_labels(edit self, take line: read Line) -> List<[u8]> {
   List.filled(line.number_count(), @heading?.title else unlabeled.bytes)
 }
 
-// Tells a row, which may have words in it as "7 H 1.008" does, from a line such as "x 1 y 2".
-pub fn is_row(line: Line) -> Bool {
+// Words that end in a colon lead into what's below them, even if they're in a row.
+pub fn is_title(line: Line) -> Bool { line.text.ends_with(":") and has_words(line) }
+
+// Tells a row, which may have words in it as "7 H 1.008" does, from a line such as "x 1 y 2", with
+// no heading to go by.
+fn looks_like_row(line: Line) -> Bool {
   if not has_words(line) { return line.number_count() > 0 }
   line.number_count() >= 2
     and line.text.find_in(ascii_set(":=")) is none

@@ -28,7 +28,7 @@ pub fn Tables.labels_of(self, at: Int) -> List<[u8]>? {
 type Finder {
   found: List<Table> = [],
   is_open: Bool = false,  // Whether the last table is open.
-  // The nearest line with words, which may name the next row's columns, and its position.
+  // The nearest line with words and its position, if it may name the next row's columns.
   nearest: (Int, Heading)? = none,
   may_close: Bool = false,  // Whether that line has no colon, and no row has followed it yet.
 }
@@ -37,11 +37,12 @@ type Finder {
 fn Finder.read_line(edit self, at: Int, take line: read Line) -> Int? {
   has_words = labels.has_words(line)
   var is_covered = false
-  if labels.is_row(line) {
+  if line.number_count() > 0 {
     // Most rows fit the open table and can't change it.
     if not has_words and not @may_close { is_covered = @covers(line) }
     if not is_covered {
-      if not @name_columns(line) and has_words { @nearest = none }
+      is_named = @name_columns(line)
+      if (has_words and not is_named) or labels.is_title(line) { @nearest = none }
       is_covered = @covers(line)
     }
 
@@ -73,8 +74,8 @@ fn Finder.name_columns(edit self, row: Line) -> Bool {
 
 fn Finder.covers(self, row: Line) -> Bool {
   @is_open
-    and not labels.has_letter(row.text_before(0))
     and @found.last() is some(open)
     and open.heading.naming(row) is some(naming)
-    and open.widths.has(naming.width)
+    and (naming.is_delimited
+      or (open.widths.has(naming.width) and not labels.has_letter(row.text_before(0))))
 }
