@@ -297,6 +297,26 @@ test "a row with a time opens a table, and a note with as many cells stays a not
   expect_differences(before, after, "--tol energy:abs=1", stdout)
 }
 
+test "a row with too few or too many cells doesn't get the last column's tolerance" with scenarios {
+  top = "job,energy,temp\n1,2.0,300.0\n"
+  (before, after) = ("{top}7,2.0\n8,3.0,301.0,0.5\n", "{top}7,2.5\n8,3.0,301.5,1.0\n")
+  stdout = """
+    Numbers that differ, worst first:
+    lines  rel  abs  number
+    4:4    0.5  0.5  unlabeled@4: 0.5 -> 1.0
+    3:3    0.2  0.5  energy@2: 2.0 -> 2.5
+
+    To pass, a group needs its tolerance with any one limit raised to:
+    group        failures  tolerance  abs  rel  digits  ulps
+    unlabeled@4  1         none       0.5  0.5  5       4503599627370496
+    energy@2     1         none       0.5  0.2  5       1125899906842624
+
+    DIFFER: 9 numbers compared, 1 tolerated, 2 failed, 0 lines unpaired
+
+    """
+  expect_differences(before, after, "--tol temp:abs=1", stdout)
+}
+
 type Name = energy | mass | job
 type Hundredths = Int where -300 <= it <= 300
 type Drift = Int where -4 <= it <= 4
