@@ -434,3 +434,33 @@ test "a comma in a name and a cell doesn't outrank the separator that leaves a n
 test "bars part a row whose words fit the heading only by chance" {
   expect labels_in("job | last error | mass | temp\n# | too slow | # kg |") == ["job", "mass"]
 }
+
+data RaggedRow { width: Width, is_filled: [Bool; 6], has_note_above: Bool }
+
+test "a comma-separated row of any width takes an open table's names from the left" (
+  width: Width,
+  has_long_name: Bool,
+  rows: List<RaggedRow>,
+) {
+  names = List.filled_by(width, at => if has_long_name and at == 0 { "job id" } else { "c{at}" })
+  var report = "{names.join(",")}\n{List.filled(width, "1").join(",")}\n", expected = List<Text>()
+  for row in rows {
+    is_filled = row.is_filled[..row.width]
+    if row.has_note_above { report.add("note: too slow\n") }
+    report.add(is_filled.map(has_number => if has_number { "#" } else { "" }).join(",") + "\n")
+
+    // A row with a number for each name fits the table, wherever its empty cells are.
+    if is_filled.count(has_number => has_number) == width {
+      expected.extend(names)
+      continue
+    }
+
+    for at, has_number in is_filled {
+      if has_number {
+        expected.push(if at < width { names[at] } else { "unlabeled" })
+      }
+    }
+  }
+
+  expect labels_in(report) == expected
+}
