@@ -9,7 +9,6 @@
   @N` doesn't depend on names. The rule could take any line with as many cells as the heading, or
   the program could warn of rows that a table doesn't cover.
   - A row with more or fewer cells, as in `7 2.0 converged`, `7,2.0 ± 0.1,300` or `12:30:01 7 2.0`.
-    Under `job,energy,temp`, all of `7,2.0` is even labeled `temp`, and gets that tolerance.
   - Rows below a note that comes between a heading and its first row, or below a note that's taken
     for a heading, as `step halved` is in a table of two columns.
 - Should two long whole numbers that aren't marked be equal because they're the same double? They
@@ -36,7 +35,8 @@
    identifier mark of a row that the open table covers.
 8. In a comma-separated row of bare numbers with at most one in each cell, under a heading with as
    many cells, emptying a cell never changes the label of another number.
-9. In a row with text that a table covers, a number takes the name above its own cell.
+9. In a row with text or a ragged row that a table covers, a number takes the name above its own
+   cell.
 
 ## Other rules
 - Blank lines, spaces beside a number and the width of other gaps are ignored. Case matters. Reports
@@ -77,6 +77,9 @@
   tabs, or has a number in a cell of several words under a name of several words.
 - If several separators fit a row, one that meets the rule for rows with text comes first. Among
   equals, the order is commas, tabs, semicolons and bars.
+- A table is comma-separated once its heading's commas have split a row, or a row's words and numbers
+  have fitted the names between those commas. It already covers a ragged row only if the row's
+  numbers fit a width that the table has had.
 - A line with a colon in it can open a table if none is open. A row that ends in a colon still takes
   its table's names, and then closes it.
 - Each report's tables are found from its own lines. If they give a pair of rows different labels, a

@@ -84,6 +84,10 @@ cell holds just one number, quoted or not, and its first number has no words bef
 cell. So `cy,7,error: diverged` is a row, and `position: 1.0, 2.0, 3.0` is a note. Such a row can
 open a table, and an open table covers it below any notes, even if it starts with a word.
 
+**Ragged rows.** An open comma-separated table also covers a row of bare numbers, at most one to a
+cell, that has a comma but too few or too many cells. Unless it has a number for each column, it
+takes the names from the left, and numbers past the last name are `unlabeled`. It opens no table.
+
 Elsewhere each word and each number is a cell. So are dashes or stars that stand for a missing
 number, if the row has no words before its first number.
 

@@ -464,3 +464,17 @@ test "a comma-separated row of any width takes an open table's names from the le
 
   expect labels_in(report) == expected
 }
+
+test "a ragged row opens no table, and needs an open one that's comma-separated" {
+  expect labels_in("a,b,c\n#,#\n#,#") == ["c", "c", "c", "c"]
+  expect labels_in("a,b,c\n1,2,3\nend:\n#,#") == ["end", "end"]
+  expect labels_in("{each("a b c\n1 2 3", "a;b, x;c, y\n1;2;3")}\nnote: slow\n#,#,#,#")
+    == List.filled(4, "note: slow")
+  expect labels_in("a,b,c\n1,2,3,\n#,#") == ["a", "b"]
+}
+
+test "a ragged row has a comma, no words and at most one number in a cell" {
+  top = "a,b,c,d\n1,2,3,4\nnote: much too slow\n"
+  expect labels_in("{top}{each("#", "# 1", "#-1,1", "# 1,1")}") == ["note: much too slow"]
+  expect labels_in("{top}#,ok") == ["ok"]
+}

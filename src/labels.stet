@@ -69,6 +69,7 @@ pub data Naming {
   has_lone_name: Bool = false,
   // Whether the heading's separators show that the line is a row, whatever words it has.
   is_delimited: Bool = false,
+  separator: Separator? = none,  // This is none if each word and each number is a cell.
 }
 
 // Returns none unless the line is a row, and the heading has a name for each of its cells. The
@@ -127,6 +128,7 @@ fn Split.naming(self, line: Line) -> (Naming, Bool)? {
     width: row_cells.size,
     has_lone_name: @names.last() == unlabeled.bytes and name_count(@names) == 1,
     is_delimited,
+    separator: @separator,
   }
 
   (naming, @is_sure or (is_delimited and not @may_be_for_looks(row_cells, found)))
@@ -170,6 +172,27 @@ fn Heading.by_placeholders(self, row: Line) -> Naming? {
     word_count(gap)
       + gap.words().list().count(word => word.all(byte => placeholder_marks.has(byte)))
   })
+}
+
+// Whether it's the heading's commas that part the columns, in one of its namings.
+pub fn Heading.is_comma_separated(self, naming: Naming) -> Bool {
+  if naming.separator is some(separator) { return separator is :comma }
+  @names_at_commas() is some(names) and name_count(names) == naming.width
+}
+
+// Gives the names from the left to a comma-separated row of bare numbers, at most one to a cell.
+pub fn Heading.ragged_labels(self, row: Line) -> List<[u8]>? {
+  from self
+
+  if not row.text.has(',') or has_words(row) { return none }
+  names = try @names_at_commas()
+  found = try cells.of_numbers(row, cells.split(row, :comma))
+  if any at in 1..found.size { found[at - 1] == found[at] } { return none }
+  found.map(cell => names.get(cell) else unlabeled.bytes)
+}
+
+fn Heading.names_at_commas(self) -> [[u8]]? {
+  (try @at_separators.first_where(split => split.separator is :comma)).names[..]
 }
 
 // Labels a report's lines, which it has to be given in order.

@@ -4,25 +4,41 @@ import ./lines { Line }
 
 // A heading at this position in the report, and the widths of the rows that it has named. There may
 // be several, since "step  total energy" can name rows of two cells and rows of three.
-data Table { at: Int, heading: Heading, widths: List<Size>, has_lone_name: Bool }
+data Table {
+  at: Int,
+  heading: Heading,
+  widths: List<Size>,
+  has_lone_name: Bool,
+  is_comma_separated: Bool,
+}
 
-// `covering` has an item for each line. If a table covers the line, it's a position in `found`.
-pub type Tables { report: [Line], found: List<Table>, covering: List<Int?> }
+// How a table covers a row, with the table's position among those that were found.
+type Cover = fitted(Int) | ragged(Int)
+
+// `covering` has an item for each line.
+pub type Tables { report: [Line], found: List<Table>, covering: List<Cover?> }
 
 pub fn Tables.of(report: [Line]) -> Tables {
-  var finder = Finder {}, covering = List<Int?>()
+  var finder = Finder {}, covering = List<Cover?>()
   for at, line in report { covering.push(finder.read_line(at, line)) }
   Tables { report, found: take finder.found, covering }
 }
 
 // Returns the position of the heading of the table that covers a line.
-pub fn Tables.heading_of(self, at: Int) -> Int? { @found[try @covering[at]].at }
+pub fn Tables.heading_of(self, at: Int) -> Int? {
+  match try @covering[at] {
+    :fitted(index) | :ragged(index) => @found[index].at
+  }
+}
 
 // Returns a label for each of a line's numbers, if a table covers it.
 pub fn Tables.labels_of(self, at: Int) -> List<[u8]>? {
-  heading = @found[try @covering[at]].heading
-  naming = heading.naming(@report[at]) else panic("a table names the rows that it covers")
-  naming.labels
+  named = match try @covering[at] {
+    :fitted(index) => @found[index].heading.naming(@report[at])?.labels
+    :ragged(index) => @found[index].heading.ragged_labels(@report[at])
+  }
+
+  named else panic("a table names the rows that it covers")
 }
 
 type Finder {
@@ -33,17 +49,17 @@ type Finder {
   may_close: Bool = false,  // Whether that line has no colon, and no row has followed it yet.
 }
 
-// Returns the position of the table that covers the line.
-fn Finder.read_line(edit self, at: Int, take line: read Line) -> Int? {
+fn Finder.read_line(edit self, at: Int, take line: read Line) -> Cover? {
   has_words = labels.has_words(line)
-  var is_covered = false
+  var cover: Cover? = none
   if line.number_count() > 0 {
-    // Most rows fit the open table and can't change it.
-    if not has_words and not @may_close { is_covered = @covers(line) }
-    if not is_covered {
+    // Most rows fit the open table and can't change it. Nor may a ragged one, though it might have
+    // a cell for each word in the heading.
+    if not has_words and not @may_close { cover = @cover(line) }
+    if cover is none {
       is_named = @name_columns(line)
       if (has_words and not is_named) or labels.is_title(line) { @nearest = none }
-      is_covered = @covers(line)
+      cover = @cover(line)
     }
 
     @may_close = false
@@ -53,29 +69,46 @@ fn Finder.read_line(edit self, at: Int, take line: read Line) -> Int? {
   }
 
   if line.text.ends_with(":") { @is_open = false }
-  if is_covered { @found.size - 1 } else { none }
+  cover
 }
 
 // Returns whether the nearest line with words names each of the row's columns. If so, it opens a
 // table, unless it's only a note in one that's open.
 fn Finder.name_columns(edit self, row: Line) -> Bool {
   (at, heading) = @nearest else return false
-  labels.Naming { width, has_lone_name, .. } = heading.naming(row) else return false
+  naming = heading.naming(row) else return false
+  labels.Naming { width, has_lone_name, .. } = naming
+  is_comma_separated = heading.is_comma_separated(naming)
   if @is_open and edit @found.last() is some(open) {
-    if open.at == at { open.widths.push_unique(width) }
+    if open.at == at { open.add_shape(width, is_comma_separated) }
     is_padded_note = has_lone_name and not open.has_lone_name
     if is_padded_note or not @may_close { return true }
   }
 
-  @found.push(Table { at, heading, widths: [width], has_lone_name })
+  @found.push(Table { at, heading, widths: [width], has_lone_name, is_comma_separated })
   @is_open = true
   true
 }
 
-fn Finder.covers(self, row: Line) -> Bool {
-  @is_open
-    and @found.last() is some(open)
-    and open.heading.naming(row) is some(naming)
-    and (naming.is_delimited
-      or (open.widths.has(naming.width) and not labels.has_letter(row.text_before(0))))
+fn Finder.cover(edit self, row: Line) -> Cover? {
+  if not @is_open { return none }
+  index = @found.size - 1
+  edit open = @found[index]
+  if open.heading.naming(row) is some(naming) and open.fits(row, naming) {
+    open.add_shape(naming.width, open.heading.is_comma_separated(naming))
+    return :fitted(index)
+  }
+
+  is_ragged = open.is_comma_separated and open.heading.ragged_labels(row) is not none
+  if is_ragged { :ragged(index) } else { none }
+}
+
+fn Table.fits(self, row: Line, naming: labels.Naming) -> Bool {
+  naming.is_delimited or (@widths.has(naming.width) and not labels.has_letter(row.text_before(0)))
+}
+
+// Records the shape of a row that the heading has named.
+fn Table.add_shape(edit self, width: Size, is_comma_separated: Bool) {
+  @widths.push_unique(width)
+  if is_comma_separated { @is_comma_separated = true }
 }
