@@ -317,6 +317,28 @@ test "a row with too few or too many cells doesn't get the last column's toleran
   expect_differences(before, after, "--tol temp:abs=1", stdout)
 }
 
+test "a last digit's tolerance doesn't hide a changed count" with scenarios {
+  stdout = """
+    Numbers that differ, worst first:
+    lines  rel  abs  number
+    1:1    1    1    errors@1: 0 -> 1
+
+    To pass, a group needs its tolerance with any one limit raised to:
+    group     failures  tolerance  abs  rel  digits  ulps
+    errors@1  1         digits=1   1    1    -       4607182418800017408
+
+    DIFFER: 2 numbers compared, 1 tolerated, 1 failed, 0 lines unpaired
+
+    """
+  expect_differences("errors 0\nmass 2.00\n", "errors 1\nmass 2.01\n", "--tol digits=1", stdout)
+}
+
+test "a last digit's tolerance doesn't hide a million" with scenarios {
+  with_reports("1,234,567.89", "2,234,567.89", () => {
+    expect run_command("old new --tol digits=1").exit_code == 1
+  })
+}
+
 type Name = energy | mass | job
 type Hundredths = Int where -300 <= it <= 300
 type Drift = Int where -4 <= it <= 4
