@@ -61,6 +61,14 @@ pub proof fn identifiers_are_exact(a: Number, b: Number, tolerance: Tolerance) {
   claim difference(a, b, true).passes(tolerance) == (a.text == b.text)
 }
 
+// No `digits` limit lets a pair of whole numbers pass that would fail without it.
+pub proof fn digits_excuse_no_count(a: Number, b: Number, is_marked: Bool, tolerance: Tolerance) {
+  require lines.spells_whole_number(a.text), lines.spells_whole_number(b.text)
+
+  claim difference(a, b, is_marked).passes(tolerance)
+    == difference(a, b, is_marked).passes(Tolerance { ..tolerance, digits: 0.0 })
+}
+
 pub proof fn no_tolerance_hides_nan_or_infinity(
   a: Number,
   b: Number,
