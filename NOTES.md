@@ -20,8 +20,6 @@
   lost and another is added, every row between them is listed as differing. The verdict is right.
 - Should `1,234,567.89`, or Fortran's `0.1234-100` with no E, be one number? They're several here,
   so `digits=1` lets the first be off by a million, and the second by a factor of ten.
-- Should `digits` apply to whole numbers? It does here, so `digits=1` lets `errors 0` become
-  `errors 1`.
 - Should UTF-16 reports be decoded? They aren't, so they have to match exactly.
 
 ## Rules that must always hold
@@ -49,7 +47,7 @@
 - Unmarked numbers that read as the same double are equal, as 0, -0.0 and 1e-999 are. So are long
   whole numbers that round to the same double, and any two NaNs.
 - A number that's too large for a double matches only the same text.
-- Tolerances apply to unmarked whole numbers too, so `digits=1` lets a count be off by one.
+- A whole number has no fraction and no exponent, so `7` and `7.` are whole, and `7.0` isn't.
 - `digits` doesn't apply to hexadecimal numbers.
 - Gaps are worked out from the printed digits where they fit (38 digits, and 18 for the gap), so 1.0
   and 1.1 meet `abs=0.1`. Otherwise they're worked out in doubles.

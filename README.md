@@ -34,7 +34,7 @@ passes if it meets any one of the limits. With no tolerance, the two have to be 
 |-|-|
 | `abs=X` | X |
 | `rel=X` | X times the number that's farther from zero |
-| `digits=N` | N in the last printed digit of the number that's printed more finely |
+| `digits=N` | N in the last printed digit of the number that's printed more finely, unless both are whole |
 | `ulps=N` | N steps from one double to its neighbor |
 
 `--id SELECTOR` marks whole numbers as identifiers, which are compared digit for digit. They also

@@ -1,5 +1,6 @@
 // Measures how far apart two finite numbers are.
 import ./doubles { Finite }
+import ./lines
 
 // The same gap in each of the units that a tolerance can use. A measure is infinite if it doesn't
 // apply, or is too large for a double.
@@ -30,16 +31,20 @@ pub fn between(low_text: [u8], low: Finite, high_text: [u8], high: Finite) -> Di
   (some(low_printed), some(high_printed)) = (printed(low_text), printed(high_text))
     else return Distance { abs, rel, digits: F64.infinity(), ulps }
 
+  // Whole numbers are taken for counts, whose last digit wasn't rounded.
+  is_count = lines.is_whole(low_text) and lines.is_whole(high_text)
   place = min(low_printed.place, high_printed.place)
-  (gap, larger) = exact_gap(low_printed, high_printed, place)
-    else return Distance { abs, rel, digits: abs / F64.from_decimal(1, place), ulps }
+  (gap, larger) = exact_gap(low_printed, high_printed, place) else {
+    digits = if is_count { F64.infinity() } else { abs / F64.from_decimal(1, place) }
+    return Distance { abs, rel, digits, ulps }
+  }
 
   // The printed digits are used wherever they fit. In doubles, 1.1 - 1.0 is a little over 0.1, and
   // would fail a tolerance of 0.1.
   Distance {
     abs: max(F64.from_decimal(gap, place), smallest_double),
     rel: F64(gap) / F64(larger),
-    digits: F64(gap),
+    digits: if is_count { F64.infinity() } else { F64(gap) },
     ulps,
   }
 }

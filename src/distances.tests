@@ -25,6 +25,12 @@ test "last digits are counted in the number that's printed more finely" {
   expect distance("9.999999999999999778e-01", "1.000000000000000222e+00").digits == 2442.0
 }
 
+test "two whole numbers have no last digit, but have the other measures" {
+  expect distance("1", each("2", "2."))
+    == Distance { abs: 1.0, rel: 0.5, digits: F64.infinity(), ulps: 1 << 52 }
+  expect distance("1", "9".repeat(50)).digits == F64.infinity()
+}
+
 type Whole = Int where -100_000 <= it <= 100_000
 type Step = Int where 1 <= it <= 100_000
 type Exponent = Int where -200 <= it <= 200

@@ -44,7 +44,7 @@ test "--top shortens the lists, but not the verdict or what a group needs" with 
 
       To pass, a group needs its tolerance with any one limit raised to:
       group  failures  tolerance  abs  rel  digits  ulps
-      x@1    2         none       10   0.5  10      4503599627370496
+      x@1    2         none       10   0.5  -       4503599627370496
 
       DIFFER: 2 numbers compared, 0 tolerated, 2 failed, 2 lines unpaired
 
@@ -405,8 +405,17 @@ test "the same numbers fail as in a plain model, in either order" (
 test "giving each group what it's said to need makes it pass" (rows: List<Row>) with scenarios {
   with_rows(rows, () => {
     needs = table_rows(run_command("old new -t abs=0.01").stdout, "To pass")
+
+    // Only the jobs are whole, so only they are offered no digits, and take abs in its place.
+    expect needs.all(row => (row[5] == "-") == (row[0] == "job@1"))
     for at, limit in ["abs", "abs=0.01,rel", "abs=0.01,digits", "abs=0.01,ulps"] {
-      advice = needs.map(row => " -t {row[0]}:{limit}={row[3 + at]}").join("")
+      advice = needs
+        .map(row => {
+          if row[0] == "job@1" and at == 2 { return " -t job@1:abs={row[3]}" }
+          " -t {row[0]}:{limit}={row[3 + at]}"
+        })
+        .join("")
+
       expect run_command("old new -t abs=0.01{advice}").exit_code == 0
     }
   })

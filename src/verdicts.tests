@@ -1,7 +1,7 @@
 import ./lines
 
 test "failures come worst first, and a group needs its widest gap by each measure" {
-  before = lines.split("a 1000\na 1.0\nb 5\na 7.00\nc 2")
+  before = lines.split("a 1.000e3\na 1.0\nb 5\na 7.00\nc 2")
   after = lines.split("a 1010\na 2.0\nb nan\na 7.01\nc 4")
   compared = Comparison.of(before, after, [])
   verdict = judge(compared, [Rule.parse("abs=0.01")])
