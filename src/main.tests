@@ -339,6 +339,24 @@ test "a last digit's tolerance doesn't hide a million" with scenarios {
   })
 }
 
+test "a Fortran exponent with no E is part of its number" with scenarios {
+  before = "x = 0.1234567-100\ny = 0.1000000E-99\nz = 1.50-100.0\n"
+  after = "x = 0.1234567-101\ny = 0.9999999-100\nz = 1.50-100.1\n"
+  stdout = """
+    Numbers that differ, worst first:
+    lines  rel  abs       number
+    1:1    0.9  1.2e-101  x@1: 0.1234567-100 -> 0.1234567-101
+
+    To pass, a group needs its tolerance with any one limit raised to:
+    group  failures  tolerance  abs       rel  digits   ulps
+    x@1    1         digits=1   1.2e-101  0.9  1.2e+07  15067420212795141
+
+    DIFFER: 4 numbers compared, 2 tolerated, 1 failed, 0 lines unpaired
+
+    """
+  expect_differences(before, after, "--tol digits=1", stdout)
+}
+
 type Name = energy | mass | job
 type Hundredths = Int where -300 <= it <= 300
 type Drift = Int where -4 <= it <= 4
