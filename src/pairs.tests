@@ -42,3 +42,33 @@ test "one whole number is enough to make a marked pair an identifier" {
 test "a mark leaves fractions to their tolerance" {
   expect differ("1.0", "1.1", is_marked: true).passes(Tolerance { abs: 0.1 })
 }
+
+type Digit = Int where 0 <= it <= 9
+type LongExponent = Int where 100 <= it <= 999
+
+table Sign | text: Str {
+  unsigned | ""
+  plus     | "+"
+  minus    | "-"
+}
+
+data Fortran { sign: Sign, unit: Digit?, fraction: u32, is_small: Bool, exponent: LongExponent }
+
+fn Fortran.text(self, letter: Str) -> Text {
+  unit = @unit.map(digit => "{digit}") else ""
+  exponent_sign = if @is_small { "-" } else { "+" }
+  "{@sign.text}{unit}.{Int(@fraction).zero_pad(2)}{letter}{exponent_sign}{@exponent}"
+}
+
+test "a number whose exponent has lost its E is found whole, and judged as if it had one" (
+  a: Fortran,
+  other: Fortran,
+) {
+  for b in [other, Fortran { ..a, fraction: other.fraction }] {
+    text = "x = {a.text("")} {b.text("")}, done"
+    line = lines.split(text)[0]
+    found = List.filled_by(line.number_count(), index => line.number(index).utf8_lossy())
+    expect found == [a.text(""), b.text("")]
+    expect differ(found[0], found[1]) == differ(a.text("E"), b.text("E"))
+  }
+}
