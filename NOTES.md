@@ -18,8 +18,6 @@
   does.
 - Should `--id` line up reports whose wording is the same throughout? It doesn't here. If one row is
   lost and another is added, every row between them is listed as differing. The verdict is right.
-- Should `1,234,567.89`, or Fortran's `0.1234-100` with no E, be one number? They're several here,
-  so `digits=1` lets the first be off by a million, and the second by a factor of ten.
 - Should UTF-16 reports be decoded? They aren't, so they have to match exactly.
 
 ## Rules that must always hold

@@ -49,6 +49,11 @@ A selector is `LABEL`, `@COLUMN` or `LABEL@COLUMN`, which is also how groups are
 - `--tol` and `--id` can be repeated. Only the most specific `--tol` applies to a number: one with
   both label and column, then a label, then a column, then neither. Among equals, the last wins.
 
+Fortran drops the E from a three-digit exponent, so `0.1234567-100` is one number. The form is an
+optional sign, at most one digit, a point, two or more digits, a sign, and 100 to 999, with no digit,
+point or letter straight after. So `1.50-100.0` is two numbers, but a range such as `0.25-100` is
+read as one.
+
 NOTES.md has the finer rules. Two reports of a million rows (74 MB each) take about 7 seconds and
 800 MB.
 

@@ -67,7 +67,7 @@ fn Printed.in_units_of(self, place: i32) -> Units? {
 // Returns none for a hexadecimal number, or an exponent in the billions.
 fn printed(text: [u8]) -> Printed? {
   if text.has('x') or text.has('X') { return none }
-  (mantissa, exponent_text) = text.cut_in(ascii_set("eEdD"))
+  (mantissa, exponent_text) = lines.cut_exponent(text)
   exponent = if exponent_text is some(written) { try i32.of(try written.to_int()) } else { 0 }
   fraction_size = if mantissa.cut('.').1 is some(fraction) { fraction.size } else { 0 }
   Printed { digits: digits_of(mantissa), place: try i32.of(Int(exponent) - fraction_size) }

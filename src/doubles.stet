@@ -1,4 +1,5 @@
 // Reads numbers with the C library's strtod and nextafter. doubles.c answers the port.
+import ./lines
 
 // How many neighbors away from zero a finite double is, with the double's sign.
 pub type Rank = Int where -0x7ff0_0000_0000_0000 < it < 0x7ff0_0000_0000_0000
@@ -23,9 +24,12 @@ pub fn read_all(numbers: [[u8]]) -> List<Double> {
   for number in numbers {
     is_hex = number.has('x') or number.has('X')
 
-    // strtod doesn't know Fortran's D exponent.
-    for byte in number {
-      text.push_char(if byte is 'd' | 'D' and not is_hex { 'e' } else { Char(byte) })
+    // strtod doesn't know Fortran's exponents, which have a D or no letter at all.
+    (mantissa, exponent) = if is_hex { (number, none) } else { lines.cut_exponent(number) }
+    for byte in mantissa { text.push_char(Char(byte)) }
+    if exponent is some(written) {
+      text.push('e')
+      for byte in written { text.push_char(Char(byte)) }
     }
 
     text.push(' ')

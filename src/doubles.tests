@@ -1,5 +1,4 @@
 // These tests call the real C library, in its sandbox.
-import ./lines
 
 fn read_one(number: Str) -> Double { read_all([number.bytes])[0] }
 
@@ -53,6 +52,7 @@ test "a text reads the same, whatever is read before it" (picks: List<u8>) {
 test "strtod reads the whole of every number that's found" (picks: List<u8>) {
   pieces = [
     "0", "19", ".", "+", "-", "e", "D", "0x", "p", "f", "inf", "inity", "nan", "(", ")", " ",
+    ".19", "-190",
   ]
   text = picks.map(pick => pieces[Int(pick) % pieces.size]).join("")
   for line in lines.split(text) {

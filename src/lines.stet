@@ -1,6 +1,8 @@
 // Splits a report into lines, and each line into its wording and its numbers.
 part proofs/wording
 
+import unicode
+
 // Stands for a number in a line's wording. No line can contain this byte.
 const number_mark: u8 = '\n'
 
@@ -137,6 +139,16 @@ pub spec fn spells_whole_number(text: [u8]) -> Bool {
   }
 }
 
+// Splits a decimal number into its mantissa and its exponent, without any letter between them.
+pub fn cut_exponent(number: [u8]) -> ([u8], [u8]?) {
+  for at, byte in number {
+    if byte is 'e' | 'E' | 'd' | 'D' { return (number[..at], number[at + 1..]) }
+    if byte is '+' | '-' and at > 0 { return (number[..at], number[at..]) }
+  }
+
+  (number, none)
+}
+
 fn find_numbers(text: [u8]) -> List<Span> {
   claim are_in_order(result, text.size)
 
@@ -190,9 +202,19 @@ fn hex_size(text: [u8]) -> Int? {
 
 fn decimal_size(text: [u8]) -> Int? {
   end = try skip_mantissa(text, 0, digits)
+  if has_bare_exponent(text[..end], text[end..]) { return end + "-100".size }
 
   // Fortran writes 1.5D+03, always with a point. Without one, it's a word, as in 1d12h.
   skip_exponent(text, end, if text[..end].has('.') { "eEdD" } else { "eE" })
+}
+
+// Fortran drops the E to fit a third digit in an exponent, as in 0.1234567-100.
+fn has_bare_exponent(mantissa: [u8], rest: [u8]) -> Bool {
+  if rest is not ['+' | '-', '1'..='9', '0'..='9', '0'..='9', ..] { return false }
+  (units, some(fraction)) = mantissa.cut('.') else return false
+  goes_on = rest.decode_char("-100".size) is some((next, _))
+    and (next is '0'..='9' | '.' or unicode.is_letter(next))
+  units.size <= 1 and fraction.size >= 2 and not goes_on
 }
 
 fn non_finite_size(text: [u8]) -> Int? {

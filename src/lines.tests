@@ -28,6 +28,25 @@ test "a number may touch punctuation, a unit or the next column" {
   expect marked("node-5 No.5 sum....5 sum...-.5") == "node-<5> No.<5> sum....<5> sum...<-.5>"
 }
 
+test "a sign and three digits are an exponent only in Fortran's form" {
+  expect marked("0.25-100 -.25+999-1.50-300,") == "<0.25-100> <-.25+999><-1.50-300>,"
+  (first, second, rest) = each(
+    ("10.25", "-100", ""),
+    ("0.2", "-100", ""),
+    ("25", "-100", ""),
+    ("0.25", "-99", ""),
+    ("0.25", "-099", ""),
+    ("0.25", "-1000", ""),
+    ("1.50", "-100.0", ""),
+    ("0.25", "-100.", ""),
+    ("0.25", "-100", "ms"),
+    ("0.25", "-100", "µs"),
+    ("0.25e1", "-100", ""),
+  )
+
+  expect marked("{first}{second}{rest}") == "<{first}><{second}>{rest}"
+}
+
 test "names, versions and addresses are wording" {
   text = each("H2O", "x86_64", "v1.25", "12.2.0", "10.0.0.1", "info", "nano", "- + . -.")
   expect marked(text) == text
