@@ -357,6 +357,16 @@ test "a Fortran exponent with no E is part of its number" with scenarios {
   expect_differences(before, after, "--tol digits=1", stdout)
 }
 
+test "a changed job in a row that has lost its names gets a warning" with scenarios {
+  top = "name job energy\nann 1 2.0\nwarning: slow\nbob"
+  with_reports("{top} 90071992547409920001 2.0\n", "{top} 90071992547409920002 2.0\n", () => {
+    expect run_command("old new{each(" --id job", "")}") == CommandResult {
+      stdout: "MATCH: 4 numbers compared, 0 tolerated, 0 failed, 0 lines unpaired\n",
+      stderr: "numcmp: warning: changed whole numbers passed: 1, first bob@1 at 4:4\n",
+    }
+  })
+}
+
 type Name = energy | mass | job
 type Hundredths = Int where -300 <= it <= 300
 type Drift = Int where -4 <= it <= 4
