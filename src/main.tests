@@ -490,3 +490,52 @@ test "any file matches itself, and neither swapping nor loosening creates a fail
     expect failing_lines(loose.stdout).all(line => failing_lines(tight.stdout).has(line))
   })
 }
+
+// `is_recount` says whether both numbers are whole, and have other digits or another value.
+table Edit     | before: Str            | after: Str             | is_recount: Bool | gap_in_doubles: Int {
+  same         | "7"                    | "7"                    | false            | 0
+  by_one       | "7"                    | "8"                    | true             | 1
+  by_many      | "7"                    | "70"                   | true             | 63
+  negated      | "1"                    | "-1"                   | true             | 2
+  long         | "90071992547409920001" | "90071992547409920002" | true             | 0
+  long_hex     | "0xf0000000000000000a" | "0xf0000000000000000b" | true             | 0
+  zero_padded  | "7"                    | "007"                  | true             | 0
+  signed       | "7"                    | "+7"                   | false            | 0
+  stopped      | "7"                    | "7."                   | false            | 0
+  upper_case   | "0xff"                 | "0XFF"                 | false            | 0
+  one_fraction | "7"                    | "8.0"                  | false            | 1
+  fractions    | "7.5"                  | "8.5"                  | false            | 1
+}
+
+test "each changed whole number that passes is counted, unless a selector gave its tolerance" (
+  edits: List<(Name, Edit)>,
+  usual: Slack?,
+  for_mass: Slack?,
+  for_column: Slack?,
+  marks_jobs: Bool,
+) with scenarios {
+  var options = if marks_jobs { " -i job" } else { "" }
+  for (selector, slack) in [("mass:", for_mass), ("@1:", for_column), ("", usual)] {
+    if slack is some(limit) { options.add(" -t {selector}abs={limit}") }
+  }
+
+  // Each selector has a number to select, and the blank line sets the line numbers apart.
+  var before = "mass 0\njob 0\n", after = "\nmass 0\njob 0\n", passed = List<Text>()
+  for at, (name, change) in edits {
+    before.add("{name.name} {change.before}\n")
+    after.add("{name.name} {change.after}\n")
+    is_chosen = for_column is not none or (name is :mass and for_mass is not none)
+    if is_chosen or (name is :job and marks_jobs) { continue }
+    if change.is_recount and change.gap_in_doubles <= (usual else 0) {
+      passed.push("{name.name}@1 at {at + 3}:{at + 4}")
+    }
+  }
+
+  expected = passed.first().map(first => {
+    "numcmp: warning: changed whole numbers passed: {passed.size}, first {first}\n"
+  })
+
+  with_reports(before, after, () => {
+    expect run_command("old new{options}").stderr == (expected else "")
+  })
+}
