@@ -33,6 +33,8 @@
    many cells, emptying a cell never changes the label of another number.
 9. In a row with text or a ragged row that a table covers, a number takes the name above its own
    cell.
+10. A pair of whole numbers whose digits differ never passes without a warning, unless the `--tol`
+    that applies has a selector.
 
 ## Other rules
 - Blank lines, spaces beside a number and the width of other gaps are ignored. Case matters. Reports
@@ -83,3 +85,6 @@
 - Worst first means unpaired lines, then identifiers and what isn't finite, then the largest
   relative gap. Printed gaps are rounded up to two digits, and `-` means that no limit would do.
 - A selector that selects no paired number gets a warning, which doesn't change the verdict.
+- For the warning of changed whole numbers, 7 has changed if it becomes 007, 0x7 or -7, but not +7,
+  `7.` or 7.0, and the case of hexadecimal digits doesn't matter. The warning comes after those
+  about selectors, whatever the verdict, and its count has no commas.

@@ -49,6 +49,13 @@ A selector is `LABEL`, `@COLUMN` or `LABEL@COLUMN`, which is also how groups are
 - `--tol` and `--id` can be repeated. Only the most specific `--tol` applies to a number: one with
   both label and column, then a label, then a column, then neither. Among equals, the last wins.
 
+An identifier that no `--id` reaches can change and still pass, by a tolerance or because both
+numbers are the same double. So if any whole numbers pass though their digits differ, one line on
+standard error counts them and names the earliest. It leaves out those whose `--tol` has a selector,
+and doesn't change the verdict.
+
+    numcmp: warning: changed whole numbers passed: 1, first bob@1 at 4:4
+
 Fortran drops the E from a three-digit exponent, so `0.1234567-100` is one number. The form is an
 optional sign, at most one digit, a point, two or more digits, a sign, and 100 to 999, with no digit,
 point or letter straight after. So `1.50-100.0` is two numbers, but a range such as `0.25-100` is

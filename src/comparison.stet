@@ -9,7 +9,8 @@ import ./rules { Group, Selector }
 // A number or a whole line, as one of the reports has it.
 pub data Excerpt { line_number: Int, text: [u8] }
 
-// Two numbers that aren't equal. `group` is a position in the comparison's `groups`.
+// Two numbers that aren't equal, or whole numbers with other digits. `group` is a position in the
+// comparison's `groups`.
 pub data Change { group: Size, before: Excerpt, after: Excerpt, difference: Difference }
 
 pub data Comparison {

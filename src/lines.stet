@@ -116,7 +116,7 @@ pub fn is_whole(number: [u8]) -> Bool {
     not result
   }
 
-  unsigned = number[skip_sign(number, 0)..].trim_end_chars(".")
+  unsigned = bare(number)
   end = if has_hex_prefix(unsigned) {
     unsigned.skip(2, hex_digits)
   } else {
@@ -138,6 +138,14 @@ pub spec fn spells_whole_number(text: [u8]) -> Bool {
     start < end and every at in start..end { text[at] is '0'..='9' }
   }
 }
+
+// Returns whether both numbers are whole, and differ in more than a sign, a full stop or the case
+// of their letters.
+pub fn have_other_digits(a: [u8], b: [u8]) -> Bool {
+  is_whole(a) and is_whole(b) and not bare(a).equals_no_case_ascii(bare(b))
+}
+
+fn bare(number: [u8]) -> [u8] { number[skip_sign(number, 0)..].trim_end_chars(".") }
 
 // Splits a decimal number into its mantissa and its exponent, without any letter between them.
 pub fn cut_exponent(number: [u8]) -> ([u8], [u8]?) {

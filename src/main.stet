@@ -63,6 +63,11 @@ fn warn_if_unused(option: Str, selector: Selector, groups: [Group]) {
   io.print_error("numcmp: warning: {option} selects no number")
 }
 
+fn warn_of_suspects(compared: Comparison, given: [Rule]) {
+  suspects = verdicts.suspects(compared, given) else return
+  io.print_error("numcmp: warning: {output.describe_suspects(compared.groups, suspects)}")
+}
+
 // Returns whether the reports match.
 fn run(options: Options) -> Bool {
   // The verdict is about the files and the options that were named.
@@ -123,6 +128,7 @@ fn compare(
     warn_if_unused("--id {options.identifiers[at]}", selector, compared.groups)
   }
 
+  warn_of_suspects(compared, given)
   verdict = verdicts.judge(compared, given)
   spec paired = Pairing.of(before_lines, after_lines, identifiers)
   prove every readings: Readings {

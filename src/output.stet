@@ -5,7 +5,7 @@ import ./comparison { Change, Comparison, Excerpt }
 import ./distances { Distance }
 import ./rules { Group, Rule }
 import ./tolerances { Tolerance }
-import ./verdicts { FailingGroup, Verdict }
+import ./verdicts { FailingGroup, Suspects, Verdict }
 
 // `top` limits how many lines and numbers are listed. The groups and the counts cover them all.
 pub fn describe(compared: Comparison, given: [Rule], verdict: Verdict, top: Size?) -> Text {
@@ -29,6 +29,12 @@ pub fn describe(compared: Comparison, given: [Rule], verdict: Verdict, top: Size
   sections.join("\n")
 }
 
+pub fn describe_suspects(groups: [Group], suspects: Suspects) -> Text {
+  first = suspects.first
+  "changed whole numbers passed: {suspects.count}, first {group_name(groups[first.group])}"
+    + " at {first.before.line_number}:{first.after.line_number}"
+}
+
 fn line_section(side: Str, unpaired: [Excerpt], top: Size?) -> Text {
   listed = unpaired.first_items(top else unpaired.size)
   var text = "Lines only in the {side} report:\n"
@@ -48,7 +54,7 @@ fn number_section(groups: [Group], failures: [Change], top: Size?) -> Text {
       :apart(gap) => (rounded_up(gap.rel), rounded_up(gap.abs))
       :other_identifier => ("identifier", "-")
       :not_finite => ("not finite", "-")
-      :equal => panic("equal numbers never fail")
+      :equal | :same_double => panic("equal numbers never fail")
     }
 
     // This goes last, so that one very long identifier doesn't widen every row.
@@ -132,7 +138,8 @@ fn limit_for(gap: F64) -> Text {
 fn summary(compared: Comparison, verdict: Verdict) -> Text {
   word = if verdict.is_match { "MATCH" } else { "DIFFER" }
   numbers = compared.pair_count.with_noun("number", "numbers")
-  tolerated = (compared.changes.size - verdict.failures.size).with_commas()
+  unequal = compared.changes.count(change => change.difference is not :same_double)
+  tolerated = (unequal - verdict.failures.size).with_commas()
   failed = verdict.failures.size.with_commas()
   unpaired = (compared.removed.size + compared.added.size).with_noun("line", "lines")
   "{word}: {numbers} compared, {tolerated} tolerated, {failed} failed, {unpaired} unpaired\n"

@@ -8,6 +8,7 @@ pub data Number { text: [u8], double: Double }
 
 pub type Difference =
   | equal
+  | same_double  // They're whole numbers with other digits, but count as equal.
   | apart(Distance)
   | other_identifier
   | not_finite  // At least one is NaN, infinite or too large for a double.
@@ -24,15 +25,20 @@ pub fn difference(a: Number, b: Number, is_marked: Bool) -> Difference {
     // The lower number always goes first, so that rounding can't depend on the files' order.
     (:finite(x), :finite(y)) if x.rank < y.rank => :apart(distances.between(a.text, x, b.text, y))
     (:finite(x), :finite(y)) if y.rank < x.rank => :apart(distances.between(b.text, y, a.text, x))
-    (:finite(_), :finite(_)) | (:not_a_number, :not_a_number) => :equal
-    (:plus_infinity, :plus_infinity) | (:minus_infinity, :minus_infinity) => :equal
+    (:finite(_), :finite(_)) | (:not_a_number, :not_a_number) => respelling(a, b)
+    (:plus_infinity, :plus_infinity) | (:minus_infinity, :minus_infinity) => respelling(a, b)
     else => :not_finite
   }
 }
 
+// Judges two spellings of one double.
+fn respelling(a: Number, b: Number) -> Difference {
+  if lines.have_other_digits(a.text, b.text) { :same_double } else { :equal }
+}
+
 pub fn Difference.passes(self, tolerance: Tolerance) -> Bool {
   match self {
-    :equal => true
+    :equal | :same_double => true
     :apart(distance) => tolerance.allows(distance)
     :other_identifier | :not_finite => false
   }

@@ -119,6 +119,12 @@ pub fn tolerance_for(rules: [Rule], group: Group) -> Tolerance {
   rules[winner].tolerance
 }
 
+// Returns the group's tolerance, unless the rule that gives it has a selector.
+pub fn general_tolerance_for(rules: [Rule], group: Group) -> Tolerance? {
+  winner = find_winner(rules.map(rule => rule.selector), group) else return Tolerance {}
+  if rules[winner].selector == Selector {} { rules[winner].tolerance } else { none }
+}
+
 // Whether `loose` is `tight` with any of its limits raised.
 pub spec fn is_loosened(tight: [Rule], loose: [Rule]) -> Bool {
   loose.map(rule => rule.selector) == tight.map(rule => rule.selector)

@@ -1,6 +1,7 @@
 // Applies tolerances to a comparison, to find the real differences.
 import ./comparison { Change, Comparison }
 import ./distances { Distance }
+import ./lines
 import ./pairs { Difference }
 import ./rules { Rule }
 import ./tolerances { Tolerance }
@@ -40,6 +41,27 @@ pub proof fn loosening_keeps_a_match(compared: Comparison, tight: [Rule], loose:
   require rules.is_loosened(tight, loose)
 
   claim if judge(compared, tight).is_match { judge(compared, loose).is_match }
+}
+
+// The changed whole numbers that passed with no rule aimed at them. Any of them may be an
+// identifier whose row has lost its names.
+pub data Suspects { count: Size, first: Change }
+
+pub fn suspects(compared: Comparison, given: [Rule]) -> Suspects? {
+  from compared
+
+  limits = compared.groups.map(group => rules.general_tolerance_for(given, group))
+  first = try compared.changes.first_where(change => is_suspect(change, limits[change.group]))
+  count = compared.changes.count(change => is_suspect(change, limits[change.group]))
+  Suspects { count, first }
+}
+
+// Marked whole numbers don't pass, so these are all unmarked.
+fn is_suspect(change: Change, general: Tolerance?) -> Bool {
+  general is some(tolerance)
+    and change.difference.passes(tolerance)
+    and lines.is_whole(change.before.text)
+    and lines.is_whole(change.after.text)
 }
 
 // The relative gap leads, since it's the one that can be compared between quantities.
@@ -117,7 +139,7 @@ fn widest(differences: [Difference]) -> Distance? {
 
   var needed = Distance { abs: 0.0, rel: 0.0, digits: 0.0, ulps: 0 }
   for difference in differences {
-    if difference is :equal { continue }
+    if difference is :equal | :same_double { continue }
     :apart(gap) = difference else return none
     needed = Distance {
       abs: max(needed.abs, gap.abs),
