@@ -367,6 +367,22 @@ test "a changed job in a row that has lost its names gets a warning" with scenar
   })
 }
 
+test "a lost row and an added one don't shift the rows between them" with scenarios {
+  top = "step energy\n1 2.0\n"
+  (before, after) = ("{top}2 3.0\n3 4.0\n4 5.0\n", "{top}3 4.0\n4 5.0\n5 6.0\n")
+  stdout = """
+    Lines only in the old report:
+    3: 2 3.0
+
+    Lines only in the new report:
+    5: 5 6.0
+
+    DIFFER: 6 numbers compared, 0 tolerated, 0 failed, 2 lines unpaired
+
+    """
+  expect_differences(before, after, "--id step", stdout)
+}
+
 type Name = energy | mass | job
 type Hundredths = Int where -300 <= it <= 300
 type Drift = Int where -4 <= it <= 4
