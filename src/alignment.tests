@@ -52,10 +52,16 @@ type BodySize = Int where 0 <= it <= 8
 test "a line whose identifier is in each report once is paired, and so are the lines below it" (
   jobs: List<Fate>,
   body_size: BodySize,
+  is_worded_alike: Bool,
 ) {
-  // The first word keeps the reports from having the same wording throughout.
-  var before: List<Text> = ["a"], after: List<Text> = ["b"], expected = List<(Int, Int)>()
-  for job, fate in jobs {
+  // The reports have the same wording throughout if they start alike, and gain as many as they
+  // lose.
+  surplus = jobs.count(fate => fate is :added) - jobs.count(fate => fate is :lost)
+  balance = List.filled(surplus.abs(), if surplus > 0 { Fate.lost } else { Fate.added })
+  var before: List<Text> = ["a"], after: List<Text> = [if is_worded_alike { "a" } else { "b" }]
+  var expected = List<(Int, Int)>()
+  fates = if is_worded_alike { jobs + balance } else { jobs }
+  for job, fate in fates {
     block = "j{job}{" x".repeat(body_size)}".words().map(word => "{word}")
     if fate is :kept {
       expected.append(List.filled_by(block.size, at => (before.size + at, after.size + at)))

@@ -555,3 +555,11 @@ test "each changed whole number that passes is counted, unless a selector gave i
     expect run_command("old new{options}").stderr == (expected else "")
   })
 }
+
+test "identifiers don't pull apart matching reports whose padding marks other columns"
+    with scenarios {
+  rows = "1 2\n2 3\n3 4\n"
+  with_reports("id  x id\n{rows}", "id x  id\n{rows}", () => {
+    expect run_command("{each("old new", "new old")} --id id").exit_code == 0
+  })
+}
