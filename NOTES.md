@@ -16,8 +16,6 @@
 - Should a comma-separated cell with a date in it take the name above it? The rule for tables left
   out cells with two numbers, but that gave a whole row the last column's tolerance, so here it
   does.
-- Should `--id` line up reports whose wording is the same throughout? It doesn't here. If one row is
-  lost and another is added, every row between them is listed as differing. The verdict is right.
 - Should UTF-16 reports be decoded? They aren't, so they have to match exactly.
 
 ## Rules that must always hold
@@ -53,9 +51,10 @@
   and 1.1 meet `abs=0.1`. Otherwise they're worked out in doubles.
 - Where `--id` applies and either number is whole, the texts have to be the same, so 7 isn't 007, +7
   or 7.0. Two fractions there are left to their tolerance.
-- Reports with the same wording throughout pair line for line, whatever their identifiers. Otherwise
-  lines with the same identifiers pair first, and repeated lines pair from the top. Identifiers that
+- Lines with the same identifiers pair first, and repeated lines pair from the top. Identifiers that
   recur get no more weight than a line that has none.
+- Reports with the same wording throughout pair line for line, unless an identifier fails that way
+  and lining them up pairs more identifiers.
 - A number with no words before it shares the previous number's label, or else the line's first.
 - A byte order mark is no part of a label. It's still wording, so it fails if only one report has
   it.

@@ -9,14 +9,37 @@ pub Signature is Ordered
 // Returns the indexes of the lines that go together, in order. Such lines have the same wording.
 pub fn pair_up(before: List<Signature>, after: List<Signature>) -> List<(Int, Int)> {
   claim is_alignment(result, before, after)
-  claim if has_same_wording(before, after) {
+  claim if has_same_wording(before, after) and not has_moved_line(before, after) {
     result.size == before.size and every at, pair in result { pair == (at, at) }
   }
 
-  // Only such reports can match, so a verdict never depends on the search.
-  if has_same_wording(before, after) { return List.filled_by(before.size, index => (index, index)) }
+  if not has_same_wording(before, after) { return search_either_way(before, after) }
 
-  // A diff breaks ties in favor of one side, so the sides are put in a fixed order first.
+  // An identifier that changed in place stays paired, even if it became its neighbor's.
+  in_place = line_for_line(before.size)
+  if not has_moved_line(before, after) { return in_place }
+  moved = search_either_way(before, after)
+  is_better = identified_count(moved, before, after) > identified_count(in_place, before, after)
+  if is_better { moved } else { in_place }
+}
+
+pub fn line_for_line(size: Size) -> List<(Int, Int)> { List.filled_by(size, at => (at, at)) }
+
+// Whether a line's identifiers have left one place and turned up in another. If not, no search can
+// pair more of them than line for line does.
+fn has_moved_line(before: [Signature], after: [Signature]) -> Bool {
+  var replaced = Set<Signature>()
+  for at, line in before {
+    if line != after[at] { replaced.add(line) }
+  }
+
+  any at, line in after { line != before[at] and replaced.has(line) }
+}
+
+// A diff breaks ties in favor of one side, so the sides are put in a fixed order first.
+fn search_either_way(before: List<Signature>, after: List<Signature>) -> List<(Int, Int)> {
+  claim is_alignment(result, before, after)
+
   if before < after {
     best_of(before, after)
   } else {

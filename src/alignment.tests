@@ -25,8 +25,10 @@ test "a row whose identifier changed is still paired" {
   expect paired("r1 r2 r3", "r1 r9 r3 r4") == [(0, 0), (1, 1), (2, 2)]
 }
 
-test "reports with the same wording pair line for line, even if an identifier recurs" {
+test "reports with the same wording pair line for line, unless more identifiers pair otherwise" {
   expect paired("r6 r10", "r10 r10") == [(0, 0), (1, 1)]
+  expect paired("r1 r2 r3", "r3 r2 r1") == [(0, 0), (1, 1), (2, 2)]
+  expect paired("r1 r2 r3 r4 r5", "r2 r9 r4 r5 r6") == [(1, 0), (2, 1), (3, 2), (4, 3)]
 }
 
 type Sample = a | b | r1 | r2 | r3

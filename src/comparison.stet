@@ -24,9 +24,10 @@ pub data Comparison {
 pub fn Comparison.of(before: [Line], after: [Line], identifiers: [Selector]) -> Comparison {
   from before, after
 
-  // A changed word or a missing line always leaves a line unpaired, and nothing else does.
-  claim (result.removed.size == 0 and result.added.size == 0)
-    == pairing.has_same_lines(before, after)
+  // A changed word, a missing line or a moved row leaves a line unpaired, and nothing else does.
+  claim if Pairing.of(before, after, identifiers) returns paired {
+    (result.removed.size == 0 and result.added.size == 0) == paired.is_complete(before, after)
+  }
 
   // No pair of numbers is skipped, and each is judged with its own group's identifier mark.
   claim if Pairing.of(before, after, identifiers) returns paired {

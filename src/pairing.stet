@@ -25,13 +25,13 @@ pub fn Pairing.of(before: [Line], after: [Line], identifiers: [Selector]) -> Pai
 }
 
 // Whether only lines with the same words are paired, each once and in order, and each of their
-// numbers has a group for its column. If all the lines have the same words, they're all paired.
+// numbers has a group for its column. A report is paired with itself line for line.
 pub spec fn Pairing.fits(self, before: [Line], after: [Line]) -> Bool {
   (every pair in @pairs { pair.fits(before, after, @groups) })
     and (every at in 1..@pairs.size {
       @pairs[at - 1].before < @pairs[at].before and @pairs[at - 1].after < @pairs[at].after
     })
-    and (if has_same_lines(before, after) { @is_line_for_line(before.size) })
+    and (if before == after { @is_line_for_line(before.size) })
 }
 
 pub spec fn Pair.fits(self, before: [Line], after: [Line], groups: [Group]) -> Bool {
@@ -44,6 +44,11 @@ pub spec fn Pair.fits(self, before: [Line], after: [Line], groups: [Group]) -> B
 
 pub spec fn Pairing.is_line_for_line(self, size: Int) -> Bool {
   @pairs.size == size and every at, pair in @pairs { pair.before == at and pair.after == at }
+}
+
+// Whether no line is left over, in reports that have the same words throughout.
+pub spec fn Pairing.is_complete(self, before: [Line], after: [Line]) -> Bool {
+  has_same_lines(before, after) and @is_line_for_line(before.size)
 }
 
 // The group of a number, by its pair of lines and its position on them.
@@ -70,7 +75,9 @@ pub proof fn swapping_keeps_the_groups(before: [Line], after: [Line], identifier
 
   claim if Pairing.of(before, after, identifiers) returns forward
       and Pairing.of(after, before, identifiers) returns backward {
-    forward == backward
+    if forward.is_line_for_line(before.size) or backward.is_line_for_line(before.size) {
+      forward == backward
+    }
   }
 
   // So both calls put the reports in the same order.
@@ -90,11 +97,93 @@ fn Pairing.swapped(take self) -> Pairing {
 fn pair_and_group(before: [Line], after: [Line], identifiers: [Selector]) -> Pairing {
   claim result.fits(before, after) and has_no_repeats(result.groups)
 
+  // Reports with the same words are paired in place, unless an identifier fails there.
+  claim if has_same_lines(before, after)
+      and Pairing.in_place(before, after, Tables.of(before), Tables.of(after)) returns in_place {
+    result == in_place
+      or (result.pairs.size != before.size
+        and in_place.has_changed_identifier(before, after, identifiers))
+  }
+
   (old_tables, new_tables) = (Tables.of(before), Tables.of(after))
-  paired = alignment.pair_up(
-    signatures(before, old_tables, identifiers),
-    signatures(after, new_tables, identifiers),
-  )
+  (paired, has_same_wording) =
+    line_up(signatures(before, old_tables, identifiers), signatures(after, new_tables, identifiers))
+
+  prove every at in 0..min(before.size, after.size) {
+    (lines.wording_of_line(before[at]) == lines.wording_of_line(after[at]))
+      == lines.has_same_words(before[at], after[at])
+  }
+
+  // Each report marks its own lines' identifiers, and padding can make the two disagree. That
+  // mustn't pull apart reports that would match.
+  if has_same_wording {
+    in_place = Pairing.in_place(before, after, old_tables, new_tables)
+    if paired.size == before.size
+        or not in_place.has_changed_identifier(before, after, identifiers) {
+      return in_place
+    }
+  }
+
+  prove every (i, j) in paired { lines.has_same_words(before[i], after[j]) } by {
+    lines.wording_is_the_words(before[i], after[j])
+  }
+
+  grouped(before, after, old_tables, new_tables, paired)
+}
+
+// Also returns whether the wording is the same throughout, so that the signatures can be freed.
+fn line_up(before: List<Signature>, after: List<Signature>) -> (List<(Int, Int)>, Bool) {
+  (alignment.pair_up(before, after), alignment.has_same_wording(before, after))
+}
+
+pub fn Pairing.in_place(
+  before: [Line],
+  after: [Line],
+  old_tables: Tables,
+  new_tables: Tables,
+) -> Pairing {
+  proved require has_same_lines(before, after)
+
+  claim result.fits(before, after) and has_no_repeats(result.groups)
+  claim result.is_line_for_line(before.size)
+
+  grouped(before, after, old_tables, new_tables, alignment.line_for_line(before.size))
+}
+
+pub fn Pairing.has_changed_identifier(
+  self,
+  before: [Line],
+  after: [Line],
+  identifiers: [Selector],
+) -> Bool {
+  proved require @fits(before, after) and @is_complete(before, after)
+
+  claim if result { before != after }
+
+  is_marked = @groups.map(group => rules.is_marked(group, identifiers))
+  any at, line in before {
+    any index in 0..line.number_count() {
+      (a, b) = (line.number(index), after[at].number(index))
+      is_marked[@pairs[at].group_ids[index]] and a != b and (lines.is_whole(a) or lines.is_whole(b))
+    }
+  }
+}
+
+fn grouped(
+  before: [Line],
+  after: [Line],
+  old_tables: Tables,
+  new_tables: Tables,
+  paired: [(Int, Int)],
+) -> Pairing {
+  proved require every (i, j) in paired {
+    0 <= i < before.size and 0 <= j < after.size and lines.has_same_words(before[i], after[j])
+  }
+
+  claim has_no_repeats(result.groups)
+  claim result.pairs.size == paired.size and every at, pair in result.pairs {
+    (pair.before, pair.after) == paired[at] and pair.fits(before, after, result.groups)
+  }
 
   var labeler = Labeler.new(), grouper = Grouper {}, pairs = List<Pair>()
   for at, (i, j) in paired {
@@ -102,7 +191,6 @@ fn pair_and_group(before: [Line], after: [Line], identifiers: [Selector]) -> Pai
       (pair.before, pair.after) == paired[k] and pair.fits(before, after, grouper.ids.keys())
     }
 
-    proof lines.wording_is_the_words(before[i], after[j])
     in_table = table_labels(old_tables, i, new_tables, j, paired)
 
     // Only paired lines are labeled, so that a warning in one report can't become a heading. The
@@ -110,11 +198,6 @@ fn pair_and_group(before: [Line], after: [Line], identifiers: [Selector]) -> Pai
     line = if before[i].text < after[j].text { before[i] } else { after[j] }
     group_ids = grouper.ids_of(line, labeler.labels_of(line, in_table))
     pairs.push(Pair { before: i, after: j, group_ids })
-  }
-
-  prove every at in 0..min(before.size, after.size) {
-    (lines.wording_of_line(before[at]) == lines.wording_of_line(after[at]))
-      == lines.has_same_words(before[at], after[at])
   }
 
   Pairing { pairs, groups: grouper.ids.keys() }

@@ -1,16 +1,17 @@
 // Says when two whole reports match, and proves the rules that always hold of that. main.stet
 // claims that this is the verdict that the command gives.
-part proofs/changes
+part proofs/changes, proofs/in_place
 
 import ./comparison { Change, Comparison }
 import ./doubles { Readings }
 import ./lines { Line }
 import ./pairing { Pair, Pairing }
 import ./rules { Group, Rule, Selector }
+import ./tables { Tables }
 import ./verdicts
 
-// Whether the reports have the same words, and each pair of numbers passes by its group's mark and
-// tolerance.
+// Whether the reports have the same words and no line left over, and each pair of numbers passes by
+// its group's mark and tolerance.
 pub spec fn matches(
   before: [Line],
   after: [Line],
@@ -21,7 +22,7 @@ pub spec fn matches(
 ) -> Bool {
   require paired.fits(before, after)
 
-  pairing.has_same_lines(before, after) and every at, line in before {
+  paired.is_complete(before, after) and every at, line in before {
     every index in 0..line.number_count() {
       number_passes(
         line,
@@ -82,6 +83,32 @@ pub proof fn swapping_keeps_the_verdict(
 
   if pairing.has_same_lines(before, after) {
     pairing.swapping_keeps_the_groups(before, after, identifiers)
+    if Pairing.of(before, after, identifiers) returns forward
+        and forward.is_line_for_line(before.size) {
+      matching_is_mutual(before, after, forward, identifiers, given, readings)
+    }
+  }
+}
+
+// Reports with the same words get the verdict that they would line for line, however identifiers
+// line them up. Since swapping keeps the verdict, it's enough to show that for one order.
+pub proof fn lining_up_keeps_the_verdict(
+  before: [Line],
+  after: [Line],
+  identifiers: [Selector],
+  given: [Rule],
+  readings: Readings,
+) {
+  require pairing.has_same_lines(before, after), not (after < before)
+
+  claim if Pairing.of(before, after, identifiers) returns paired
+      and Pairing.in_place(before, after, Tables.of(before), Tables.of(after)) returns in_place {
+    matches(before, after, paired, identifiers, given, readings)
+      == matches(before, after, in_place, identifiers, given, readings)
+  }
+
+  if Pairing.in_place(before, after, Tables.of(before), Tables.of(after)) returns in_place {
+    a_changed_identifier_fails(before, after, in_place, identifiers, given, readings)
   }
 }
 

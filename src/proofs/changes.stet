@@ -13,7 +13,7 @@ pub proof fn the_changes_decide(
   require paired.fits(before, after), compared.groups == paired.groups
   require every group in paired.groups { rules.tolerance_for(given, group) returns _ }
   require (compared.removed.size == 0 and compared.added.size == 0)
-    == pairing.has_same_lines(before, after)
+    == paired.is_complete(before, after)
   require identical(compared.changes, paired.pairs.flat_map(pair => {
     comparison.expected_changes(before, after, pair, paired.groups, identifiers, readings)
   }))
@@ -25,7 +25,7 @@ pub proof fn the_changes_decide(
 
   // A verdict has two parts: the words, and the changes, which the lemma ties to the numbers.
   prove verdicts.should_match(compared, given)
-    == (pairing.has_same_lines(before, after) and all_pass(compared.changes, paired.groups, given))
+    == (paired.is_complete(before, after) and all_pass(compared.changes, paired.groups, given))
 }
 
 proof fn lines_decide(

@@ -7,7 +7,7 @@ pub proof fn full_pairing_is_line_for_line(paired: Pairing, before: [Line], afte
 
   spec (old_side, new_side) =
     (paired.pairs.map(pair => pair.before), paired.pairs.map(pair => pair.after))
-  claim has_same_lines(before, after)
+  claim paired.is_complete(before, after)
     == ((every at in 0..before.size { old_side.has(at) })
       and every at in 0..after.size { new_side.has(at) })
 
