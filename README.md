@@ -117,6 +117,11 @@ passes by its group's identifier mark and tolerance. From that, for whole files 
 - No tolerance lets a number that C reads as finite match one that it doesn't.
 - In a group that an `--id` selects, a whole number matches only the same text. It may be decimal or
   hexadecimal, of any length, with a sign or a full stop, and in either report.
+- Reports with the same words throughout get the verdict that they would line for line, however
+  identifiers line them up.
+
+Whatever the verdict, a warning is printed if two whole numbers whose digits differ pass in a group
+that no `--tol` has a selector for.
 
 On the way there:
 - Only lines with the same words are paired, each once and in order.
@@ -124,6 +129,7 @@ On the way there:
   backslash selects just the groups that it names. So `--id @2` reaches every line's second number,
   and `--id job` every number that was labeled `job`.
 - The most specific `--tol` applies, and among equals the last.
+- No `digits` limit lets two whole numbers pass that would fail without it.
 - NaN matches only NaN, and an infinity only one with the same sign.
 
 For the advice to a failing group:
@@ -143,7 +149,9 @@ For the advice to a failing group:
   its limits fails.
 - That a group's advice is no looser than its widest gap needs.
 - Reading the options, and which labels a wildcard selects.
-- Which lines are paired when the reports' words differ. They fail however they're paired.
+- Which lines are paired when the reports' words or identifiers differ. They fail however they're
+  paired.
+- The count and the place in the warning of changed whole numbers, and that it's never needless.
 - Ordering the failures and laying out the output, including each group's name and which cell has
   which limit. So pasting the printed advice back in is tested, on generated reports.
 

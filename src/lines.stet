@@ -142,7 +142,19 @@ pub spec fn spells_whole_number(text: [u8]) -> Bool {
 // Returns whether both numbers are whole, and differ in more than a sign, a full stop or the case
 // of their letters.
 pub fn have_other_digits(a: [u8], b: [u8]) -> Bool {
+  claim if spell_other_digits(a, b) { result }
+
   is_whole(a) and is_whole(b) and not bare(a).equals_no_case_ascii(bare(b))
+}
+
+pub spec fn spell_other_digits(a: [u8], b: [u8]) -> Bool {
+  spells_whole_number(a) and spells_whole_number(b) and digits_in(a) != digits_in(b)
+}
+
+spec fn digits_in(whole: [u8]) -> [u8] {
+  unsigned = if whole is ['+' | '-', ..] { whole[1..] } else { whole }
+  unstopped = if unsigned is [.., '.'] { unsigned[..unsigned.size - 1] } else { unsigned }
+  unstopped.map(byte => byte.lower_ascii())
 }
 
 fn bare(number: [u8]) -> [u8] { number[skip_sign(number, 0)..].trim_end_chars(".") }

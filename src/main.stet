@@ -12,7 +12,7 @@ import ./pairing { Pairing }
 import ./reports
 import ./rules { Group, Rule, Selector }
 import ./tolerances
-import ./verdicts
+import ./verdicts { Suspects }
 
 // Compares two numerical reports, allowing their numbers to differ by a tolerance.
 data Options {
@@ -63,9 +63,10 @@ fn warn_if_unused(option: Str, selector: Selector, groups: [Group]) {
   io.print_error("numcmp: warning: {option} selects no number")
 }
 
-fn warn_of_suspects(compared: Comparison, given: [Rule]) {
-  suspects = verdicts.suspects(compared, given) else return
-  io.print_error("numcmp: warning: {output.describe_suspects(compared.groups, suspects)}")
+fn warn_of_suspects(groups: [Group], suspects: Suspects) {
+  claim io.print_error called
+
+  io.print_error("numcmp: warning: {output.describe_suspects(groups, suspects)}")
 }
 
 // Returns whether the reports match.
@@ -117,6 +118,18 @@ fn compare(
     }
   }
 
+  // No changed whole number passes in silence, unless a selector gave its tolerance.
+  claim if succeeds
+      and lines.split(before) returns old_lines
+      and lines.split(after) returns new_lines
+      and Pairing.of(old_lines, new_lines, identifiers) returns paired {
+    warn_of_suspects called or every readings: Readings {
+      if doubles.agrees_with(readings) {
+        not reports.needs_warning(old_lines, new_lines, paired, identifiers, given, readings)
+      }
+    }
+  }
+
   before_lines = lines.split(before)
   after_lines = lines.split(after)
   compared = Comparison.of(before_lines, after_lines, identifiers)
@@ -128,7 +141,9 @@ fn compare(
     warn_if_unused("--id {options.identifiers[at]}", selector, compared.groups)
   }
 
-  warn_of_suspects(compared, given)
+  suspects = verdicts.suspects(compared, given)
+  if suspects is some(found) { warn_of_suspects(compared.groups, found) }
+
   verdict = verdicts.judge(compared, given)
   spec paired = Pairing.of(before_lines, after_lines, identifiers)
   prove every readings: Readings {
@@ -139,6 +154,16 @@ fn compare(
   } by {
     reports.the_changes_decide(
       compared, before_lines, after_lines, paired, identifiers, given, readings,
+    )
+  }
+
+  prove every readings: Readings {
+    if doubles.agrees_with(readings) and suspects is none {
+      not reports.needs_warning(before_lines, after_lines, paired, identifiers, given, readings)
+    }
+  } by {
+    reports.no_suspect_is_lost(
+      before_lines, after_lines, paired.pairs, paired.groups, identifiers, given, readings,
     )
   }
 

@@ -1,6 +1,6 @@
 // Says when two whole reports match, and proves the rules that always hold of that. main.stet
 // claims that this is the verdict that the command gives.
-part proofs/changes, proofs/in_place
+part proofs/changes, proofs/in_place, proofs/suspects
 
 import ./comparison { Change, Comparison }
 import ./doubles { Readings }
@@ -53,6 +53,47 @@ pub spec fn number_passes(
   is_marked = rules.is_marked(group, identifiers)
   difference = comparison.difference_of(a.number(index), b.number(index), is_marked, readings)
   difference.passes(rules.tolerance_for(given, group))
+}
+
+// Whether two whole numbers whose digits differ pass, in a group that no `--tol` has a selector
+// for.
+pub spec fn needs_warning(
+  before: [Line],
+  after: [Line],
+  paired: Pairing,
+  identifiers: [Selector],
+  given: [Rule],
+  readings: Readings,
+) -> Bool {
+  require paired.fits(before, after)
+
+  any pair in paired.pairs {
+    slips_through(
+      before, after, pair, pair.group_ids.size, paired.groups, identifiers, given, readings,
+    )
+  }
+}
+
+// The same, for the first `count` numbers on a pair of lines.
+spec fn slips_through(
+  before: [Line],
+  after: [Line],
+  pair: Pair,
+  count: Int,
+  groups: [Group],
+  identifiers: [Selector],
+  given: [Rule],
+  readings: Readings,
+) -> Bool {
+  require pair.fits(before, after, groups), 0 <= count <= pair.group_ids.size
+
+  (a, b) = (before[pair.before], after[pair.after])
+  any index in 0..count {
+    group = groups[pair.group_ids[index]]
+    lines.spell_other_digits(a.number(index), b.number(index))
+      and number_passes(a, b, index, group, identifiers, given, readings)
+      and not rules.has_selector_for(given, group)
+  }
 }
 
 pub proof fn a_report_matches_itself(

@@ -121,8 +121,17 @@ pub fn tolerance_for(rules: [Rule], group: Group) -> Tolerance {
 
 // Returns the group's tolerance, unless the rule that gives it has a selector.
 pub fn general_tolerance_for(rules: [Rule], group: Group) -> Tolerance? {
+  claim (result is none) == has_selector_for(rules, group)
+  claim if result is some(general) { identical(general, tolerance_for(rules, group)) }
+
   winner = find_winner(rules.map(rule => rule.selector), group) else return Tolerance {}
   if rules[winner].selector == Selector {} { rules[winner].tolerance } else { none }
+}
+
+pub spec fn has_selector_for(rules: [Rule], group: Group) -> Bool {
+  any rule in rules {
+    rule.selector != Selector {} and rule.selector.selects(group)
+  }
 }
 
 // Whether `loose` is `tight` with any of its limits raised.

@@ -3,7 +3,7 @@ import ./comparison { Change, Comparison }
 import ./distances { Distance }
 import ./lines
 import ./pairs { Difference }
-import ./rules { Rule }
+import ./rules { Group, Rule }
 import ./tolerances { Tolerance }
 
 pub data Verdict { is_match: Bool, failures: List<Change> }
@@ -50,10 +50,21 @@ pub data Suspects { count: Size, first: Change }
 pub fn suspects(compared: Comparison, given: [Rule]) -> Suspects? {
   from compared
 
+  claim if has_suspect(compared.changes, compared.groups, given) { result is not none }
+
   limits = compared.groups.map(group => rules.general_tolerance_for(given, group))
   first = try compared.changes.first_where(change => is_suspect(change, limits[change.group]))
   count = compared.changes.count(change => is_suspect(change, limits[change.group]))
   Suspects { count, first }
+}
+
+pub spec fn has_suspect(changes: [Change], groups: [Group], given: [Rule]) -> Bool {
+  any change in changes {
+    groups.get(change.group) is some(group)
+      and lines.spell_other_digits(change.before.text, change.after.text)
+      and change.difference.passes(rules.tolerance_for(given, group))
+      and not rules.has_selector_for(given, group)
+  }
 }
 
 // Marked whole numbers don't pass, so these are all unmarked.
