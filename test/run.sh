@@ -47,6 +47,19 @@ summary='DIFFER: 39,960 numbers compared, 0 tolerated, 0 failed, 21 lines unpair
 check 1 "$summary" old new --id step
 check 1 "$summary" new old --id step
 
+# The first row is lost and a last one is added, so the wording is the same throughout.
+awk 'BEGIN {
+  print "name,step,status,energy" > "old"
+  print "name,step,status,energy" > "new"
+  for (i = 1; i <= 50000; i++) {
+    printf "ann,%d,error: diverged,%d.5\n", i, i > "old"
+    printf "ann,%d,error: diverged,%d.5\n", i + 1, i + 1 > "new"
+  }
+}'
+summary='DIFFER: 99,998 numbers compared, 0 tolerated, 0 failed, 2 lines unpaired'
+check 1 "$summary" old new --id step
+check 1 "$summary" new old --id step
+
 # A line of 5,000 names is followed by a long column of numbers.
 awk 'BEGIN {
   for (i = 1; i < 5000; i++) printf "gene%d,", i
