@@ -38,16 +38,17 @@ pub fn Heading.of(line: Line) -> Heading? {
 }
 
 // A heading's names, where a separator parts them. Unless `is_sure`, it may only be there for
-// looks.
-data Split { separator: Separator, names: List<[u8]>, is_sure: Bool }
+// looks. `name_count` leaves out the empty names.
+data Split { separator: Separator, names: List<[u8]>, name_count: Size, is_sure: Bool }
 
 fn Split.of(heading: Line, separator: Separator) -> Split? {
   from heading
 
   names = cells.split(heading, separator).map(cell => label_in(cell) else unlabeled.bytes)
+  name_count = names.count(name => name != unlabeled.bytes)
 
   // A note that's indented by a tab, or boxed in bars, has several cells too.
-  count = if separator is :comma { names.size } else { name_count(names) }
+  count = if separator is :comma { names.size } else { name_count }
   if count < 2 { return none }
 
   is_sure = match separator {
@@ -56,10 +57,8 @@ fn Split.of(heading: Line, separator: Separator) -> Split? {
     :bar => heading.text.starts_with("|")      // A bar may rule off several columns.
   }
 
-  Split { separator, names, is_sure }
+  Split { separator, names, name_count, is_sure }
 }
-
-fn name_count(names: [[u8]]) -> Size { names.count(name => name != unlabeled.bytes) }
 
 // A label for each of a row's numbers, and how many cells the row has.
 pub data Naming {
@@ -126,7 +125,7 @@ fn Split.naming(self, line: Line) -> (Naming, Bool)? {
   naming = Naming {
     labels: found.map(cell => @names[cell]),
     width: row_cells.size,
-    has_lone_name: @names.last() == unlabeled.bytes and name_count(@names) == 1,
+    has_lone_name: @names.last() == unlabeled.bytes and @name_count == 1,
     is_delimited,
     separator: @separator,
   }
@@ -177,7 +176,7 @@ fn Heading.by_placeholders(self, row: Line) -> Naming? {
 // Whether it's the heading's commas that part the columns, in one of its namings.
 pub fn Heading.is_comma_separated(self, naming: Naming) -> Bool {
   if naming.separator is some(separator) { return separator is :comma }
-  @names_at_commas() is some(names) and name_count(names) == naming.width
+  @at_commas()?.name_count == naming.width
 }
 
 // Gives the names from the left to a comma-separated row of bare numbers, at most one to a cell.
@@ -185,14 +184,14 @@ pub fn Heading.ragged_labels(self, row: Line) -> List<[u8]>? {
   from self
 
   if not row.text.has(',') or has_words(row) { return none }
-  names = try @names_at_commas()
+  split = try @at_commas()
   found = try cells.of_numbers(row, cells.split(row, :comma))
   if any at in 1..found.size { found[at - 1] == found[at] } { return none }
-  found.map(cell => names.get(cell) else unlabeled.bytes)
+  found.map(cell => split.names.get(cell) else unlabeled.bytes)
 }
 
-fn Heading.names_at_commas(self) -> [[u8]]? {
-  (try @at_separators.first_where(split => split.separator is :comma)).names[..]
+fn Heading.at_commas(self) -> read Split? {
+  @at_separators.first_where(split => split.separator is :comma)
 }
 
 // Labels a report's lines, which it has to be given in order.

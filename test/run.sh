@@ -68,6 +68,15 @@ awk 'BEGIN {
 }' > old
 check 0 'MATCH: 200,000 numbers compared, 0 tolerated, 0 failed, 0 lines unpaired' old old
 
+# A heading's empty names mustn't cost anything for each row.
+awk 'BEGIN {
+  printf "step,energy"
+  for (i = 1; i <= 200000; i++) printf ","
+  print ""
+  for (i = 1; i <= 200000; i++) print i ",2.5"
+}' > old
+check 0 'MATCH: 400,000 numbers compared, 0 tolerated, 0 failed, 0 lines unpaired' old old
+
 # One long line mustn't cost anything for each row below it, whether it's a list of names, a title
 # or a note in an open table, and whether or not the rows are alike.
 for top in '' 'step energy\n1 2.0\nnote: '; do
