@@ -1,22 +1,11 @@
 # Notes
 
 ## Open questions
-- Is a "last-digit" tolerance counted in the last printed digit, or in neighboring doubles? The spec
-  suggests both, so there are both: `digits` and `ulps`.
-- Does a line that only one file has fail the comparison? It does here, whatever the tolerances.
-- Should the rule for tables cover more rows? Each of these rows loses its columns' names. If other
-  rows keep theirs there's no warning, so `--id job` can miss a changed job and give MATCH. `--id
-  @N` doesn't depend on names. The rule could take any line with as many cells as the heading, or
-  the program could warn of rows that a table doesn't cover.
-  - A row with more or fewer cells, as in `7 2.0 converged`, `7,2.0 ± 0.1,300` or `12:30:01 7 2.0`.
-  - Rows below a note that comes between a heading and its first row, or below a note that's taken
-    for a heading, as `step halved` is in a table of two columns.
-- Should two long whole numbers that aren't marked be equal because they're the same double? They
-  are here. If they weren't, a missed identifier would at least fail where there's no tolerance.
-- Should a comma-separated cell with a date in it take the name above it? The rule for tables left
-  out cells with two numbers, but that gave a whole row the last column's tolerance, so here it
-  does.
-- Should UTF-16 reports be decoded? They aren't, so they have to match exactly.
+- Should a comma-separated table be closed by a heading that has no commas? It is here, so below the
+  note `step halved`, the ragged row `7,2.0` takes the note's words for its names.
+- Should doubled tabs, and bars that don't start the heading, always part a row with text? They
+  don't here if they seem to be there for looks (see below), so that tables which are padded with
+  tabs keep their names. There each word and each number counts as a cell, for rule 9 too.
 
 ## Rules that must always hold
 1. A file always matches itself.
@@ -44,6 +33,7 @@
   number are its unit, and a sign or a point straight after a letter is punctuation (node-5).
 - Unmarked numbers that read as the same double are equal, as 0, -0.0 and 1e-999 are. So are long
   whole numbers that round to the same double, and any two NaNs.
+- A line that only one report has fails the comparison, whatever the tolerances.
 - A number that's too large for a double matches only the same text.
 - A whole number has no fraction and no exponent, so `7` and `7.` are whole, and `7.0` isn't.
 - `digits` doesn't apply to hexadecimal numbers.
@@ -74,9 +64,9 @@
   tabs, or has a number in a cell of several words under a name of several words.
 - If several separators fit a row, one that meets the rule for rows with text comes first. Among
   equals, the order is commas, tabs, semicolons and bars.
-- A table is comma-separated once its heading's commas have split a row, or a row's words and numbers
-  have fitted the names between those commas. It already covers a ragged row only if the row's
-  numbers fit a width that the table has had.
+- A table is comma-separated once its heading's commas have split a row, or a row's words and
+  numbers have fitted the names between those commas. It already covers a ragged row only if the
+  row's numbers fit a width that the table has had.
 - A line with a colon in it can open a table if none is open. A row that ends in a colon still takes
   its table's names, and then closes it.
 - Each report's tables are found from its own lines. If they give a pair of rows different labels, a

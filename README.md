@@ -57,9 +57,9 @@ and doesn't change the verdict.
     numcmp: warning: changed whole numbers passed: 1, first bob@1 at 4:4
 
 Fortran drops the E from a three-digit exponent, so `0.1234567-100` is one number. The form is an
-optional sign, at most one digit, a point, two or more digits, a sign, and 100 to 999, with no digit,
-point or letter straight after. So `1.50-100.0` is two numbers, but a range such as `0.25-100` is
-read as one.
+optional sign, at most one digit, a point, two or more digits, a sign, and 100 to 999, with no
+digit, point or letter straight after. So `1.50-100.0` is two numbers, but a range such as
+`0.25-100` is read as one number.
 
 NOTES.md has the finer rules. Two reports of a million rows (74 MB each) take about 7 seconds and
 800 MB.
@@ -81,9 +81,7 @@ A note can't always be told from a title, so the rule has limits:
   separators or wide gaps split into one cell for each column. But a single name with empty cells
   after it, as in `restart,,`, doesn't close a table that has several names.
 - A title with no colon doesn't close a table, so rows of the same width below it keep the table's
-  names.
-- A row that the table doesn't cover may lose its names with no warning, and with them its `--id`.
-  NOTES.md's open questions list such rows.
+  names. Nor does a heading whose first row is ragged.
 
 Where commas, tabs, semicolons or bars split a heading and a row into the same number of cells,
 counting the empty ones, each number takes the name above its own cell. A cell may be quoted or hold
@@ -102,6 +100,23 @@ takes the names from the left, and numbers past the last name are `unlabeled`. I
 
 Elsewhere each word and each number is a cell. So are dashes or stars that stand for a missing
 number, if the row has no words before its first number.
+
+**Rows that still lose their names** also lose any `--id` or `--tol` that goes by those names. They
+take the words nearby, which may be the heading's last name, and then get that name's tolerance.
+`--id @N` doesn't depend on names. These are such rows:
+- With spaces between cells: a row with too few or too many, as in `7 2.0 converged`, and one with
+  words that has a `:` or `=`, just one number, or words before each number.
+- With separators: the same kinds of row with words, if no cell holds just one number, as in
+  `ann,7 kg`, or the first number has words before it in its cell, as in `run 1,7,error: diverged`.
+- A row with words before its first number below a note, as in `bob 7 2.0` or `run 1,7,2.0`, unless
+  the rule for rows with text covers it.
+- A row with a space between two numbers in a cell, as in `7,2.0 ± 0.1,300`.
+- A ragged row that has words, a date or no comma, as in `7,ann` or `7`, that's in a table of tabs,
+  semicolons or bars, or that comes before its table's first full row.
+- Rows below a note that comes between a heading and its first row, or below a line that ends in a
+  colon, even a row such as `7,error:`.
+- Rows below a line that's taken for a heading, as a row with no number is: `bob,,failed`.
+- Rows under a heading that has a number in it.
 
 ## What's proved
 
@@ -144,7 +159,8 @@ For the advice to a failing group:
 
 - Which parts of a line are numbers, and so which are words.
 - Finding tables and labels, including that neither a note nor an empty cell relabels a table's
-  numbers. So that a number gets the label that you'd expect is only tested.
+  numbers, and that rows with text and ragged rows take the names above them. So that a number gets
+  the label that you'd expect is only tested.
 - Reading numbers in C, measuring the `abs`, `rel` and `digits` gaps, and that a gap over all of
   its limits fails.
 - That a group's advice is no looser than its widest gap needs.
