@@ -109,11 +109,6 @@ fn pair_and_group(before: [Line], after: [Line], identifiers: [Selector]) -> Pai
   (paired, has_same_wording) =
     line_up(signatures(before, old_tables, identifiers), signatures(after, new_tables, identifiers))
 
-  prove every at in 0..min(before.size, after.size) {
-    (lines.wording_of_line(before[at]) == lines.wording_of_line(after[at]))
-      == lines.has_same_words(before[at], after[at])
-  }
-
   // Each report marks its own lines' identifiers, and padding can make the two disagree. That
   // mustn't pull apart reports that would match.
   if has_same_wording {

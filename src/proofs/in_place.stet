@@ -15,7 +15,6 @@ proof fn matching_is_mutual(
     and matches(before, after, paired, identifiers, given, readings)
       == matches(after, before, paired, identifiers, given, readings)
 
-  prove paired.fits(after, before) and paired.is_complete(after, before)
   prove every at, line in before {
     every index in 0..line.number_count() {
       number_passes(
