@@ -1,15 +1,12 @@
 # Notes
 
 ## Open questions
-- Should a comma-separated table be closed by a heading that has no commas? It is here, so below the
-  note `step halved`, the ragged row `7,2.0` takes the note's words for its names.
-- Should doubled tabs, and bars that don't start the heading, always part a row with text? They
-  don't here if they seem to be there for looks (see below), so that tables which are padded with
-  tabs keep their names. There each word and each number counts as a cell, for rule 9 too.
+- Should `skip-block Timing: =>` in a rules file be refused? Its outer spaces are dropped, so here it
+  has no ` => `, and is one START pattern. On the command line, `'Timing: => '` exits with 2.
 
 ## Rules that must always hold
-1. A file always matches itself.
-2. Swapping the two files never changes the verdict.
+1. A file always matches itself, whatever the options.
+2. Swapping the two files never changes the verdict, whatever the options.
 3. Loosening a tolerance never creates a failure.
 4. Whole numbers marked as identifiers are compared digit for digit, however long they are.
 5. No tolerance hides a changed word, a missing line, or a number that became NaN or infinite.
@@ -21,7 +18,10 @@
 9. In a row with text or a ragged row that a table covers, a number takes the name above its own
    cell.
 10. A pair of whole numbers whose digits differ never passes without a warning, unless the `--tol`
-    that applies has a selector.
+    that applies has a selector, or the pair is ignored.
+11. Reports compare exactly as they would with their skipped lines left blank, and the last line
+    counts all that was left out.
+12. Adding an `--ignore` never creates a failure or hides a changed identifier.
 
 ## Other rules
 - Blank lines, spaces beside a number and the width of other gaps are ignored. Case matters. Reports
@@ -61,12 +61,15 @@
 - If a heading has two tabs together, or has bars but doesn't start with one, they may be there for
   looks. So a row whose words and numbers fit the heading goes by those, if it's a row without the
   rule for rows with text, and it fails that rule, has a filled cell under an empty name between
-  tabs, or has a number in a cell of several words under a name of several words.
+  tabs, or has a number in a cell of several words under a name of several words. There each word
+  and each number counts as a cell, for rule 9 too.
 - If several separators fit a row, one that meets the rule for rows with text comes first. Among
   equals, the order is commas, tabs, semicolons and bars.
 - A table is comma-separated once its heading's commas have split a row, or a row's words and
   numbers have fitted the names between those commas. It already covers a ragged row only if the
   row's numbers fit a width that the table has had.
+- A heading with no commas closes a comma-separated table too. So below the note `step halved`, the
+  ragged row `7,2.0` takes the note's words for its names.
 - A line with a colon in it can open a table if none is open. A row that ends in a colon still takes
   its table's names, and then closes it.
 - Each report's tables are found from its own lines. If they give a pair of rows different labels, a
@@ -77,3 +80,14 @@
 - For the warning of changed whole numbers, 7 has changed if it becomes 007, 0x7 or -7, but not +7,
   `7.` or 7.0, and the case of hexadecimal digits doesn't matter. The warning comes after those
   about selectors, whatever the verdict, and its count has no commas.
+- A skip pattern sees a line as a selector sees a label: a form feed or a carriage return counts as
+  a space, and another control character or a byte that isn't UTF-8 as U+FFFD. A byte order mark is
+  passed over at the start of any line or pattern.
+- A pattern may start with a dash, so `--skip` and `--skip-block` always take the next argument. A
+  pattern of only spaces is empty, and `*` matches a blank line too.
+- A START with no end gets its warning even if another option skips that line. Those warnings come
+  first, the old report's before the new one's.
+- A selector still selects a pair that's ignored, or that a `--tol` or an `--id` keeps from being
+  ignored, so it gets no warning. It doesn't select a number on a skipped line.
+- An option from a rules file is named in a warning as it would be on the command line. Only the
+  first bad line is reported. A comment may be indented, and a rules file needn't be UTF-8.
