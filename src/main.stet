@@ -10,8 +10,8 @@ import ./lines
 import ./output
 import ./pairing { Pairing }
 import ./reports
-import ./rules { Group, Rule, Selector }
-import ./tolerances
+import ./rules { Group, Selector }
+import ./settings { Settings, Written }
 import ./verdicts { Suspects }
 
 // Compares two numerical reports, allowing their numbers to differ by a tolerance.
@@ -32,26 +32,13 @@ Options is cli.Cli {
   top as "-n --top N"
 }
 
+fn Options.written(self) -> Written {
+  claim result.tolerances == @tolerances and result.identifiers == @identifiers
+
+  Written { tolerances: @tolerances, identifiers: @identifiers }
+}
+
 type Trouble { message: Text }
-
-const selector_hint = "expected LABEL, @COLUMN or LABEL@COLUMN, with columns counted from 1"
-
-fn parse_rule(text: Str) -> Rule {
-  Rule.parse(text) catch e {
-    reason = match e {
-      rules.BadSelector(_) => selector_hint
-      tolerances.Problem(problem) => problem.message
-    }
-
-    fail Trouble { message: "--tol {text}: {reason}" }
-  }
-}
-
-fn parse_identifier(text: Str) -> Selector {
-  Selector.parse(text) catch rules.BadSelector(_) {
-    fail Trouble { message: "--id {text}: {selector_hint}" }
-  }
-}
 
 fn read_report(path: Path) -> List<u8> {
   io.read(path) catch e { fail Trouble { message: "{e}" } }
@@ -73,26 +60,19 @@ fn warn_of_suspects(groups: [Group], suspects: Suspects) {
 fn run(options: Options) -> Bool {
   // The verdict is about the files and the options that were named.
   claim if succeeds {
-    any compare(before, after, identifiers, given, _) returned is_match {
+    any compare(before, after, settings, _, _) returned is_match {
       result == is_match
         and was_read(options.before.path(), before)
         and was_read(options.after.path(), after)
-        and identifiers.size == options.identifiers.size
-        and (every at, text in options.identifiers {
-          if Selector.parse(text) returns parsed { parsed == identifiers[at] }
-        })
-        and given.size == options.tolerances.size
-        and every at, text in options.tolerances {
-          if Rule.parse(text) returns parsed { identical(parsed, given[at]) }
-        }
+        and settings.are_read_from(options.written())
     }
   }
 
-  given = options.tolerances.map(text => parse_rule(text))
-  identifiers = options.identifiers.map(text => parse_identifier(text))
+  written = options.written()
+  settings = Settings.parse(written) catch e { fail Trouble { message: e.message } }
   before = read_report(options.before.path())
   after = read_report(options.after.path())
-  compare(before, after, identifiers, given, options)
+  compare(before, after, settings, written, options.top)
 }
 
 spec fn was_read(path: Path, report: [u8]) -> Bool {
@@ -100,20 +80,14 @@ spec fn was_read(path: Path, report: [u8]) -> Bool {
 }
 
 // Prints the differences, and returns whether the reports match.
-fn compare(
-  before: [u8],
-  after: [u8],
-  identifiers: [Selector],
-  given: [Rule],
-  options: Options,
-) -> Bool {
+fn compare(before: [u8], after: [u8], settings: Settings, written: Written, top: Size?) -> Bool {
   claim if succeeds
       and lines.split(before) returns old_lines
       and lines.split(after) returns new_lines
-      and Pairing.of(old_lines, new_lines, identifiers) returns paired {
+      and Pairing.of(old_lines, new_lines, settings.identifiers) returns paired {
     every readings: Readings {
       if doubles.agrees_with(readings) {
-        result == reports.matches(old_lines, new_lines, paired, identifiers, given, readings)
+        result == reports.matches(old_lines, new_lines, paired, settings, readings)
       }
     }
   }
@@ -122,52 +96,49 @@ fn compare(
   claim if succeeds
       and lines.split(before) returns old_lines
       and lines.split(after) returns new_lines
-      and Pairing.of(old_lines, new_lines, identifiers) returns paired {
+      and Pairing.of(old_lines, new_lines, settings.identifiers) returns paired {
     warn_of_suspects called or every readings: Readings {
       if doubles.agrees_with(readings) {
-        not reports.needs_warning(old_lines, new_lines, paired, identifiers, given, readings)
+        not reports.needs_warning(old_lines, new_lines, paired, settings, readings)
       }
     }
   }
 
   before_lines = lines.split(before)
   after_lines = lines.split(after)
-  compared = Comparison.of(before_lines, after_lines, identifiers)
-  for at, rule in given {
-    warn_if_unused("--tol {options.tolerances[at]}", rule.selector, compared.groups)
+  compared = Comparison.of(before_lines, after_lines, settings.identifiers)
+  for at, rule in settings.tolerances {
+    warn_if_unused("--tol {written.tolerances[at]}", rule.selector, compared.groups)
   }
 
-  for at, selector in identifiers {
-    warn_if_unused("--id {options.identifiers[at]}", selector, compared.groups)
+  for at, selector in settings.identifiers {
+    warn_if_unused("--id {written.identifiers[at]}", selector, compared.groups)
   }
 
-  suspects = verdicts.suspects(compared, given)
+  suspects = verdicts.suspects(compared, settings.tolerances)
   if suspects is some(found) { warn_of_suspects(compared.groups, found) }
 
-  verdict = verdicts.judge(compared, given)
-  spec paired = Pairing.of(before_lines, after_lines, identifiers)
+  verdict = verdicts.judge(compared, settings.tolerances)
+  spec paired = Pairing.of(before_lines, after_lines, settings.identifiers)
   prove every readings: Readings {
     if doubles.agrees_with(readings) {
-      verdict.is_match
-        == reports.matches(before_lines, after_lines, paired, identifiers, given, readings)
+      verdict.is_match == reports.matches(before_lines, after_lines, paired, settings, readings)
     }
   } by {
-    reports.the_changes_decide(
-      compared, before_lines, after_lines, paired, identifiers, given, readings,
-    )
+    reports.the_changes_decide(compared, before_lines, after_lines, paired, settings, readings)
   }
 
   prove every readings: Readings {
     if doubles.agrees_with(readings) and suspects is none {
-      not reports.needs_warning(before_lines, after_lines, paired, identifiers, given, readings)
+      not reports.needs_warning(before_lines, after_lines, paired, settings, readings)
     }
   } by {
     reports.no_suspect_is_lost(
-      before_lines, after_lines, paired.pairs, paired.groups, identifiers, given, readings,
+      before_lines, after_lines, paired.pairs, paired.groups, settings, readings,
     )
   }
 
-  io.write_stdout(output.describe(compared, given, verdict, options.top)) catch e {
+  io.write_stdout(output.describe(compared, settings.tolerances, verdict, top)) catch e {
     // A reader such as `head` has seen all that it wants.
     if e.reason is not :closed { fail Trouble { message: "the output is incomplete: {e}" } }
   }

@@ -6,7 +6,8 @@ import ./comparison { Change, Comparison }
 import ./doubles { Readings }
 import ./lines { Line }
 import ./pairing { Pair, Pairing }
-import ./rules { Group, Rule, Selector }
+import ./rules { Group }
+import ./settings { Settings }
 import ./tables { Tables }
 import ./verdicts
 
@@ -16,23 +17,14 @@ pub spec fn matches(
   before: [Line],
   after: [Line],
   paired: Pairing,
-  identifiers: [Selector],
-  given: [Rule],
+  settings: Settings,
   readings: Readings,
 ) -> Bool {
   require paired.fits(before, after)
 
   paired.is_complete(before, after) and every at, line in before {
     every index in 0..line.number_count() {
-      number_passes(
-        line,
-        after[at],
-        index,
-        paired.group_at(at, index),
-        identifiers,
-        given,
-        readings,
-      )
+      number_passes(line, after[at], index, paired.group_at(at, index), settings, readings)
     }
   }
 }
@@ -42,17 +34,16 @@ pub spec fn number_passes(
   b: Line,
   index: Int,
   group: Group,
-  identifiers: [Selector],
-  given: [Rule],
+  settings: Settings,
   readings: Readings,
 ) -> Bool {
   opaque
 
   require 0 <= index < a.number_count(), index < b.number_count()
 
-  is_marked = rules.is_marked(group, identifiers)
+  is_marked = rules.is_marked(group, settings.identifiers)
   difference = comparison.difference_of(a.number(index), b.number(index), is_marked, readings)
-  difference.passes(rules.tolerance_for(given, group))
+  difference.passes(rules.tolerance_for(settings.tolerances, group))
 }
 
 // Whether two whole numbers whose digits differ pass, in a group that no `--tol` has a selector
@@ -61,16 +52,13 @@ pub spec fn needs_warning(
   before: [Line],
   after: [Line],
   paired: Pairing,
-  identifiers: [Selector],
-  given: [Rule],
+  settings: Settings,
   readings: Readings,
 ) -> Bool {
   require paired.fits(before, after)
 
   any pair in paired.pairs {
-    slips_through(
-      before, after, pair, pair.group_ids.size, paired.groups, identifiers, given, readings,
-    )
+    slips_through(before, after, pair, pair.group_ids.size, paired.groups, settings, readings)
   }
 }
 
@@ -81,8 +69,7 @@ spec fn slips_through(
   pair: Pair,
   count: Int,
   groups: [Group],
-  identifiers: [Selector],
-  given: [Rule],
+  settings: Settings,
   readings: Readings,
 ) -> Bool {
   require pair.fits(before, after, groups), 0 <= count <= pair.group_ids.size
@@ -91,42 +78,36 @@ spec fn slips_through(
   any index in 0..count {
     group = groups[pair.group_ids[index]]
     lines.spell_other_digits(a.number(index), b.number(index))
-      and number_passes(a, b, index, group, identifiers, given, readings)
-      and not rules.has_selector_for(given, group)
+      and number_passes(a, b, index, group, settings, readings)
+      and not rules.has_selector_for(settings.tolerances, group)
   }
 }
 
-pub proof fn a_report_matches_itself(
-  report: [Line],
-  identifiers: [Selector],
-  given: [Rule],
-  readings: Readings,
-) {
-  claim if Pairing.of(report, report, identifiers) returns paired {
-    matches(report, report, paired, identifiers, given, readings)
+pub proof fn a_report_matches_itself(report: [Line], settings: Settings, readings: Readings) {
+  claim if Pairing.of(report, report, settings.identifiers) returns paired {
+    matches(report, report, paired, settings, readings)
   }
 }
 
 pub proof fn swapping_keeps_the_verdict(
   before: [Line],
   after: [Line],
-  identifiers: [Selector],
-  given: [Rule],
+  settings: Settings,
   readings: Readings,
 ) {
-  claim if Pairing.of(before, after, identifiers) returns forward
-      and Pairing.of(after, before, identifiers) returns backward {
-    matches(before, after, forward, identifiers, given, readings)
-      == matches(after, before, backward, identifiers, given, readings)
+  claim if Pairing.of(before, after, settings.identifiers) returns forward
+      and Pairing.of(after, before, settings.identifiers) returns backward {
+    matches(before, after, forward, settings, readings)
+      == matches(after, before, backward, settings, readings)
   }
 
   prove pairing.has_same_lines(before, after) == pairing.has_same_lines(after, before)
 
   if pairing.has_same_lines(before, after) {
-    pairing.swapping_keeps_the_groups(before, after, identifiers)
-    if Pairing.of(before, after, identifiers) returns forward
+    pairing.swapping_keeps_the_groups(before, after, settings.identifiers)
+    if Pairing.of(before, after, settings.identifiers) returns forward
         and forward.is_line_for_line(before.size) {
-      matching_is_mutual(before, after, forward, identifiers, given, readings)
+      matching_is_mutual(before, after, forward, settings, readings)
     }
   }
 }
@@ -136,20 +117,19 @@ pub proof fn swapping_keeps_the_verdict(
 pub proof fn lining_up_keeps_the_verdict(
   before: [Line],
   after: [Line],
-  identifiers: [Selector],
-  given: [Rule],
+  settings: Settings,
   readings: Readings,
 ) {
   require pairing.has_same_lines(before, after), not (after < before)
 
-  claim if Pairing.of(before, after, identifiers) returns paired
+  claim if Pairing.of(before, after, settings.identifiers) returns paired
       and Pairing.in_place(before, after, Tables.of(before), Tables.of(after)) returns in_place {
-    matches(before, after, paired, identifiers, given, readings)
-      == matches(before, after, in_place, identifiers, given, readings)
+    matches(before, after, paired, settings, readings)
+      == matches(before, after, in_place, settings, readings)
   }
 
   if Pairing.in_place(before, after, Tables.of(before), Tables.of(after)) returns in_place {
-    a_changed_identifier_fails(before, after, in_place, identifiers, given, readings)
+    a_changed_identifier_fails(before, after, in_place, settings, readings)
   }
 }
 
@@ -157,15 +137,15 @@ pub proof fn loosening_keeps_the_match(
   before: [Line],
   after: [Line],
   paired: Pairing,
-  identifiers: [Selector],
-  tight: [Rule],
-  loose: [Rule],
+  tight: Settings,
+  loose: Settings,
   readings: Readings,
 ) {
-  require paired.fits(before, after), rules.is_loosened(tight, loose)
+  require paired.fits(before, after), rules.is_loosened(tight.tolerances, loose.tolerances)
+  require loose.identifiers == tight.identifiers
 
-  claim if matches(before, after, paired, identifiers, tight, readings) {
-    matches(before, after, paired, identifiers, loose, readings)
+  claim if matches(before, after, paired, tight, readings) {
+    matches(before, after, paired, loose, readings)
   }
 }
 
@@ -174,11 +154,10 @@ pub proof fn a_match_hides_nothing(
   before: [Line],
   after: [Line],
   paired: Pairing,
-  identifiers: [Selector],
-  given: [Rule],
+  settings: Settings,
   readings: Readings,
 ) {
-  require paired.fits(before, after), matches(before, after, paired, identifiers, given, readings)
+  require paired.fits(before, after), matches(before, after, paired, settings, readings)
 
   // No line is missing, and no word has changed.
   claim before.size == after.size
@@ -196,7 +175,7 @@ pub proof fn a_match_hides_nothing(
   claim every at, line in before {
     every index in 0..line.number_count() {
       (x, y) = (line.number(index), after[at].number(index))
-      if rules.is_marked(paired.group_at(at, index), identifiers) returns true
+      if rules.is_marked(paired.group_at(at, index), settings.identifiers) returns true
           and (lines.spells_whole_number(x) or lines.spells_whole_number(y)) {
         x == y
       }

@@ -6,26 +6,25 @@ pub proof fn the_changes_decide(
   before: [Line],
   after: [Line],
   paired: Pairing,
-  identifiers: [Selector],
-  given: [Rule],
+  settings: Settings,
   readings: Readings,
 ) {
   require paired.fits(before, after), compared.groups == paired.groups
-  require every group in paired.groups { rules.tolerance_for(given, group) returns _ }
+  require every group in paired.groups { rules.tolerance_for(settings.tolerances, group) returns _ }
   require (compared.removed.size == 0 and compared.added.size == 0)
     == paired.is_complete(before, after)
   require identical(compared.changes, paired.pairs.flat_map(pair => {
-    comparison.expected_changes(before, after, pair, paired.groups, identifiers, readings)
+    comparison.expected_changes(before, after, pair, paired.groups, settings.identifiers, readings)
   }))
 
-  claim verdicts.should_match(compared, given)
-    == matches(before, after, paired, identifiers, given, readings)
+  claim verdicts.should_match(compared, settings.tolerances)
+    == matches(before, after, paired, settings, readings)
 
-  lines_decide(before, after, paired.pairs, paired.groups, identifiers, given, readings)
+  lines_decide(before, after, paired.pairs, paired.groups, settings, readings)
 
   // A verdict has two parts: the words, and the changes, which the lemma ties to the numbers.
-  prove verdicts.should_match(compared, given)
-    == (paired.is_complete(before, after) and all_pass(compared.changes, paired.groups, given))
+  prove verdicts.should_match(compared, settings.tolerances)
+    == (paired.is_complete(before, after) and all_pass(compared.changes, paired.groups, settings))
 }
 
 proof fn lines_decide(
@@ -33,24 +32,23 @@ proof fn lines_decide(
   after: [Line],
   pairs: [Pair],
   groups: [Group],
-  identifiers: [Selector],
-  given: [Rule],
+  settings: Settings,
   readings: Readings,
 ) {
   require every pair in pairs { pair.fits(before, after, groups) }
-  require every group in groups { rules.tolerance_for(given, group) returns _ }
+  require every group in groups { rules.tolerance_for(settings.tolerances, group) returns _ }
 
   spec changes = pairs.flat_map(
-    pair => comparison.expected_changes(before, after, pair, groups, identifiers, readings)
+    pair => comparison.expected_changes(before, after, pair, groups, settings.identifiers, readings)
   )
-  claim all_pass(changes, groups, given) == every pair in pairs {
-    numbers_pass(before, after, pair, pair.group_ids.size, groups, identifiers, given, readings)
+  claim all_pass(changes, groups, settings) == every pair in pairs {
+    numbers_pass(before, after, pair, pair.group_ids.size, groups, settings, readings)
   }
 
   if pairs.last() is some(last) {
     rest = pairs[..pairs.size - 1]
-    lines_decide(before, after, rest, groups, identifiers, given, readings)
-    numbers_decide(before, after, last, last.group_ids.size, groups, identifiers, given, readings)
+    lines_decide(before, after, rest, groups, settings, readings)
+    numbers_decide(before, after, last, last.group_ids.size, groups, settings, readings)
   }
 }
 
@@ -60,32 +58,39 @@ proof fn numbers_decide(
   pair: Pair,
   count: Int,
   groups: [Group],
-  identifiers: [Selector],
-  given: [Rule],
+  settings: Settings,
   readings: Readings,
 ) {
   require pair.fits(before, after, groups), 0 <= count <= pair.group_ids.size
-  require every group in groups { rules.tolerance_for(given, group) returns _ }
+  require every group in groups { rules.tolerance_for(settings.tolerances, group) returns _ }
 
   claim all_pass(
-    comparison.first_changes(before, after, pair, count, groups, identifiers, readings),
+    comparison.first_changes(before, after, pair, count, groups, settings.identifiers, readings),
     groups,
-    given,
-  ) == numbers_pass(before, after, pair, count, groups, identifiers, given, readings)
+    settings,
+  ) == numbers_pass(before, after, pair, count, groups, settings, readings)
 
   if count > 0 {
-    numbers_decide(before, after, pair, count - 1, groups, identifiers, given, readings)
-    earlier =
-      comparison.first_changes(before, after, pair, count - 1, groups, identifiers, readings)
-    changes = comparison.first_changes(before, after, pair, count, groups, identifiers, readings)
+    numbers_decide(before, after, pair, count - 1, groups, settings, readings)
+    earlier = comparison.first_changes(
+      before,
+      after,
+      pair,
+      count - 1,
+      groups,
+      settings.identifiers,
+      readings,
+    )
+    changes =
+      comparison.first_changes(before, after, pair, count, groups, settings.identifiers, readings)
     prove identical(changes, earlier + changes[earlier.size..])
   }
 }
 
-spec fn all_pass(changes: [Change], groups: [Group], given: [Rule]) -> Bool {
+spec fn all_pass(changes: [Change], groups: [Group], settings: Settings) -> Bool {
   every change in changes {
     groups.get(change.group) is some(group)
-      and change.difference.passes(rules.tolerance_for(given, group))
+      and change.difference.passes(rules.tolerance_for(settings.tolerances, group))
   }
 }
 
@@ -96,8 +101,7 @@ spec fn numbers_pass(
   pair: Pair,
   count: Int,
   groups: [Group],
-  identifiers: [Selector],
-  given: [Rule],
+  settings: Settings,
   readings: Readings,
 ) -> Bool {
   require pair.fits(before, after, groups), 0 <= count <= pair.group_ids.size
@@ -108,8 +112,7 @@ spec fn numbers_pass(
       after[pair.after],
       index,
       groups[pair.group_ids[index]],
-      identifiers,
-      given,
+      settings,
       readings,
     )
   }

@@ -6,27 +6,22 @@ pub proof fn no_suspect_is_lost(
   after: [Line],
   pairs: [Pair],
   groups: [Group],
-  identifiers: [Selector],
-  given: [Rule],
+  settings: Settings,
   readings: Readings,
 ) {
   require every pair in pairs { pair.fits(before, after, groups) }
-  require every group in groups { rules.tolerance_for(given, group) returns _ }
+  require every group in groups { rules.tolerance_for(settings.tolerances, group) returns _ }
 
   spec changes = pairs.flat_map(
-    pair => comparison.expected_changes(before, after, pair, groups, identifiers, readings)
+    pair => comparison.expected_changes(before, after, pair, groups, settings.identifiers, readings)
   )
-  claim verdicts.has_suspect(changes, groups, given) or every pair in pairs {
-    not slips_through(
-      before, after, pair, pair.group_ids.size, groups, identifiers, given, readings,
-    )
+  claim verdicts.has_suspect(changes, groups, settings.tolerances) or every pair in pairs {
+    not slips_through(before, after, pair, pair.group_ids.size, groups, settings, readings)
   }
 
   if pairs.last() is some(last) {
-    no_suspect_is_lost(before, after, pairs[..pairs.size - 1], groups, identifiers, given, readings)
-    none_is_lost_on_a_line(
-      before, after, last, last.group_ids.size, groups, identifiers, given, readings,
-    )
+    no_suspect_is_lost(before, after, pairs[..pairs.size - 1], groups, settings, readings)
+    none_is_lost_on_a_line(before, after, last, last.group_ids.size, groups, settings, readings)
   }
 }
 
@@ -36,22 +31,29 @@ proof fn none_is_lost_on_a_line(
   pair: Pair,
   count: Int,
   groups: [Group],
-  identifiers: [Selector],
-  given: [Rule],
+  settings: Settings,
   readings: Readings,
 ) {
   require pair.fits(before, after, groups), 0 <= count <= pair.group_ids.size
-  require every group in groups { rules.tolerance_for(given, group) returns _ }
+  require every group in groups { rules.tolerance_for(settings.tolerances, group) returns _ }
 
-  spec changes = comparison.first_changes(before, after, pair, count, groups, identifiers, readings)
-  claim if slips_through(before, after, pair, count, groups, identifiers, given, readings) {
-    verdicts.has_suspect(changes, groups, given)
+  spec changes =
+    comparison.first_changes(before, after, pair, count, groups, settings.identifiers, readings)
+  claim if slips_through(before, after, pair, count, groups, settings, readings) {
+    verdicts.has_suspect(changes, groups, settings.tolerances)
   }
 
   if count > 0 {
-    none_is_lost_on_a_line(before, after, pair, count - 1, groups, identifiers, given, readings)
-    earlier =
-      comparison.first_changes(before, after, pair, count - 1, groups, identifiers, readings)
+    none_is_lost_on_a_line(before, after, pair, count - 1, groups, settings, readings)
+    earlier = comparison.first_changes(
+      before,
+      after,
+      pair,
+      count - 1,
+      groups,
+      settings.identifiers,
+      readings,
+    )
     prove identical(changes, earlier + changes[earlier.size..])
   }
 }

@@ -1,0 +1,53 @@
+// Reads the options that say how to compare two reports.
+import ./rules { Rule, Selector }
+import ./tolerances
+
+// Each option's values, in order, as the user wrote them.
+pub data Written { tolerances: List<Text> = [], identifiers: List<Text> = [] }
+
+pub data Settings { tolerances: List<Rule> = [], identifiers: List<Selector> = [] }
+
+pub data BadOption { message: Text }
+
+const selector_hint = "expected LABEL, @COLUMN or LABEL@COLUMN, with columns counted from 1"
+
+pub fn Settings.parse(written: Written) -> Settings {
+  claim if succeeds { result.are_read_from(written) }
+
+  Settings {
+    tolerances: written.tolerances.map(text => parse_rule(text)),
+    identifiers: written.identifiers.map(text => parse_selector("--id", text)),
+  }
+}
+
+// Whether each value has become a setting of its own kind, in the same order.
+pub spec fn Settings.are_read_from(self, written: Written) -> Bool {
+  @tolerances.size == written.tolerances.size
+    and (every at, text in written.tolerances {
+      if Rule.parse(text) returns parsed { identical(parsed, @tolerances[at]) }
+    })
+    and are_selectors_in(@identifiers, written.identifiers)
+}
+
+spec fn are_selectors_in(selectors: [Selector], texts: [Text]) -> Bool {
+  selectors.size == texts.size and every at, text in texts {
+    if Selector.parse(text) returns parsed { parsed == selectors[at] }
+  }
+}
+
+fn parse_rule(text: Str) -> Rule {
+  Rule.parse(text) catch e {
+    reason = match e {
+      rules.BadSelector(_) => selector_hint
+      tolerances.Problem(problem) => problem.message
+    }
+
+    fail BadOption { message: "--tol {text}: {reason}" }
+  }
+}
+
+fn parse_selector(option: Str, text: Str) -> Selector {
+  Selector.parse(text) catch rules.BadSelector(_) {
+    fail BadOption { message: "{option} {text}: {selector_hint}" }
+  }
+}
