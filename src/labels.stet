@@ -5,9 +5,6 @@ import ./lines { Line }
 
 const unlabeled = "unlabeled"
 
-// Spreadsheets put this before the first name in a file.
-const byte_order_mark = "\u{feff}"
-
 const replacement: Char = '\u{fffd}'
 
 const separators = ascii_set(",;|")
@@ -276,7 +273,7 @@ fn first_label(line: Line) -> [u8]? {
 fn label_in(text: [u8]) -> [u8]? {
   if not has_letter(text) { return none }
   phrase = try text.split_in(separators).last_where(has_letter)
-  unmarked = phrase.strip_prefix(byte_order_mark) else phrase
+  unmarked = lines.without_byte_order_mark(phrase)
   unmarked.trim_start_chars(leading_marks).trim_end_chars(trailing_marks)
 }
 

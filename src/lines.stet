@@ -36,8 +36,16 @@ pub fn split(report: [u8]) -> List<Line> {
   claim result.map(line => line.text)
     == report.line_list().map(line => line.trim()).filter(text => text.size > 0)
 
+  read_each(report.lines())
+}
+
+// The same, for a report that has been cut at its line endings.
+pub fn read_each(take texts: List<[u8]>) -> List<Line> {
+  claim result.map(line => line.text)
+    == texts.map(line => line.trim()).filter(text => text.size > 0)
+
   var lines = List<Line>()
-  for index, padded in report.lines() {
+  for index, padded in texts {
     text = padded.trim()
     if text.is_empty() { continue }
     lines.push(Line { line_number: index + 1, text, spans: find_numbers(text), padded })
@@ -45,6 +53,9 @@ pub fn split(report: [u8]) -> List<Line> {
 
   lines
 }
+
+// Spreadsheets and some editors put one at the start of a file.
+pub fn without_byte_order_mark(text: [u8]) -> [u8] { text.strip_prefix("\u{feff}") else text }
 
 pub fn Line.number_count(self) -> Size { @spans.size }
 

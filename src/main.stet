@@ -1,4 +1,4 @@
-// numcmp [--tol RULE]... [--id SELECTOR]... [--top N] OLD NEW
+// numcmp [--tol RULE]... [--id SELECTOR]... [--skip PATTERN]... [--top N] OLD NEW
 //
 // Exits with 0 if the reports match, 1 if they differ, and 2 if they couldn't be compared.
 import cli
@@ -6,12 +6,12 @@ import io
 import system
 import ./comparison { Comparison }
 import ./doubles { Readings }
-import ./lines
 import ./output
 import ./pairing { Pairing }
 import ./reports
 import ./rules { Group, Selector }
 import ./settings { Settings, Written }
+import ./skips { Remainder }
 import ./verdicts { Suspects }
 
 // Compares two numerical reports, allowing their numbers to differ by a tolerance.
@@ -21,7 +21,8 @@ data Options {
   tolerances: List<Text>,  // allow any one of abs=X,rel=X,digits=N,ulps=N, as in energy:rel=1e-9
   // compare whole numbers digit for digit at LABEL, @COLUMN or LABEL@COLUMN
   identifiers: List<Text>,
-  top: Size?,  // list at most N differences of each kind
+  skips: List<cli.AnyText>,  // skip each line that matches, with * and ? as wildcards
+  top: Size?,                // list at most N differences of each kind
 }
 
 Options is cli.Cli {
@@ -29,13 +30,19 @@ Options is cli.Cli {
   after as "NEW",
   tolerances as "-t --tol [SELECTOR:]LIMITS",
   identifiers as "-i --id SELECTOR",
+  skips as "--skip PATTERN",
   top as "-n --top N"
 }
 
 fn Options.written(self) -> Written {
   claim result.tolerances == @tolerances and result.identifiers == @identifiers
+  claim result.skips == @skips.map(pattern => pattern.text())
 
-  Written { tolerances: @tolerances, identifiers: @identifiers }
+  Written {
+    tolerances: @tolerances,
+    identifiers: @identifiers,
+    skips: @skips.map(pattern => pattern.text()),
+  }
 }
 
 type Trouble { message: Text }
@@ -82,30 +89,32 @@ spec fn was_read(path: Path, report: [u8]) -> Bool {
 // Prints the differences, and returns whether the reports match.
 fn compare(before: [u8], after: [u8], settings: Settings, written: Written, top: Size?) -> Bool {
   claim if succeeds
-      and lines.split(before) returns old_lines
-      and lines.split(after) returns new_lines
-      and Pairing.of(old_lines, new_lines, settings.identifiers) returns paired {
+      and Remainder.of(before, settings.skips) returns a
+      and Remainder.of(after, settings.skips) returns b
+      and Pairing.of(a.lines, b.lines, settings.identifiers) returns paired {
     every readings: Readings {
       if doubles.agrees_with(readings) {
-        result == reports.matches(old_lines, new_lines, paired, settings, readings)
+        result == reports.matches(a.lines, b.lines, paired, settings, readings)
       }
     }
   }
 
   // No changed whole number passes in silence, unless a selector gave its tolerance.
   claim if succeeds
-      and lines.split(before) returns old_lines
-      and lines.split(after) returns new_lines
-      and Pairing.of(old_lines, new_lines, settings.identifiers) returns paired {
+      and Remainder.of(before, settings.skips) returns a
+      and Remainder.of(after, settings.skips) returns b
+      and Pairing.of(a.lines, b.lines, settings.identifiers) returns paired {
     warn_of_suspects called or every readings: Readings {
       if doubles.agrees_with(readings) {
-        not reports.needs_warning(old_lines, new_lines, paired, settings, readings)
+        not reports.needs_warning(a.lines, b.lines, paired, settings, readings)
       }
     }
   }
 
-  before_lines = lines.split(before)
-  after_lines = lines.split(after)
+  old_report = Remainder.of(before, settings.skips)
+  new_report = Remainder.of(after, settings.skips)
+  before_lines = old_report.lines
+  after_lines = new_report.lines
   compared = Comparison.of(before_lines, after_lines, settings.identifiers)
   for at, rule in settings.tolerances {
     warn_if_unused("--tol {written.tolerances[at]}", rule.selector, compared.groups)
@@ -138,7 +147,8 @@ fn compare(before: [u8], after: [u8], settings: Settings, written: Written, top:
     )
   }
 
-  io.write_stdout(output.describe(compared, settings.tolerances, verdict, top)) catch e {
+  left_out = output.LeftOut { line_count: old_report.skipped_count + new_report.skipped_count }
+  io.write_stdout(output.describe(compared, settings.tolerances, verdict, left_out, top)) catch e {
     // A reader such as `head` has seen all that it wants.
     if e.reason is not :closed { fail Trouble { message: "the output is incomplete: {e}" } }
   }

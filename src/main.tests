@@ -60,6 +60,7 @@ test "trouble exits with 2, and gives no verdict" with scenarios {
     ("old new -t abs=-1", "--tol abs=-1: a limit has to be a finite number, 0 or more"),
     ("old new -t :abs=1", "--tol :abs=1: expected LABEL"),
     ("old new -i @0", "--id @0: expected LABEL"),
+    ("old new --skip ''", "--skip '': a pattern can't be empty"),
     ("old", "too few arguments"),
   )
 
@@ -381,6 +382,37 @@ test "a lost row and an added one don't shift the rows between them" with scenar
 
     """
   expect_differences(before, after, "--id step", stdout)
+}
+
+test "a skipped note isn't taken for a heading, and other lines keep their numbers" with scenarios {
+  before = "job energy\n1 2.0\nstep halved\n90071992547409920001 3.0\n"
+  after = "job energy\n1 2.0\n90071992547409920002 3.0\nstep halved twice\n"
+  stdout = """
+    Lines only in the new report:
+    4: step halved twice
+
+    Numbers that differ, worst first:
+    lines  rel         abs  number
+    4:3    identifier  -    job@1: 90071992547409920001 -> 90071992547409920002
+
+    To pass, a group needs its tolerance with any one limit raised to:
+    group  failures  tolerance  abs  rel  digits  ulps
+    job@1  1         none       -    -    -       -
+
+    DIFFER: 4 numbers compared, 0 tolerated, 1 failed, 1 line unpaired, 1 line skipped
+
+    """
+  expect_differences(before, after, "--skip 'step halved' --id job", stdout)
+}
+
+test "a pattern may start with a dash, and one that matches nothing gets no warning"
+    with scenarios {
+  with_reports("--- 3 s\n".repeat(1000), "--- 4 s", () => {
+    expect run_command("old new --skip '---*' --skip other") == CommandResult {
+      stdout: "MATCH: 0 numbers compared, 0 tolerated, 0 failed, 0 lines unpaired"
+        + ", 1,001 lines skipped\n",
+    }
+  })
 }
 
 type Name = energy | mass | job

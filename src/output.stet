@@ -7,8 +7,17 @@ import ./rules { Group, Rule }
 import ./tolerances { Tolerance }
 import ./verdicts { FailingGroup, Suspects, Verdict }
 
+// How many lines were skipped in the two reports.
+pub data LeftOut { line_count: Int }
+
 // `top` limits how many lines and numbers are listed. The groups and the counts cover them all.
-pub fn describe(compared: Comparison, given: [Rule], verdict: Verdict, top: Size?) -> Text {
+pub fn describe(
+  compared: Comparison,
+  given: [Rule],
+  verdict: Verdict,
+  left_out: LeftOut,
+  top: Size?,
+) -> Text {
   var sections = List<Text>()
   if top != 0 {
     for (side, unpaired) in [("old", compared.removed[..]), ("new", compared.added[..])] {
@@ -25,7 +34,7 @@ pub fn describe(compared: Comparison, given: [Rule], verdict: Verdict, top: Size
     sections.push(group_section(compared.groups, failing, given))
   }
 
-  sections.push(summary(compared, verdict))
+  sections.push(summary(compared, verdict, left_out))
   sections.join("\n")
 }
 
@@ -135,14 +144,20 @@ fn limit_for(gap: F64) -> Text {
   text
 }
 
-fn summary(compared: Comparison, verdict: Verdict) -> Text {
+fn summary(compared: Comparison, verdict: Verdict, left_out: LeftOut) -> Text {
   word = if verdict.is_match { "MATCH" } else { "DIFFER" }
   numbers = compared.pair_count.with_noun("number", "numbers")
   unequal = compared.changes.count(change => change.difference is not :same_double)
   tolerated = (unequal - verdict.failures.size).with_commas()
   failed = verdict.failures.size.with_commas()
   unpaired = (compared.removed.size + compared.added.size).with_noun("line", "lines")
-  "{word}: {numbers} compared, {tolerated} tolerated, {failed} failed, {unpaired} unpaired\n"
+  "{word}: {numbers} compared, {tolerated} tolerated, {failed} failed, {unpaired} unpaired"
+    + count_if_any(left_out.line_count, "line", "skipped")
+    + "\n"
+}
+
+fn count_if_any(count: Int, noun: Str, outcome: Str) -> Text {
+  if count == 0 { "" } else { ", {count.with_noun(noun)} {outcome}" }
 }
 
 // Returns a selector for the group, which can be pasted into a rule.

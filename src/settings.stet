@@ -1,11 +1,20 @@
 // Reads the options that say how to compare two reports.
 import ./rules { Rule, Selector }
+import ./skips { Skip }
 import ./tolerances
 
 // Each option's values, in order, as the user wrote them.
-pub data Written { tolerances: List<Text> = [], identifiers: List<Text> = [] }
+pub data Written {
+  tolerances: List<Text> = [],
+  identifiers: List<Text> = [],
+  skips: List<Text> = [],
+}
 
-pub data Settings { tolerances: List<Rule> = [], identifiers: List<Selector> = [] }
+pub data Settings {
+  tolerances: List<Rule> = [],
+  identifiers: List<Selector> = [],
+  skips: List<Skip> = [],
+}
 
 pub data BadOption { message: Text }
 
@@ -17,6 +26,7 @@ pub fn Settings.parse(written: Written) -> Settings {
   Settings {
     tolerances: written.tolerances.map(text => parse_rule(text)),
     identifiers: written.identifiers.map(text => parse_selector("--id", text)),
+    skips: written.skips.map(text => parse_skip(text)),
   }
 }
 
@@ -27,6 +37,10 @@ pub spec fn Settings.are_read_from(self, written: Written) -> Bool {
       if Rule.parse(text) returns parsed { identical(parsed, @tolerances[at]) }
     })
     and are_selectors_in(@identifiers, written.identifiers)
+    and @skips.size == written.skips.size
+    and every at, text in written.skips {
+      if Skip.parse_line(text) returns parsed { parsed == @skips[at] }
+    }
 }
 
 spec fn are_selectors_in(selectors: [Selector], texts: [Text]) -> Bool {
@@ -49,5 +63,11 @@ fn parse_rule(text: Str) -> Rule {
 fn parse_selector(option: Str, text: Str) -> Selector {
   Selector.parse(text) catch rules.BadSelector(_) {
     fail BadOption { message: "{option} {text}: {selector_hint}" }
+  }
+}
+
+fn parse_skip(text: Str) -> Skip {
+  Skip.parse_line(text) catch skips.EmptyPattern(_) {
+    fail BadOption { message: "--skip '{text}': a pattern can't be empty" }
   }
 }
