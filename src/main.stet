@@ -1,4 +1,4 @@
-// numcmp [--tol RULE]... [--id SELECTOR]... [--skip PATTERN]... [--top N] OLD NEW
+// numcmp [OPTION]... OLD NEW
 //
 // Exits with 0 if the reports match, 1 if they differ, and 2 if they couldn't be compared.
 import cli
@@ -22,7 +22,9 @@ data Options {
   // compare whole numbers digit for digit at LABEL, @COLUMN or LABEL@COLUMN
   identifiers: List<Text>,
   skips: List<cli.AnyText>,  // skip each line that matches, with * and ? as wildcards
-  top: Size?,                // list at most N differences of each kind
+  // skip the lines from 'START => END', or from START up to a blank line
+  blocks: List<cli.AnyText>,
+  top: Size?,  // list at most N differences of each kind
 }
 
 Options is cli.Cli {
@@ -31,17 +33,20 @@ Options is cli.Cli {
   tolerances as "-t --tol [SELECTOR:]LIMITS",
   identifiers as "-i --id SELECTOR",
   skips as "--skip PATTERN",
+  blocks as "--skip-block BLOCK",
   top as "-n --top N"
 }
 
 fn Options.written(self) -> Written {
   claim result.tolerances == @tolerances and result.identifiers == @identifiers
   claim result.skips == @skips.map(pattern => pattern.text())
+  claim result.blocks == @blocks.map(block => block.text())
 
   Written {
     tolerances: @tolerances,
     identifiers: @identifiers,
     skips: @skips.map(pattern => pattern.text()),
+    blocks: @blocks.map(block => block.text()),
   }
 }
 
@@ -55,6 +60,11 @@ fn read_report(path: Path) -> List<u8> {
 fn warn_if_unused(option: Str, selector: Selector, groups: [Group]) {
   if selector == Selector {} or groups.any(group => selector.selects(group)) { return }
   io.print_error("numcmp: warning: {option} selects no number")
+}
+
+fn warn_if_unended(side: Str, report: Remainder) {
+  line_number = report.unended else return
+  io.print_error("numcmp: warning: block has no end, {side} line {line_number}")
 }
 
 fn warn_of_suspects(groups: [Group], suspects: Suspects) {
@@ -113,6 +123,9 @@ fn compare(before: [u8], after: [u8], settings: Settings, written: Written, top:
 
   old_report = Remainder.of(before, settings.skips)
   new_report = Remainder.of(after, settings.skips)
+  warn_if_unended("old", old_report)
+  warn_if_unended("new", new_report)
+
   before_lines = old_report.lines
   after_lines = new_report.lines
   compared = Comparison.of(before_lines, after_lines, settings.identifiers)

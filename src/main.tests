@@ -61,6 +61,7 @@ test "trouble exits with 2, and gives no verdict" with scenarios {
     ("old new -t :abs=1", "--tol :abs=1: expected LABEL"),
     ("old new -i @0", "--id @0: expected LABEL"),
     ("old new --skip ''", "--skip '': a pattern can't be empty"),
+    ("old new --skip-block 'a => '", "--skip-block 'a => ': a pattern can't be empty"),
     ("old", "too few arguments"),
   )
 
@@ -411,6 +412,66 @@ test "a pattern may start with a dash, and one that matches nothing gets no warn
     expect run_command("old new --skip '---*' --skip other") == CommandResult {
       stdout: "MATCH: 0 numbers compared, 0 tolerated, 0 failed, 0 lines unpaired"
         + ", 1,001 lines skipped\n",
+    }
+  })
+}
+
+test "a ruler that ends a block doesn't start another, and each line counts once" with scenarios {
+  before = "=====\npair 0.51\n\nneigh 0.20\n=====\nenergy = 2.0\n=====\ncomm 0.1\n=====\n"
+  after = "=======\nsync 0.7\n=======\nenergy = 2.5\n"
+  stdout = """
+    Numbers that differ, worst first:
+    lines  rel  abs  number
+    6:4    0.2  0.5  energy@1: 2.0 -> 2.5
+
+    To pass, a group needs its tolerance with any one limit raised to:
+    group     failures  tolerance  abs  rel  digits  ulps
+    energy@1  1         none       0.5  0.2  5       1125899906842624
+
+    DIFFER: 1 number compared, 0 tolerated, 1 failed, 0 lines unpaired, 10 lines skipped
+
+    """
+  expect_differences(before, after, "--skip-block '===* => ===*' --skip '===*'", stdout)
+}
+
+test "a crashed run doesn't vanish into a block" with scenarios {
+  before = "mass = 4.0\nTiming:\npair 0.51\nEnd of timing\n"
+  after = "mass = 4.0\nTiming:\nsolver crashed\nTiming:\npair 0.32\nEnd of timing\n"
+    + "Timing:\nout of memory\n"
+  stdout = """
+    Lines only in the new report:
+    2: Timing:
+    3: solver crashed
+    7: Timing:
+    8: out of memory
+
+    DIFFER: 1 number compared, 0 tolerated, 0 failed, 4 lines unpaired, 6 lines skipped
+
+    """
+  stderr = "numcmp: warning: block has no end, new line 2\n"
+  with_reports(before, after, () => {
+    expect run_command("old new --skip-block 'Timing: => End of timing'")
+      == CommandResult { exit_code: 1, stdout, stderr }
+  })
+}
+
+test "each report gets one warning of a block with no end, and may still match" with scenarios {
+  with_reports("a\nb", "\na\nb", () => {
+    expect run_command("old new --skip-block 'b => z' --skip-block 'a => z'") == CommandResult {
+      stdout: "MATCH: 0 numbers compared, 0 tolerated, 0 failed, 0 lines unpaired\n",
+      stderr: "numcmp: warning: block has no end, old line 1\n"
+        + "numcmp: warning: block has no end, new line 2\n",
+    }
+  })
+}
+
+test "a block with no END runs up to a blank line or the report's end" with scenarios {
+  before = "Timing breakdown:\npair 0.51\nneigh 0.20\n\nmass = 4.0\nTiming totals:\nall 0.71\n"
+  after = "Timing breakdown:\npair 0.32\nsync 0.10\ncomm 0.05\n\nmass = 4.0\n"
+  options = each("--skip-block 'Timing*' --skip 'pair *'", "--skip 'pair *' --skip-block 'Timing*'")
+  with_reports(before, after, () => {
+    expect run_command("old new {options}") == CommandResult {
+      stdout: "MATCH: 1 number compared, 0 tolerated, 0 failed, 0 lines unpaired, 9 lines skipped\n",
     }
   })
 }

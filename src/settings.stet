@@ -8,6 +8,7 @@ pub data Written {
   tolerances: List<Text> = [],
   identifiers: List<Text> = [],
   skips: List<Text> = [],
+  blocks: List<Text> = [],
 }
 
 pub data Settings {
@@ -19,6 +20,7 @@ pub data Settings {
 pub data BadOption { message: Text }
 
 const selector_hint = "expected LABEL, @COLUMN or LABEL@COLUMN, with columns counted from 1"
+const pattern_hint = "a pattern can't be empty"
 
 pub fn Settings.parse(written: Written) -> Settings {
   claim if succeeds { result.are_read_from(written) }
@@ -26,7 +28,8 @@ pub fn Settings.parse(written: Written) -> Settings {
   Settings {
     tolerances: written.tolerances.map(text => parse_rule(text)),
     identifiers: written.identifiers.map(text => parse_selector("--id", text)),
-    skips: written.skips.map(text => parse_skip(text)),
+    skips: written.skips.map(text => parse_skip(text))
+      + written.blocks.map(text => parse_block(text)),
   }
 }
 
@@ -37,9 +40,12 @@ pub spec fn Settings.are_read_from(self, written: Written) -> Bool {
       if Rule.parse(text) returns parsed { identical(parsed, @tolerances[at]) }
     })
     and are_selectors_in(@identifiers, written.identifiers)
-    and @skips.size == written.skips.size
-    and every at, text in written.skips {
+    and @skips.size == written.skips.size + written.blocks.size
+    and (every at, text in written.skips {
       if Skip.parse_line(text) returns parsed { parsed == @skips[at] }
+    })
+    and every at, text in written.blocks {
+      if Skip.parse_block(text) returns parsed { parsed == @skips[written.skips.size + at] }
     }
 }
 
@@ -68,6 +74,12 @@ fn parse_selector(option: Str, text: Str) -> Selector {
 
 fn parse_skip(text: Str) -> Skip {
   Skip.parse_line(text) catch skips.EmptyPattern(_) {
-    fail BadOption { message: "--skip '{text}': a pattern can't be empty" }
+    fail BadOption { message: "--skip '{text}': {pattern_hint}" }
+  }
+}
+
+fn parse_block(text: Str) -> Skip {
+  Skip.parse_block(text) catch skips.EmptyPattern(_) {
+    fail BadOption { message: "--skip-block '{text}': {pattern_hint}" }
   }
 }
