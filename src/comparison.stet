@@ -19,6 +19,7 @@ pub data Comparison {
   changes: List<Change>,
   groups: List<Group>,
   pair_count: Int,
+  ignorable_counts: List<Int>,  // How many of each group's pairs aren't identifiers.
 } where every change in changes { change.group < groups.size }
 
 pub fn Comparison.of(before: [Line], after: [Line], identifiers: [Selector]) -> Comparison {
@@ -55,7 +56,40 @@ pub fn Comparison.of(before: [Line], after: [Line], identifiers: [Selector]) -> 
     changes,
     groups: paired.groups,
     pair_count: paired.pairs.sum(pair => pair.group_ids.size),
+    ignorable_counts: count_ignorable(before, after, paired, identifiers),
   }
+}
+
+// Takes out the pairs of each group that `is_ignored`, apart from identifiers, and counts them.
+pub fn Comparison.ignore(edit self, is_ignored: [Bool]) -> Int {
+  require is_ignored.size == @groups.size
+
+  @changes.retain(change => not is_ignored[change.group] or change.difference is :other_identifier)
+  var count = 0
+  for group in 0..@groups.size {
+    if is_ignored[group] { count += replace(edit @ignorable_counts[group], 0) }
+  }
+
+  @pair_count -= count
+  count
+}
+
+fn count_ignorable(
+  before: [Line],
+  after: [Line],
+  paired: Pairing,
+  identifiers: [Selector],
+) -> List<Int> {
+  is_marked = paired.groups.map(group => rules.is_marked(group, identifiers))
+  var counts = List.filled(paired.groups.size, 0)
+  for pair in paired.pairs {
+    for index, group in pair.group_ids {
+      (x, y) = (before[pair.before].number(index), after[pair.after].number(index))
+      if not pairs.are_identifiers(x, y, is_marked[group]) { counts[group] += 1 }
+    }
+  }
+
+  counts
 }
 
 // A change for each of a pair of lines' numbers that aren't equal.

@@ -21,6 +21,7 @@ data Options {
   tolerances: List<Text>,  // allow any one of abs=X,rel=X,digits=N,ulps=N, as in energy:rel=1e-9
   // compare whole numbers digit for digit at LABEL, @COLUMN or LABEL@COLUMN
   identifiers: List<Text>,
+  ignores: List<Text>,       // leave the selected numbers unjudged, unless they're identifiers
   skips: List<cli.AnyText>,  // skip each line that matches, with * and ? as wildcards
   // skip the lines from 'START => END', or from START up to a blank line
   blocks: List<cli.AnyText>,
@@ -32,6 +33,7 @@ Options is cli.Cli {
   after as "NEW",
   tolerances as "-t --tol [SELECTOR:]LIMITS",
   identifiers as "-i --id SELECTOR",
+  ignores as "--ignore SELECTOR",
   skips as "--skip PATTERN",
   blocks as "--skip-block BLOCK",
   top as "-n --top N"
@@ -39,12 +41,14 @@ Options is cli.Cli {
 
 fn Options.written(self) -> Written {
   claim result.tolerances == @tolerances and result.identifiers == @identifiers
+  claim result.ignores == @ignores
   claim result.skips == @skips.map(pattern => pattern.text())
   claim result.blocks == @blocks.map(block => block.text())
 
   Written {
     tolerances: @tolerances,
     identifiers: @identifiers,
+    ignores: @ignores,
     skips: @skips.map(pattern => pattern.text()),
     blocks: @blocks.map(block => block.text()),
   }
@@ -57,6 +61,20 @@ fn read_report(path: Path) -> List<u8> {
 }
 
 // A mistyped selector would leave its numbers to a looser rule, and nobody would notice.
+fn warn_of_unused_selectors(settings: Settings, written: Written, groups: [Group]) {
+  for at, rule in settings.tolerances {
+    warn_if_unused("--tol {written.tolerances[at]}", rule.selector, groups)
+  }
+
+  for at, selector in settings.identifiers {
+    warn_if_unused("--id {written.identifiers[at]}", selector, groups)
+  }
+
+  for at, selector in settings.ignores {
+    warn_if_unused("--ignore {written.ignores[at]}", selector, groups)
+  }
+}
+
 fn warn_if_unused(option: Str, selector: Selector, groups: [Group]) {
   if selector == Selector {} or groups.any(group => selector.selects(group)) { return }
   io.print_error("numcmp: warning: {option} selects no number")
@@ -128,14 +146,9 @@ fn compare(before: [u8], after: [u8], settings: Settings, written: Written, top:
 
   before_lines = old_report.lines
   after_lines = new_report.lines
-  compared = Comparison.of(before_lines, after_lines, settings.identifiers)
-  for at, rule in settings.tolerances {
-    warn_if_unused("--tol {written.tolerances[at]}", rule.selector, compared.groups)
-  }
-
-  for at, selector in settings.identifiers {
-    warn_if_unused("--id {written.identifiers[at]}", selector, compared.groups)
-  }
+  var compared = Comparison.of(before_lines, after_lines, settings.identifiers)
+  ignored_count = compared.ignore(compared.groups.map(group => settings.is_ignored(group)))
+  warn_of_unused_selectors(settings, written, compared.groups)
 
   suspects = verdicts.suspects(compared, settings.tolerances)
   if suspects is some(found) { warn_of_suspects(compared.groups, found) }
@@ -160,7 +173,11 @@ fn compare(before: [u8], after: [u8], settings: Settings, written: Written, top:
     )
   }
 
-  left_out = output.LeftOut { line_count: old_report.skipped_count + new_report.skipped_count }
+  left_out = output.LeftOut {
+    line_count: old_report.skipped_count + new_report.skipped_count,
+    pair_count: ignored_count,
+  }
+
   io.write_stdout(output.describe(compared, settings.tolerances, verdict, left_out, top)) catch e {
     // A reader such as `head` has seen all that it wants.
     if e.reason is not :closed { fail Trouble { message: "the output is incomplete: {e}" } }

@@ -60,6 +60,7 @@ test "trouble exits with 2, and gives no verdict" with scenarios {
     ("old new -t abs=-1", "--tol abs=-1: a limit has to be a finite number, 0 or more"),
     ("old new -t :abs=1", "--tol :abs=1: expected LABEL"),
     ("old new -i @0", "--id @0: expected LABEL"),
+    ("old new --ignore @0", "--ignore @0: expected LABEL"),
     ("old new --skip ''", "--skip '': a pattern can't be empty"),
     ("old new --skip-block 'a => '", "--skip-block 'a => ': a pattern can't be empty"),
     ("old", "too few arguments"),
@@ -476,6 +477,52 @@ test "a block with no END runs up to a blank line or the report's end" with scen
   })
 }
 
+test "a log matches once its dates are skipped and its timings ignored" with scenarios {
+  before = "Run started Mon Nov 30 12:30:01 2026\nenergy = 2.000  wall = 12.3 s\n"
+  after = "  Run  started Wed Jan  6 09:02:44 2027\nNote: underflow is signalling\n"
+    + "energy = 2.001  wall = inf s\n"
+  options = "--skip 'Run started *' --skip 'Note: *' --ignore wall --tol digits=1"
+  with_reports(before, after, () => {
+    expect run_command("old new {options}") == CommandResult {
+      stdout: "MATCH: 1 number compared, 1 tolerated, 0 failed, 0 lines unpaired"
+        + ", 3 lines skipped, 1 number ignored\n",
+    }
+  })
+}
+
+test "an identifier or a more specific tolerance outranks an --ignore" with scenarios {
+  top = "job energy seconds\n"
+  (before, after) = ("{top}7 2.0 12.5\npid = 4100\n", "{top}8 2.5 9.5\npid = 977\n")
+  options = "--ignore @1 --ignore @2 --ignore seconds"
+    + " --tol energy:abs=0.1 --tol seconds:abs=0.1 --id job"
+  stdout = """
+    Numbers that differ, worst first:
+    lines  rel         abs  number
+    2:2    identifier  -    job@1: 7 -> 8
+    2:2    0.2         0.5  energy@2: 2.0 -> 2.5
+
+    To pass, a group needs its tolerance with any one limit raised to:
+    group     failures  tolerance  abs  rel  digits  ulps
+    job@1     1         none       -    -    -       -
+    energy@2  1         abs=0.1    0.5  0.2  5       1125899906842624
+
+    DIFFER: 2 numbers compared, 0 tolerated, 2 failed, 0 lines unpaired, 2 numbers ignored
+
+    """
+  expect_differences(before, after, options, stdout)
+}
+
+test "an ignored number's line has to pair, and an unused --ignore gets a warning" with scenarios {
+  with_reports("wall 3\nwall 4", "wall 5", () => {
+    expect run_command("old new --ignore wall --ignore cpu") == CommandResult {
+      exit_code: 1,
+      stdout: "Lines only in the old report:\n2: wall 4\n\n"
+        + "DIFFER: 0 numbers compared, 0 tolerated, 0 failed, 1 line unpaired, 1 number ignored\n",
+      stderr: "numcmp: warning: --ignore cpu selects no number\n",
+    }
+  })
+}
+
 type Name = energy | mass | job
 type Hundredths = Int where -300 <= it <= 300
 type Drift = Int where -4 <= it <= 4
@@ -660,5 +707,56 @@ test "identifiers don't pull apart matching reports whose padding marks other co
   rows = "1 2\n2 3\n3 4\n"
   with_reports("id  x id\n{rows}", "id x  id\n{rows}", () => {
     expect run_command("{each("old new", "new old")} --id id").exit_code == 0
+  })
+}
+
+// From the least specific to the most.
+table Aim | selector: Str | rank: Int {
+  column  | "@1"          | 1
+  label   | "job"         | 2
+  both    | "job@1"       | 3
+}
+
+// What becomes of each pair under `abs=1`, if it's neither marked nor ignored.
+table Outcome   | before: Str | after: Str | has_whole: Bool | passes: Bool {
+  same_whole    | "7"         | "7"        | true            | true
+  same_fraction | "0.5"       | "0.5"      | false           | true
+  recounted     | "1"         | "2"        | true            | true
+  half_whole    | "3.5"       | "4"        | true            | true
+  near          | "0.5"       | "0.6"      | false           | true
+  far           | "0.5"       | "9.5"      | false           | false
+  not_finite    | "0.5"       | "nan"      | false           | false
+}
+
+type FewAims = List<Aim> where it.size <= 2
+
+test "the same pairs are ignored, and counted, as in a plain model, in either order" (
+  outcomes: List<Outcome>,
+  ignores: FewAims,
+  aimed: Aim?,
+  is_marked: Bool,
+) with scenarios {
+  var options = ignores.map(aim => " --ignore {aim.selector}").join("") + " -t abs=1"
+  if aimed is some(aim) { options.add(" -t {aim.selector}:abs=1") }
+  if is_marked { options.add(" -i job") }
+
+  is_ignored = ignores.any(aim => aim.rank >= (aimed?.rank else 0))
+  judged = outcomes.filter(pair => not is_ignored or (is_marked and pair.has_whole))
+  changed = judged.filter(pair => pair.before != pair.after)
+  failed = changed.count(pair => not pair.passes or (is_marked and pair.has_whole))
+  var counts = ": {judged.size.with_noun("number")} compared, {changed.size - failed} tolerated"
+    + ", {failed} failed, 0 lines unpaired"
+  ignored = outcomes.size - judged.size
+  if ignored > 0 { counts.add(", {ignored.with_noun("number")} ignored") }
+  is_warned = judged.has(:recounted) and aimed is none and not is_marked
+
+  before = outcomes.map(pair => "job {pair.before}\n").join("")
+  after = outcomes.map(pair => "job {pair.after}\n").join("")
+  with_reports(before, after, () => {
+    for files in ["old new", "new old"] {
+      ran = run_command("{files}{options}")
+      expect ran.exit_code == min(failed, 1) and ran.stdout.ends_with("{counts}\n")
+      expect ran.stderr.contains("changed whole numbers") == is_warned
+    }
   })
 }

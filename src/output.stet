@@ -7,8 +7,8 @@ import ./rules { Group, Rule }
 import ./tolerances { Tolerance }
 import ./verdicts { FailingGroup, Suspects, Verdict }
 
-// How many lines were skipped in the two reports.
-pub data LeftOut { line_count: Int }
+// How many lines were skipped in the two reports, and how many pairs of numbers were ignored.
+pub data LeftOut { line_count: Int, pair_count: Int }
 
 // `top` limits how many lines and numbers are listed. The groups and the counts cover them all.
 pub fn describe(
@@ -153,6 +153,7 @@ fn summary(compared: Comparison, verdict: Verdict, left_out: LeftOut) -> Text {
   unpaired = (compared.removed.size + compared.added.size).with_noun("line", "lines")
   "{word}: {numbers} compared, {tolerated} tolerated, {failed} failed, {unpaired} unpaired"
     + count_if_any(left_out.line_count, "line", "skipped")
+    + count_if_any(left_out.pair_count, "number", "ignored")
     + "\n"
 }
 

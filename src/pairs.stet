@@ -19,7 +19,7 @@ pub fn difference(a: Number, b: Number, is_marked: Bool) -> Difference {
   claim terminates
 
   if a.text == b.text { return :equal }
-  if is_marked and (lines.is_whole(a.text) or lines.is_whole(b.text)) { return :other_identifier }
+  if are_identifiers(a.text, b.text, is_marked) { return :other_identifier }
 
   match (a.double, b.double) {
     // The lower number always goes first, so that rounding can't depend on the files' order.
@@ -29,6 +29,10 @@ pub fn difference(a: Number, b: Number, is_marked: Bool) -> Difference {
     (:plus_infinity, :plus_infinity) | (:minus_infinity, :minus_infinity) => respelling(a, b)
     else => :not_finite
   }
+}
+
+pub fn are_identifiers(a: [u8], b: [u8], is_marked: Bool) -> Bool {
+  is_marked and (lines.is_whole(a) or lines.is_whole(b))
 }
 
 // Judges two spellings of one double.

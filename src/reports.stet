@@ -6,13 +6,14 @@ import ./comparison { Change, Comparison }
 import ./doubles { Readings }
 import ./lines { Line }
 import ./pairing { Pair, Pairing }
+import ./pairs { Difference }
 import ./rules { Group }
 import ./settings { Settings }
 import ./tables { Tables }
 import ./verdicts
 
-// Whether the reports have the same words and no line left over, and each pair of numbers passes by
-// its group's mark and tolerance.
+// Whether the reports have the same words and no line left over, and each pair of numbers is
+// ignored or passes by its group's mark and tolerance.
 pub spec fn matches(
   before: [Line],
   after: [Line],
@@ -43,11 +44,16 @@ pub spec fn number_passes(
 
   is_marked = rules.is_marked(group, settings.identifiers)
   difference = comparison.difference_of(a.number(index), b.number(index), is_marked, readings)
-  difference.passes(rules.tolerance_for(settings.tolerances, group))
+  is_accepted(difference, group, settings)
 }
 
-// Whether two whole numbers whose digits differ pass, in a group that no `--tol` has a selector
-// for.
+spec fn is_accepted(difference: Difference, group: Group, settings: Settings) -> Bool {
+  difference.passes(rules.tolerance_for(settings.tolerances, group))
+    or (settings.is_ignored(group) and difference is not :other_identifier)
+}
+
+// Whether two whole numbers whose digits differ pass, in a group that isn't ignored and that no
+// `--tol` has a selector for.
 pub spec fn needs_warning(
   before: [Line],
   after: [Line],
@@ -80,6 +86,7 @@ spec fn slips_through(
     lines.spell_other_digits(a.number(index), b.number(index))
       and number_passes(a, b, index, group, settings, readings)
       and not rules.has_selector_for(settings.tolerances, group)
+      and not settings.is_ignored(group)
   }
 }
 
@@ -142,7 +149,7 @@ pub proof fn loosening_keeps_the_match(
   readings: Readings,
 ) {
   require paired.fits(before, after), rules.is_loosened(tight.tolerances, loose.tolerances)
-  require loose.identifiers == tight.identifiers
+  require loose.identifiers == tight.identifiers, loose.ignores == tight.ignores
 
   claim if matches(before, after, paired, tight, readings) {
     matches(before, after, paired, loose, readings)
@@ -163,11 +170,12 @@ pub proof fn a_match_hides_nothing(
   claim before.size == after.size
     and every at, line in before { lines.has_same_words(line, after[at]) }
 
-  // No number has become NaN or infinite, or has stopped being so.
+  // No number has become NaN or infinite, or has stopped being so, unless an `--ignore` selects it.
   claim every at, line in before {
     every index in 0..line.number_count() {
       (readings.double_of(line.number(index)) is :finite(_))
-        == (readings.double_of(after[at].number(index)) is :finite(_))
+          == (readings.double_of(after[at].number(index)) is :finite(_))
+        or any ignore in settings.ignores { ignore.selects(paired.group_at(at, index)) }
     }
   }
 

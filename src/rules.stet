@@ -1,4 +1,5 @@
-// Chooses the tolerance for a number, and whether it's an identifier, by its label and column.
+// Chooses the tolerance for a number, and whether it's an identifier or ignored, by its label and
+// column.
 import glob
 import ./labels
 import ./tolerances { Tolerance }
@@ -132,6 +133,20 @@ pub spec fn has_selector_for(rules: [Rule], group: Group) -> Bool {
   any rule in rules {
     rule.selector != Selector {} and rule.selector.selects(group)
   }
+}
+
+// Returns whether the group is left unjudged, apart from its identifiers.
+pub fn is_ignored(group: Group, ignores: [Selector], rules: [Rule]) -> Bool {
+  // Only a more specific tolerance outranks an `--ignore`.
+  claim result == any ignore in ignores {
+    ignore.selects(group) and every rule in rules {
+      if rule.selector.selects(group) { rank_of(rule.selector) <= rank_of(ignore) }
+    }
+  }
+
+  // The ignores go last, so that they win a tie.
+  selectors = rules.map(rule => rule.selector) + ignores
+  find_winner(selectors, group) is some(winner) and winner >= rules.size
 }
 
 // Whether `loose` is `tight` with any of its limits raised.

@@ -1,5 +1,5 @@
 // Reads the options that say how to compare two reports.
-import ./rules { Rule, Selector }
+import ./rules { Group, Rule, Selector }
 import ./skips { Skip }
 import ./tolerances
 
@@ -7,6 +7,7 @@ import ./tolerances
 pub data Written {
   tolerances: List<Text> = [],
   identifiers: List<Text> = [],
+  ignores: List<Text> = [],
   skips: List<Text> = [],
   blocks: List<Text> = [],
 }
@@ -14,6 +15,7 @@ pub data Written {
 pub data Settings {
   tolerances: List<Rule> = [],
   identifiers: List<Selector> = [],
+  ignores: List<Selector> = [],
   skips: List<Skip> = [],
 }
 
@@ -28,9 +30,14 @@ pub fn Settings.parse(written: Written) -> Settings {
   Settings {
     tolerances: written.tolerances.map(text => parse_rule(text)),
     identifiers: written.identifiers.map(text => parse_selector("--id", text)),
+    ignores: written.ignores.map(text => parse_selector("--ignore", text)),
     skips: written.skips.map(text => parse_skip(text))
       + written.blocks.map(text => parse_block(text)),
   }
+}
+
+pub fn Settings.is_ignored(self, group: Group) -> Bool {
+  rules.is_ignored(group, @ignores, @tolerances)
 }
 
 // Whether each value has become a setting of its own kind, in the same order.
@@ -40,6 +47,7 @@ pub spec fn Settings.are_read_from(self, written: Written) -> Bool {
       if Rule.parse(text) returns parsed { identical(parsed, @tolerances[at]) }
     })
     and are_selectors_in(@identifiers, written.identifiers)
+    and are_selectors_in(@ignores, written.ignores)
     and @skips.size == written.skips.size + written.blocks.size
     and (every at, text in written.skips {
       if Skip.parse_line(text) returns parsed { parsed == @skips[at] }

@@ -89,8 +89,7 @@ proof fn numbers_decide(
 
 spec fn all_pass(changes: [Change], groups: [Group], settings: Settings) -> Bool {
   every change in changes {
-    groups.get(change.group) is some(group)
-      and change.difference.passes(rules.tolerance_for(settings.tolerances, group))
+    groups.get(change.group) is some(group) and is_accepted(change.difference, group, settings)
   }
 }
 
