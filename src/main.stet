@@ -9,6 +9,7 @@ import ./doubles { Readings }
 import ./output
 import ./pairing { Pairing }
 import ./reports
+import ./rule_files
 import ./rules { Group, Selector }
 import ./settings { Settings, Written }
 import ./skips { Remainder }
@@ -25,7 +26,8 @@ data Options {
   skips: List<cli.AnyText>,  // skip each line that matches, with * and ? as wildcards
   // skip the lines from 'START => END', or from START up to a blank line
   blocks: List<cli.AnyText>,
-  top: Size?,  // list at most N differences of each kind
+  rule_files: List<cli.File>,  // read the options above from a file, one to a line, as in: id job
+  top: Size?,                  // list at most N differences of each kind
 }
 
 Options is cli.Cli {
@@ -36,6 +38,7 @@ Options is cli.Cli {
   ignores as "--ignore SELECTOR",
   skips as "--skip PATTERN",
   blocks as "--skip-block BLOCK",
+  rule_files as "--rules FILE",
   top as "-n --top N"
 }
 
@@ -56,8 +59,23 @@ fn Options.written(self) -> Written {
 
 type Trouble { message: Text }
 
-fn read_report(path: Path) -> List<u8> {
+fn read_input(path: Path) -> List<u8> {
   io.read(path) catch e { fail Trouble { message: "{e}" } }
+}
+
+fn read_rules(file: cli.File) -> Written {
+  contents = read_input(file.path())
+  rule_files.parse(contents) catch e {
+    fail Trouble { message: "{file.text()}:{e.line_number}: {e.message}" }
+  }
+}
+
+// The command line's own options go last, so that they win among equals.
+fn gather_options(options: Options) -> Written {
+  var written = Written {}
+  for file in options.rule_files { written.extend(read_rules(file)) }
+  written.extend(options.written())
+  written
 }
 
 // A mistyped selector would leave its numbers to a looser rule, and nobody would notice.
@@ -95,18 +113,20 @@ fn warn_of_suspects(groups: [Group], suspects: Suspects) {
 fn run(options: Options) -> Bool {
   // The verdict is about the files and the options that were named.
   claim if succeeds {
-    any compare(before, after, settings, _, _) returned is_match {
+    any compare(before, after, settings, written, _) returned is_match {
       result == is_match
         and was_read(options.before.path(), before)
         and was_read(options.after.path(), after)
-        and settings.are_read_from(options.written())
+        and settings.are_read_from(written)
+        and written.ends_with(options.written())
+        and (if options.rule_files.size == 0 { written == options.written() })
     }
   }
 
-  written = options.written()
+  written = gather_options(options)
   settings = Settings.parse(written) catch e { fail Trouble { message: e.message } }
-  before = read_report(options.before.path())
-  after = read_report(options.after.path())
+  before = read_input(options.before.path())
+  after = read_input(options.after.path())
   compare(before, after, settings, written, options.top)
 }
 

@@ -12,6 +12,22 @@ pub data Written {
   blocks: List<Text> = [],
 }
 
+pub fn Written.extend(edit self, later: Written) {
+  @tolerances.extend(later.tolerances)
+  @identifiers.extend(later.identifiers)
+  @ignores.extend(later.ignores)
+  @skips.extend(later.skips)
+  @blocks.extend(later.blocks)
+}
+
+pub spec fn Written.ends_with(self, last: Written) -> Bool {
+  @tolerances.ends_with(last.tolerances)
+    and @identifiers.ends_with(last.identifiers)
+    and @ignores.ends_with(last.ignores)
+    and @skips.ends_with(last.skips)
+    and @blocks.ends_with(last.blocks)
+}
+
 pub data Settings {
   tolerances: List<Rule> = [],
   identifiers: List<Selector> = [],
