@@ -809,3 +809,40 @@ test "the same pairs are ignored, and counted, as in a plain model, in either or
     }
   })
 }
+
+table Choice   | option: Str  | value: Str {
+  skip_x       | "skip"       | "x*"
+  skip_commas  | "skip"       | "*,*"
+  paragraph    | "skip-block" | "*nan*"
+  block        | "skip-block" | "*1* => *9*"
+  ignore_first | "ignore"     | "@1"
+  ignore_all   | "ignore"     | "*"
+  mark         | "id"         | "id"
+  mark_second  | "id"         | "@2"
+  general      | "tol"        | "rel=0.5"
+  aimed        | "tol"        | "*@1:abs=1"
+}
+
+type Choices = List<Choice> where it.size <= 5
+
+test "whatever the options, a file matches itself, and a rules file or swapping changes nothing" (
+  picks: List<u8>,
+  edits: List<(u8, u8)>,
+  choices: Choices,
+) with scenarios {
+  var edited = picks + [0]
+  for (at, pick) in edits.first_items(2) { edited[Int(at) % edited.size] = pick }
+  options = choices.map(choice => " --{choice.option} '{choice.value}'").join("")
+  with_reports(odd_report(picks), odd_report(edited), () => {
+    write_file("rules", choices.map(choice => "{choice.option} {choice.value}\n").join(""))
+    ran = run_command("old new{options}")
+    expect ran.exit_code <= 1 and run_command("old new --rules rules") == ran
+    expect run_command("old old{options}").exit_code == 0
+    expect run_command("new old{options}").stdout.lines().last() == ran.stdout.lines().last()
+
+    // This outranks every tolerance, so it leaves just the changed identifiers.
+    ignoring = run_command("old new{options} --ignore '*' --ignore '*@1'")
+    expect table_rows(ignoring.stdout, "Numbers")
+      == table_rows(ran.stdout, "Numbers").filter(row => row[1] == "identifier")
+  })
+}

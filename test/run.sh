@@ -60,6 +60,26 @@ summary='DIFFER: 99,998 numbers compared, 0 tolerated, 0 failed, 2 lines unpaire
 check 1 "$summary" old new --id step
 check 1 "$summary" new old --id step
 
+# Each row has a timing and a date, and each hundredth has a block. The rules come through a pipe.
+for run in 1 2; do
+  awk -v run="$run" 'BEGIN {
+    print "step energy seconds"
+    for (i = 1; i <= 50000; i++) {
+      printf "%d %d.5 %d.25\nsaved on day %d\n", i, i, run, run
+      if (i % 100 == 0) printf "Timing:\npair 0.%d\nEnd\n", run
+    }
+  }' > "log$run"
+done
+summary='MATCH: 100,000 numbers compared, 0 tolerated, 0 failed, 0 lines unpaired'
+printf 'id step\nignore seconds\nskip saved *\nskip-block Timing: => End\n' |
+  check 0 "$summary, 103,000 lines skipped, 50,000 numbers ignored" log1 log2 --rules /dev/stdin
+
+# A START mustn't cost anything for each line below it, whether or not its block has an end.
+awk 'BEGIN { for (i = 1; i <= 200000; i++) print "Timing:" }' > old
+summary='MATCH: 0 numbers compared, 0 tolerated, 0 failed, 0 lines unpaired'
+check 0 "$summary, 400,000 lines skipped" old old --skip-block 'T* => End' --skip-block 'T*' 2> err
+grep -q 'block has no end, new line 1$' err
+
 # A line of 5,000 names is followed by a long column of numbers.
 awk 'BEGIN {
   for (i = 1; i < 5000; i++) printf "gene%d,", i
