@@ -64,6 +64,13 @@ pub fn Comparison.of(before: [Line], after: [Line], identifiers: [Selector]) -> 
 pub fn Comparison.ignore(edit self, is_ignored: [Bool]) -> Int {
   require is_ignored.size == @groups.size
 
+  claim identical(@changes, (old @changes).filter(change => {
+    not is_ignored[change.group] or change.difference is :other_identifier
+  }))
+
+  claim @groups == old @groups and @removed == old @removed and @added == old @added
+  claim @pair_count + result == old @pair_count
+
   @changes.retain(change => not is_ignored[change.group] or change.difference is :other_identifier)
   var count = 0
   for group in 0..@groups.size {

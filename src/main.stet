@@ -72,6 +72,11 @@ fn read_rules(file: cli.File) -> Written {
 
 // The command line's own options go last, so that they win among equals.
 fn gather_options(options: Options) -> Written {
+  claim if succeeds {
+    result.ends_with(options.written())
+      and (if options.rule_files.size == 0 { result == options.written() })
+  }
+
   var written = Written {}
   for file in options.rule_files { written.extend(read_rules(file)) }
   written.extend(options.written())
@@ -134,6 +139,15 @@ spec fn was_read(path: Path, report: [u8]) -> Bool {
   any io.read(from, _) returned contents { from == path and contents == report }
 }
 
+// Returns how many pairs of numbers were ignored.
+fn leave_out_ignored(edit compared: Comparison, settings: Settings) -> Int {
+  claim identical(compared.changes, reports.judged(old compared.changes, compared.groups, settings))
+  claim compared.groups == old compared.groups
+  claim compared.removed == old compared.removed and compared.added == old compared.added
+
+  compared.ignore(compared.groups.map(group => settings.is_ignored(group)))
+}
+
 // Prints the differences, and returns whether the reports match.
 fn compare(before: [u8], after: [u8], settings: Settings, written: Written, top: Size?) -> Bool {
   claim if succeeds
@@ -167,7 +181,7 @@ fn compare(before: [u8], after: [u8], settings: Settings, written: Written, top:
   before_lines = old_report.lines
   after_lines = new_report.lines
   var compared = Comparison.of(before_lines, after_lines, settings.identifiers)
-  ignored_count = compared.ignore(compared.groups.map(group => settings.is_ignored(group)))
+  ignored_count = leave_out_ignored(edit compared, settings)
   warn_of_unused_selectors(settings, written, compared.groups)
 
   suspects = verdicts.suspects(compared, settings.tolerances)

@@ -49,7 +49,15 @@ pub spec fn number_passes(
 
 spec fn is_accepted(difference: Difference, group: Group, settings: Settings) -> Bool {
   difference.passes(rules.tolerance_for(settings.tolerances, group))
-    or (settings.is_ignored(group) and difference is not :other_identifier)
+    or (settings.should_ignore(group) and difference is not :other_identifier)
+}
+
+// The changes that are left to judge, once the ignored ones are taken out.
+pub spec fn judged(changes: [Change], groups: [Group], settings: Settings) -> [Change] {
+  changes.filter(change => {
+    change.difference is :other_identifier
+      or not (groups.get(change.group) is some(group) and settings.should_ignore(group))
+  })
 }
 
 // Whether two whole numbers whose digits differ pass, in a group that isn't ignored and that no
@@ -86,7 +94,7 @@ spec fn slips_through(
     lines.spell_other_digits(a.number(index), b.number(index))
       and number_passes(a, b, index, group, settings, readings)
       and not rules.has_selector_for(settings.tolerances, group)
-      and not settings.is_ignored(group)
+      and not settings.should_ignore(group)
   }
 }
 
@@ -154,6 +162,8 @@ pub proof fn loosening_keeps_the_match(
   claim if matches(before, after, paired, tight, readings) {
     matches(before, after, paired, loose, readings)
   }
+
+  prove every group: Group { loose.should_ignore(group) == tight.should_ignore(group) }
 }
 
 // What a user can count on when reports match, whatever the tolerances were.

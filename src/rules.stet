@@ -137,16 +137,20 @@ pub spec fn has_selector_for(rules: [Rule], group: Group) -> Bool {
 
 // Returns whether the group is left unjudged, apart from its identifiers.
 pub fn is_ignored(group: Group, ignores: [Selector], rules: [Rule]) -> Bool {
-  // Only a more specific tolerance outranks an `--ignore`.
-  claim result == any ignore in ignores {
-    ignore.selects(group) and every rule in rules {
-      if rule.selector.selects(group) { rank_of(rule.selector) <= rank_of(ignore) }
-    }
-  }
+  claim result == should_ignore(group, ignores, rules)
 
   // The ignores go last, so that they win a tie.
   selectors = rules.map(rule => rule.selector) + ignores
   find_winner(selectors, group) is some(winner) and winner >= rules.size
+}
+
+// Only a more specific tolerance outranks an `--ignore`.
+pub spec fn should_ignore(group: Group, ignores: [Selector], rules: [Rule]) -> Bool {
+  any ignore in ignores {
+    ignore.selects(group) and every rule in rules {
+      if rule.selector.selects(group) { rank_of(rule.selector) <= rank_of(ignore) }
+    }
+  }
 }
 
 // Whether `loose` is `tight` with any of its limits raised.

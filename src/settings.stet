@@ -53,7 +53,15 @@ pub fn Settings.parse(written: Written) -> Settings {
 }
 
 pub fn Settings.is_ignored(self, group: Group) -> Bool {
+  claim result == @should_ignore(group)
+
   rules.is_ignored(group, @ignores, @tolerances)
+}
+
+pub spec fn Settings.should_ignore(self, group: Group) -> Bool {
+  opaque
+
+  rules.should_ignore(group, @ignores, @tolerances)
 }
 
 // Whether each value has become a setting of its own kind, in the same order.

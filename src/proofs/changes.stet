@@ -13,9 +13,12 @@ pub proof fn the_changes_decide(
   require every group in paired.groups { rules.tolerance_for(settings.tolerances, group) returns _ }
   require (compared.removed.size == 0 and compared.added.size == 0)
     == paired.is_complete(before, after)
-  require identical(compared.changes, paired.pairs.flat_map(pair => {
+
+  spec changes = paired.pairs.flat_map(pair => {
     comparison.expected_changes(before, after, pair, paired.groups, settings.identifiers, readings)
-  }))
+  })
+
+  require identical(compared.changes, judged(changes, paired.groups, settings))
 
   claim verdicts.should_match(compared, settings.tolerances)
     == matches(before, after, paired, settings, readings)
@@ -24,7 +27,7 @@ pub proof fn the_changes_decide(
 
   // A verdict has two parts: the words, and the changes, which the lemma ties to the numbers.
   prove verdicts.should_match(compared, settings.tolerances)
-    == (paired.is_complete(before, after) and all_pass(compared.changes, paired.groups, settings))
+    == (paired.is_complete(before, after) and all_pass(changes, paired.groups, settings))
 }
 
 proof fn lines_decide(

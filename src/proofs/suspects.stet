@@ -15,9 +15,10 @@ pub proof fn no_suspect_is_lost(
   spec changes = pairs.flat_map(
     pair => comparison.expected_changes(before, after, pair, groups, settings.identifiers, readings)
   )
-  claim verdicts.has_suspect(changes, groups, settings.tolerances) or every pair in pairs {
-    not slips_through(before, after, pair, pair.group_ids.size, groups, settings, readings)
-  }
+  claim verdicts.has_suspect(judged(changes, groups, settings), groups, settings.tolerances)
+    or every pair in pairs {
+      not slips_through(before, after, pair, pair.group_ids.size, groups, settings, readings)
+    }
 
   if pairs.last() is some(last) {
     no_suspect_is_lost(before, after, pairs[..pairs.size - 1], groups, settings, readings)
@@ -40,7 +41,7 @@ proof fn none_is_lost_on_a_line(
   spec changes =
     comparison.first_changes(before, after, pair, count, groups, settings.identifiers, readings)
   claim if slips_through(before, after, pair, count, groups, settings, readings) {
-    verdicts.has_suspect(changes, groups, settings.tolerances)
+    verdicts.has_suspect(judged(changes, groups, settings), groups, settings.tolerances)
   }
 
   if count > 0 {
@@ -55,5 +56,13 @@ proof fn none_is_lost_on_a_line(
       readings,
     )
     prove identical(changes, earlier + changes[earlier.size..])
+
+    // If only the last number slips through, then the last change is a suspect that's judged.
+    prove if slips_through(before, after, pair, count, groups, settings, readings)
+        and not slips_through(before, after, pair, count - 1, groups, settings, readings) {
+      changes.size == earlier.size + 1
+        and not settings.should_ignore(groups[changes[earlier.size].group])
+        and verdicts.has_suspect([changes[earlier.size]], groups, settings.tolerances)
+    }
   }
 }
