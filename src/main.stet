@@ -145,6 +145,13 @@ fn leave_out_ignored(edit compared: Comparison, settings: Settings) -> Int {
   claim compared.groups == old compared.groups
   claim compared.removed == old compared.removed and compared.added == old compared.added
 
+  // No changed identifier is hidden, even in reports that differ anyway.
+  claim every change in old compared.changes {
+    if change.difference is :other_identifier {
+      any kept in compared.changes { identical(kept, change) }
+    }
+  }
+
   compared.ignore(compared.groups.map(group => settings.is_ignored(group)))
 }
 

@@ -166,7 +166,32 @@ pub proof fn loosening_keeps_the_match(
   prove every group: Group { loose.should_ignore(group) == tight.should_ignore(group) }
 }
 
-// What a user can count on when reports match, whatever the tolerances were.
+// More `--ignore` options, wherever they're put, fail no pair that passed.
+pub proof fn ignoring_creates_no_failure(
+  before: [Line],
+  after: [Line],
+  paired: Pairing,
+  fewer: Settings,
+  more: Settings,
+  readings: Readings,
+) {
+  require paired.fits(before, after), every ignore in fewer.ignores { more.ignores.has(ignore) }
+  require more.identifiers == fewer.identifiers, identical(more.tolerances, fewer.tolerances)
+
+  claim every difference: Difference, group: Group {
+    if is_accepted(difference, group, fewer) { is_accepted(difference, group, more) }
+  }
+
+  claim if matches(before, after, paired, fewer, readings) {
+    matches(before, after, paired, more, readings)
+  }
+
+  prove every group: Group {
+    if fewer.should_ignore(group) { more.should_ignore(group) }
+  }
+}
+
+// What a user can count on when reports match, whatever was tolerated or ignored.
 pub proof fn a_match_hides_nothing(
   before: [Line],
   after: [Line],
