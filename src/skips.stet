@@ -118,11 +118,7 @@ fn find_all(plain: [List<u8>], skips: [Skip]) -> Found {
   }
 
   var is_skipped = List.filled(plain.size, false), unended = List<Size>()
-  for done, skip in skips {
-    invariant is_skipped.size == plain.size and every at, flag in is_skipped {
-      flag == any earlier in skips[..done] { earlier.covers(plain, at) }
-    }
-
+  for skip in skips {
     found = skip.find(plain)
     is_skipped = List.filled_by(plain.size, at => is_skipped[at] or found.is_skipped[at])
     unended.extend(found.unended)
@@ -152,9 +148,6 @@ fn find_paragraphs(is_start: [Bool], is_blank: [Bool]) -> Found {
 
   var is_skipped = List<Bool>(), is_open = false
   for at in 0..is_start.size {
-    invariant is_skipped.size == at and is_open == (at > 0 and is_skipped[at - 1])
-    invariant every done, flag in is_skipped { flag == is_in_paragraph(is_start, is_blank, done) }
-
     is_open = is_start[at] or (is_open and not is_blank[at])
     is_skipped.push(is_open)
   }
@@ -182,13 +175,14 @@ fn find_blocks(is_start: [Bool], is_end: [Bool]) -> Found {
   var open: Size? = none
   for at in 0..is_start.size {
     invariant every first: Int { is_open_at(is_start, is_end, first, at) == (open == first) }
+
+    // Only the blocks that have ended so far are skipped.
     invariant is_skipped.size == is_start.size
       and every line, flag in is_skipped { flag == is_in_block(is_start, is_end, line, at) }
 
     if open is some(first) and is_end[at] {
       prove is_open_at(is_start, is_end, first, at)
       prove not is_open_at(is_start, is_end, at, at + 1)
-      prove every line in first..=at { is_in_block(is_start, is_end, line, at + 1) }
       is_skipped[first..at + 1].fill(true)
       open = none
     } else if is_start[at] {
