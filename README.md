@@ -46,13 +46,14 @@ A selector is `LABEL`, `@COLUMN` or `LABEL@COLUMN`, which is also how groups are
 - A number's label is the words before it, or in a table the heading of its column. The whole label
   has to match, and `*` and `?` are wildcards.
 - Its column is its position among the numbers on its line, from 1.
-- `--tol` and `--id` can be repeated. Only the most specific `--tol` applies to a number: one with
-  both label and column, then a label, then a column, then neither. Among equals, the last wins.
+- Every option but `--top` can be repeated. Only the most specific `--tol` applies to a number: one
+  with both label and column, then a label, then a column, then neither. Among equals, the last
+  wins.
 
 An identifier that no `--id` reaches can change and still pass, by a tolerance or because both
 numbers are the same double. So if any whole numbers pass though their digits differ, one line on
-standard error counts them and names the earliest. It leaves out those whose `--tol` has a selector,
-and doesn't change the verdict.
+standard error counts them and names the earliest. It leaves out those that are ignored or whose
+`--tol` has a selector, and doesn't change the verdict.
 
     numcmp: warning: changed whole numbers passed: 1, first bob@1 at 4:4
 
@@ -63,6 +64,52 @@ digit, point or letter straight after. So `1.50-100.0` is two numbers, but a ran
 
 NOTES.md has the finer rules. Two reports of a million rows (74 MB each) take about 7 seconds and
 800 MB.
+
+## Leaving out dates and timings
+
+`--skip PATTERN` skips each line that the pattern matches, in either report, as in
+`--skip 'Run started *'`. The whole line has to match, in the same case. `*` and `?` are wildcards,
+and a backslash makes the next character literal. In both line and pattern, outer spaces are
+dropped, and a run of spaces or tabs counts as one space. A skipped line counts as blank, and the
+other lines keep their numbers.
+
+`--skip-block 'START => END'` is split at the first ` => ` into two such patterns. It skips from
+each line that matches START through the next later line that matches END. Within a block, a line
+that matches both is its END. With no ` => `, a block runs from START up to the next blank line or
+the report's end.
+
+If another START or the report's end comes before END, the earlier START skips nothing, so a crashed
+run can't vanish into a block. Standard error names the earliest such line in each report, which
+doesn't change the verdict.
+
+    numcmp: warning: block has no end, new line 4
+
+Each `--skip` and `--skip-block` looks at the report as it was written, so their order doesn't
+matter. One that matches nothing gets no warning, and an empty pattern exits with 2.
+
+`--ignore SELECTOR` leaves the selected pairs of numbers unjudged, even NaN or infinite ones. Their
+lines still have to pair, and they don't count as compared or tolerated. A pair is still judged:
+- If its `--tol` is more specific than every `--ignore` that selects it. On a tie, it's ignored.
+- If an `--id` selects it and either number is whole.
+
+The last line counts both reports' skipped lines that weren't blank, and the ignored pairs, if there
+are any.
+
+    MATCH: 1 number compared, 1 tolerated, 0 failed, 0 lines unpaired, 3 lines skipped, 1 number ignored
+
+## Rules files
+
+`--rules FILE` reads options from a file, one to a line:
+
+    # Melt test
+    skip Run started *
+    tol total energy:rel=1e-9
+
+A line is `tol`, `id`, `ignore`, `skip` or `skip-block`, then spaces or tabs, then the value, with
+no quoting. Outer spaces are dropped, and blank lines and lines that start with `#` are passed over.
+The options act as if they came before the command line's own, file by file, so the command line
+wins among equals. An unreadable file exits with 2. So does any other line or a bad value, with
+`FILE:LINE` in the message.
 
 ## Tables
 
@@ -124,28 +171,40 @@ The proofs cover every run that reaches a verdict, from the two files that are r
 code. Of `doubles.read_all` and the C code behind it, they assume only that the same text always
 reads as the same double.
 
-The reports match exactly when they have the same words, line for line, and each pair of numbers
-passes by its group's identifier mark and tolerance. From that, for whole files (src/reports.stet):
+Given which lines each pattern matches, just the lines that `--skip` and `--skip-block` call for are
+skipped, so a START with no end skips nothing. What's left of a report is what it would give with
+those lines blank, and each of its lines that isn't blank is either left or counted once as skipped.
+
+The reports match exactly when what's left has the same words, line for line, and each pair of
+numbers is ignored or passes by its group's identifier mark and tolerance. From that, for whole
+files and whatever the options (src/reports.stet):
 - A file matches itself, and swapping the two never changes the verdict.
-- Raising limits in any of the rules never makes a pair fail, or turns a match into a failure.
-- No tolerance hides a changed word, or a missing line that isn't blank.
-- No tolerance lets a number that C reads as finite match one that it doesn't.
-- In a group that an `--id` selects, a whole number matches only the same text. It may be decimal or
-  hexadecimal, of any length, with a sign or a full stop, and in either report.
+- Raising limits in any of the rules never makes a pair fail, or turns a match into a failure. Nor
+  does adding an `--ignore`.
+- No tolerance or `--ignore` hides a changed word or a missing line, among the lines that aren't
+  blank or skipped.
+- No tolerance lets a number that C reads as finite match one that it doesn't. Only an `--ignore`
+  that selects it can.
+- In a group that an `--id` selects, a whole number matches only the same text, even if the group is
+  ignored. It may be decimal or hexadecimal, of any length, with a sign or a full stop, and in
+  either report.
 - Reports with the same words throughout get the verdict that they would line for line, however
   identifiers line them up.
 
 Whatever the verdict, a warning is printed if two whole numbers whose digits differ pass in a group
-that no `--tol` has a selector for.
+that isn't ignored, and that no `--tol` has a selector for.
 
 On the way there:
 - Only lines with the same words are paired, each once and in order.
 - Each pair of numbers is in one group, which has its column. A selector with no wildcard or
   backslash selects just the groups that it names. So `--id @2` reaches every line's second number,
   and `--id job` every number that was labeled `job`.
-- The most specific `--tol` applies, and among equals the last.
+- The most specific `--tol` applies, and among equals the last. The command line's options come
+  after any from rules files.
+- A group is ignored exactly when an `--ignore` selects it, and no more specific `--tol` does. Its
+  changed identifiers are still failures, even in reports that differ anyway.
 - No `digits` limit lets two whole numbers pass that would fail without it.
-- NaN matches only NaN, and an infinity only one with the same sign.
+- In a pair that isn't ignored, NaN matches only NaN, and an infinity only one with the same sign.
 
 For the advice to a failing group:
 - The failures are just the changes that don't pass, and each is counted in its group.
@@ -164,7 +223,10 @@ For the advice to a failing group:
 - Reading numbers in C, measuring the `abs`, `rel` and `digits` gaps, and that a gap over all of
   its limits fails.
 - That a group's advice is no looser than its widest gap needs.
-- Reading the options, and which labels a wildcard selects.
+- Reading the options and rules files, which labels a wildcard selects, and which lines a pattern
+  matches.
+- The warning of a block with no end, the count of ignored pairs, and printing the last line's
+  counts.
 - Which lines are paired when the reports' words or identifiers differ. They fail however they're
   paired.
 - The count and the place in the warning of changed whole numbers, and that it's never needless.
