@@ -1,8 +1,11 @@
 # Notes
 
 ## Open questions
-- Should `skip-block Timing: =>` in a rules file be refused? Its outer spaces are dropped, so here it
-  has no ` => `, and is one START pattern. On the command line, `'Timing: => '` exits with 2.
+- Should `percent` be let off rule 2? It was asked for as X percent of the old number. But then
+  `percent=7` would pass 100 -> 93 and fail 93 -> 100, so swapping the files would change the
+  verdict. Rule 2 is kept, and such a pair fails in both orders: the gap has to be within X percent
+  of both numbers. So a number may move away from zero by the full X percent, but toward zero by
+  only 100X / (100 + X) percent, which is 1.96 for `percent=2`, and never to zero.
 
 ## Rules that must always hold
 1. A file always matches itself, whatever the options.
@@ -22,6 +25,7 @@
 11. Reports compare exactly as they would with their skipped lines left blank, and the last line
     counts all that was left out.
 12. Adding an `--ignore` never creates a failure or hides a changed identifier.
+13. `percent=X` never lets a number through that has moved by more than X percent of its old value.
 
 ## Other rules
 - Blank lines, spaces beside a number and the width of other gaps are ignored. Case matters. Reports
@@ -39,6 +43,9 @@
 - `digits` doesn't apply to hexadecimal numbers.
 - Gaps are worked out from the printed digits where they fit (38 digits, and 18 for the gap), so 1.0
   and 1.1 meet `abs=0.1`. Otherwise they're worked out in doubles.
+- For `percent`, zeros at the end of a fraction needn't fit, and a hexadecimal number counts as its
+  decimal digits. What still doesn't fit is rounded against the pair, as is an X of more than 15
+  digits, so there a gap exactly at the limit may fail, by rule 13.
 - Where `--id` applies and either number is whole, the texts have to be the same, so 7 isn't 007, +7
   or 7.0. Two fractions there are left to their tolerance.
 - Lines with the same identifiers pair first, and repeated lines pair from the top. Identifiers that
@@ -91,3 +98,5 @@
   ignored, so it gets no warning. It doesn't select a number on a skipped line.
 - An option from a rules file is named in a warning as it would be on the command line. Only the
   first bad line is reported. A comment may be indented, and a rules file needn't be UTF-8.
+- A rules file's line loses its outer spaces first, so `skip-block Timing: =>` has no ` => `, and is
+  one START pattern. On the command line, `'Timing: => '` exits with 2.
