@@ -25,9 +25,16 @@ test "last digits are counted in the number that's printed more finely" {
   expect distance("9.999999999999999778e-01", "1.000000000000000222e+00").digits == 2442.0
 }
 
+const from_one_to_two = Distance {
+  abs: 1.0,
+  rel: 0.5,
+  digits: F64.infinity(),
+  ulps: 1 << 52,
+  percent: percents.upper_bound(1.0, 2.0),
+}
+
 test "two whole numbers have no last digit, but have the other measures" {
-  expect distance("1", each("2", "2."))
-    == Distance { abs: 1.0, rel: 0.5, digits: F64.infinity(), ulps: 1 << 52 }
+  expect distance("1", each("2", "2.")) == from_one_to_two
   expect distance("1", "9".repeat(50)).digits == F64.infinity()
 }
 
@@ -60,8 +67,7 @@ test "a gap agrees with whole-number arithmetic, however it's spelled" (
 test "steps are counted across zero" { expect distance("-5e-324", "5e-324").ulps == 2 }
 
 test "a hexadecimal number has no last digit" {
-  expect distance(each("0x1p0", "0X1P0", "0X1"), "2")
-    == Distance { abs: 1.0, rel: 0.5, digits: F64.infinity(), ulps: 1 << 52 }
+  expect distance(each("0x1p0", "0X1P0", "0X1"), "2") == from_one_to_two
 }
 
 test "extreme numbers are measured" {

@@ -19,7 +19,8 @@ import ./verdicts { Suspects }
 data Options {
   before: cli.File,
   after: cli.File,
-  tolerances: List<Text>,  // allow any one of abs=X,rel=X,digits=N,ulps=N, as in energy:rel=1e-9
+  // allow any one of abs=X,rel=X,digits=N,ulps=N,percent=X, as in energy:rel=1e-9
+  tolerances: List<Text>,
   // compare whole numbers digit for digit at LABEL, @COLUMN or LABEL@COLUMN
   identifiers: List<Text>,
   ignores: List<Text>,       // leave the selected numbers unjudged, unless they're identifiers

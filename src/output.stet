@@ -178,6 +178,7 @@ fn tolerance_text(tolerance: Tolerance) -> Text {
   if tolerance.rel > 0.0 { limits.push("rel={tolerance.rel}") }
   if tolerance.digits > 0.0 { limits.push("digits={tolerance.digits}") }
   if tolerance.ulps > 0 { limits.push("ulps={tolerance.ulps}") }
+  if tolerance.percent > 0.0 { limits.push("percent={tolerance.percent}") }
   if limits.is_empty() { "none" } else { limits.join(",") }
 }
 

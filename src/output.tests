@@ -26,7 +26,14 @@ test "each power of two and of ten, and its neighbors, can be printed as a limit
 }
 
 test "no limit is offered for a measure that doesn't apply" {
-  gap = Distance { abs: 0.101, rel: 0.5, digits: F64.infinity(), ulps: u64.max_value() }
+  gap = Distance {
+    abs: 0.101,
+    rel: 0.5,
+    digits: F64.infinity(),
+    ulps: u64.max_value(),
+    percent: 100.0,
+  }
+
   expect needed_limits(gap) == ["0.11", "0.5", "-", "18446744073709551615"]
 }
 

@@ -4,7 +4,13 @@ import ./distances { Distance }
 pub type Limit = F64 where it >= 0.0 and it.is_finite()
 
 // A limit for each measure of a Distance. Unequal numbers never meet a limit of zero.
-pub data Tolerance { abs: Limit = 0.0, rel: Limit = 0.0, digits: Limit = 0.0, ulps: u64 = 0 }
+pub data Tolerance {
+  abs: Limit = 0.0,
+  rel: Limit = 0.0,
+  digits: Limit = 0.0,
+  ulps: u64 = 0,
+  percent: Limit = 0.0,
+}
 
 // Meeting one limit is enough, so that `abs` can cover the noise near zero that `rel` can't.
 pub fn Tolerance.allows(self, distance: Distance) -> Bool {
@@ -12,14 +18,19 @@ pub fn Tolerance.allows(self, distance: Distance) -> Bool {
     or distance.rel <= @rel
     or distance.digits <= @digits
     or distance.ulps <= @ulps
+    or distance.percent <= @percent
 }
 
 pub spec fn Tolerance.is_as_loose_as(self, other: Tolerance) -> Bool {
-  @abs >= other.abs and @rel >= other.rel and @digits >= other.digits and @ulps >= other.ulps
+  @abs >= other.abs
+    and @rel >= other.rel
+    and @digits >= other.digits
+    and @ulps >= other.ulps
+    and @percent >= other.percent
 }
 
 pub table Problem | message: Str {
-  unknown_limit   | "expected limits such as abs=1e-9,rel=1e-6,digits=2,ulps=4"
+  unknown_limit   | "expected limits such as abs=1e-9,rel=1e-6,digits=2,ulps=4,percent=2"
   repeated_limit  | "a limit is given twice"
   bad_limit       | "a limit has to be a finite number, 0 or more"
   bad_ulps        | "ulps has to be a whole number, 0 or more and less than 2^64"
@@ -37,6 +48,7 @@ pub fn Tolerance.parse(text: Str) -> Tolerance {
       "rel" => tolerance.rel = parse_limit(amount)
       "digits" => tolerance.digits = parse_limit(amount)
       "ulps" => tolerance.ulps = amount.to_u64() else fail Problem.bad_ulps
+      "percent" => tolerance.percent = parse_limit(amount)
       else => fail Problem.unknown_limit
     }
   }

@@ -1,17 +1,21 @@
 test "limits are read in any order" {
   expect Tolerance.parse("rel=1e-6") == Tolerance { rel: 1e-6 }
   expect Tolerance.parse("ulps=4,digits=2, abs=0.5") == Tolerance { abs: 0.5, digits: 2.0, ulps: 4 }
+  expect Tolerance.parse("percent=250,abs=1") == Tolerance { abs: 1.0, percent: 250.0 }
 }
 
 test "a mistake in a limit is refused" {
   expect Tolerance.parse(each("", "1e-6", "near=1", "abs=1,")) fails :unknown_limit
-  expect Tolerance.parse("abs=2,abs=1") fails :repeated_limit
-  expect Tolerance.parse("abs=" + each("", "-1", "nan", "inf", "1e999", "1%")) fails :bad_limit
+  expect Tolerance.parse(each("abs=2,abs=1", "percent=2,percent=2")) fails :repeated_limit
+  expect Tolerance.parse(
+    each("abs=", "percent=") + each("", "-1", "nan", "inf", "1e999", "1%")
+  ) fails :bad_limit
   expect Tolerance.parse("ulps=" + each("-1", "1.5", "18446744073709551616")) fails :bad_ulps
 }
 
 test "meeting any one limit is enough, even exactly" {
-  distance = Distance { abs: 0.5, rel: 0.25, digits: 5.0, ulps: 9 }
-  expect Tolerance.parse(each("abs=0.5", "rel=0.25", "digits=5", "ulps=9")).allows(distance)
-  expect not Tolerance.parse("abs=0.49,rel=0.24,digits=4,ulps=8").allows(distance)
+  distance = Distance { abs: 0.5, rel: 0.25, digits: 5.0, ulps: 9, percent: 34.0 }
+  expect Tolerance.parse(each("abs=0.5", "rel=0.25", "digits=5", "ulps=9", "percent=34"))
+    .allows(distance)
+  expect not Tolerance.parse("abs=0.49,rel=0.24,digits=4,ulps=8,percent=33").allows(distance)
 }

@@ -148,7 +148,7 @@ fn widest(differences: [Difference]) -> Distance? {
   claim is_enough(result, differences)
   claim (result is none) == any found in differences { found is :other_identifier | :not_finite }
 
-  var needed = Distance { abs: 0.0, rel: 0.0, digits: 0.0, ulps: 0 }
+  var needed = Distance { abs: 0.0, rel: 0.0, digits: 0.0, ulps: 0, percent: 0.0 }
   for difference in differences {
     if difference is :equal | :same_double { continue }
     :apart(gap) = difference else return none
@@ -157,6 +157,7 @@ fn widest(differences: [Difference]) -> Distance? {
       rel: max(needed.rel, gap.rel),
       digits: max(needed.digits, gap.digits),
       ulps: max(needed.ulps, gap.ulps),
+      percent: max(needed.percent, gap.percent),
     }
   }
 

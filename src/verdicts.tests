@@ -1,4 +1,5 @@
 import ./lines
+import ./percents
 
 test "failures come worst first, and a group needs its widest gap by each measure" {
   before = lines.split("a 1.000e3\na 1.0\nb 5\na 7.00\nc 2")
@@ -11,7 +12,13 @@ test "failures come worst first, and a group needs its widest gap by each measur
   failing = failing_groups(verdict.failures)
   expect failing.map(entry => entry.failure_count) == [1, 1, 2]
   expect failing[0].widest is none
-  expect failing[2].widest == Distance { abs: 10.0, rel: 0.5, digits: 10.0, ulps: 1 << 52 }
+  expect failing[2].widest == Distance {
+    abs: 10.0,
+    rel: 0.5,
+    digits: 10.0,
+    ulps: 1 << 52,
+    percent: percents.upper_bound(1.0, 2.0),
+  }
 }
 
 test "no tolerance excuses an unpaired line" {
