@@ -10,16 +10,16 @@ pub data Distance {
   rel: F64,      // as a fraction of the number that's farther from zero
   digits: F64,   // in units of the last digit of the number that's printed more finely
   ulps: u64,     // in steps from one double to its neighbor
-  percent: F64,  // of the number that's nearer to zero, rounded up
+  percent: F64,  // of the number that's nearer to zero, and a little too high
 }
 
 // A decimal number as it's printed, which is `digits` times 10 to the power `place`.
-data Printed { digits: Units?, place: i32 }
+pub data Printed { digits: Units?, place: i32 }
 
 // The lowest i128 is left out, since its magnitude doesn't fit.
-type Units = i128 where it > i128.min_value()
+pub type Units = i128 where it > i128.min_value()
 
-const smallest_double = 5e-324
+pub const smallest_double = 5e-324
 
 pub fn between(low_text: [u8], low: Finite, high_text: [u8], high: Finite) -> Distance {
   require low.rank < high.rank
@@ -61,7 +61,7 @@ fn exact_gap(low: Printed, high: Printed, place: i32) -> (Int, i128)? {
   (gap, max(low_units.abs(), high_units.abs()))
 }
 
-fn Printed.in_units_of(self, place: i32) -> Units? {
+pub fn Printed.in_units_of(self, place: i32) -> Units? {
   var units = try @digits
   if units == 0 { return 0 }
   for _ in Int(place)..Int(@place) { units = try units.checked_mul(10) }
@@ -78,11 +78,13 @@ fn printed(text: [u8]) -> Printed? {
 }
 
 // Returns none if there are too many digits to fit.
-fn digits_of(mantissa: [u8]) -> Units? {
+pub inline fn digits_of(mantissa: [u8], radix: Int = 10) -> Units? {
+  require radix is 10 | 16
+
   var total: i128 = 0
   for byte in mantissa {
-    if byte.is_digit() {
-      total = try (try total.checked_mul(10)).checked_add(byte - '0')
+    if byte.to_digit(radix) is some(digit) {
+      total = try (try total.checked_mul(radix)).checked_add(digit)
     }
   }
 

@@ -572,6 +572,16 @@ test "a bad value in a rules file is reported with its file and line" with scena
   })
 }
 
+test "a gap that's exactly at its percent passes" with scenarios {
+  before = "flux = 100.0\nshift = -2.00\ndose = 1.5E-08\n"
+  after = "flux = 107.0\nshift = -1.95\ndose = 1.6E-08\n"
+  with_reports(before, after, () => {
+    expect run_command("{each("old new", "new old")} --tol percent=7") == CommandResult {
+      stdout: "MATCH: 3 numbers compared, 3 tolerated, 0 failed, 0 lines unpaired\n",
+    }
+  })
+}
+
 test "a failing group shows its percent, and the tables gain no column" with scenarios {
   stdout = """
     Numbers that differ, worst first:

@@ -2,7 +2,8 @@
 import ./distances { Distance }
 import ./doubles { Double }
 import ./lines
-import ./tolerances { Tolerance }
+import ./percents
+import ./tolerances { Limit, Tolerance }
 
 pub data Number { text: [u8], double: Double }
 
@@ -40,43 +41,59 @@ fn respelling(a: Number, b: Number) -> Difference {
   if lines.have_other_digits(a.text, b.text) { :same_double } else { :equal }
 }
 
-pub fn Difference.passes(self, tolerance: Tolerance) -> Bool {
+// `a` and `b` are the two numbers as they're printed.
+pub fn Difference.passes(self, a: [u8], b: [u8], tolerance: Tolerance) -> Bool {
+  claim never panics
+  claim terminates
+
   match self {
     :equal | :same_double => true
-    :apart(distance) => tolerance.allows(distance)
+    :apart(distance) => tolerance.allows(distance) or is_within_percent(a, b, tolerance.percent)
     :other_identifier | :not_finite => false
   }
+}
+
+// A Distance's percent is too high to settle a gap at the limit. The exact one is slow, so it's
+// only worked out here, for a tolerance that needs it.
+fn is_within_percent(a: [u8], b: [u8], limit: Limit) -> Bool {
+  limit > 0.0 and percents.exactly(a, b) is some(needed) and needed <= limit
 }
 
 pub proof fn a_number_matches_itself(a: Number, b: Number, is_marked: Bool, tolerance: Tolerance) {
   require a.text == b.text
 
-  claim difference(a, b, is_marked).passes(tolerance)
+  claim difference(a, b, is_marked).passes(a.text, b.text, tolerance)
 }
 
 pub proof fn order_does_not_matter(a: Number, b: Number, is_marked: Bool, tolerance: Tolerance) {
-  claim difference(a, b, is_marked).passes(tolerance)
-    == difference(b, a, is_marked).passes(tolerance)
+  claim difference(a, b, is_marked).passes(a.text, b.text, tolerance)
+    == difference(b, a, is_marked).passes(b.text, a.text, tolerance)
 }
 
-pub proof fn loosening_fails_nothing(found: Difference, tight: Tolerance, loose: Tolerance) {
+pub proof fn loosening_fails_nothing(
+  found: Difference,
+  a: [u8],
+  b: [u8],
+  tight: Tolerance,
+  loose: Tolerance,
+) {
   require loose.is_as_loose_as(tight)
 
-  claim if found.passes(tight) { found.passes(loose) }
+  claim if found.passes(a, b, tight) { found.passes(a, b, loose) }
 }
 
 pub proof fn identifiers_are_exact(a: Number, b: Number, tolerance: Tolerance) {
   require lines.spells_whole_number(a.text) or lines.spells_whole_number(b.text)
 
-  claim difference(a, b, true).passes(tolerance) == (a.text == b.text)
+  claim difference(a, b, true).passes(a.text, b.text, tolerance) == (a.text == b.text)
 }
 
 // No `digits` limit lets a pair of whole numbers pass that would fail without it.
 pub proof fn digits_excuse_no_count(a: Number, b: Number, is_marked: Bool, tolerance: Tolerance) {
   require lines.spells_whole_number(a.text), lines.spells_whole_number(b.text)
 
-  claim difference(a, b, is_marked).passes(tolerance)
-    == difference(a, b, is_marked).passes(Tolerance { ..tolerance, digits: 0.0 })
+  claim difference(a, b, is_marked).passes(a.text, b.text, tolerance)
+    == difference(a, b, is_marked).passes(a.text, b.text, Tolerance { ..tolerance, digits: 0.0 })
 }
 
 pub proof fn no_tolerance_hides_nan_or_infinity(
@@ -87,7 +104,7 @@ pub proof fn no_tolerance_hides_nan_or_infinity(
 ) {
   require a.text != b.text, a.double is :finite(_), b.double is not :finite(_)
 
-  claim not difference(a, b, is_marked).passes(tolerance)
+  claim not difference(a, b, is_marked).passes(a.text, b.text, tolerance)
 }
 
 pub proof fn what_is_not_finite_matches_only_its_kind(
@@ -98,7 +115,7 @@ pub proof fn what_is_not_finite_matches_only_its_kind(
 ) {
   require a.text != b.text, a.double is not :finite(_)
 
-  claim if difference(a, b, is_marked).passes(tolerance) {
+  claim if difference(a, b, is_marked).passes(a.text, b.text, tolerance) {
     a.double == b.double and a.double is not :too_large
   }
 }

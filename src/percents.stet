@@ -2,11 +2,15 @@
 //
 // It's a percentage of the number that's nearer to zero. That keeps the gap within the limit for
 // the old number, whichever of the two that is, so swapping the reports changes nothing.
-
-const smallest_double = 5e-324
+//
+// A limit stands for the decimal number that its double prints as, so 0.1 is exactly a tenth.
+import ./distances { Printed, Units, smallest_double }
+import ./lines
 
 // 100, with enough to spare for rounding a few operations and the limit itself.
 const safe_hundred = 100.0000000000002
+
+const ten_to_the_17 = 100_000_000_000_000_000
 
 // Returns a little more than the gap between any two numbers that read as these doubles.
 pub fn upper_bound(low: F64, high: F64) -> F64 {
@@ -17,4 +21,72 @@ pub fn upper_bound(low: F64, high: F64) -> F64 {
   slack = max(low.abs(), high.abs()) * F64.epsilon() + 2.0 * smallest_double
   gap = high - low + slack
   safe_hundred * if gap.is_finite() { gap / size } else { high / size - low / size }
+}
+
+// Returns the lowest limit that two unequal numbers meet. It's none if one of them is zero, or
+// their digits don't fit.
+pub fn exactly(a_text: [u8], b_text: [u8]) -> F64? {
+  (a, b) = (try value_of(a_text), try value_of(b_text))
+  place = min(a.place, b.place)
+  (x, y) = (try a.in_units_of(place), try b.in_units_of(place))
+  gap = try max(x, y).checked_sub(min(x, y))
+  size = min(x.abs(), y.abs())
+  if gap == 0 or size == 0 { return none }
+  (digits, last_place) = try ratio_rounded_up(gap, size)
+  lowest_limit_from(digits, last_place + 2)
+}
+
+// Reads a decimal or hexadecimal number, without the zeros that end its fraction.
+fn value_of(text: [u8]) -> Printed? {
+  is_hex = text.has('x') or text.has('X')
+  (padded, exponent_text) = if is_hex {
+    text.cut_in(ascii_set("pP"))
+  } else {
+    lines.cut_exponent(text)
+  }
+
+  exponent = if exponent_text is some(written) { try i32.of(try written.to_int()) } else { 0 }
+  mantissa = if padded.has('.') { padded.trim_end_chars("0") } else { padded }
+  fraction_size = if mantissa.cut('.').1 is some(fraction) { fraction.size } else { 0 }
+  var digits = try distances.digits_of(mantissa, radix: if is_hex { 16 } else { 10 })
+  if digits == 0 { return Printed { digits, place: 0 } }
+  if not is_hex {
+    return Printed { digits, place: try i32.of(Int(exponent) - fraction_size) }
+  }
+
+  // To halve a number is to multiply it by 5, and move the point.
+  twos = Int(exponent) - 4 * fraction_size
+  for _ in 0..twos.abs() {
+    digits = try Units.of(try digits.checked_mul(if twos < 0 { 5 } else { 2 }))
+  }
+
+  Printed { digits, place: try i32.of(min(twos, 0)) }
+}
+
+// Divides to 17 or 18 digits, which is all that a double prints. Returns them with the power of ten
+// that the last one stands for.
+fn ratio_rounded_up(gap: i128, size: i128) -> (Int, Int)? {
+  require gap > 0, size > 0
+
+  var top = gap, bottom = size, place = -17
+  while top <= bottom / 10 {
+    top *= 10
+    place -= 1
+  }
+
+  while bottom <= top / 10 {
+    bottom *= 10
+    place += 1
+  }
+
+  (try Int.of(try top.mul_div(ten_to_the_17, bottom, :ceiling)), place)
+}
+
+// Returns the lowest double that prints as `digits` times 10 to the power `place`, or more.
+fn lowest_limit_from(digits: Int, place: Int) -> F64? {
+  nearest = F64.from_decimal(digits, place)
+  (shown, shown_place) = try nearest.decimal_digits()
+  units =
+    try Printed { digits: i128(shown), place: i32(shown_place) }.in_units_of(try i32.of(place))
+  if units >= digits { nearest } else { nearest.nextafter(F64.infinity()) }
 }

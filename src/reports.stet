@@ -43,12 +43,20 @@ pub spec fn number_passes(
   require 0 <= index < a.number_count(), index < b.number_count()
 
   is_marked = rules.is_marked(group, settings.identifiers)
-  difference = comparison.difference_of(a.number(index), b.number(index), is_marked, readings)
-  is_accepted(difference, group, settings)
+  (x, y) = (a.number(index), b.number(index))
+  is_accepted(comparison.difference_of(x, y, is_marked, readings), x, y, group, settings)
 }
 
-spec fn is_accepted(difference: Difference, group: Group, settings: Settings) -> Bool {
-  difference.passes(rules.tolerance_for(settings.tolerances, group))
+spec fn is_accepted(
+  difference: Difference,
+  x: [u8],
+  y: [u8],
+  group: Group,
+  settings: Settings,
+) -> Bool {
+  require x.size <= 1 << 48, y.size <= 1 << 48
+
+  difference.passes(x, y, rules.tolerance_for(settings.tolerances, group))
     or (settings.should_ignore(group) and difference is not :other_identifier)
 }
 
@@ -178,8 +186,8 @@ pub proof fn ignoring_creates_no_failure(
   require paired.fits(before, after), every ignore in fewer.ignores { more.ignores.has(ignore) }
   require more.identifiers == fewer.identifiers, identical(more.tolerances, fewer.tolerances)
 
-  claim every difference: Difference, group: Group {
-    if is_accepted(difference, group, fewer) { is_accepted(difference, group, more) }
+  claim every difference: Difference, x: List<u8>, y: List<u8>, group: Group {
+    if is_accepted(difference, x, y, group, fewer) { is_accepted(difference, x, y, group, more) }
   }
 
   claim if matches(before, after, paired, fewer, readings) {

@@ -12,6 +12,10 @@ pub data Verdict { is_match: Bool, failures: List<Change> }
 // the group pass.
 pub data FailingGroup { group: Size, failure_count: Size, widest: Distance? }
 
+pub fn passes(change: Change, tolerance: Tolerance) -> Bool {
+  change.difference.passes(change.before.text, change.after.text, tolerance)
+}
+
 // The failures come worst first.
 pub fn judge(compared: Comparison, given: [Rule]) -> Verdict {
   from compared
@@ -19,12 +23,11 @@ pub fn judge(compared: Comparison, given: [Rule]) -> Verdict {
   claim result.is_match == should_match(compared, given)
   claim every group in compared.groups { rules.tolerance_for(given, group) returns _ }
   claim is_permutation(result.failures, compared.changes.filter(change => {
-    not change.difference.passes(rules.tolerance_for(given, compared.groups[change.group]))
+    not passes(change, rules.tolerance_for(given, compared.groups[change.group]))
   }))
 
   limits = compared.groups.map(group => rules.tolerance_for(given, group))
-  var failures =
-    compared.changes.filter(change => not change.difference.passes(limits[change.group]))
+  var failures = compared.changes.filter(change => not passes(change, limits[change.group]))
   is_match = failures.is_empty() and compared.removed.is_empty() and compared.added.is_empty()
   failures.sort_by(change => worst_first(change.difference))
   Verdict { is_match, failures }
@@ -33,7 +36,7 @@ pub fn judge(compared: Comparison, given: [Rule]) -> Verdict {
 pub spec fn should_match(compared: Comparison, given: [Rule]) -> Bool {
   compared.removed.size == 0 and compared.added.size == 0 and every change in compared.changes {
     compared.groups.get(change.group) is some(group)
-      and change.difference.passes(rules.tolerance_for(given, group))
+      and passes(change, rules.tolerance_for(given, group))
   }
 }
 
@@ -62,7 +65,7 @@ pub spec fn has_suspect(changes: [Change], groups: [Group], given: [Rule]) -> Bo
   any change in changes {
     groups.get(change.group) is some(group)
       and lines.spell_other_digits(change.before.text, change.after.text)
-      and change.difference.passes(rules.tolerance_for(given, group))
+      and passes(change, rules.tolerance_for(given, group))
       and not rules.has_selector_for(given, group)
   }
 }
@@ -70,7 +73,7 @@ pub spec fn has_suspect(changes: [Change], groups: [Group], given: [Rule]) -> Bo
 // Marked whole numbers don't pass, so these are all unmarked.
 fn is_suspect(change: Change, general: Tolerance?) -> Bool {
   general is some(tolerance)
-    and change.difference.passes(tolerance)
+    and passes(change, tolerance)
     and lines.is_whole(change.before.text)
     and lines.is_whole(change.after.text)
 }
@@ -115,7 +118,10 @@ spec fn is_enough(gap: Distance?, differences: [Difference]) -> Bool {
   if gap is some(needed) {
     every tolerance: Tolerance {
       if tolerance.allows(needed) {
-        every found in differences { found.passes(tolerance) }
+        every found in differences {
+          found is :equal | :same_double
+            or (found is :apart(distance) and tolerance.allows(distance))
+        }
       }
     }
   }
@@ -136,7 +142,7 @@ pub proof fn a_group_passes_with_what_it_needs(
             and entry.widest is some(needed)
             and raised.allows(needed)
             and raised.is_as_loose_as(rules.tolerance_for(given, compared.groups[change.group])) {
-          change.difference.passes(raised)
+          passes(change, raised)
         }
       }
     }

@@ -92,7 +92,8 @@ proof fn numbers_decide(
 
 spec fn all_pass(changes: [Change], groups: [Group], settings: Settings) -> Bool {
   every change in changes {
-    groups.get(change.group) is some(group) and is_accepted(change.difference, group, settings)
+    groups.get(change.group) is some(group)
+      and is_accepted(change.difference, change.before.text, change.after.text, group, settings)
   }
 }
 
