@@ -1,5 +1,6 @@
 // How far apart two numbers may be, and how a user writes that.
 import ./distances { Distance }
+import ./lines
 
 pub type Limit = F64 where it >= 0.0 and it.is_finite()
 
@@ -48,7 +49,7 @@ pub fn Tolerance.parse(text: Str) -> Tolerance {
       "rel" => tolerance.rel = parse_limit(amount)
       "digits" => tolerance.digits = parse_limit(amount)
       "ulps" => tolerance.ulps = amount.to_u64() else fail Problem.bad_ulps
-      "percent" => tolerance.percent = parse_limit(amount)
+      "percent" => tolerance.percent = parse_percent(amount)
       else => fail Problem.unknown_limit
     }
   }
@@ -59,4 +60,16 @@ pub fn Tolerance.parse(text: Str) -> Tolerance {
 pub fn parse_limit(text: Str) -> Limit {
   amount = text.to_float() else fail Problem.bad_limit
   Limit.of(amount) else fail Problem.bad_limit
+}
+
+// A percent with more digits than a double holds is rounded down, so that it allows no more than
+// was written.
+fn parse_percent(text: Str) -> Limit {
+  limit = parse_limit(text)
+  (shown, _) = limit.decimal_digits() else panic("a limit is finite")
+  written = lines.cut_exponent(text).0.replace(".", "").trim_start_chars(ascii_set("+-0"))
+
+  // Both start at the same power of ten, unless nines were carried.
+  was_raised = written < "{shown}".bytes or (shown == 1 and written.starts_with("9"))
+  if was_raised { limit.nextafter(0.0) } else { limit }
 }

@@ -19,3 +19,17 @@ test "meeting any one limit is enough, even exactly" {
     .allows(distance)
   expect not Tolerance.parse("abs=0.49,rel=0.24,digits=4,ulps=8,percent=33").allows(distance)
 }
+
+test "a percent is never rounded up" {
+  nines = "9".repeat(20)
+  expect Tolerance.parse("percent={each("7", "+07.00", ".7e1", "7.{"0".repeat(20)}1")}").percent
+    == 7.0
+  expect Tolerance.parse("percent=6.{nines}").percent == 6.999999999999999
+  expect Tolerance.parse("percent=0.0{nines}e2").percent == 9.999999999999998
+  expect Tolerance.parse("percent={each("0", "-0.0", "1e-999", "3e-324")}").percent == 0.0
+}
+
+test "a percent of up to 15 digits is read as any other limit is" (digits: u64, exponent: i8) {
+  text = "{digits % 1_000_000_000_000_000}e{exponent}"
+  expect Tolerance.parse("percent={text}").percent == parse_limit(text)
+}
