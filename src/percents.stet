@@ -68,18 +68,32 @@ fn value_of(text: [u8]) -> Printed? {
 fn ratio_rounded_up(gap: i128, size: i128) -> (Int, Int)? {
   require gap > 0, size > 0
 
-  var top = gap, bottom = size, place = -17
+  claim if result is some((digits, place)) {
+    shift = place + 17
+    (units, unit) = (gap * 10.power(-shift) * 10.power(17), size * 10.power(shift))
+    -38 <= shift <= 38 and (digits - 1) * unit < units <= digits * unit
+  }
+
+  var top = gap, bottom = size, raised = 0, lowered = 0
   while top <= bottom / 10 {
+    invariant 0 <= raised <= 38 and top == gap * 10.power(raised)
+    invariant raised == 0 or top <= size
+
     top *= 10
-    place -= 1
+    raised += 1
   }
 
   while bottom <= top / 10 {
+    invariant 0 <= lowered <= 38 and bottom == size * 10.power(lowered)
+    invariant raised == 0 or lowered == 0
+
     bottom *= 10
-    place += 1
+    lowered += 1
   }
 
-  (try Int.of(try top.mul_div(ten_to_the_17, bottom, :ceiling)), place)
+  prove top == gap * 10.power(raised - lowered) and bottom == size * 10.power(lowered - raised)
+  prove 10.power(17) == ten_to_the_17
+  (try Int.of(try top.mul_div(ten_to_the_17, bottom, :ceiling)), lowered - raised - 17)
 }
 
 // Returns the lowest double that prints as `digits` times 10 to the power `place`, or more.

@@ -25,6 +25,14 @@ pub proof fn the_changes_decide(
 
   lines_decide(before, after, paired.pairs, paired.groups, settings, readings)
 
+  prove every change in changes {
+    if paired.groups.get(change.group) is some(group) {
+      is_accepted(change.difference, change.before.text, change.after.text, group, settings)
+        == (verdicts.passes(change, rules.tolerance_for(settings.tolerances, group))
+          or (settings.should_ignore(group) and change.difference is not :other_identifier))
+    }
+  }
+
   // A verdict has two parts: the words, and the changes, which the lemma ties to the numbers.
   prove verdicts.should_match(compared, settings.tolerances)
     == (paired.is_complete(before, after) and all_pass(changes, paired.groups, settings))
