@@ -193,10 +193,6 @@ pub proof fn ignoring_creates_no_failure(
   claim if matches(before, after, paired, fewer, readings) {
     matches(before, after, paired, more, readings)
   }
-
-  prove every group: Group {
-    if fewer.should_ignore(group) { more.should_ignore(group) }
-  }
 }
 
 // What a user can count on when reports match, whatever was tolerated or ignored.

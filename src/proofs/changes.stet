@@ -83,18 +83,6 @@ proof fn numbers_decide(
 
   if count > 0 {
     numbers_decide(before, after, pair, count - 1, groups, settings, readings)
-    earlier = comparison.first_changes(
-      before,
-      after,
-      pair,
-      count - 1,
-      groups,
-      settings.identifiers,
-      readings,
-    )
-    changes =
-      comparison.first_changes(before, after, pair, count, groups, settings.identifiers, readings)
-    prove identical(changes, earlier + changes[earlier.size..])
   }
 }
 
