@@ -700,9 +700,11 @@ type Slack = Int where 0 <= it <= 4
 data Row { name: Name, amount: Hundredths, drift: Drift }
 
 // `abs` and `rel` are in hundredths.
-data Limits { abs: Slack, rel: Slack, digits: Slack }
+data Limits { abs: Slack, rel: Slack, digits: Slack, percent: Slack }
 
-fn Limits.text(self) -> Text { "abs={@abs}e-2,rel={@rel}e-2,digits={@digits}" }
+fn Limits.text(self) -> Text {
+  "abs={@abs}e-2,rel={@rel}e-2,digits={@digits},percent={@percent}"
+}
 
 fn row_text(name: Name, amount: Int) -> Text {
   if name is :job { return "job {"9".repeat(30)}{amount + 1000}\n" }
@@ -721,7 +723,12 @@ fn model_passes(row: Row, limits: Limits) -> Bool {
   gap = row.drift.abs()
   if row.name is :job { return gap == 0 }
   size = max(row.amount.abs(), (row.amount + row.drift).abs())
-  gap <= limits.abs or gap <= limits.digits or gap * 100 <= limits.rel * size
+
+  // The percent has to hold whichever report is the old one.
+  is_within_percent = [row.amount, row.amount + row.drift].all(
+    old_amount => gap * 100 <= limits.percent * old_amount.abs()
+  )
+  gap <= limits.abs or gap <= limits.digits or gap * 100 <= limits.rel * size or is_within_percent
 }
 
 // Returns the words of each row in the table that has this title.

@@ -116,6 +116,22 @@ for top in '' 'step energy\n1 2.0\nnote: '; do
   done
 done
 
+# Each number is exactly at its percent, except one that's over by less than a double can show.
+awk 'BEGIN {
+  for (i = 1; i <= 50000; i++) {
+    printf "flux %d.0\n", i > "old"
+    printf "flux %d%se-2\n", i * 107, (i == 777 ? ".00000000000000000001" : "") > "new"
+  }
+}'
+summary='DIFFER: 50,000 numbers compared, 49,999 tolerated, 1 failed, 0 lines unpaired'
+check 1 "$summary" old new --tol percent=7
+check 1 "$summary" new old --tol percent=7
+
+# So is a number with a million zeros after its point.
+printf 'flux 1.%01000000d\n' 0 > old
+echo 'flux 1.07' > new
+check 0 'MATCH: 1 number compared, 1 tolerated, 0 failed, 0 lines unpaired' old new --tol percent=7
+
 # Two identifiers of a million digits differ only in the last.
 printf 'job 1%0999999d\n' 1 > old
 printf 'job 1%0999999d\n' 2 > new
