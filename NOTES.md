@@ -43,9 +43,10 @@
 - `digits` doesn't apply to hexadecimal numbers.
 - Gaps are worked out from the printed digits where they fit (38 digits, and 18 for the gap), so 1.0
   and 1.1 meet `abs=0.1`. Otherwise they're worked out in doubles.
-- For `percent`, zeros at the end of a fraction needn't fit, and a hexadecimal number counts as its
-  decimal digits. What still doesn't fit is rounded against the pair, as is an X of more than 15
-  digits, so there a gap exactly at the limit may fail, by rule 13.
+- For `percent`, the gap may have 38 digits too, zeros at the end of a fraction needn't fit, and a
+  hexadecimal number counts as its decimal digits. What still doesn't fit is rounded against the
+  pair by a few steps of a double, and an X of more than 15 digits may be rounded down. So there a
+  gap at the limit may fail, to keep rule 13.
 - Where `--id` applies and either number is whole, the texts have to be the same, so 7 isn't 007, +7
   or 7.0. Two fractions there are left to their tolerance.
 - Lines with the same identifiers pair first, and repeated lines pair from the top. Identifiers that

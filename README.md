@@ -36,6 +36,11 @@ passes if it meets any one of the limits. With no tolerance, the two have to be 
 | `rel=X` | X times the number that's farther from zero |
 | `digits=N` | N in the last printed digit of the number that's printed more finely, unless both are whole |
 | `ulps=N` | N steps from one double to its neighbor |
+| `percent=X` | X percent of the old number, and of the new one too, leaving aside their signs |
+
+`percent` has to hold for both numbers, so that swapping the files can't change the verdict. Under
+`percent=7`, 100.0 may rise to 107.0, but fall only to about 93.46, since 100.0 is 7 percent more
+than that. A zero leaves no room, so noise near zero needs `abs`. X may be over 100.
 
 `--id SELECTOR` marks whole numbers as identifiers, which are compared digit for digit. They also
 help to line up the reports, so mark a table's key or a log's step counter if rows may be missing.
@@ -203,6 +208,8 @@ On the way there:
   after any from rules files.
 - A group is ignored exactly when an `--ignore` selects it, and no more specific `--tol` does. Its
   changed identifiers are still failures, even in reports that differ anyway.
+- Where a `percent` gap is worked out from the printed digits, the division rounds up, by less than
+  one in its last digit.
 - No `digits` limit lets two whole numbers pass that would fail without it.
 - In a pair that isn't ignored, NaN matches only NaN, and an infinity only one with the same sign.
 
@@ -222,6 +229,8 @@ For the advice to a failing group:
   the label that you'd expect is only tested.
 - Reading numbers in C, measuring the `abs`, `rel` and `digits` gaps, and that a gap over all of
   its limits fails.
+- That `percent=X` passes a gap exactly at the limit, and never one of more than X percent of either
+  number. Numbers that read as the same double are equal before any limit is looked at.
 - That a group's advice is no looser than its widest gap needs.
 - Reading the options and rules files, which labels a wildcard selects, and which lines a pattern
   matches.
