@@ -173,12 +173,19 @@ take the words nearby, which may be the heading's last name, and then get that n
 ## What's proved
 
 The proofs cover every run that reaches a verdict, from the two files that are read to the exit
-code. Of `doubles.read_all` and the C code behind it, they assume only that the same text always
-reads as the same double.
+code. Of the C code that reads numbers, they assume only that the same text always reads as the same
+double.
+
+They don't say that a number gets the right label. A group is the numbers that were given one label
+and column, and each rule below goes by the label that was given. So a number with the wrong label
+can miss your `--id` and fall under another label's `--tol` or `--ignore`. If it's ignored that way,
+any change to it passes with no warning, even a new identifier or a NaN. "Tables" lists the rows
+that lose their names.
 
 Given which lines each pattern matches, just the lines that `--skip` and `--skip-block` call for are
-skipped, so a START with no end skips nothing. What's left of a report is what it would give with
-those lines blank, and each of its lines that isn't blank is either left or counted once as skipped.
+skipped. So with `START => END`, a START whose END is missing skips nothing. A block with no ` => `
+has no such guard, and may run to the report's end. Skipped lines are treated as blank, and each one
+that wasn't blank is counted once.
 
 The reports match exactly when what's left has the same words, line for line, and each pair of
 numbers is ignored or passes by its group's identifier mark and tolerance. From that, for whole
@@ -208,16 +215,17 @@ On the way there:
   after any from rules files.
 - A group is ignored exactly when an `--ignore` selects it, and no more specific `--tol` does. Its
   changed identifiers are still failures, even in reports that differ anyway.
-- Where a `percent` gap is worked out from the printed digits, the division rounds up, by less than
-  one in its last digit.
+- One step of `percent` is proved: dividing the printed digits never makes a gap look smaller. That
+  the limit as a whole holds is only tested.
 - No `digits` limit lets two whole numbers pass that would fail without it.
 - In a pair that isn't ignored, NaN matches only NaN, and an infinity only one with the same sign.
 
 For the advice to a failing group:
 - The failures are just the changes that don't pass, and each is counted in its group.
-- Loosening the group's tolerance until it allows the widest gap lets the whole group pass.
+- Loosening the group's tolerance until it allows the widest gap lets the whole group pass, unless
+  one of its failures is an identifier or isn't finite. No limit is offered for those.
 - A last `--tol` that selects the group by label and column is the one that applies.
-- A gap's digits are rounded up, and no further than two digits need.
+- Shortening a gap to two digits rounds it up, by as little as it can.
 - Each limit that's offered, read as `--tol` reads one, allows the widest gap. For `abs`, `rel` and
   `digits` that's checked on every call, and the program would stop rather than print too low a one.
 
