@@ -67,3 +67,114 @@ and give no warning.
   of X, Latin-1 rules files, pipes, a folder for a report, and bad options.
 - 200,000 rows reversed, shuffled or with recurring identifiers, 500,000 numbers on a line, and a
   table of 50,000 columns. Each took about 2 s or less.
+
+## 2027-01-07, second review, at cd04771
+The code hasn't changed since the review above, so its bugs are still open, and aren't repeated.
+
+### Bugs, worst first
+**1. In a table of tabs, a number can move to another column and still match.**
+
+    printf 'job\tpassed\tfailed\n6\t1\t2\n7\t12\t\n' > old
+    printf 'job\tpassed\tfailed\n6\t1\t2\n7\t\t12\n' > new
+    tmp/main old new
+
+- Right: DIFFER, as it is for the same table with commas. Job 7 went from 12 passed to 12 failed.
+  NOTES.md ignores spaces beside a number, but README.md says that these tabs part cells, "counting
+  the empty ones", and that each number takes the name above its own cell.
+- Seen: `MATCH: 5 numbers compared, 0 tolerated, 0 failed, 0 lines unpaired`, exit 0, no warning.
+- An identifier can vanish this way. Below `job\tpid\telapsed / 1\t2\t3`, the row `7\t300\t` matches
+  `7\t\t3.2` under `--id pid --ignore elapsed`, also with no warning.
+
+**2. An empty cell after a note strips the names from the rest of a table.**
+
+    rows='step,energy,temp\n1,2.0,300.0\nsolver restarted\n2,2.5,\n'
+    printf "${rows}3,2.6,302.0\n" > old
+    printf "${rows}3,2.8,302.0\n" > new
+    tmp/main old new --tol rel=0.1 --tol energy:rel=1e-9
+
+- Right: DIFFER, since the energy moved by 7 percent. That's the answer without the note, or with
+  the empty cell filled, and NOTES.md's rules 7 and 8 say that neither may change a label. No row is
+  ragged, and the note has two words for three columns, so README.md's limits don't apply.
+- Seen: `MATCH: 8 numbers compared, 1 tolerated, 0 failed, 0 lines unpaired`, exit 0, no warning.
+  The last row's label has become `solver restarted`.
+- So it goes with the note `the solver was restarted` above `2,,`, and in tables of tabs, semicolons
+  and bars. It needs no empty cell in a row with text: below `name,job,energy / bob,6,2.0`, take
+  `solver restarted from checkpoint / ann lee,7,2.5 / cy,8,2.6`. README.md says that an open table
+  covers such rows "below any notes".
+
+**3. A byte order mark before a quoted name with a comma in it mislabels every column.**
+
+    printf '\357\273\277"energy, eV",job,seconds\n1.5,7,2.0\n' > old
+    printf '\357\273\277"energy, eV",job,seconds\n1.9,7,2.0\n' > new
+    tmp/main old new --tol seconds:rel=0.5
+
+- Right: DIFFER, as it is without the mark. This is how a spreadsheet saves CSV in UTF-8, and
+  README.md allows quoted cells.
+- Seen: `MATCH: 3 numbers compared, 1 tolerated, 0 failed, 0 lines unpaired`, exit 0, no warning.
+  All three numbers are labeled `seconds`, so with `--ignore seconds` the energy may become `nan`.
+
+**4. A digit after a letter that isn't ASCII is read as a number.**
+
+    printf 'step,χ2,energy\n1,0.5,2.0\n' > old
+    printf 'step,χ2,energy\n1,0.5,2.1\n' > new
+    tmp/main old new --tol rel=0.1 --tol energy:rel=1e-9
+
+- Right: DIFFER, as it is with `chi2`. NOTES.md says that digits in a name are wording.
+- Seen: MATCH and exit 0, with the warning that `--tol energy:rel=1e-9 selects no number`. Every
+  column is labeled `χ`.
+- Against rule 5, `λ1 = 2.0` matches `λ2 = 2.0` under `--tol rel=0.5`, with just the warning of
+  changed whole numbers. `L1` and `L2` differ. And `--tol λ1:rel=0.5` selects nothing.
+
+**5. After 600 extra lines, the rest of a log isn't compared, and its real difference is buried.**
+
+    log() { awk -v extra=$1 -v changed=$2 'BEGIN {
+      for (s = 1; s <= 1000; s++) {
+        print "step", s; print "energy", (s == changed ? 9.5 : 1.5)
+        if (s == 100) for (i = 0; i < extra; i++) print i, 0.5, 0.25
+      }
+      print "1 2 3"; print "4 5 6" }'; }
+    log 0 0 > old; log 600 900 > new
+    tmp/main old new
+
+- Right: 600 lines only in the new report, and the one failure `energy@1: 1.5 -> 9.5`. It gives that
+  with `--id step`, and the like with 490 extra lines. SPEC.md asks for the real differences.
+- Seen: `DIFFER: 206 numbers compared, 0 tolerated, 6 failed, 4,200 lines unpaired`. The verdict is
+  right, but 1,799 lines that both reports have are listed as only in each. All six failures are
+  false, the advice is for those, and the 9.5 shows only among the unpaired lines.
+- Likewise, cutting 2,000 lines in one piece from a log of 20,000 left 9,812 lines unpaired.
+
+**6. A long title above a wide row takes gigabytes.**
+
+    awk 'BEGIN { for (i = 0; i < 12500; i++) printf "ACGT"; print ""
+      for (i = 0; i < 50000; i++) printf "0.5 "; print "" }' > old
+    tmp/main old old
+
+- Right: MATCH in a few megabytes. It's a 250 KB file, a sequence with a score for each base. With
+  the title `scores` it takes 16 MB and 0.04 s.
+- Seen: MATCH after 5.2 GB and 6.6 s. It's 0.2 GB for 10,000 bases and 1.9 GB for 30,000. I didn't
+  go past 50,000.
+
+### For the owner to decide
+README.md or NOTES.md allows each of these, but each could hurt. All but the last exit with 0.
+- **A labeled result far below a table can take a column's name.** Below `step\tseconds / 1\t3.2`
+  and a blank line, `Total energy:\t-1.5` is a row with text. So with `--ignore seconds` the total
+  may become `nan`, with no warning.
+- **Decimal commas give a wrong match.** Under `energy;temp`, `1,05;300,5` matches `1,5;300,5`. With
+  no options there's the warning of changed whole numbers, and with `--tol energy:rel=1e-9` none.
+- **`--id version` passes `version 3.10` -> `version 3.1`,** with no warning.
+- **Punctuation is no part of a label,** so `--ignore E` also ignores `E+`, `E-` and `<E>`. The
+  quoted headings `"energy, total"` and `"time, total"` are both just `total`.
+- **Without `--id`, loops of unequal length pair across steps.** Two logs of 100 steps, which
+  differed only in how many iterations each step took, gave 935 false failures. `--id step` gave 0.
+
+### What else I tried, and found sound
+- 6,000 generated tables with known names, mixing all five separators, quotes, empty cells, text,
+  notes and CRLF. Every one with a wrong label had a note with no colon or number, as in bug 2.
+- Logs of up to 300,000 lines with scattered warnings or dropped rows, and logs that were cut short.
+  Each left just the expected number of lines unpaired, in under 3 s.
+- Five million changed numbers on a line, an identifier of 50 million digits, 200,000 tables, runs
+  of a million points or quotes, and a pattern with nine stars. None took over 7 s.
+- A full or closed standard output, a missing tmp/main.foreign, `-` for a file, and a `--top` or a
+  column out of range all exit with 2.
+- Starting it through a link or the PATH, a file name that isn't UTF-8, `?` for a letter that isn't
+  ASCII, and labels that start with a no-break space.
