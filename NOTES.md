@@ -1,11 +1,7 @@
 # Notes
 
 ## Open questions
-- Should `percent` be let off rule 2? It was asked for as X percent of the old number. But then
-  `percent=7` would pass 100 -> 93 and fail 93 -> 100, so swapping the files would change the
-  verdict. Rule 2 is kept, and such a pair fails in both orders: the gap has to be within X percent
-  of both numbers. So a number may move away from zero by the full X percent, but toward zero by
-  only 100X / (100 + X) percent, which is 1.96 for `percent=2`, and never to zero.
+None.
 
 ## Rules that must always hold
 1. A file always matches itself, whatever the options.
@@ -25,7 +21,8 @@
 11. Reports compare exactly as they would with their skipped lines left blank, and the last line
     counts all that was left out.
 12. Adding an `--ignore` never creates a failure or hides a changed identifier.
-13. `percent=X` never lets a number through that has moved by more than X percent of its old value.
+13. `percent=X` never lets a number through that has moved by more than X percent of its old value,
+    or of its new one.
 
 ## Other rules
 - Blank lines, spaces beside a number and the width of other gaps are ignored. Case matters. Reports
