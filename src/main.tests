@@ -691,6 +691,46 @@ test "a gap that's within the percent of only one number fails in either order" 
   })
 }
 
+test "ignoring the last column doesn't ignore a short row" with scenarios {
+  top = "step,energy,seconds\n"
+  (before, after) = ("{top}1,2.0\n2,2.5,3.5\n", "{top}9,nan\n2,2.5,3.9\n")
+  stdout = """
+    Numbers that differ, worst first:
+    lines  rel         abs  number
+    2:2    not finite  -    unlabeled@2: 2.0 -> nan
+    2:2    0.89        8    unlabeled@1: 1 -> 9
+
+    To pass, a group needs its tolerance with any one limit raised to:
+    group        failures  tolerance  abs  rel   digits  ulps
+    unlabeled@2  1         none       -    -     -       -
+    unlabeled@1  1         none       8    0.89  -       14073748835532800
+
+    DIFFER: 4 numbers compared, 0 tolerated, 2 failed, 0 lines unpaired, 1 number ignored
+
+    """
+  expect_differences(before, after, "--id step --ignore seconds", stdout)
+}
+
+test "a row with ± doesn't take the last name, but a title still labels its rows" with scenarios {
+  (top, title) = ("step;energy;seconds\n", "Forces, in eV:\n")
+  before = "{top}1;2.0;3.1\n2;2.0 ± 0.1;3.5\n3;4.0\n{title}1.0 2.0 3.0 4.0\n"
+  after = "{top}1;2.0;3.9\n2;2.5 ± 0.1;3.5\n3;nan\n{title}1.0 2.0 3.1 4.0\n"
+  stdout = """
+    Numbers that differ, worst first:
+    lines  rel         abs  number
+    4:4    not finite  -    unlabeled@2: 4.0 -> nan
+    3:3    0.2         0.5  unlabeled@2: 2.0 -> 2.5
+
+    To pass, a group needs its tolerance with any one limit raised to:
+    group        failures  tolerance  abs  rel  digits  ulps
+    unlabeled@2  2         none       -    -    -       -
+
+    DIFFER: 12 numbers compared, 1 tolerated, 2 failed, 0 lines unpaired, 1 number ignored
+
+    """
+  expect_differences(before, after, "--ignore seconds --tol 'in eV:abs=0.1'", stdout)
+}
+
 type Name = energy | mass | job
 type Hundredths = Int where -300 <= it <= 300
 type Drift = Int where -4 <= it <= 4
