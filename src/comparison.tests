@@ -478,3 +478,39 @@ test "a ragged row has a comma, no words and at most one number in a cell" {
   expect labels_in("{top}{each("#", "# 1", "#-1,1", "# 1,1")}") == ["note: much too slow"]
   expect labels_in("{top}#,ok") == ["ok"]
 }
+
+table Shape     | text: Str {
+  number        | "#"
+  empty         | ""
+  uncertain     | "# ± #"
+  parenthesized | "# (#)"
+}
+
+type RowShape = List<Shape> where 1 <= it.size <= 7
+
+test "in rows of any shape, a number has its own column's name or none" (
+  width: Width,
+  is_first_named: Bool,
+  rows: List<RowShape>,
+) {
+  for layout in [Layout.commas, :semicolons, :boxed] {
+    // Only commas part a heading that has just one real name.
+    first = if is_first_named or (width == 2 and layout is not :commas) { "c0" } else { "" }
+    names = List.filled_by(width, at => if at == 0 { first } else { "c{at}" })
+    var report = layout.line(names), above = List<Text>()
+    for row in rows {
+      cells = row.map(cell => "{cell.text}")
+
+      // A row with a number for each name takes the names in order, wherever its separators are.
+      if cells.sum(cell => cell.count("#")) == names.count(name => name != "") { continue }
+      report.add(layout.line(cells))
+      for at, cell in cells {
+        above.append(List.filled(cell.count("#"), names.get(at) else ""))
+      }
+    }
+
+    labeled = labels_in(report)
+    expect labeled.size == above.size
+    for at, label in labeled { expect label == above[at] or label == "unlabeled" }
+  }
+}
