@@ -23,6 +23,8 @@ None.
 12. Adding an `--ignore` never creates a failure or hides a changed identifier.
 13. `percent=X` never lets a number through that has moved by more than X percent of its old value,
     or of its new one.
+14. Under a heading with no number or colon, ignoring its last column never ignores the other
+    columns of a row that lost its names.
 
 ## Other rules
 - Blank lines, spaces beside a number and the width of other gaps are ignored. Case matters. Reports
@@ -61,6 +63,8 @@ None.
 - A row that no open table covers goes by the nearest paired line above that has words. If that
   doesn't name each column, it labels all of a row of bare numbers. With no such line, the label is
   `unlabeled`.
+- A heading has several names if two are real, or if commas part it and its last name is real, as in
+  `,seconds`. Quotes don't keep `"time, total"` from counting as two when it would label a whole row.
 - A name with no letter in it, such as `#`, counts as empty. A heading may have empty names, as
   `,energy,temp` does. Unless commas part it, it needs two real ones to be split at its separators.
 - If a heading has two tabs together, or has bars but doesn't start with one, they may be there for

@@ -153,8 +153,7 @@ takes the names from the left, and numbers past the last name are `unlabeled`. I
 Elsewhere each word and each number is a cell. So are dashes or stars that stand for a missing
 number, if the row has no words before its first number.
 
-**Rows that still lose their names** also lose any `--id` or `--tol` that goes by those names. They
-take the words nearby, which may be the heading's last name, and then get that name's tolerance.
+**Rows that still lose their names** also lose any `--id` or `--tol` that goes by those names.
 `--id @N` doesn't depend on names. These are such rows:
 - With spaces between cells: a row with too few or too many, as in `7 2.0 converged`, and one with
   words that has a `:` or `=`, just one number, or words before each number.
@@ -169,6 +168,15 @@ take the words nearby, which may be the heading's last name, and then get that n
   colon, even a row such as `7,error:`.
 - Rows below a line that's taken for a heading, as a row with no number is: `bob,,failed`.
 - Rows under a heading that has a number in it.
+
+Such a row takes its own words, or else those of the nearest line above. But if that line has no
+number and no colon, and commas, semicolons or bars part it into several names, the row's numbers
+are `unlabeled`. Two ways remain for a number to get the last column's name, and so its `--tol` or
+`--ignore`:
+- A line with a colon, or with just one name as `# | seconds` has, is a title. Its last phrase labels
+  the whole row.
+- A row that has as many words and numbers as the heading has names takes them in order, wherever
+  its separators are. So under `step,energy,seconds`, the 0.1 in `2,2.5 ± 0.1` is `seconds`.
 
 ## What's proved
 

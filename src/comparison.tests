@@ -466,7 +466,7 @@ test "a comma-separated row of any width takes an open table's names from the le
 }
 
 test "a ragged row opens no table, and needs an open one that's comma-separated" {
-  expect labels_in("a,b,c\n#,#\n#,#") == ["c", "c", "c", "c"]
+  expect labels_in("a,b,c\n#,#\n#,#") == List.filled(4, "unlabeled")
   expect labels_in("a,b,c\n1,2,3\nend:\n#,#") == ["end", "end"]
   expect labels_in("{each("a b c\n1 2 3", "a;b, x;c, y\n1;2;3")}\nnote: slow\n#,#,#,#")
     == List.filled(4, "note: slow")

@@ -15,7 +15,7 @@ const trailing_marks = leading_marks.without(")]%")
 // A line with words, which may label the rows below it. It's split just once, since a long line may
 // have any number of rows below it.
 pub type Heading {
-  title: [u8],
+  title: [u8],  // The label for the rows that it doesn't name.
   // The names that it has for columns, by where it's split. A line with a number in it has none.
   at_separators: List<Split> = [],
   at_wide_gaps: List<[u8]> = [],
@@ -27,11 +27,18 @@ pub fn Heading.of(line: Line) -> Heading? {
   title = try first_label(line)
   if line.number_count() > 0 { return Heading { title } }
   Heading {
-    title,
+    title: if is_list_of_names(line.text) { unlabeled.bytes } else { title },
     at_separators: Separator.all.filter_map(separator => Split.of(line, separator)),
     at_wide_gaps: names_in(line.text, "  "),
     at_spaces: names_in(line.text, " "),
   }
+}
+
+// Such a line's last phrase names one column, so it mustn't label a whole row. Before a comma, even
+// an empty name stands for a column.
+fn is_list_of_names(text: [u8]) -> Bool {
+  ends_with_name = text.cut_last(',') is (_, some(last)) and has_letter(last)
+  not text.has(':') and (ends_with_name or text.split_in(separators).count(has_letter) >= 2)
 }
 
 // A heading's names, where a separator parts them. Unless `is_sure`, it may only be there for

@@ -28,6 +28,12 @@ test "a heading that doesn't name each column labels them all" {
   expect all_labels("1 nan") == "unlabeled/unlabeled"
 }
 
+test "a title with a colon, a number or just one name labels the rows that it doesn't name" {
+  title = each("Forces, in eV:", "Step: forces, in eV", "| in eV |", "in eV,,", "in\teV")
+  expect all_labels("{title}\n1 2 3 4 5 6") == "in eV/in eV/in eV/in eV/in eV/in eV"
+  expect all_labels("block 7, forces\n1 2 3") == "block/block/block/block"
+}
+
 test "a table may have columns of words" {
   expect all_labels("id name mass\n7 H 1.008\n8 H2O 18.0") == "id/mass/id/mass"
   expect all_labels("name,x,y\nann,1,2") == "x/y"
@@ -40,7 +46,7 @@ test "commas line up a row's cells with the heading's, including empty ones" {
 
 test "commas don't decide if their counts differ, or a cell has two numbers" {
   expect all_labels("a,b,c\n1,2,3,\n1,2 3,") == "a/b/c/a/b/c"
-  expect all_labels("a,b,c\n1,2") == "c/c"
+  expect all_labels("a,b,c\n1,2") == "unlabeled/unlabeled"
 }
 
 test "a title isn't taken for the heading of a line with its own labels" {
