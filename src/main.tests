@@ -731,6 +731,59 @@ test "a row with ± doesn't take the last name, but a title still labels its row
   expect_differences(before, after, "--ignore seconds --tol 'in eV:abs=0.1'", stdout)
 }
 
+test "an empty cell below a note doesn't end a table" with scenarios {
+  top = "step,energy,temp\n1,2.0,300.0\nsolver restarted\n2,2.5,\n"
+  (before, after) = ("{top}3,2.6,302.0\n", "{top}3,2.8,302.0\n")
+  stdout = """
+    Numbers that differ, worst first:
+    lines  rel    abs  number
+    5:5    0.072  0.2  energy@2: 2.6 -> 2.8
+
+    To pass, a group needs its tolerance with any one limit raised to:
+    group     failures  tolerance  abs  rel    digits  ulps
+    energy@2  1         rel=1e-9   0.2  0.072  2       450359962737049
+
+    DIFFER: 8 numbers compared, 0 tolerated, 1 failed, 0 lines unpaired
+
+    """
+  expect_differences(before, after, "--tol rel=0.1 --tol energy:rel=1e-9", stdout)
+}
+
+test "a cell of two words below a note doesn't end a table" with scenarios {
+  top = "name,job,energy\nbob,6,2.0\nsolver restarted from checkpoint\nann lee,7,2.5\n"
+  (before, after) = ("{top}cy,1000,2.6\n", "{top}cy,1001,2.7\n")
+  stdout = """
+    Numbers that differ, worst first:
+    lines  rel         abs  number
+    5:5    identifier  -    job@1: 1000 -> 1001
+
+    To pass, a group needs its tolerance with any one limit raised to:
+    group  failures  tolerance  abs  rel  digits  ulps
+    job@1  1         rel=0.1    -    -    -       -
+
+    DIFFER: 6 numbers compared, 1 tolerated, 1 failed, 0 lines unpaired
+
+    """
+  expect_differences(before, after, "--id job --tol rel=0.1", stdout)
+}
+
+test "a heading with one name and an empty cell ends a table that has one name" with scenarios {
+  top = "mass\n4.1\njob,\n1,2\nwarning: slow\n"
+  stdout = """
+    Numbers that differ, worst first:
+    lines  rel         abs  number
+    6:6    identifier  -    job@1: 1000 -> 1001
+
+    To pass, a group needs its tolerance with any one limit raised to:
+    group  failures  tolerance  abs  rel  digits  ulps
+    job@1  1         rel=0.1    -    -    -       -
+
+    DIFFER: 5 numbers compared, 0 tolerated, 1 failed, 0 lines unpaired
+
+    """
+  expect_differences("{top}1000,3\n", "{top}1001,3\n", "--id job --tol rel=0.1", stdout)
+}
+
 type Name = energy | mass | job
 type Hundredths = Int where -300 <= it <= 300
 type Drift = Int where -4 <= it <= 4
