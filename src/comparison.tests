@@ -514,3 +514,60 @@ test "in rows of any shape, a number has its own column's name or none" (
     for at, label in labeled { expect label == above[at] or label == "unlabeled" }
   }
 }
+
+test "a note without a word for each cell changes no label, whatever the row below it holds" (
+  width: Width,
+  rows: List<(TextRow, Bool)>,
+) {
+  for layout in [Layout.commas, :tabs, :semicolons, :boxed] {
+    names = List.filled_by(width, at => "c{at}")
+    full_row = layout.line(List.filled(width, "#"))
+    for (row, is_uncertain) in rows.first_items(3) {
+      // A row with ± has no names, so its own numbers are left the same.
+      cells = row.cells(width).map(cell => {
+        if is_uncertain { cell.replace("#", "7 ± 7") } else { cell }
+      })
+
+      var expected = copy names
+      for at, cell in cells { expected.append(List.filled(cell.count("#"), names[at])) }
+      expected.extend(names)
+
+      // The borders of a boxed row are two more cells.
+      cell_count = if layout is :boxed { width + 2 } else { width }
+      for word_count in 1..=12 {
+        if word_count == cell_count { continue }
+        note = "word ".repeat(word_count)
+        expect labels_in("{layout.line(names)}{full_row}{note}\n{layout.line(cells)}{full_row}")
+          == expected
+      }
+    }
+  }
+}
+
+// A table's heading and a row. `is_lone` marks a single name with empty cells after it.
+table Top    | heading: Str | row: Str  | has_several_names: Bool | is_lone: Bool {
+  one_name   | "mass"       | "#"       | false                   | false
+  long_name  | "total mass" | "#"       | false                   | false
+  boxed_name | "| mass |"   | "| # |"   | false                   | false
+  lone_name  | "job,"       | "#,#"     | false                   | true
+  wider_lone | ",job,"      | "#,#,#"   | false                   | true
+  last_name  | ",energy"    | "#,#"     | true                    | false
+  spaces     | "a b"        | "# #"     | true                    | false
+  commas     | "c,d"        | "#,#"     | true                    | false
+  sparse     | "e,f,g"      | "#,,#"    | true                    | false
+  tabs       | "h\ti"       | "#\t#"    | true                    | false
+  padded     | "j\t\tk"     | "#\t#"    | true                    | false
+  pads_rows  | "l\tm"       | "#\t\t#"  | true                    | false
+  semicolons | "n;o"        | "#;#"     | true                    | false
+  ruled_off  | "p q | r"    | "# # | #" | true                    | false
+  one_bar    | "s | t"      | "# | #"   | true                    | false
+}
+
+test "a table's labels don't depend on the table above, unless its heading looks like a note" {
+  (upper, lower) = (each(Top.all), each(Top.all))
+  if lower.is_lone and upper.has_several_names { return }
+
+  // The note shows whether the lower table has opened.
+  alone = "{lower.heading}\n{lower.row}\nnote: much too slow by far\n{lower.row}"
+  expect labels_in("{upper.heading}\n{upper.row.replace("#", "7")}\n{alone}") == labels_in(alone)
+}
