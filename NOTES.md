@@ -74,9 +74,13 @@ None.
   and each number counts as a cell, for rule 9 too.
 - If several separators fit a row, one that meets the rule for rows with text comes first. Among
   equals, the order is commas, tabs, semicolons and bars.
-- A table is comma-separated once its heading's commas have split a row, or a row's words and
-  numbers have fitted the names between those commas. It already covers a ragged row only if the
-  row's numbers fit a width that the table has had.
+- A table has a separator once that has split its heading and a row alike. Commas, semicolons and
+  bars also count once a row's words and numbers have fitted the names between them. A table already
+  covers a ragged row only if the row's numbers fit a width that the table has had.
+- A line names as many cells as an open table has if it gives the row below it that many names, or
+  the table's separator splits it into that many, and it isn't a single name with empty cells after
+  it. The borders of `| a | b |` count as two cells. If the table's heading has two tabs together,
+  any line that tabs part into several names will do.
 - A heading with no commas closes a comma-separated table too. So below the note `step halved`, the
   ragged row `7,2.0` takes the note's words for its names.
 - A line with a colon in it can open a table if none is open. A row that ends in a colon still takes

@@ -126,14 +126,17 @@ still listed as unpaired, and fails the comparison.
 Two things close a table, and any other line is a note:
 - A line that ends in a colon.
 - A new heading, which is a line with no number and no colon that names each column of the row right
-  after it. Rulers such as `-----` are passed over.
+  after it. Rulers such as `-----` are passed over. If the open table's commas, tabs, semicolons or
+  bars split that row into the table's number of cells, counting the empty ones, the line has to
+  name that many cells. So under `step,energy,temp`, `solver restarted` is a note above `2,2.5,`.
 
 A note can't always be told from a title, so the rule has limits:
 - A note with one word for each column and no colon is taken for a heading. So is one that
   separators or wide gaps split into one cell for each column. But a single name with empty cells
   after it, as in `restart,,`, doesn't close a table that has several names.
 - A title with no colon doesn't close a table, so rows of the same width below it keep the table's
-  names. Nor does a heading whose first row is ragged.
+  names. Nor does a heading whose first row is ragged, or one with fewer names whose first row fits
+  the open table, as `x,y` above `1,2,` does below `a,b,c`.
 
 Where commas, tabs, semicolons or bars split a heading and a row into the same number of cells,
 counting the empty ones, each number takes the name above its own cell. A cell may be quoted or hold

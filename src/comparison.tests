@@ -571,3 +571,14 @@ test "a table's labels don't depend on the table above, unless its heading looks
   alone = "{lower.heading}\n{lower.row}\nnote: much too slow by far\n{lower.row}"
   expect labels_in("{upper.heading}\n{upper.row.replace("#", "7")}\n{alone}") == labels_in(alone)
 }
+
+test "a heading between tabs closes a table whose own tabs may be padding" {
+  top = "mass\t\tcharge\n4\t\t2\n"
+  expect labels_in("{top}velocity\tforce\n#\t\t#") == ["velocity", "force"]
+  expect labels_in("{top}solver restarted\n#\t\t#") == ["mass", "charge"]
+}
+
+test "a line with too few names is a note, even between the table's own separators" {
+  report = "a/b/c\n1/2/3{each("", "/")}\nx/y\n#/#/\n#/#/#"
+  expect labels_in(report.replace("/", each(",", ";", "|"))) == ["a", "b", "a", "b", "c"]
+}

@@ -64,6 +64,8 @@ fn Split.of(heading: Line, separator: Separator) -> Split? {
   Split { separator, names, name_count, is_sure }
 }
 
+fn Split.has_lone_name(self) -> Bool { @name_count == 1 and @names.last() == unlabeled.bytes }
+
 // A label for each of a row's numbers, and how many cells the row has.
 pub data Naming {
   labels: List<[u8]>,
@@ -129,7 +131,7 @@ fn Split.naming(self, line: Line) -> (Naming, Bool)? {
   naming = Naming {
     labels: found.map(cell => @names[cell]),
     width: row_cells.size,
-    has_lone_name: @names.last() == unlabeled.bytes and @name_count == 1,
+    has_lone_name: @has_lone_name(),
     is_delimited,
     separator: @separator,
   }
@@ -177,10 +179,34 @@ fn Heading.by_placeholders(self, row: Line) -> Naming? {
   })
 }
 
-// Whether it's the heading's commas that part the columns, in one of its namings.
-pub fn Heading.is_comma_separated(self, naming: Naming) -> Bool {
-  if naming.separator is some(separator) { return separator is :comma }
-  @at_commas()?.name_count == naming.width
+// Returns what parts the columns in one of the heading's namings. Tabs that didn't split the row
+// are padding.
+pub fn Heading.separator_in(self, naming: Naming) -> Separator? {
+  if naming.separator is some(separator) { return separator }
+  fitted = try @at_separators.first_where(split => {
+    split.separator is not :tab and split.name_count == naming.width
+  })
+
+  fitted.separator
+}
+
+// Whether the separator splits a row into this heading's number of cells, while the line above the
+// row, which gives it `width` names, doesn't name that many.
+pub fn Heading.outranks(
+  self,
+  above: Heading,
+  width: Size,
+  row: Line,
+  separator: Separator,
+) -> Bool {
+  split = @split_at(separator) else return false
+  size = split.names.size
+  if width == size or cells.split(row, separator).size != size { return false }
+  other = above.split_at(separator) else return true
+
+  // Tabs that may be padding don't show how many columns there are.
+  may_be_padding = separator is :tab and not split.is_sure
+  other.has_lone_name() or (other.names.size != size and not may_be_padding)
 }
 
 // Gives the names from the left to a comma-separated row of bare numbers, at most one to a cell.
@@ -188,14 +214,14 @@ pub fn Heading.ragged_labels(self, row: Line) -> List<[u8]>? {
   from self
 
   if not row.text.has(',') or has_words(row) { return none }
-  split = try @at_commas()
+  split = try @split_at(:comma)
   found = try cells.of_numbers(row, cells.split(row, :comma))
   if any at in 1..found.size { found[at - 1] == found[at] } { return none }
   found.map(cell => split.names.get(cell) else unlabeled.bytes)
 }
 
-fn Heading.at_commas(self) -> read Split? {
-  @at_separators.first_where(split => split.separator is :comma)
+fn Heading.split_at(self, separator: Separator) -> read Split? {
+  @at_separators.first_where(split => split.separator == separator)
 }
 
 // Labels a report's lines, which it has to be given in order.

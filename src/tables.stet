@@ -1,5 +1,6 @@
 // Finds a report's tables. A table stays open through notes, so that its rows keep their names.
-import ./labels { Heading }
+import ./cells { Separator }
+import ./labels { Heading, Naming }
 import ./lines { Line }
 
 // A heading at this position in the report, and the widths of the rows that it has named. There may
@@ -7,9 +8,9 @@ import ./lines { Line }
 data Table {
   at: Int,
   heading: Heading,
-  widths: List<Size>,
-  has_lone_name: Bool,
-  is_comma_separated: Bool,
+  widths: List<Size> = [],
+  separators: List<Separator> = [],
+  has_several_names: Bool = false,
 }
 
 // How a table covers a row, with the table's position among those that were found.
@@ -77,15 +78,14 @@ fn Finder.read_line(edit self, at: Int, take line: read Line) -> Cover? {
 fn Finder.name_columns(edit self, row: Line) -> Bool {
   (at, heading) = @nearest else return false
   naming = heading.naming(row) else return false
-  labels.Naming { width, has_lone_name, .. } = naming
-  is_comma_separated = heading.is_comma_separated(naming)
   if @is_open and edit @found.last() is some(open) {
-    if open.at == at { open.add_shape(width, is_comma_separated) }
-    is_padded_note = has_lone_name and not open.has_lone_name
-    if is_padded_note or not @may_close { return true }
+    if open.at == at { open.add_shape(naming) }
+    if not @may_close or open.takes_as_note(heading, naming, row) { return true }
   }
 
-  @found.push(Table { at, heading, widths: [width], has_lone_name, is_comma_separated })
+  var opened = Table { at, heading }
+  opened.add_shape(naming)
+  @found.push(opened)
   @is_open = true
   true
 }
@@ -95,20 +95,27 @@ fn Finder.cover(edit self, row: Line) -> Cover? {
   index = @found.size - 1
   edit open = @found[index]
   if open.heading.naming(row) is some(naming) and open.fits(row, naming) {
-    open.add_shape(naming.width, open.heading.is_comma_separated(naming))
+    open.add_shape(naming)
     return :fitted(index)
   }
 
-  is_ragged = open.is_comma_separated and open.heading.ragged_labels(row) is not none
+  is_ragged = open.separators.has(:comma) and open.heading.ragged_labels(row) is not none
   if is_ragged { :ragged(index) } else { none }
 }
 
-fn Table.fits(self, row: Line, naming: labels.Naming) -> Bool {
+// Whether a line is only a note in this table, though it names each column of the row below it.
+fn Table.takes_as_note(self, line: Heading, naming: Naming, row: Line) -> Bool {
+  (naming.has_lone_name and @has_several_names)
+    or @separators.any(separator => @heading.outranks(line, naming.width, row, separator))
+}
+
+fn Table.fits(self, row: Line, naming: Naming) -> Bool {
   naming.is_delimited or (@widths.has(naming.width) and not labels.has_letter(row.text_before(0)))
 }
 
 // Records the shape of a row that the heading has named.
-fn Table.add_shape(edit self, width: Size, is_comma_separated: Bool) {
-  @widths.push_unique(width)
-  if is_comma_separated { @is_comma_separated = true }
+fn Table.add_shape(edit self, naming: Naming) {
+  @widths.push_unique(naming.width)
+  if @heading.separator_in(naming) is some(separator) { @separators.push_unique(separator) }
+  if naming.width > 1 and not naming.has_lone_name { @has_several_names = true }
 }
