@@ -784,6 +784,30 @@ test "a heading with one name and an empty cell ends a table that has one name" 
   expect_differences("{top}1000,3\n", "{top}1001,3\n", "--id job --tol rel=0.1", stdout)
 }
 
+test "a number that moves between tabs is a difference, but padding isn't" with scenarios {
+  (top, totals) = ("job\tpassed\tfailed\n6\t1\t2\n", "Totals:\nmass\t\tcharge\n")
+  before = "{top}7\t12\t\n{totals}4.0\t\t2.0\n"
+  after = "{top}7\t\t12\n{totals}4.00000000\t2.0\n"
+  stdout = """
+    Lines only in the old report:
+    3: 7 12
+
+    Lines only in the new report:
+    3: 7  12
+
+    DIFFER: 5 numbers compared, 0 tolerated, 0 failed, 2 lines unpaired
+
+    """
+  expect_differences(before, after, "", stdout)
+}
+
+test "an identifier can't vanish into an ignored column between tabs" with scenarios {
+  top = "job\tpid\telapsed\n1\t2\t3\n"
+  with_reports("{top}7\t300\t", "{top}7\t\t3.2", () => {
+    expect run_command("{each("old new", "new old")} --id pid --ignore elapsed").exit_code == 1
+  })
+}
+
 type Name = energy | mass | job
 type Hundredths = Int where -300 <= it <= 300
 type Drift = Int where -4 <= it <= 4
