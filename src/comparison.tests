@@ -582,3 +582,86 @@ test "a line with too few names is a note, even between the table's own separato
   report = "a/b/c\n1/2/3{each("", "/")}\nx/y\n#/#/\n#/#/#"
   expect labels_in(report.replace("/", each(",", ";", "|"))) == ["a", "b", "a", "b", "c"]
 }
+
+// What a cell may hold, where words and numbers can pass from one cell to the next.
+table Piece | text: Str {
+  empty     | ""
+  number    | "7"
+  word      | "ok"
+  with_unit | "7 ok"
+  prefixed  | "ok 7"
+  uncertain | "7 ± 7"
+}
+
+// What comes above a row of three cells. Each / stands for the separator.
+table Above    | text: Str {
+  heading      | "a/b/c"
+  full_row     | "a/b/c\n1/2/3"
+  note         | "a/b/c\n1/2/3\nsolver restarted"
+  parted_note  | "a/b/c\n1/2/3\nwarning:/slow"
+  early_note   | "a/b/c\nwarning: slow"
+  empty_name   | "/b/c\n1/2/3"
+  numbered     | "job/run 1/run 2\n1/2/3"
+  second_table | "x y\n1 2\na/b/c"
+}
+
+test "two rows with their heading's cells match only if no number moves and no cell is emptied" {
+  (above, separator) = (each(Above.all), each("\t", ","))
+  rows = Piece.all.flat_map(a => Piece.all.flat_map(b => Piece.all.map(c => [a, b, c])))
+  texts = rows.map(row => row.map(cell => "{cell.text}").join("/"))
+  reports = texts.map(text => "{above.text}\n{text}".replace("/", separator))
+  spaced = texts.map(text => text.replace("/", " ").words().list().join(" "))
+  filled = rows.map(row => row.map(cell => (cell is :empty, cell.text.count("7"))))
+  for i, before in reports {
+    for j, after in reports {
+      // Rows with other words or numbers never match, so only the rest are tried.
+      if spaced[i] != spaced[j] { continue }
+
+      // A word that moves past a comma changes the wording, but one that moves past a tab doesn't.
+      is_same = if separator == "," { i == j } else { filled[i] == filled[j] }
+      expect found(before, after).is_empty() == is_same
+    }
+  }
+}
+
+// The cells after a row's first, each filled or empty.
+type Sparse = [Bool; 3]
+
+fn sparse_table(rows: [Sparse], separator: Str) -> Text {
+  body = rows.map(row => "7" + row.map(is_filled => if is_filled { "/1" } else { "/" }).join(""))
+  "a/b/c/d\n{body.join("\n")}".replace("/", separator)
+}
+
+test "rows that are added to a table of tabs leave the others paired, as with commas" (
+  top: List<Sparse>,
+  added: List<Sparse>,
+  bottom: List<Sparse>,
+) {
+  for separator in [",", "\t"] {
+    before = sparse_table(top + bottom, separator)
+    after = sparse_table(top + added + bottom, separator)
+    expect found(before, after).size == added.size
+    expect found(after, before).size == added.size
+  }
+}
+
+type TabCount = Int where 1 <= it <= 3
+
+test "tabs that pad a table's columns make no difference" (
+  heading: (TabCount, TabCount),
+  rows: List<([TabCount; 3], [TabCount; 3])>,
+) {
+  top = "a{"\t".repeat(heading.0)}b{"\t".repeat(heading.1)}c\n"
+  var before = copy top, after = copy top
+  for (old_gaps, new_gaps) in rows {
+    before.add(padded_row(old_gaps))
+    after.add(padded_row(new_gaps))
+  }
+
+  expect found(before, after).is_empty()
+}
+
+// The last gap is at the row's end, where there may be no tab.
+fn padded_row(gaps: [TabCount]) -> Text {
+  "1{"\t".repeat(gaps[0])}2{"\t".repeat(gaps[1])}3{"\t".repeat(gaps[2] - 1)}\n"
+}
