@@ -25,6 +25,8 @@ None.
     or of its new one.
 14. Under a heading with no number or colon, ignoring its last column never ignores the other
     columns of a row that lost its names.
+15. In two rows that separators split into their heading's cells, a number never matches one from
+    another column.
 
 ## Other rules
 - Blank lines, spaces beside a number and the width of other gaps are ignored. Case matters. Reports
@@ -51,7 +53,8 @@ None.
 - Lines with the same identifiers pair first, and repeated lines pair from the top. Identifiers that
   recur get no more weight than a line that has none.
 - Reports with the same wording throughout pair line for line, unless an identifier fails that way
-  and lining them up pairs more identifiers.
+  and lining them up pairs more identifiers. Two rows that tabs lay out differently are then left
+  unpaired where they stand. In other reports, layouts line up the rows if that pairs more of them.
 - A number with no words before it shares the previous number's label, or else the line's first.
 - A byte order mark is no part of a label. It's still wording, so it fails if only one report has
   it.
@@ -72,6 +75,11 @@ None.
   rule for rows with text, and it fails that rule, has a filled cell under an empty name between
   tabs, or has a number in a cell of several words under a name of several words. There each word
   and each number counts as a cell, for rule 9 too.
+- For rule 15, a line with tabs goes by the open table's heading, or else by the first line since
+  that table opened that has as many cells and several names between tabs. A line that ends in a
+  colon ends those headings. So does a new table, apart from one that its first row still
+  fits. Under a heading with two tabs together, tabs are also padding
+  in a line with no number, and in a row that another separator parts.
 - If several separators fit a row, one that meets the rule for rows with text comes first. Among
   equals, the order is commas, tabs, semicolons and bars.
 - A table has a separator once that has split its heading and a row alike. Commas, semicolons and

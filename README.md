@@ -144,6 +144,17 @@ a date and a time, but otherwise no space may part two numbers in it. A number u
 is `unlabeled`. Its column is still its position among the line's numbers, so under
 `job,energy,temp`, the 301.0 in `2,,301.0` is `temp@2`.
 
+**Empty cells between tabs.** Where tabs split two rows into as many cells as their heading, the rows
+are unpaired if a cell is empty in just one of them, or a number is in another cell. So `7\t12\t`
+doesn't match `7\t\t12`. That holds even for rows that have lost their names. But tabs are padding,
+and a number can move across them unnoticed:
+- If either row has more or fewer cells than its heading, as when an editor drops a final tab.
+- With no heading that tabs part into several names, or below a line that ends in a colon. A line
+  with a number alone in a cell, as in `job\t2026\t2027`, is a row and not a heading.
+- Under a heading with two tabs together, if the heading has a number in it, or a row's words and
+  numbers fit its names as NOTES.md describes. That includes a row such as `bob\t\tfailed` that's
+  taken for a heading.
+
 **Rows with text.** A line that's split that way is a row, whatever words or colons it has, if some
 cell holds just one number, quoted or not, and its first number has no words before it in its own
 cell. So `cy,7,error: diverged` is a row, and `position: 1.0, 2.0, 3.0` is a note. Such a row can
@@ -198,9 +209,10 @@ skipped. So with `START => END`, a START whose END is missing skips nothing. A b
 has no such guard, and may run to the report's end. Skipped lines are treated as blank, and each one
 that wasn't blank is counted once.
 
-The reports match exactly when what's left has the same words, line for line, and each pair of
-numbers is ignored or passes by its group's identifier mark and tolerance. From that, for whole
-files and whatever the options (src/reports.stet):
+The reports match exactly when what's left has the same words, line for line, no two of those lines
+were found to be laid out differently between tabs, and each pair of numbers is ignored or passes by
+its group's identifier mark and tolerance. From that, for whole files and whatever the options
+(src/reports.stet):
 - A file matches itself, and swapping the two never changes the verdict.
 - Raising limits in any of the rules never makes a pair fail, or turns a match into a failure. Nor
   does adding an `--ignore`.
@@ -218,7 +230,8 @@ Whatever the verdict, a warning is printed if two whole numbers whose digits dif
 that isn't ignored, and that no `--tol` has a selector for.
 
 On the way there:
-- Only lines with the same words are paired, each once and in order.
+- Only lines with the same words are paired, each once and in order, and never two rows whose layouts
+  were found to differ. Finding a row's layout is only tested.
 - Each pair of numbers is in one group, which has its column. A selector with no wildcard or
   backslash selects just the groups that it names. So `--id @2` reaches every line's second number,
   and `--id job` every number that was labeled `job`.
@@ -246,6 +259,8 @@ For the advice to a failing group:
 - Finding tables and labels, including that neither a note nor an empty cell relabels a table's
   numbers, and that rows with text and ragged rows take the names above them. So that a number gets
   the label that you'd expect is only tested.
+- Which rows tabs split into cells, and which of those are filled. So that a number never matches one
+  from another column is only tested.
 - Reading numbers in C, measuring the `abs`, `rel` and `digits` gaps, and that a gap over all of
   its limits fails.
 - That `percent=X` passes a gap exactly at the limit, and never one of more than X percent of either

@@ -2,7 +2,7 @@
 import diff
 
 // What a line is recognized by.
-pub data Signature { wording: List<u8>, identifiers: List<u8> }
+pub data Signature { wording: List<u8>, identifiers: List<u8>, layout_id: Size = 0 }
 
 pub Signature is Ordered
 
@@ -54,7 +54,7 @@ pub spec fn is_alignment(pairs: [(Int, Int)], before: [Signature], after: [Signa
   }
 }
 
-spec fn is_rising(pairs: [(Int, Int)]) -> Bool {
+pub spec fn is_rising(pairs: [(Int, Int)]) -> Bool {
   every at in 1..pairs.size {
     pairs[at - 1].0 < pairs[at].0 and pairs[at - 1].1 < pairs[at].1
   }

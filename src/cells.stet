@@ -34,18 +34,27 @@ pub fn split(line: Line, separator: Separator) -> List<[u8]> {
 // numbers in a cell, as in "1 (2,3) 4", since then these aren't the row's columns. But a time may
 // follow a date.
 pub fn of_numbers(row: Line, row_cells: [[u8]]) -> List<Int>? {
+  found = locate_numbers(row, row_cells)
+  for index in 1..found.size {
+    is_spaced =
+      found[index - 1] == found[index] and row.text_before(index).any(byte => byte.is_space())
+    if is_spaced and row.text_before(index + 1) != ":" { return none }
+  }
+
+  found
+}
+
+// The same, whatever the cells hold.
+pub fn locate_numbers(row: Line, row_cells: [[u8]]) -> List<Int> {
   var found = List<Int>(), cell = 0, cell_end = row_cells[0].size
   var at = indent(row)
   for index in 0..row.number_count() {
-    gap = row.text_before(index)
-    at += gap.size
+    at += row.text_before(index).size
     while at > cell_end {
       cell += 1
       cell_end += 1 + row_cells[cell].size
     }
 
-    is_spaced = found.last() == cell and gap.any(byte => byte.is_space())
-    if is_spaced and row.text_before(index + 1) != ":" { return none }
     found.push(cell)
     at += row.number(index).size
   }

@@ -594,15 +594,16 @@ table Piece | text: Str {
 }
 
 // What comes above a row of three cells. Each / stands for the separator.
-table Above    | text: Str {
-  heading      | "a/b/c"
-  full_row     | "a/b/c\n1/2/3"
-  note         | "a/b/c\n1/2/3\nsolver restarted"
-  parted_note  | "a/b/c\n1/2/3\nwarning:/slow"
-  early_note   | "a/b/c\nwarning: slow"
-  empty_name   | "/b/c\n1/2/3"
-  numbered     | "job/run 1/run 2\n1/2/3"
-  second_table | "x y\n1 2\na/b/c"
+table Above     | text: Str {
+  heading       | "a/b/c"
+  full_row      | "a/b/c\n1/2/3"
+  note          | "a/b/c\n1/2/3\nsolver restarted"
+  false_heading | "a/b/c\n1/2/3\nsolver was restarted\n1/2/3"
+  parted_note   | "a/b/c\n1/2/3\nwarning:/slow"
+  early_note    | "a/b/c\nwarning: slow"
+  empty_name    | "/b/c\n1/2/3"
+  numbered      | "job/run 1/run 2\n1/2/3\nwarning:/slow"
+  second_table  | "x y\n1 2\na/b/c"
 }
 
 test "two rows with their heading's cells match only if no number moves and no cell is emptied" {
@@ -664,4 +665,26 @@ test "tabs that pad a table's columns make no difference" (
 // The last gap is at the row's end, where there may be no tab.
 fn padded_row(gaps: [TabCount]) -> Text {
   "1{"\t".repeat(gaps[0])}2{"\t".repeat(gaps[1])}3{"\t".repeat(gaps[2] - 1)}\n"
+}
+
+test "a row with no number is unpaired if a word moves to an empty cell between tabs" {
+  top = "name\tpassed\tfailed\nann\t1\t2\n"
+  expect found("{top}bob\tall\t", "{top}bob\t\tall") == ["-3", "+3"]
+}
+
+test "a row's columns go by its own report's heading, however that's padded" {
+  (plain, padded) = ("job\tpassed\tfailed\n", "job\t\tpassed\tfailed\n")
+  expect found("{plain}7\t12\t", "{padded}7\t\t12\t").is_empty()
+  expect found("{plain}7\t12\t", "{padded}7\t\t\t12") == ["-2", "+2"]
+}
+
+test "tabs are padding in a row that has too few, or has no heading between tabs" {
+  top = "job\tpassed\tfailed\n6\t1\t2\n"
+  expect found("{top}7\t12", "{top}7\t\t12").is_empty()
+  above = each("", "job passed failed\n", "{top}Totals:\n", "{top}x y\n1 2\n", "mass\t1.5\tkg\n")
+  expect found("{above}7\t12\t", "{above}7\t\t12").is_empty()
+}
+
+test "tabs that pad the cells between commas make no difference" {
+  expect found("a,\t\tb,\tc\n1,\t\t2,\t3", "a,\t\tb,\tc\n1,\t2,\t\t3").is_empty()
 }

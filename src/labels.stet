@@ -34,7 +34,18 @@ pub fn Heading.of(line: Line) -> Heading? {
   }
 }
 
-// Such a line's last phrase names one column, so it mustn't label a whole row. Before a comma, even
+// Returns none unless tabs part the line into several names. These may have numbers in them, as
+// "run 1" does, so such a heading only shows where the columns are.
+pub fn Heading.between_tabs(line: Line) -> Heading? {
+  if not line.text.has('\t') or not has_words(line) { return none }
+  split = try Split.of(line, :tab)
+  if line.number_count() == 0 { return Heading.of(line) }
+  is_row = split.naming(line) is some((naming, _)) and naming.is_delimited
+  if is_row or not split.is_sure { return none }
+  Heading { title: unlabeled.bytes, at_separators: [split] }
+}
+
+// A list's last phrase names one column, so it mustn't label a whole row. Before a comma, even
 // an empty name stands for a column.
 fn is_list_of_names(text: [u8]) -> Bool {
   ends_with_name = text.cut_last(',') is (_, some(last)) and has_letter(last)
@@ -43,7 +54,7 @@ fn is_list_of_names(text: [u8]) -> Bool {
 
 // A heading's names, where a separator parts them. Unless `is_sure`, it may only be there for
 // looks. `name_count` leaves out the empty names.
-data Split { separator: Separator, names: List<[u8]>, name_count: Size, is_sure: Bool }
+pub data Split { separator: Separator, names: List<[u8]>, name_count: Size, is_sure: Bool }
 
 fn Split.of(heading: Line, separator: Separator) -> Split? {
   from heading
@@ -63,6 +74,8 @@ fn Split.of(heading: Line, separator: Separator) -> Split? {
 
   Split { separator, names, name_count, is_sure }
 }
+
+pub fn Split.is_named(self, cell: Int) -> Bool { @names[cell] != unlabeled.bytes }
 
 fn Split.has_lone_name(self) -> Bool { @name_count == 1 and @names.last() == unlabeled.bytes }
 
@@ -143,7 +156,7 @@ fn Split.naming(self, line: Line) -> (Naming, Bool)? {
 // several columns leaves a number with other words, under several names.
 fn Split.may_be_for_looks(self, row_cells: [[u8]], take numbered: List<Int>) -> Bool {
   is_padding = @separator is :tab
-    and any at, cell in row_cells { @names[at] == unlabeled.bytes and not cell.trim().is_empty() }
+    and any at, cell in row_cells { not @is_named(at) and not cell.trim().is_empty() }
 
   numbered.dedup()
   is_padding or numbered.any(at => @names[at].has(' ') and row_cells[at].trim().has(' '))
@@ -220,7 +233,7 @@ pub fn Heading.ragged_labels(self, row: Line) -> List<[u8]>? {
   found.map(cell => split.names.get(cell) else unlabeled.bytes)
 }
 
-fn Heading.split_at(self, separator: Separator) -> read Split? {
+pub fn Heading.split_at(self, separator: Separator) -> read Split? {
   @at_separators.first_where(split => split.separator == separator)
 }
 

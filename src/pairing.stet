@@ -4,6 +4,7 @@ part proofs/unpaired
 
 import ./alignment { Signature }
 import ./labels { Labeler }
+import ./layouts { Layout }
 import ./lines { Line }
 import ./rules { Group, Selector }
 import ./tables { Tables }
@@ -15,6 +16,7 @@ pub data Pairing { pairs: List<Pair>, groups: List<Group> }
 
 pub fn Pairing.of(before: [Line], after: [Line], identifiers: [Selector]) -> Pairing {
   claim result.fits(before, after) and has_no_repeats(result.groups)
+  claim result.keeps_columns(before, after)
 
   // With the reports in a fixed order, no rule for labels can favor one of them.
   if after < before {
@@ -40,6 +42,18 @@ pub spec fn Pair.fits(self, before: [Line], after: [Line], groups: [Group]) -> B
     and lines.has_same_words(before[@before], after[@after])
     and @group_ids.size == before[@before].number_count()
     and every index, id in @group_ids { id < groups.size and groups[id].column == index + 1 }
+}
+
+// Whether no two rows are paired that tabs lay out differently.
+pub spec fn Pairing.keeps_columns(self, before: [Line], after: [Line]) -> Bool {
+  if layouts.of_lines(before, Tables.of(before)) returns a
+      and layouts.of_lines(after, Tables.of(after)) returns b {
+    every pair in @pairs {
+      0 <= pair.before < a.size
+        and 0 <= pair.after < b.size
+        and layouts.agree(a[pair.before], b[pair.after])
+    }
+  }
 }
 
 pub spec fn Pairing.is_line_for_line(self, size: Int) -> Bool {
@@ -96,34 +110,82 @@ fn Pairing.swapped(take self) -> Pairing {
 
 fn pair_and_group(before: [Line], after: [Line], identifiers: [Selector]) -> Pairing {
   claim result.fits(before, after) and has_no_repeats(result.groups)
+  claim result.keeps_columns(before, after)
 
-  // Reports with the same words are paired in place, unless an identifier fails there.
+  // Reports with the same words are paired in place, unless a column or an identifier fails there.
   claim if has_same_lines(before, after)
       and Pairing.in_place(before, after, Tables.of(before), Tables.of(after)) returns in_place {
     result == in_place
       or (result.pairs.size != before.size
-        and in_place.has_changed_identifier(before, after, identifiers))
+        and (not in_place.keeps_columns(before, after)
+          or in_place.has_changed_identifier(before, after, identifiers)))
   }
 
   (old_tables, new_tables) = (Tables.of(before), Tables.of(after))
-  (paired, has_same_wording) =
+  (old_layouts, new_layouts) =
+    (layouts.of_lines(before, old_tables), layouts.of_lines(after, new_tables))
+  (worded, has_same_wording) =
     line_up(signatures(before, old_tables, identifiers), signatures(after, new_tables, identifiers))
 
   // Each report marks its own lines' identifiers, and padding can make the two disagree. That
   // mustn't pull apart reports that would match.
   if has_same_wording {
     in_place = Pairing.in_place(before, after, old_tables, new_tables)
-    if paired.size == before.size
+    if worded.size == before.size
         or not in_place.has_changed_identifier(before, after, identifiers) {
-      return in_place
+      kept = in_same_columns(alignment.line_for_line(before.size), old_layouts, new_layouts)
+      if kept.size == before.size { return in_place }
+      return grouped(before, after, old_tables, new_tables, kept)
     }
   }
 
+  // If rows fall out, an added or a lost one may have shifted them, and their layouts show which.
+  var paired = in_same_columns(worded, old_layouts, new_layouts)
+  if paired.size < worded.size and not has_same_wording {
+    var ids = Map<Layout?, Size>()
+    laid_out = alignment.pair_up(
+      with_layouts(signatures(before, old_tables, identifiers), old_layouts, edit ids),
+      with_layouts(signatures(after, new_tables, identifiers), new_layouts, edit ids),
+    )
+    kept = in_same_columns(laid_out, old_layouts, new_layouts)
+    if kept.size > paired.size { paired = kept }
+  }
+
+  proof pairs_are_no_more_than_lines(worded, before.size)
   prove every (i, j) in paired { lines.has_same_words(before[i], after[j]) } by {
     lines.wording_is_the_words(before[i], after[j])
   }
 
   grouped(before, after, old_tables, new_tables, paired)
+}
+
+fn in_same_columns(paired: [(Int, Int)], before: [Layout?], after: [Layout?]) -> List<(Int, Int)> {
+  proved require alignment.is_rising(paired)
+  proved require every (i, j) in paired { 0 <= i < before.size and 0 <= j < after.size }
+
+  claim alignment.is_rising(result)
+  claim every (i, j) in result { paired.has((i, j)) and layouts.agree(before[i], after[j]) }
+  claim result.size <= paired.size
+  claim (result.size == paired.size)
+    == every (i, j) in paired { layouts.agree(before[i], after[j]) }
+
+  paired.filter(((i, j)) => layouts.agree(before[i], after[j]))
+}
+
+fn with_layouts(
+  take report: List<Signature>,
+  its_layouts: [Layout?],
+  edit ids: Map<Layout?, Size>,
+) -> List<Signature> {
+  claim result.size == report.size
+    and every at, line in report { result[at].wording == line.wording }
+
+  var laid_out = report
+  for at, edit line in laid_out {
+    line.layout_id = ids.get_or_insert(its_layouts[at], ids.size)
+  }
+
+  laid_out
 }
 
 // Also returns whether the wording is the same throughout, so that the signatures can be freed.

@@ -136,7 +136,8 @@ pub proof fn swapping_keeps_the_verdict(
 }
 
 // Reports with the same words get the verdict that they would line for line, however identifiers
-// line them up. Since swapping keeps the verdict, it's enough to show that for one order.
+// line them up, and differ if tabs lay out two of those lines differently. Since swapping keeps the
+// verdict, it's enough to show that for one order.
 pub proof fn lining_up_keeps_the_verdict(
   before: [Line],
   after: [Line],
@@ -148,7 +149,8 @@ pub proof fn lining_up_keeps_the_verdict(
   claim if Pairing.of(before, after, settings.identifiers) returns paired
       and Pairing.in_place(before, after, Tables.of(before), Tables.of(after)) returns in_place {
     matches(before, after, paired, settings, readings)
-      == matches(before, after, in_place, settings, readings)
+      == (in_place.keeps_columns(before, after)
+        and matches(before, after, in_place, settings, readings))
   }
 
   if Pairing.in_place(before, after, Tables.of(before), Tables.of(after)) returns in_place {

@@ -60,6 +60,21 @@ summary='DIFFER: 99,998 numbers compared, 0 tolerated, 0 failed, 2 lines unpaire
 check 1 "$summary" old new --id step
 check 1 "$summary" new old --id step
 
+# In a sparse table of tabs, one row is lost and one job moves to the next column. Neither is like
+# the row below it, which would pair in its place without --id.
+awk 'BEGIN {
+  print "job\tpassed\tfailed" > "old"
+  print "job\tpassed\tfailed" > "new"
+  for (i = 1; i <= 50000; i++) {
+    row = i (i % 3 ? "\t12\t" : "\t\t12")
+    print row > "old"
+    if (i != 300) print (i == 40001 ? "\t" i "\t12" : row) > "new"
+  }
+}'
+summary='DIFFER: 99,996 numbers compared, 0 tolerated, 0 failed, 3 lines unpaired'
+check 1 "$summary" old new --id job
+check 1 "$summary" old new
+
 # Each row has a timing and a date, and each hundredth has a block. The rules come through a pipe.
 for run in 1 2; do
   awk -v run="$run" 'BEGIN {

@@ -23,3 +23,13 @@ proof fn rising_list_covers_range(indexes: [Int], size: Int) {
 
   if indexes.last() is some(last) { rising_list_covers_range(indexes[..indexes.size - 1], last) }
 }
+
+proof fn pairs_are_no_more_than_lines(paired: [(Int, Int)], size: Int) {
+  require size >= 0, alignment.is_rising(paired), every (i, _) in paired { 0 <= i < size }
+
+  claim paired.size <= size
+
+  if paired.last() is some((last, _)) {
+    pairs_are_no_more_than_lines(paired[..paired.size - 1], last)
+  }
+}
