@@ -808,6 +808,30 @@ test "an identifier can't vanish into an ignored column between tabs" with scena
   })
 }
 
+test "a digit after a Greek letter is part of a name, unlike one after a symbol" with scenarios {
+  before = "gap: ≈3.0 ±0.50\n能量1.50\nλ1 = 2.0\nstep,χ2,energy\n1,0.5,2.0\n"
+  after = "gap: ≈3.1 ±0.51\n能量1.51\nλ2 = 2.0\nstep,χ2,energy\n1,0.6,2.5\n"
+  stdout = """
+    Lines only in the old report:
+    3: λ1 = 2.0
+
+    Lines only in the new report:
+    3: λ2 = 2.0
+
+    Numbers that differ, worst first:
+    lines  rel  abs  number
+    5:5    0.2  0.5  energy@3: 2.0 -> 2.5
+
+    To pass, a group needs its tolerance with any one limit raised to:
+    group     failures  tolerance  abs  rel  digits  ulps
+    energy@3  1         rel=1e-9   0.5  0.2  5       1125899906842624
+
+    DIFFER: 6 numbers compared, 4 tolerated, 1 failed, 2 lines unpaired
+
+    """
+  expect_differences(before, after, "--tol rel=0.5 --tol energy:rel=1e-9", stdout)
+}
+
 type Name = energy | mass | job
 type Hundredths = Int where -300 <= it <= 300
 type Drift = Int where -4 <= it <= 4
