@@ -94,3 +94,65 @@ test "no piece of a number in a wide encoding is taken for a number" (
 test "a name that's padded with zero bytes doesn't hide the numbers on its line" {
   expect marked("mass\u{0}\u{0}1.5 7") == "mass\u{0}\u{0}<1.5> <7>"
 }
+
+// Each Z stands for a letter that has no meaning in a number.
+table Token | text: Str {
+  letter    | "Z"
+  ascii     | "e"
+  digit     | "1"
+  fraction  | "0.25"
+  exponent  | "-100"
+  point     | "."
+  minus     | "-"
+  plus      | "+"
+  low_line  | "_"
+  hex       | "0x"
+  inf       | "inf"
+  space     | " "
+}
+
+test "a Greek, Cyrillic or accented letter counts just as one from a to z does" (
+  tokens: List<Token>,
+) {
+  text = tokens.map(token => "{token.text}").join("")
+  for letter in [
+    "λ",
+    "Δ",
+    "ᾈ",
+    "µ",
+    "𝜆",
+    "ж",
+    "Ї",
+    "é",
+    "Å",
+    "ß",
+    "ệ",
+    "o\u{301}",
+    "и\u{306}\u{301}",
+  ] {
+    expect marked(text.replace("Z", letter)) == marked(text).replace("Z", letter)
+  }
+}
+
+test "a symbol, or Chinese or Japanese text, hides no number that a bracket wouldn't" (
+  tokens: List<Token>,
+) {
+  // A letter of any script keeps a bare exponent from being one, so that's left out here.
+  text = tokens.filter(token => token is not :exponent).map(token => "{token.text}").join("")
+  for other in [
+    "±",
+    "≈",
+    "×",
+    "°",
+    "º",
+    "=\u{338}",
+    "\u{feff}",
+    "量",
+    "の",
+    "ー",
+    "か\u{3099}",
+    "Ｅ",
+  ] {
+    expect marked(text.replace("Z", other)) == marked(text.replace("Z", "(")).replace("(", other)
+  }
+}
