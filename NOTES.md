@@ -36,6 +36,8 @@ None.
   A comma always separates numbers.
 - Digits in a name (H2O, v1.2) and dotted versions (1.2.3) are wording. Letters straight after a
   number are its unit, and a sign or a point straight after a letter is punctuation (node-5).
+- µ, ℓ and the letters for mathematics count in a name, as does a combining accent. Letters that have
+  no case, such as º, and full-width ones don't.
 - Unmarked numbers that read as the same double are equal, as 0, -0.0 and 1e-999 are. So are long
   whole numbers that round to the same double, and any two NaNs.
 - A line that only one report has fails the comparison, whatever the tolerances.

@@ -67,6 +67,11 @@ optional sign, at most one digit, a point, two or more digits, a sign, and 100 t
 digit, point or letter straight after. So `1.50-100.0` is two numbers, but a range such as
 `0.25-100` is read as one number.
 
+Digits in a name, as in `H2O` or `χ2`, are wording, and so is a sign or a point straight after a
+letter. So `Δ-0.5` holds 0.5, as `node-0.5` does. The letters are Latin, Greek and Cyrillic ones,
+with or without accents, in UTF-8. A number straight after anything else stays a number: a symbol
+such as `±` or `≈`, Chinese or Japanese text, another script, or an accented letter in Latin-1.
+
 NOTES.md has the finer rules. Two reports of a million rows (74 MB each) take about 7 seconds and
 800 MB.
 

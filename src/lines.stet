@@ -6,6 +6,8 @@ import unicode
 // Stands for a number in a line's wording. No line can contain this byte.
 const number_mark: u8 = '\n'
 
+const max_ascii: u8 = 0x7f
+
 const digits = ascii_set("0123456789")
 const hex_digits = ascii_set("0123456789abcdefABCDEF")
 const digits_and_points = ascii_set("0123456789.")
@@ -183,12 +185,18 @@ pub fn cut_exponent(number: [u8]) -> ([u8], [u8]?) {
 fn find_numbers(text: [u8]) -> List<Span> {
   claim are_in_order(result, text.size)
 
-  var spans = List<Span>(), at = 0
+  var spans = List<Span>(), at = 0, name_end = 0
   while at < text.size {
     rest = text[at..]
-    size = if at > 0 and is_punctuation(text[at - 1], rest[0]) { none } else { number_size(rest) }
+    is_attached = at > 0 and is_punctuation(text[at - 1], rest[0], at == name_end)
+    size = if is_attached { none } else { number_size(rest) }
     match size {
-      none => at += word_size(rest)
+      none => if word_size(rest) is some(n) {
+        at += n
+        name_end = at
+      } else {
+        at += 1
+      }
       // A second point makes it a version or an address, such as 1.2.3.
       some(n) if starts_fraction(rest[n..]) => at += rest.skip(n, digits_and_points)
       // In UTF-16, each digit has a zero byte beside it. A tolerance mustn't apply to them one by
@@ -206,16 +214,39 @@ fn find_numbers(text: [u8]) -> List<Span> {
 
 // Returns whether a sign or a point belongs to the text before it, as in "node-5", "No.5" and
 // "total....5". After a digit, a sign starts a number, since full columns touch: "1.5-2.5".
-fn is_punctuation(previous: u8, byte: u8) -> Bool {
-  byte is '+' | '-' | '.' and (previous.is_letter() or previous == byte)
+fn is_punctuation(previous: u8, byte: u8, is_after_name: Bool) -> Bool {
+  is_after_letter = previous.is_letter() or (is_after_name and previous > max_ascii)
+  byte is '+' | '-' | '.' and (is_after_letter or previous == byte)
 }
 
-// Returns the size of the name that `text` starts with, such as H2O or v1.2, or else 1.
-fn word_size(text: [u8]) -> Int {
-  end = text.skip(0, name_bytes)
-  if end == 0 { return 1 }
+// Returns the size of the name that `text` starts with, such as H2O, χ2 or v1.2.
+fn word_size(text: [u8]) -> Int? {
+  end = name_size(text)
+  if end == 0 { return none }
   is_version = text[end - 1].is_digit() and starts_fraction(text[end..])
   if is_version { text.skip(end, digits_and_points) } else { end }
+}
+
+fn name_size(text: [u8]) -> Int {
+  var end = text.skip(0, name_bytes)
+  while end < text.size and text[end] > max_ascii {
+    (c, size) = text.decode_char(end) else break
+
+    // An accent may be written after its letter, but a symbol can have such a mark too.
+    is_accent = end > 0 and unicode.category(c) is :nonspacing_mark
+    if not is_accent and not is_name_letter(c) { break }
+    end = text.skip(end + size, name_bytes)
+  }
+
+  end
+}
+
+// The letters of Chinese and Japanese have no case, or are wide. No space parts them from a number.
+// The common script has µ and the letters for mathematics.
+fn is_name_letter(c: Char) -> Bool {
+  unicode.category(c) is :uppercase_letter | :lowercase_letter | :titlecase_letter
+    and unicode.script(c) is :latin | :greek | :cyrillic | :common
+    and unicode.char_width(c) == 1
 }
 
 // Returns the size of the number that `text` starts with.
@@ -249,7 +280,7 @@ fn has_bare_exponent(mantissa: [u8], rest: [u8]) -> Bool {
 }
 
 fn non_finite_size(text: [u8]) -> Int? {
-  word = text[..text.skip(0, name_bytes)]
+  word = text[..name_size(text)]
   if ["nan", "inf", "infinity"].any(name => word.equals_no_case_ascii(name)) {
     word.size
   } else {
