@@ -832,6 +832,40 @@ test "a digit after a Greek letter is part of a name, unlike one after a symbol"
   expect_differences(before, after, "--tol rel=0.5 --tol energy:rel=1e-9", stdout)
 }
 
+test "600 extra lines don't bury the real difference" with scenarios {
+  var before = "", after = ""
+  for step in 1..=60 {
+    before.add("step {step}\nenergy 1.5\n")
+    after.add("step {step}\nenergy {if step == 50 { "9.5" } else { "1.5" }}\n")
+    if step == 10 {
+      after.add(List.filled_by(600, at => "{at} 0.5 0.25\n").join(""))
+    }
+
+    if step == 30 { before.add("warning: slow\n") }
+  }
+
+  stdout = """
+    Lines only in the old report:
+    61: warning: slow
+
+    Lines only in the new report:
+    21: 0 0.5 0.25
+    ... and 599 more
+
+    Numbers that differ, worst first:
+    lines    rel   abs  number
+    101:700  0.85  8    energy@1: 1.5 -> 9.5
+
+    To pass, a group needs its tolerance with any one limit raised to:
+    group     failures  tolerance  abs  rel   digits  ulps
+    energy@1  1         none       8    0.85  80      12103423998558208
+
+    DIFFER: 126 numbers compared, 0 tolerated, 1 failed, 601 lines unpaired
+
+    """
+  expect_differences("{before}1 2 3\n4 5 6\n", "{after}1 2 3\n4 5 6\n", "--top 1", stdout)
+}
+
 type Name = energy | mass | job
 type Hundredths = Int where -300 <= it <= 300
 type Drift = Int where -4 <= it <= 4
