@@ -81,3 +81,52 @@ test "a step number that happens to be unique doesn't pair one section with anot
   pairs = paired("a i1 i2 i3 b i1 i2 c i1 i2", "a i1 i2 b i1 i2 c i1 i2 i3")
   expect pairs == [(0, 0), (1, 1), (2, 2), (4, 3), (5, 4), (6, 5), (7, 6), (8, 7), (9, 8)]
 }
+
+// The most lines that any alignment can pair, by the textbook table.
+fn most_pairs(before: [u8], after: [u8]) -> Int {
+  var above = List.filled(after.size + 1, 0)
+  for line in before {
+    var row: List<Int> = [0]
+    for j, other in after {
+      row.push(if line == other { above[j] + 1 } else { max(above[j + 1], row[j]) })
+    }
+
+    above = row
+  }
+
+  above[after.size]
+}
+
+type Wording = u8 where 'a' <= it <= 'f'
+type Cycle = List<Wording> where 1 <= it.size <= 4
+type RunSize = Int where 480 <= it <= 900
+type Edit = insert(u8, Wording) | remove(u8)
+type FewEdits = List<Edit> where it.size <= 6
+
+fn repeated(cycle: Cycle, size: Size) -> List<u8> {
+  List.filled_by(size, at => cycle[at % cycle.size])
+}
+
+test "a long run of extra lines, and a few other changes, leave as many lines paired as can be" (
+  log: Cycle,
+  ending: Cycle,
+  extra: Cycle,
+  run_size: RunSize,
+  run_start: u8,
+  edits: FewEdits,
+) {
+  var before = repeated(log, 256) + repeated(ending, 8)
+  after = before[..run_start] + repeated(extra, run_size) + before[run_start..]
+  for change in edits {
+    match change {
+      :insert(at, wording) => before.insert(at, wording)
+      :remove(at) => _ = before.remove(at)
+    }
+  }
+
+  (short, long) = (before.map(line_with), after.map(line_with))
+  expect pair_up(short, long).size == most_pairs(before, after)
+  expect pair_up(long, short).size == most_pairs(before, after)
+}
+
+fn line_with(wording: u8) -> Signature { Signature { wording: [wording], identifiers: [] } }
