@@ -75,6 +75,18 @@ such as `±` or `≈`, Chinese or Japanese text, another script, or an accented 
 NOTES.md has the finer rules. Two reports of a million rows (74 MB each) take about 7 seconds and
 800 MB.
 
+## Extra and missing lines
+
+One run of extra or missing lines, however long, leaves the rest paired, also when other lines
+differ elsewhere. Without `--id`, only the wording lines up the reports, so there are limits:
+- As many lines are paired as can be, if one of the reports then has at most 250 left over. Lines
+  whose wording isn't in the other report at all don't count toward those. Past that, as when each
+  report has a long run of its own, lines that both have may be listed as unpaired, and others may
+  pair wrongly. The verdict is DIFFER either way.
+- Lines with the same wording pair from the top. So if whole steps are cut from a log, or rows from a
+  table, it's the last ones that are left over, and those between are judged against the wrong
+  partners. Mark the step with `--id` to prevent that.
+
 ## Leaving out dates and timings
 
 `--skip PATTERN` skips each line that the pattern matches, in either report, as in
@@ -275,8 +287,8 @@ For the advice to a failing group:
   matches.
 - The warning of a block with no end, the count of ignored pairs, and printing the last line's
   counts.
-- Which lines are paired when the reports' words or identifiers differ. They fail however they're
-  paired.
+- Which lines are paired when the reports' words or identifiers differ, including that a long run
+  of extra lines leaves the rest paired. They fail however they're paired.
 - The count and the place in the warning of changed whole numbers, and that it's never needless.
 - Ordering the failures and laying out the output, including each group's name and which cell has
   which limit. So pasting the printed advice back in is tested, on generated reports.

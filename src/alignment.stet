@@ -1,5 +1,5 @@
 // Decides which line of one report goes with which line of the other. No tolerance has a say.
-import diff
+import ./subsequences
 
 // What a line is recognized by.
 pub data Signature { wording: List<u8>, identifiers: List<u8>, layout_id: Size = 0 }
@@ -145,7 +145,7 @@ fn unique_positions(report: [Signature]) -> Map<Signature, Int?> {
   positions
 }
 
-// Pairs the items that a diff keeps, each as early as it can be. So if one log ran for more
+// Pairs the items that are in common, each as early as it can be. So if one log ran for more
 // iterations, it's the last ones that are left over.
 fn in_common<T: Key>(left: [T], right: [T]) -> List<(Int, Int)> {
   claim is_rising(result)
@@ -154,8 +154,7 @@ fn in_common<T: Key>(left: [T], right: [T]) -> List<(Int, Int)> {
   }
 
   var pairs = List<(Int, Int)>(), i = 0, j = 0
-  for change in diff.items(left, right) {
-    :same(kept, _) = change else continue
+  for kept in subsequences.common(left, right) {
     while left[i] != left[kept] { i += 1 }
     while right[j] != left[kept] { j += 1 }
     pairs.push((i, j))

@@ -60,6 +60,24 @@ summary='DIFFER: 99,998 numbers compared, 0 tolerated, 0 failed, 2 lines unpaire
 check 1 "$summary" old new --id step
 check 1 "$summary" new old --id step
 
+# The new log has 100,000 lines of debugging output and a changed energy. The old one has 250 rows
+# of its own, which is as many as may be left over, and warnings that don't count toward those.
+awk 'BEGIN {
+  for (s = 1; s <= 30000; s++) {
+    printf "step %d\nenergy 1.5\n", s > "old"
+    printf "step %d\nenergy %s\n", s, (s == 29000 ? "9.5" : "1.5") > "new"
+    if (s == 110) for (i = 0; i < 100000; i++) print i, 0.5, 0.25 > "new"
+    if (s % 120 == 115) print "7 8 9" > "old"
+    if (s % 30 == 0) print "warning: slow" > "old"
+  }
+  print "1 2 3" > "old"
+  print "1 2 3" > "new"
+}'
+summary='DIFFER: 60,003 numbers compared, 0 tolerated, 1 failed, 101,250 lines unpaired'
+check 1 "$summary" new old
+check 1 "$summary" old new
+grep -qF 'energy@1: 1.5 -> 9.5' out
+
 # In a sparse table of tabs, one row is lost and one job moves to the next column. Neither is like
 # the row below it, which would pair in its place without --id.
 awk 'BEGIN {
