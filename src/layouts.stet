@@ -23,18 +23,18 @@ pub fn of_lines(report: [Line], its_tables: Tables) -> List<Layout?> {
   var found = List<Layout?>(), shared = Map<List<FilledCell>, Layout>()
   var by_width = Map<Size, Heading>(), table_start: Int? = none
   for at, line in report {
-    width = width_of(line)
+    row_cells = cells_of(line)
     if its_tables.heading_of(at) is some(start) and start != table_start {
       table_start = start
 
       // The new heading may only be a note, so the columns that this row fits outlast it.
-      by_width.retain((cell_count, _) => cell_count == width)
+      by_width.retain((cell_count, _) => cell_count == row_cells.size)
       add_heading(edit by_width, report[start])
     }
 
     var layout: Layout? = none
-    if by_width.get(width) is some(heading) {
-      if filled_cells(heading, line) is some(filled) {
+    if by_width.get(row_cells.size) is some(heading) {
+      if filled_cells(heading, line, row_cells) is some(filled) {
         layout = shared.get_or_insert_by(filled, () => Frozen.of(filled))
       }
     } else {
@@ -48,25 +48,26 @@ pub fn of_lines(report: [Line], its_tables: Tables) -> List<Layout?> {
   found
 }
 
-fn width_of(line: Line) -> Size {
-  if line.padded.has('\t') { cells.split(line, :tab).size } else { 1 }
+// Most lines have no tab, and so needn't be split.
+fn cells_of(line: Line) -> List<[u8]> {
+  if line.padded.has('\t') { cells.split(line, :tab) } else { [] }
 }
 
 fn add_heading(edit by_width: Map<Size, Heading>, take line: read Line) {
-  if Heading.between_tabs(line) is some(heading) { by_width[width_of(line)] = heading }
+  if Heading.between_tabs(line) is some(heading) { by_width[cells_of(line).size] = heading }
 }
 
 // Returns none if the row's tabs are padding.
-fn filled_cells(heading: Heading, row: Line) -> List<FilledCell>? {
+fn filled_cells(heading: Heading, row: Line, row_cells: [[u8]]) -> List<FilledCell>? {
   split = try heading.split_at(:tab)
   if not split.is_sure {
     if row.number_count() == 0 { return none }
     if heading.naming(row) is some(naming) and naming.separator != :tab { return none }
   }
 
-  row_cells = cells.split(row, :tab)
   numbered = cells.locate_numbers(row, row_cells)
   var filled = List<FilledCell>(), names = 0, gaps = 0, next = 0
+  filled.reserve(row_cells.size)
   for at, cell in row_cells {
     if split.is_named(at) {
       names += 1
