@@ -1,7 +1,11 @@
 # Notes
 
 ## Open questions
-None.
+- Should rule 14 also cover a row that gets the last column's name in another way? The ticket's fix
+  is for rows with no words that the heading doesn't name, so two kinds are labeled as before. Under
+  `step energy time`, all of `7 -1.52 time=3.2` takes its own word, `time`. And under
+  `step,energy,temp,seconds`, `7,2.0 ± 0.1,300` has a number for each name, so the 300 is `seconds`.
+  In both, ignoring the last column hides another. README.md lists them as limits.
 
 ## Rules that must always hold
 1. A file always matches itself, whatever the options.
@@ -24,20 +28,20 @@ None.
 13. `percent=X` never lets a number through that has moved by more than X percent of its old value,
     or of its new one.
 14. Under a heading with no number or colon, ignoring its last column never ignores the other
-    columns of a row that lost its names.
+    columns of a row that lost its names. But see the open question.
 15. In two rows that separators split into their heading's cells, a number never matches one from
     another column.
 
 ## Other rules
-- Blank lines, spaces beside a number and the width of other gaps are ignored. Case matters. Reports
-  needn't be UTF-8. A lone digit beside a zero byte is wording, so UTF-16 and UTF-32 reports have no
-  numbers, and no tolerance applies to them.
+- Blank lines, spaces beside a number and the width of other gaps are ignored, apart from rule 15.
+  Case matters. Reports needn't be UTF-8. A lone digit beside a zero byte is wording, so UTF-16 and
+  UTF-32 reports have no numbers, and no tolerance applies to them.
 - A number is decimal or hexadecimal as in C, or nan, inf or infinity, or has Fortran's D exponent.
   A comma always separates numbers.
 - Digits in a name (H2O, v1.2) and dotted versions (1.2.3) are wording. Letters straight after a
   number are its unit, and a sign or a point straight after a letter is punctuation (node-5).
-- µ, ℓ and the letters for mathematics count in a name, as does a combining accent. Letters that have
-  no case, such as º, and full-width ones don't.
+- µ, ℓ and the letters for mathematics count in a name, as does a combining accent. Letters that
+  have no case, such as º, and full-width ones don't.
 - Unmarked numbers that read as the same double are equal, as 0, -0.0 and 1e-999 are. So are long
   whole numbers that round to the same double, and any two NaNs.
 - A line that only one report has fails the comparison, whatever the tolerances.
@@ -66,10 +70,11 @@ None.
   one of them with no words before it, and no `:` or `=`, or else by README.md's rule for rows with
   text.
 - A row that no open table covers goes by the nearest paired line above that has words. If that
-  doesn't name each column, it labels all of a row of bare numbers. With no such line, the label is
-  `unlabeled`.
+  doesn't name each column, it labels all of a row of bare numbers. With no such line, or one that
+  lists several names as README.md describes, the label is `unlabeled`.
 - A heading has several names if two are real, or if commas part it and its last name is real, as in
-  `,seconds`. Quotes don't keep `"time, total"` from counting as two when it would label a whole row.
+  `,seconds`. Quotes don't keep `"time, total"` from counting as two when it would label a whole
+  row.
 - A name with no letter in it, such as `#`, counts as empty. A heading may have empty names, as
   `,energy,temp` does. Unless commas part it, it needs two real ones to be split at its separators.
 - If a heading has two tabs together, or has bars but doesn't start with one, they may be there for
@@ -79,9 +84,9 @@ None.
   and each number counts as a cell, for rule 9 too.
 - For rule 15, a line with tabs goes by the open table's heading, or else by the first line since
   that table opened that has as many cells and several names between tabs. A line that ends in a
-  colon ends those headings. So does a new table, apart from one that its first row still
-  fits. Under a heading with two tabs together, tabs are also padding
-  in a line with no number, and in a row that another separator parts.
+  colon ends those headings. So does a new table, apart from one that its first row still fits.
+  Under a heading with two tabs together, tabs are also padding in a line with no number, and in a
+  row that another separator parts.
 - If several separators fit a row, one that meets the rule for rows with text comes first. Among
   equals, the order is commas, tabs, semicolons and bars.
 - A table has a separator once that has split its heading and a row alike. Commas, semicolons and

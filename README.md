@@ -83,8 +83,8 @@ differ elsewhere. Without `--id`, only the wording lines up the reports, so ther
   whose wording isn't in the other report at all don't count toward those. Past that, as when each
   report has a long run of its own, lines that both have may be listed as unpaired, and others may
   pair wrongly. The verdict is DIFFER either way.
-- Lines with the same wording pair from the top. So if whole steps are cut from a log, or rows from a
-  table, it's the last ones that are left over, and those between are judged against the wrong
+- Lines with the same wording pair from the top. So if whole steps are cut from a log, or rows from
+  a table, it's the last ones that are left over, and those between are judged against the wrong
   partners. Mark the step with `--id` to prevent that.
 
 ## Leaving out dates and timings
@@ -161,10 +161,10 @@ a date and a time, but otherwise no space may part two numbers in it. A number u
 is `unlabeled`. Its column is still its position among the line's numbers, so under
 `job,energy,temp`, the 301.0 in `2,,301.0` is `temp@2`.
 
-**Empty cells between tabs.** Where tabs split two rows into as many cells as their heading, the rows
-are unpaired if a cell is empty in just one of them, or a number is in another cell. So `7\t12\t`
-doesn't match `7\t\t12`. That holds even for rows that have lost their names. But tabs are padding,
-and a number can move across them unnoticed:
+**Empty cells between tabs.** Where tabs split two rows into as many cells as their heading, the
+rows are unpaired if a cell is empty in just one of them, or a number is in another cell. So
+`7\t12\t` doesn't match `7\t\t12`. That holds even for rows that have lost their names. But tabs are
+padding, and a number can move across them unnoticed:
 - If either row has more or fewer cells than its heading, as when an editor drops a final tab.
 - With no heading that tabs part into several names, or below a line that ends in a colon. A line
   with a number alone in a cell, as in `job\t2026\t2027`, is a row and not a heading.
@@ -202,10 +202,12 @@ number, if the row has no words before its first number.
 
 Such a row takes its own words, or else those of the nearest line above. But if that line has no
 number and no colon, and commas, semicolons or bars part it into several names, the row's numbers
-are `unlabeled`. Two ways remain for a number to get the last column's name, and so its `--tol` or
+are `unlabeled`. Three ways remain for a number to get the last column's name, and so its `--tol` or
 `--ignore`:
-- A line with a colon, or with just one name as `# | seconds` has, is a title. Its last phrase labels
-  the whole row.
+- A row with words goes by those, even if one is also a column's name. So under `step energy time`,
+  all of `7 -1.52 time=3.2` is `time`.
+- A line with a colon, or with just one name as `# | seconds` has, is a title. Its last phrase
+  labels a whole row that it doesn't name.
 - A row that has as many words and numbers as the heading has names takes them in order, wherever
   its separators are. So under `step,energy,seconds`, the 0.1 in `2,2.5 ± 0.1` is `seconds`.
 
@@ -247,8 +249,8 @@ Whatever the verdict, a warning is printed if two whole numbers whose digits dif
 that isn't ignored, and that no `--tol` has a selector for.
 
 On the way there:
-- Only lines with the same words are paired, each once and in order, and never two rows whose layouts
-  were found to differ. Finding a row's layout is only tested.
+- Only lines with the same words are paired, each once and in order, and never two rows whose
+  layouts were found to differ. Finding a row's layout is only tested.
 - Each pair of numbers is in one group, which has its column. A selector with no wildcard or
   backslash selects just the groups that it names. So `--id @2` reaches every line's second number,
   and `--id job` every number that was labeled `job`.
@@ -276,8 +278,8 @@ For the advice to a failing group:
 - Finding tables and labels, including that neither a note nor an empty cell relabels a table's
   numbers, and that rows with text and ragged rows take the names above them. So that a number gets
   the label that you'd expect is only tested.
-- Which rows tabs split into cells, and which of those are filled. So that a number never matches one
-  from another column is only tested.
+- Which rows tabs split into cells, and which of those are filled. So that a number never matches
+  one from another column is only tested.
 - Reading numbers in C, measuring the `abs`, `rel` and `digits` gaps, and that a gap over all of
   its limits fails.
 - That `percent=X` passes a gap exactly at the limit, and never one of more than X percent of either
