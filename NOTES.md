@@ -1,12 +1,5 @@
 # Notes
 
-## Open questions
-- Should rule 14 also cover a row that gets the last column's name in another way? The ticket's fix
-  is for rows with no words that the heading doesn't name, so two kinds are labeled as before. Under
-  `step energy time`, all of `7 -1.52 time=3.2` takes its own word, `time`. And under
-  `step,energy,temp,seconds`, `7,2.0 ± 0.1,300` has a number for each name, so the 300 is `seconds`.
-  In both, ignoring the last column hides another. README.md lists them as limits.
-
 ## Rules that must always hold
 1. A file always matches itself, whatever the options.
 2. Swapping the two files never changes the verdict, whatever the options.
@@ -27,8 +20,8 @@
 12. Adding an `--ignore` never creates a failure or hides a changed identifier.
 13. `percent=X` never lets a number through that has moved by more than X percent of its old value,
     or of its new one.
-14. Under a heading with no number or colon, ignoring its last column never ignores the other
-    columns of a row that lost its names. But see the open question.
+14. Under a heading of several names, with no number or colon, ignoring the last column never
+    ignores the other columns of a row that has no words and that the heading doesn't name.
 15. In two rows that separators split into their heading's cells, a number never matches one from
     another column.
 
