@@ -866,6 +866,162 @@ test "600 extra lines don't bury the real difference" with scenarios {
   expect_differences("{before}1 2 3\n4 5 6\n", "{after}1 2 3\n4 5 6\n", "--top 1", stdout)
 }
 
+test "ulps counts the steps from one double to its neighbor" with scenarios {
+  before = "x = 1.0\ny = 1.0\n"
+  after = "x = 1.0000000000000004\ny = 1.0000000000000007\n"
+  stdout = """
+    Numbers that differ, worst first:
+    lines  rel    abs    number
+    2:2    7e-16  7e-16  y@1: 1.0 -> 1.0000000000000007
+
+    To pass, a group needs its tolerance with any one limit raised to:
+    group  failures  tolerance  abs    rel    digits  ulps
+    y@1    1         ulps=2     7e-16  7e-16  7       3
+
+    DIFFER: 2 numbers compared, 1 tolerated, 1 failed, 0 lines unpaired
+
+    """
+  expect_differences(before, after, "--tol ulps=2", stdout)
+}
+
+test "a number may change its spelling, but an infinity may not change its sign" with scenarios {
+  before = "a = 0x1.8p1\nb = 1.5D+03\nc = nan\nd = -0.0\ne = inf\n"
+  after = "a = 3.0\nb = 1500.0\nc = -NaN\nd = 1e-999\ne = -inf\n"
+  stdout = """
+    Numbers that differ, worst first:
+    lines  rel         abs  number
+    5:5    not finite  -    e@1: inf -> -inf
+
+    To pass, a group needs its tolerance with any one limit raised to:
+    group  failures  tolerance  abs  rel  digits  ulps
+    e@1    1         none       -    -    -       -
+
+    DIFFER: 5 numbers compared, 0 tolerated, 1 failed, 0 lines unpaired
+
+    """
+  expect_differences(before, after, "", stdout)
+}
+
+test "a percent applies to a number however it's spelled" with scenarios {
+  before = "a = 0x1.9p6\nb = 1.0D+02\nc = 1.{"0".repeat(50)}\nd = 8.0\n"
+  after = "a = 125.0\nb = 0.125d3\nc = 1.25\nd = 6.0\n"
+  stdout = """
+    Numbers that differ, worst first:
+    lines  rel   abs  number
+    4:4    0.25  2    d@1: 8.0 -> 6.0
+
+    To pass, a group needs its tolerance with any one limit raised to:
+    group  failures  tolerance   abs  rel   digits  ulps
+    d@1    1         percent=25  2    0.25  20      2251799813685248
+
+    DIFFER: 4 numbers compared, 3 tolerated, 1 failed, 0 lines unpaired
+
+    """
+  expect_differences(before, after, "--tol percent=25", stdout)
+}
+
+test "the most specific tolerance applies, and a label's case matters" with scenarios {
+  before = "free energy = 2.0 4.0\nmass = 2.0 4.0\n"
+  after = "free energy = 2.5 5.0\nmass = 2.5 5.0\n"
+  options = "--tol '*energy@2:abs=1' --tol '*energy:abs=0.1' --tol @1:abs=0.5"
+    + " --tol abs=0.2 --tol Mass:abs=9 --top 0"
+  stdout = """
+    To pass, a group needs its tolerance with any one limit raised to:
+    group          failures  tolerance  abs  rel  digits  ulps
+    mass@2         1         abs=0.2    1    0.2  10      1125899906842624
+    free energy@1  1         abs=0.1    0.5  0.2  5       1125899906842624
+
+    DIFFER: 4 numbers compared, 2 tolerated, 2 failed, 0 lines unpaired
+
+    """
+  stderr = "numcmp: warning: --tol Mass:abs=9 selects no number\n"
+  with_reports(before, after, () => {
+    expect run_command("old new {options}") == CommandResult { exit_code: 1, stdout, stderr }
+  })
+}
+
+test "a boxed table names the number beside an empty cell, and a dash fills a cell below a title"
+    with scenarios {
+  (top, middle) = ("| job | energy | temp |\n|---|---|---|\n", "Stress:\natom charge mass\n")
+  before = "{top}| 1 | 2.0 | 300.0 |\n| 2 | | 4.0 |\n{middle}1 - 2.0\n"
+  after = "{top}| 1 | 2.1 | 300.0 |\n| 2 | | 5.0 |\n{middle}1 - 2.5\n"
+  stdout = """
+    Numbers that differ, worst first:
+    lines  rel  abs  number
+    4:4    0.2  1    temp@2: 4.0 -> 5.0
+
+    To pass, a group needs its tolerance with any one limit raised to:
+    group   failures  tolerance  abs  rel  digits  ulps
+    temp@2  1         none       1    0.2  10      1125899906842624
+
+    DIFFER: 7 numbers compared, 2 tolerated, 1 failed, 0 lines unpaired
+
+    """
+  expect_differences(before, after, "--tol energy:abs=1 --tol mass:abs=0.5", stdout)
+}
+
+test "a note with empty cells keeps a table open, and a list of names labels no whole row"
+    with scenarios {
+  before = "job,energy,temp\n1,2.0,300.0\nrestart,,\n1000,2.0,301.0\nTimes:\n,seconds\n1 2.0\n"
+  after = "job,energy,temp\n1,2.0,300.0\nrestart,,\n1001,2.0,301.0\nTimes:\n,seconds\n1 2.5\n"
+  stdout = """
+    Numbers that differ, worst first:
+    lines  rel         abs  number
+    4:4    identifier  -    job@1: 1000 -> 1001
+    7:7    0.2         0.5  unlabeled@2: 2.0 -> 2.5
+
+    To pass, a group needs its tolerance with any one limit raised to:
+    group        failures  tolerance  abs  rel  digits  ulps
+    job@1        1         rel=0.1    -    -    -       -
+    unlabeled@2  1         rel=0.1    0.5  0.2  5       1125899906842624
+
+    DIFFER: 8 numbers compared, 0 tolerated, 2 failed, 0 lines unpaired
+
+    """
+  stderr = "numcmp: warning: --ignore seconds selects no number\n"
+  with_reports(before, after, () => {
+    expect run_command("old new --id job --tol rel=0.1 --ignore seconds")
+      == CommandResult { exit_code: 1, stdout, stderr }
+  })
+}
+
+test "a row that's lost from a table of tabs is found by its layout" with scenarios {
+  before = "job\tpassed\tfailed\n1\t12\t\n2\t\t3\n3\t14\t\n4\t\t5\n"
+  after = "job\tpassed\tfailed\n1\t12\t\n3\t14\t\n4\t\t5\n"
+  stdout = """
+    Lines only in the old report:
+    3: 2  3
+
+    DIFFER: 6 numbers compared, 0 tolerated, 0 failed, 1 line unpaired
+
+    """
+  expect_differences(before, after, "", stdout)
+}
+
+test "a table that only one report closes still names an identifier" with scenarios {
+  before = "job x\n1 2\nnote: too slow\nwarning: step halved\n90071992547409920001 2\n"
+  after = "job x\n1 2\nRestart:\nwarning: step halved\n90071992547409920002 2\n"
+  stdout = """
+    Lines only in the old report:
+    3: note: too slow
+
+    Lines only in the new report:
+    3: Restart:
+
+    Numbers that differ, worst first:
+    lines  rel         abs  number
+    5:5    identifier  -    job@1: 90071992547409920001 -> 90071992547409920002
+
+    To pass, a group needs its tolerance with any one limit raised to:
+    group  failures  tolerance  abs  rel  digits  ulps
+    job@1  1         none       -    -    -       -
+
+    DIFFER: 4 numbers compared, 0 tolerated, 1 failed, 2 lines unpaired
+
+    """
+  expect_differences(before, after, "--id job", stdout)
+}
+
 type Name = energy | mass | job
 type Hundredths = Int where -300 <= it <= 300
 type Drift = Int where -4 <= it <= 4
