@@ -1,16 +1,9 @@
 // Names each number after the words that a reader would know it by.
-import unicode
 import ./cells { Separator }
 import ./lines { Line }
+import ./words
 
-const unlabeled = "unlabeled"
-
-const replacement: Char = '\u{fffd}'
-
-const separators = ascii_set(",;|")
 const placeholder_marks = ascii_set("-*")
-const leading_marks = ascii_set_where(c => c is not 'a'..='z' | 'A'..='Z' | '0'..='9' | '_')
-const trailing_marks = leading_marks.without(")]%")
 
 // A line with words, which may label the rows below it. It's split just once, since a long line may
 // have any number of rows below it.
@@ -24,32 +17,33 @@ pub type Heading {
 
 // Returns none if the line has no words.
 pub fn Heading.of(line: Line) -> Heading? {
-  title = try first_label(line)
+  title = try words.first_label(line)
   if line.number_count() > 0 { return Heading { title } }
   Heading {
-    title: if is_list_of_names(line.text) { unlabeled.bytes } else { title },
+    title: if is_list_of_names(line.text) { words.unlabeled.bytes } else { title },
     at_separators: Separator.all.filter_map(separator => Split.of(line, separator)),
-    at_wide_gaps: names_in(line.text, "  "),
-    at_spaces: names_in(line.text, " "),
+    at_wide_gaps: words.names_in(line.text, "  "),
+    at_spaces: words.names_in(line.text, " "),
   }
 }
 
 // Returns none unless tabs part the line into several names. These may have numbers in them, as
 // "run 1" does, so such a heading only shows where the columns are.
 pub fn Heading.between_tabs(line: Line) -> Heading? {
-  if not line.text.has('\t') or not has_words(line) { return none }
+  if not line.text.has('\t') or not words.has_words(line) { return none }
   split = try Split.of(line, :tab)
   if line.number_count() == 0 { return Heading.of(line) }
   is_row = split.naming(line) is some((naming, _)) and naming.is_delimited
   if is_row or not split.is_sure { return none }
-  Heading { title: unlabeled.bytes, at_separators: [split] }
+  Heading { title: words.unlabeled.bytes, at_separators: [split] }
 }
 
 // A list's last phrase names one column, so it mustn't label a whole row. Before a comma, even
 // an empty name stands for a column.
 fn is_list_of_names(text: [u8]) -> Bool {
-  ends_with_name = text.cut_last(',') is (_, some(last)) and has_letter(last)
-  not text.has(':') and (ends_with_name or text.split_in(separators).count(has_letter) >= 2)
+  ends_with_name = text.cut_last(',') is (_, some(last)) and words.has_letter(last)
+  not text.has(':')
+    and (ends_with_name or text.split_in(words.separators).count(words.has_letter) >= 2)
 }
 
 // A heading's names, where a separator parts them. Unless `is_sure`, it may only be there for
@@ -59,8 +53,9 @@ pub data Split { separator: Separator, names: List<[u8]>, name_count: Size, is_s
 fn Split.of(heading: Line, separator: Separator) -> Split? {
   from heading
 
-  names = cells.split(heading, separator).map(cell => label_in(cell) else unlabeled.bytes)
-  name_count = names.count(name => name != unlabeled.bytes)
+  names =
+    cells.split(heading, separator).map(cell => words.label_in(cell) else words.unlabeled.bytes)
+  name_count = names.count(name => name != words.unlabeled.bytes)
 
   // A note that's indented by a tab, or boxed in bars, has several cells too.
   count = if separator is :comma { names.size } else { name_count }
@@ -75,9 +70,9 @@ fn Split.of(heading: Line, separator: Separator) -> Split? {
   Split { separator, names, name_count, is_sure }
 }
 
-pub fn Split.is_named(self, cell: Int) -> Bool { @names[cell] != unlabeled.bytes }
+pub fn Split.is_named(self, cell: Int) -> Bool { @names[cell] != words.unlabeled.bytes }
 
-fn Split.has_lone_name(self) -> Bool { @name_count == 1 and @names.last() == unlabeled.bytes }
+fn Split.has_lone_name(self) -> Bool { @name_count == 1 and @names.last() == words.unlabeled.bytes }
 
 // A label for each of a row's numbers, and how many cells the row has.
 pub data Naming {
@@ -97,7 +92,7 @@ pub fn Heading.naming(self, line: Line) -> Naming? {
 
   (separated, is_sure) = @by_separator(line) else {
     if not looks_like_row(line) { return none }
-    return @by_words(line, word_count) else @by_placeholders(line)
+    return @by_words(line, words.word_count) else @by_placeholders(line)
   }
 
   if separated.is_delimited and is_sure { return separated }
@@ -105,7 +100,7 @@ pub fn Heading.naming(self, line: Line) -> Naming? {
     return if separated.is_delimited { separated } else { none }
   }
 
-  if not is_sure and @by_words(line, word_count) is some(worded) {
+  if not is_sure and @by_words(line, words.word_count) is some(worded) {
     return Naming { ..worded, is_delimited: separated.is_delimited }
   }
 
@@ -139,7 +134,7 @@ fn Split.naming(self, line: Line) -> (Naming, Bool)? {
   found = try cells.of_numbers(line, row_cells)
   is_delimited = (any index, cell in found {
     cells.contents(row_cells[cell]) == line.number(index)
-  }) and not has_letter(cells.lead_in(line, row_cells[..found[0]]))
+  }) and not words.has_letter(cells.lead_in(line, row_cells[..found[0]]))
 
   naming = Naming {
     labels: found.map(cell => @names[cell]),
@@ -185,9 +180,9 @@ fn Heading.by_words(self, row: Line, cells_in: fn([u8]) -> Size) -> Naming? {
 fn Heading.by_placeholders(self, row: Line) -> Naming? {
   from self
 
-  if has_letter(row.text_before(0)) { return none }
+  if words.has_letter(row.text_before(0)) { return none }
   @by_words(row, gap => {
-    word_count(gap)
+    words.word_count(gap)
       + gap.words().list().count(word => word.all(byte => placeholder_marks.has(byte)))
   })
 }
@@ -226,11 +221,11 @@ pub fn Heading.outranks(
 pub fn Heading.ragged_labels(self, row: Line) -> List<[u8]>? {
   from self
 
-  if not row.text.has(',') or has_words(row) { return none }
+  if not row.text.has(',') or words.has_words(row) { return none }
   split = try @split_at(:comma)
   found = try cells.of_numbers(row, cells.split(row, :comma))
   if any at in 1..found.size { found[at - 1] == found[at] } { return none }
-  found.map(cell => split.names.get(cell) else unlabeled.bytes)
+  found.map(cell => split.names.get(cell) else words.unlabeled.bytes)
 }
 
 pub fn Heading.split_at(self, separator: Separator) -> read Split? {
@@ -252,7 +247,7 @@ pub fn Labeler.labels_of(
   labels = in_table else return @nearby_labels(line)
 
   // A line with words may still label the rows below it that the table doesn't cover.
-  if has_words(line) { _ = @nearby_labels(line) }
+  if words.has_words(line) { _ = @nearby_labels(line) }
   labels
 }
 
@@ -267,79 +262,28 @@ fn Labeler.nearby_labels(edit self, take line: read Line) -> List<[u8]> {
     return own_labels(line, heading.title)
   }
 
-  List.filled(line.number_count(), @heading?.title else unlabeled.bytes)
+  List.filled(line.number_count(), @heading?.title else words.unlabeled.bytes)
 }
 
 // Words that end in a colon lead into what's below them, even if they're in a row.
-pub fn is_title(line: Line) -> Bool { line.text.ends_with(":") and has_words(line) }
+pub fn is_title(line: Line) -> Bool { line.text.ends_with(":") and words.has_words(line) }
 
 // Tells a row, which may have words in it as "7 H 1.008" does, from a line such as "x 1 y 2", with
 // no heading to go by.
 fn looks_like_row(line: Line) -> Bool {
-  if not has_words(line) { return line.number_count() > 0 }
+  if not words.has_words(line) { return line.number_count() > 0 }
   line.number_count() >= 2
     and line.text.find_in(ascii_set(":=")) is none
-    and any index in 0..line.number_count() { not has_letter(line.text_before(index)) }
+    and any index in 0..line.number_count() { not words.has_letter(line.text_before(index)) }
 }
 
 // A number with no words before it shares the previous number's label, or else the line's first.
 fn own_labels(line: Line, first: [u8]) -> List<[u8]> {
   var labels = List<[u8]>(), label = first
   for index in 0..line.number_count() {
-    label = label_in(line.text_before(index)) else label
+    label = words.label_in(line.text_before(index)) else label
     labels.push(label)
   }
 
   labels
-}
-
-fn names_in(text: [u8], gap: Str) -> List<[u8]> {
-  from text
-
-  text.split_in(ascii_set(",;|\t")).flat_map(cell => cell.split_bytes(gap)).filter_map(label_in)
-}
-
-fn word_count(text: [u8]) -> Size {
-  if has_letter(text) { names_in(text, " ").size } else { 0 }
-}
-
-pub fn has_words(line: Line) -> Bool {
-  any index in 0..=line.number_count() { has_letter(line.text_before(index)) }
-}
-
-fn first_label(line: Line) -> [u8]? {
-  for index in 0..=line.number_count() {
-    if label_in(line.text_before(index)) is some(label) { return label }
-  }
-
-  none
-}
-
-// Returns the last phrase in `text`, without the punctuation around it.
-fn label_in(text: [u8]) -> [u8]? {
-  if not has_letter(text) { return none }
-  phrase = try text.split_in(separators).last_where(has_letter)
-  unmarked = lines.without_byte_order_mark(phrase)
-  unmarked.trim_start_chars(leading_marks).trim_end_chars(trailing_marks)
-}
-
-pub fn has_letter(text: [u8]) -> Bool {
-  text.any(byte => byte.is_letter())
-    or (not text.is_ascii() and text.utf8_lossy().chars.any(c => unicode.is_letter(c)))
-}
-
-// Returns a label with one space between its words. That's how rules see it, so that the padding
-// in one file can't change which rule applies. U+FFFD stands for whatever can't be printed, so that
-// each group has a name that selects no other.
-pub fn normalized(label: [u8]) -> List<u8> {
-  spaced = label.words().list().join(" ")
-  if spaced.all(byte => byte is ' '..='~') { return spaced }
-  var printable = "", at = 0
-  while at < spaced.size {
-    (c, size) = spaced.decode_char(at) else (replacement, 1)
-    printable.push_char(if c.is_unsafe_to_print() { replacement } else { c })
-    at += size
-  }
-
-  printable.into_bytes()
 }

@@ -1,8 +1,11 @@
+import ./normal_form
+
 // Returns the labels of all the report's numbers, with slashes between them.
 fn all_labels(report: Str) -> List<u8> {
   var labeler = Labeler.new(), found = List<List<u8>>()
   report_lines = lines.split(report)
-  for line in report_lines { found.append(labeler.labels_of(line).map(normalized)) }
+  for line in report_lines { found.append(labeler.labels_of(line).map(normal_form.of)) }
+
   found.join("/")
 }
 

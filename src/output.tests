@@ -1,5 +1,5 @@
-import ./labels
 import ./rules { Selector }
+import ./normal_form
 
 test "gaps are rounded up to two digits" {
   expect [0.1, 0.101, 2442.0, 9.91e-7, F64.infinity()].map(rounded_up)
@@ -40,7 +40,7 @@ test "no limit is offered for a measure that doesn't apply" {
 test "a group's name selects the group, whatever bytes its label has" (picks: List<u8>) {
   alphabet = concat(["a *?\\:@é\u{200e}", [0, 0x1b, 0xff]])
   label = concat(["x", picks.map(pick => alphabet[Int(pick) % alphabet.size])])
-  group = Group { label: labels.normalized(label), column: 3 }
+  group = Group { label: normal_form.of(label), column: 3 }
   expect Rule.parse("{group_name(group)}:abs=1").selector.selects(group)
 }
 
@@ -58,7 +58,7 @@ type Pieces = List<Piece> where it.size <= 3
 
 fn group_of(pieces: Pieces) -> Group {
   Group {
-    label: labels.normalized(concat(["x", pieces.flat_map(piece => copy piece.bytes)])),
+    label: normal_form.of(concat(["x", pieces.flat_map(piece => copy piece.bytes)])),
     column: 1,
   }
 }

@@ -8,6 +8,7 @@ import ./layouts { Layout }
 import ./lines { Line }
 import ./rules { Group, Selector }
 import ./tables { Tables }
+import ./normal_form
 
 // The positions of two lines that go together, and of each of their numbers' group in `groups`.
 pub data Pair { before: Int, after: Int, group_ids: List<Size> }
@@ -264,16 +265,14 @@ fn grouped(
 type Grouper {
   ids: Map<Group, Size> = Map(),
   // The latest label of each size at each place on a line, with its group. So a long title isn't
-  // normalized and hashed again for each row below it.
+  // cleaned and hashed again for each row below it.
   recent: Map<(Size, Int), ([u8], Size)> = Map(),
 }
   claim every at, entry in @ids.entry_list() { entry.value == at }
   claim every (_, index), (label, id) in @recent { is_group_of(@ids.keys(), id, label, index) }
 
 spec fn is_group_of(groups: [Group], id: Size, label: [u8], index: Int) -> Bool {
-  id < groups.size
-    and groups[id].column == index + 1
-    and groups[id].label == labels.normalized(label)
+  id < groups.size and groups[id].column == index + 1 and groups[id].label == normal_form.of(label)
 }
 
 // Returns the group of each of a line's numbers.
@@ -298,7 +297,7 @@ fn Grouper.id_of(edit self, take label: [u8], index: Size) -> Size {
   claim is_group_of(@ids.keys(), result, label, index)
 
   if @recent.get((label.size, index)) is some((seen, id)) and seen == label { return id }
-  id = @ids.get_or_insert(Group { label: labels.normalized(label), column: index + 1 }, @ids.size)
+  id = @ids.get_or_insert(Group { label: normal_form.of(label), column: index + 1 }, @ids.size)
   @recent[(label.size, index)] = (label, id)
   id
 }

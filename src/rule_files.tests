@@ -1,5 +1,5 @@
-import ./labels
 import ./rules { Group }
+import ./normal_form
 
 test "each line gives one option, whose value isn't quoted and may have a # in it" {
   contents = "tol a b:abs=1\nid job\nignore @2\nskip \"Host\"  #*\nskip-block a => b\ntol ulps=2"
@@ -21,7 +21,7 @@ test "padding, comments, blank lines and a byte order mark are passed over" {
 test "a file that isn't UTF-8 can name a label that isn't" {
   label = concat(["dur", [0xe9, 0xa0], "e"])
   read = Settings.parse(parse(concat(["# ", label, "\nignore ", label])))
-  expect read.is_ignored(Group { label: labels.normalized(label), column: 1 })
+  expect read.is_ignored(Group { label: normal_form.of(label), column: 1 })
 }
 
 test "the first line that isn't an option with a good value is refused" {

@@ -3,6 +3,7 @@
 import glob
 import ./labels
 import ./tolerances { Tolerance }
+import ./normal_form
 
 // A number's position among the numbers on its line.
 pub type Column = Int where it >= 1
@@ -18,7 +19,7 @@ pub data BadSelector {}
 // Reads LABEL, @COLUMN or LABEL@COLUMN.
 pub fn Selector.parse(text: Str) -> Selector {
   (label, column_text) = text.trim().cut_last('@')
-  pattern: Text? = if label.is_blank() { none } else { labels.normalized(label).utf8_lossy() }
+  pattern: Text? = if label.is_blank() { none } else { normal_form.of(label).utf8_lossy() }
   digits = column_text else {
     if pattern is none { fail BadSelector {} }
     return Selector { pattern }

@@ -1,3 +1,5 @@
+import ./normal_form
+
 // Each rule in these tests is known by its ulps.
 fn chosen(texts: [Str], label: Str, column: Column) -> u64 {
   tolerance_for(texts.map(text => Rule.parse(text)), Group { label: label.bytes, column }).ulps
@@ -25,7 +27,7 @@ test "among equally specific rules, the last wins" {
 }
 
 test "a label that can't be printed is selected by its own text, a wildcard or its printed name" {
-  group = Group { label: labels.normalized(concat(["x\u{200e}", [0xe9]])), column: 1 }
+  group = Group { label: normal_form.of(concat(["x\u{200e}", [0xe9]])), column: 1 }
   expect Selector.parse(each("x\u{200e}?", "x??", "x\u{fffd}\u{fffd}")).selects(group)
 }
 

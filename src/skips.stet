@@ -2,6 +2,7 @@
 import glob
 import ./labels
 import ./lines { Line }
+import ./normal_form
 
 type Pattern { text: Text }
 
@@ -31,7 +32,7 @@ fn Pattern.match_each(self, plain: [List<u8>]) -> List<Bool> {
 }
 
 // Returns a line or a pattern in the form that they're matched in.
-fn plain_text(text: [u8]) -> List<u8> { labels.normalized(lines.without_byte_order_mark(text)) }
+fn plain_text(text: [u8]) -> List<u8> { normal_form.of(lines.without_byte_order_mark(text)) }
 
 // What's left of a report.
 pub data Remainder {

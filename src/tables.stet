@@ -2,6 +2,7 @@
 import ./cells { Separator }
 import ./labels { Heading, Naming }
 import ./lines { Line }
+import ./words
 
 // A heading at this position in the report, and the widths of the rows that it has named. There may
 // be several, since "step  total energy" can name rows of two cells and rows of three.
@@ -51,7 +52,7 @@ type Finder {
 }
 
 fn Finder.read_line(edit self, at: Int, take line: read Line) -> Cover? {
-  has_words = labels.has_words(line)
+  has_words = words.has_words(line)
   var cover: Cover? = none
   if line.number_count() > 0 {
     // Most rows fit the open table and can't change it. Nor may a ragged one, though it might have
@@ -110,7 +111,7 @@ fn Table.takes_as_note(self, line: Heading, naming: Naming, row: Line) -> Bool {
 }
 
 fn Table.fits(self, row: Line, naming: Naming) -> Bool {
-  naming.is_delimited or (@widths.has(naming.width) and not labels.has_letter(row.text_before(0)))
+  naming.is_delimited or (@widths.has(naming.width) and not words.has_letter(row.text_before(0)))
 }
 
 // Records the shape of a row that the heading has named.
