@@ -5,22 +5,18 @@ import ./words
 
 const placeholder_marks = ascii_set("-*")
 
-// A line with words, which may label the rows below it. It's split just once, since a long line may
-// have any number of rows below it.
+// The names that a line has for columns, by where it's split. It's split just once, since a long
+// line may have any number of rows below it.
 pub type Heading {
-  title: [u8],  // The label for the rows that it doesn't name.
-  // The names that it has for columns, by where it's split. A line with a number in it has none.
-  at_separators: List<Split> = [],
+  at_separators: List<Split>,
   at_wide_gaps: List<[u8]> = [],
   at_spaces: List<[u8]> = [],
 }
 
-// Returns none if the line has no words.
+// Returns none for a line with a number in it, which names no columns.
 pub fn Heading.of(line: Line) -> Heading? {
-  title = try words.first_label(line)
-  if line.number_count() > 0 { return Heading { title } }
+  if line.number_count() > 0 { return none }
   Heading {
-    title: if is_list_of_names(line.text) { words.unlabeled.bytes } else { title },
     at_separators: Separator.all.filter_map(separator => Split.of(line, separator)),
     at_wide_gaps: words.names_in(line.text, "  "),
     at_spaces: words.names_in(line.text, " "),
@@ -35,15 +31,15 @@ pub fn Heading.between_tabs(line: Line) -> Heading? {
   if line.number_count() == 0 { return Heading.of(line) }
   is_row = split.naming(line) is some((naming, _)) and naming.is_delimited
   if is_row or not split.is_sure { return none }
-  Heading { title: words.unlabeled.bytes, at_separators: [split] }
+  Heading { at_separators: [split] }
 }
 
-// A list's last phrase names one column, so it mustn't label a whole row. Before a comma, even
-// an empty name stands for a column.
-fn is_list_of_names(text: [u8]) -> Bool {
+// Before a comma, even an empty name stands for a column.
+fn is_list_of_names(line: Line) -> Bool {
+  text = line.text
+  if line.number_count() > 0 or text.has(':') { return false }
   ends_with_name = text.cut_last(',') is (_, some(last)) and words.has_letter(last)
-  not text.has(':')
-    and (ends_with_name or text.split_in(words.separators).count(words.has_letter) >= 2)
+  ends_with_name or text.split_in(words.separators).count(words.has_letter) >= 2
 }
 
 // A heading's names, where a separator parts them. Unless `is_sure`, it may only be there for
@@ -232,8 +228,9 @@ pub fn Heading.split_at(self, separator: Separator) -> read Split? {
   @at_separators.first_where(split => split.separator == separator)
 }
 
-// Labels a report's lines, which it has to be given in order.
-pub type Labeler { heading: Heading? = none }
+// Labels a report's lines, which it has to be given in order. It goes by the nearest line with
+// words, whose `title` labels the rows that its `heading` doesn't name.
+pub type Labeler { heading: Heading? = none, title: [u8] = words.unlabeled.bytes }
 
 pub fn Labeler.new() -> Labeler { Labeler {} }
 
@@ -244,29 +241,39 @@ pub fn Labeler.labels_of(
   take line: read Line,
   take in_table: List<[u8]>? = none,
 ) -> List<[u8]> {
-  labels = in_table else return @nearby_labels(line)
-
-  // A line with words may still label the rows below it that the table doesn't cover.
-  if words.has_words(line) { _ = @nearby_labels(line) }
-  labels
-}
-
-fn Labeler.nearby_labels(edit self, take line: read Line) -> List<[u8]> {
-  if @heading is some(heading) and heading.naming(line) is some(naming) {
-    if is_title(line) { @heading = Heading.of(line) }
-    return naming.labels
+  if not words.has_words(line) {
+    return in_table else @by_heading(line) else List.filled(line.number_count(), @title)
   }
 
-  if Heading.of(line) is some(heading) {
-    @heading = heading
-    return own_labels(line, heading.title)
+  // Even in a table, a line with words may label the rows below it that the table doesn't cover.
+  named = @by_heading(line)
+  if replaces_heading(line, is_named: named is not none) {
+    @heading = Heading.of(line)
+    @title = title_of(line)
   }
 
-  List.filled(line.number_count(), @heading?.title else words.unlabeled.bytes)
+  in_table else named else own_labels(line, @title)
 }
 
-// Words that end in a colon lead into what's below them, even if they're in a row.
-pub fn is_title(line: Line) -> Bool { line.text.ends_with(":") and words.has_words(line) }
+fn Labeler.by_heading(self, row: Line) -> List<[u8]>? {
+  from self
+
+  naming = try @heading?.naming(row)
+  naming.labels
+}
+
+// A list's last phrase names one column, so it mustn't label a whole row.
+fn title_of(line: Line) -> [u8] {
+  if is_list_of_names(line) { return words.unlabeled }
+  words.first_label(line) else panic("a line with words has a label")
+}
+
+// A final colon leads into what's below it, so no table or layout lasts past it.
+pub fn ends_table(line: Line) -> Bool { line.text.ends_with(":") }
+
+// Whether a line with words takes the place of the heading above it. A row that the heading names
+// doesn't, unless it ends the table.
+pub fn replaces_heading(line: Line, is_named: Bool) -> Bool { not is_named or ends_table(line) }
 
 // Tells a row, which may have words in it as "7 H 1.008" does, from a line such as "x 1 y 2", with
 // no heading to go by.

@@ -42,7 +42,7 @@ pub fn of_lines(report: [Line], its_tables: Tables) -> List<Layout?> {
     }
 
     found.push(layout)
-    if line.text.ends_with(":") { by_width = Map() }
+    if labels.ends_table(line) { by_width = Map() }
   }
 
   found

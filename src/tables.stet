@@ -60,7 +60,7 @@ fn Finder.read_line(edit self, at: Int, take line: read Line) -> Cover? {
     if not has_words and not @may_close { cover = @cover(line) }
     if cover is none {
       is_named = @name_columns(line)
-      if (has_words and not is_named) or labels.is_title(line) { @nearest = none }
+      if has_words and labels.replaces_heading(line, is_named) { @nearest = none }
       cover = @cover(line)
     }
 
@@ -70,7 +70,7 @@ fn Finder.read_line(edit self, at: Int, take line: read Line) -> Cover? {
     @may_close = not line.text.has(':')
   }
 
-  if line.text.ends_with(":") { @is_open = false }
+  if labels.ends_table(line) { @is_open = false }
   cover
 }
 
