@@ -1,7 +1,7 @@
 // Finds which cells are filled in a table of tabs. Other separators show that in a line's wording,
 // but there a tab is only a space.
 import ./cells
-import ./labels { Heading }
+import ./headings { Heading }
 import ./lines { Line }
 import ./tables { Tables }
 
@@ -42,7 +42,7 @@ pub fn of_lines(report: [Line], its_tables: Tables) -> List<Layout?> {
     }
 
     found.push(layout)
-    if labels.ends_table(line) { by_width = Map() }
+    if headings.ends_table(line) { by_width = Map() }
   }
 
   found

@@ -1,6 +1,6 @@
 // Finds a report's tables. A table stays open through notes, so that its rows keep their names.
 import ./cells { Separator }
-import ./labels { Heading, Naming }
+import ./headings { Heading, Naming }
 import ./lines { Line }
 import ./words
 
@@ -60,7 +60,7 @@ fn Finder.read_line(edit self, at: Int, take line: read Line) -> Cover? {
     if not has_words and not @may_close { cover = @cover(line) }
     if cover is none {
       is_named = @name_columns(line)
-      if has_words and labels.replaces_heading(line, is_named) { @nearest = none }
+      if has_words and headings.replaces_heading(line, is_named) { @nearest = none }
       cover = @cover(line)
     }
 
@@ -70,7 +70,7 @@ fn Finder.read_line(edit self, at: Int, take line: read Line) -> Cover? {
     @may_close = not line.text.has(':')
   }
 
-  if labels.ends_table(line) { @is_open = false }
+  if headings.ends_table(line) { @is_open = false }
   cover
 }
 

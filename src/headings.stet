@@ -1,0 +1,244 @@
+// Splits a heading and a row into cells, and gives each number the name above its own.
+import ./cells { Separator }
+import ./lines { Line }
+import ./words { unlabeled }
+
+const placeholder_marks = ascii_set("-*")
+
+// The names that a line has for columns, by where it's split. It's split just once, since a long
+// line may have any number of rows below it.
+pub type Heading {
+  at_separators: List<Split>,
+  at_wide_gaps: List<[u8]> = [],
+  at_spaces: List<[u8]> = [],
+}
+
+// Returns none for a line with a number in it, which names no columns.
+pub fn Heading.of(line: Line) -> Heading? {
+  if line.number_count() > 0 { return none }
+  Heading {
+    at_separators: Separator.all.filter_map(separator => Split.of(line, separator)),
+    at_wide_gaps: words.names_in(line.text, "  "),
+    at_spaces: words.names_in(line.text, " "),
+  }
+}
+
+// Returns none unless tabs part the line into several names. These may have numbers in them, as
+// "run 1" does, so such a heading only shows where the columns are.
+pub fn Heading.between_tabs(line: Line) -> Heading? {
+  if not line.text.has('\t') or not words.has_words(line) { return none }
+  split = try Split.of(line, :tab)
+  if line.number_count() == 0 { return Heading.of(line) }
+  is_row = split.naming(line) is some((naming, _)) and naming.is_delimited
+  if is_row or not split.is_sure { return none }
+  Heading { at_separators: [split] }
+}
+
+// Before a comma, even an empty name stands for a column.
+pub fn is_list_of_names(line: Line) -> Bool {
+  text = line.text
+  if line.number_count() > 0 or text.has(':') { return false }
+  ends_with_name = text.cut_last(',') is (_, some(last)) and words.has_letter(last)
+  ends_with_name or text.split_in(words.separators).count(words.has_letter) >= 2
+}
+
+// A heading's names, where a separator parts them. Unless `is_sure`, it may only be there for
+// looks. `name_count` leaves out the empty names.
+pub data Split { separator: Separator, names: List<[u8]>, name_count: Size, is_sure: Bool }
+
+fn Split.of(heading: Line, separator: Separator) -> Split? {
+  from heading
+
+  names = cells.split(heading, separator).map(cell => words.label_in(cell) else unlabeled.bytes)
+  name_count = names.count(name => name != unlabeled.bytes)
+
+  // A note that's indented by a tab, or boxed in bars, has several cells too.
+  count = if separator is :comma { names.size } else { name_count }
+  if count < 2 { return none }
+
+  is_sure = match separator {
+    :comma | :semicolon => true
+    :tab => not heading.text.contains("\t\t")  // Tabs may pad the columns.
+    :bar => heading.text.starts_with("|")      // A bar may rule off several columns.
+  }
+
+  Split { separator, names, name_count, is_sure }
+}
+
+pub fn Split.is_named(self, cell: Int) -> Bool { @names[cell] != unlabeled.bytes }
+
+fn Split.has_lone_name(self) -> Bool { @name_count == 1 and @names.last() == unlabeled.bytes }
+
+// A label for each of a row's numbers, and how many cells the row has.
+pub data Naming {
+  labels: List<[u8]>,
+  width: Size,
+  // Whether there's just one name, with empty cells after it, as when a spreadsheet saves a note.
+  has_lone_name: Bool = false,
+  // Whether the heading's separators show that the line is a row, whatever words it has.
+  is_delimited: Bool = false,
+  separator: Separator? = none,  // This is none if each word and each number is a cell.
+}
+
+// Returns none unless the line is a row, and the heading has a name for each of its cells. The
+// surest way to find the cells is tried first.
+pub fn Heading.naming(self, line: Line) -> Naming? {
+  from self
+
+  (separated, is_sure) = @by_separator(line) else {
+    if not looks_like_row(line) { return none }
+    return @by_words(line, words.word_count) else @by_placeholders(line)
+  }
+
+  if separated.is_delimited and is_sure { return separated }
+  if not looks_like_row(line) {
+    return if separated.is_delimited { separated } else { none }
+  }
+
+  if not is_sure and @by_words(line, words.word_count) is some(worded) {
+    return Naming { ..worded, is_delimited: separated.is_delimited }
+  }
+
+  separated
+}
+
+// Of the separators that fit the line, one that shows it to be a row comes first, then a sure one.
+fn Heading.by_separator(self, line: Line) -> (Naming, Bool)? {
+  from self
+
+  var best: (Naming, Bool)? = none
+  for split in @at_separators {
+    (naming, is_sure) = split.naming(line) else continue
+    if best is some((other, was_sure))
+        and (other.is_delimited, was_sure) >= (naming.is_delimited, is_sure) {
+      continue
+    }
+
+    best = (naming, is_sure)
+  }
+
+  best
+}
+
+// Also returns whether the separator is sure to part this line's cells.
+fn Split.naming(self, line: Line) -> (Naming, Bool)? {
+  from self
+
+  row_cells = cells.split(line, @separator)
+  if row_cells.size != @names.size { return none }
+  found = try cells.of_numbers(line, row_cells)
+  is_delimited = (any index, cell in found {
+    cells.contents(row_cells[cell]) == line.number(index)
+  }) and not words.has_letter(cells.lead_in(line, row_cells[..found[0]]))
+
+  naming = Naming {
+    labels: found.map(cell => @names[cell]),
+    width: row_cells.size,
+    has_lone_name: @has_lone_name(),
+    is_delimited,
+    separator: @separator,
+  }
+
+  (naming, @is_sure or (is_delimited and not @may_be_for_looks(row_cells, found)))
+}
+
+// Tabs that pad the columns leave a filled cell under an empty name. A separator that rules off
+// several columns leaves a number with other words, under several names.
+fn Split.may_be_for_looks(self, row_cells: [[u8]], take numbered: List<Int>) -> Bool {
+  is_padding = @separator is :tab
+    and any at, cell in row_cells { not @is_named(at) and not cell.trim().is_empty() }
+
+  numbered.dedup()
+  is_padding or numbered.any(at => @names[at].has(' ') and row_cells[at].trim().has(' '))
+}
+
+// Each number is a cell, and `cells_in` counts those in the text around the numbers.
+fn Heading.by_words(self, row: Line, cells_in: fn([u8]) -> Size) -> Naming? {
+  from self
+
+  var found = List<Int>(), width = 0
+  for index in 0..row.number_count() {
+    width += cells_in(row.text_before(index))
+    found.push(width)
+    width += 1
+  }
+
+  width += cells_in(row.text_before(row.number_count()))
+
+  // Wide gaps are tried first, since a name such as "time (s)" has a space in it.
+  names = if @at_wide_gaps.size == width { @at_wide_gaps[..] } else { @at_spaces[..] }
+  if names.size != width { return none }
+  Naming { labels: found.map(cell => names[cell]), width }
+}
+
+// Dashes or stars may stand for a missing number, but not in a line such as "range 1 - 2".
+fn Heading.by_placeholders(self, row: Line) -> Naming? {
+  from self
+
+  if words.has_letter(row.text_before(0)) { return none }
+  @by_words(row, gap => {
+    words.word_count(gap)
+      + gap.words().list().count(word => word.all(byte => placeholder_marks.has(byte)))
+  })
+}
+
+// Returns what parts the columns in one of the heading's namings. Tabs that didn't split the row
+// are padding.
+pub fn Heading.separator_in(self, naming: Naming) -> Separator? {
+  if naming.separator is some(separator) { return separator }
+  fitted = try @at_separators.first_where(split => {
+    split.separator is not :tab and split.name_count == naming.width
+  })
+
+  fitted.separator
+}
+
+// Whether the separator splits a row into this heading's number of cells, while the line above the
+// row, which gives it `width` names, doesn't name that many.
+pub fn Heading.outranks(
+  self,
+  above: Heading,
+  width: Size,
+  row: Line,
+  separator: Separator,
+) -> Bool {
+  split = @split_at(separator) else return false
+  size = split.names.size
+  if width == size or cells.split(row, separator).size != size { return false }
+  other = above.split_at(separator) else return true
+
+  // Tabs that may be padding don't show how many columns there are.
+  may_be_padding = separator is :tab and not split.is_sure
+  other.has_lone_name() or (other.names.size != size and not may_be_padding)
+}
+
+// Gives the names from the left to a comma-separated row of bare numbers, at most one to a cell.
+pub fn Heading.ragged_labels(self, row: Line) -> List<[u8]>? {
+  from self
+
+  if not row.text.has(',') or words.has_words(row) { return none }
+  split = try @split_at(:comma)
+  found = try cells.of_numbers(row, cells.split(row, :comma))
+  if any at in 1..found.size { found[at - 1] == found[at] } { return none }
+  found.map(cell => split.names.get(cell) else unlabeled.bytes)
+}
+
+pub fn Heading.split_at(self, separator: Separator) -> read Split? {
+  @at_separators.first_where(split => split.separator == separator)
+}
+
+// A final colon leads into what's below it, so no table or layout lasts past it.
+pub fn ends_table(line: Line) -> Bool { line.text.ends_with(":") }
+
+// Whether a line with words takes the place of the heading above it. A row that the heading names
+// doesn't, unless it ends the table.
+pub fn replaces_heading(line: Line, is_named: Bool) -> Bool { not is_named or ends_table(line) }
+
+// Tells a row, which may have words in it as "7 H 1.008" does, from a line such as "x 1 y 2", with
+// no heading to go by.
+fn looks_like_row(line: Line) -> Bool {
+  if not words.has_words(line) { return line.number_count() > 0 }
+  line.number_count() >= 2
+    and line.text.find_in(ascii_set(":=")) is none
+    and any index in 0..line.number_count() { not words.has_letter(line.text_before(index)) }
+}
