@@ -34,27 +34,56 @@ pub fn Heading.between_tabs(line: Line) -> Heading? {
   Heading { at_separators: [split] }
 }
 
-// Before a comma, even an empty name stands for a column.
+// Whether a heading has several names. A lone name has empty cells after it, as when a spreadsheet
+// saves a note. It splits the rows below it, which a single name doesn't.
+pub type Plurality = single | lone | several
+
+// What a heading has after the last comma that parts it.
+type Ending = no_comma | empty_name | real_name
+
+// `name_count` leaves out the empty names. Only commas make those stand for columns, since a note
+// that's indented by a tab, or boxed in bars, has empty cells too.
+table plurality_of(name_count: Size, ending: Ending) -> Plurality {
+  0..=1 | :no_comma   => :single
+  1     | :empty_name => :lone
+  _     | _           => :several
+}
+
+// Whether a line's last phrase is just one of several names. Unlike a Split, this counts wherever
+// a phrase ends: at any mix of commas, semicolons and bars, even in quotes, and not at tabs.
 pub fn is_list_of_names(line: Line) -> Bool {
-  text = line.text
-  if line.number_count() > 0 or text.has(':') { return false }
-  ends_with_name = text.cut_last(',') is (_, some(last)) and words.has_letter(last)
-  ends_with_name or text.split_in(words.separators).count(words.has_letter) >= 2
+  if line.number_count() > 0 or line.text.has(':') { return false }
+  ending: Ending = match line.text.cut_last(',').1 {
+    none => :no_comma
+    some(last) => if words.has_letter(last) { :real_name } else { :empty_name }
+  }
+
+  plurality_of(line.text.split_in(words.separators).count(words.has_letter), ending) is :several
 }
 
 // A heading's names, where a separator parts them. Unless `is_sure`, it may only be there for
-// looks. `name_count` leaves out the empty names.
-pub data Split { separator: Separator, names: List<[u8]>, name_count: Size, is_sure: Bool }
+// looks.
+pub data Split {
+  separator: Separator,
+  names: List<[u8]>,
+  name_count: Size,  // This leaves out the empty names.
+  plurality: Plurality,
+  is_sure: Bool,
+}
 
+// Returns none if the separator leaves the heading a single name.
 fn Split.of(heading: Line, separator: Separator) -> Split? {
   from heading
 
   names = cells.split(heading, separator).map(cell => words.label_in(cell) else unlabeled.bytes)
   name_count = names.count(name => name != unlabeled.bytes)
+  ending: Ending = match (separator, names[..]) {
+    (:comma, [_, .., last]) => if last == unlabeled.bytes { :empty_name } else { :real_name }
+    else => :no_comma
+  }
 
-  // A note that's indented by a tab, or boxed in bars, has several cells too.
-  count = if separator is :comma { names.size } else { name_count }
-  if count < 2 { return none }
+  plurality = plurality_of(name_count, ending)
+  if plurality is :single { return none }
 
   is_sure = match separator {
     :comma | :semicolon => true
@@ -62,19 +91,16 @@ fn Split.of(heading: Line, separator: Separator) -> Split? {
     :bar => heading.text.starts_with("|")      // A bar may rule off several columns.
   }
 
-  Split { separator, names, name_count, is_sure }
+  Split { separator, names, name_count, plurality, is_sure }
 }
 
 pub fn Split.is_named(self, cell: Int) -> Bool { @names[cell] != unlabeled.bytes }
-
-fn Split.has_lone_name(self) -> Bool { @name_count == 1 and @names.last() == unlabeled.bytes }
 
 // A label for each of a row's numbers, and how many cells the row has.
 pub data Naming {
   labels: List<[u8]>,
   width: Size,
-  // Whether there's just one name, with empty cells after it, as when a spreadsheet saves a note.
-  has_lone_name: Bool = false,
+  plurality: Plurality,  // This is of the names that were used.
   // Whether the heading's separators show that the line is a row, whatever words it has.
   is_delimited: Bool = false,
   separator: Separator? = none,  // This is none if each word and each number is a cell.
@@ -134,7 +160,7 @@ fn Split.naming(self, line: Line) -> (Naming, Bool)? {
   naming = Naming {
     labels: found.map(cell => @names[cell]),
     width: row_cells.size,
-    has_lone_name: @has_lone_name(),
+    plurality: @plurality,
     is_delimited,
     separator: @separator,
   }
@@ -168,7 +194,11 @@ fn Heading.by_words(self, row: Line, cells_in: fn([u8]) -> Size) -> Naming? {
   // Wide gaps are tried first, since a name such as "time (s)" has a space in it.
   names = if @at_wide_gaps.size == width { @at_wide_gaps[..] } else { @at_spaces[..] }
   if names.size != width { return none }
-  Naming { labels: found.map(cell => names[cell]), width }
+  Naming {
+    labels: found.map(cell => names[cell]),
+    width,
+    plurality: plurality_of(width, :no_comma),
+  }
 }
 
 // Dashes or stars may stand for a missing number, but not in a line such as "range 1 - 2".
@@ -209,7 +239,7 @@ pub fn Heading.outranks(
 
   // Tabs that may be padding don't show how many columns there are.
   may_be_padding = separator is :tab and not split.is_sure
-  other.has_lone_name() or (other.names.size != size and not may_be_padding)
+  other.plurality is :lone or (other.names.size != size and not may_be_padding)
 }
 
 // Gives the names from the left to a comma-separated row of bare numbers, at most one to a cell.

@@ -106,7 +106,7 @@ fn Finder.cover(edit self, row: Line) -> Cover? {
 
 // Whether a line is only a note in this table, though it names each column of the row below it.
 fn Table.takes_as_note(self, line: Heading, naming: Naming, row: Line) -> Bool {
-  (naming.has_lone_name and @has_several_names)
+  (naming.plurality is :lone and @has_several_names)
     or @separators.any(separator => @heading.outranks(line, naming.width, row, separator))
 }
 
@@ -118,5 +118,5 @@ fn Table.fits(self, row: Line, naming: Naming) -> Bool {
 fn Table.add_shape(edit self, naming: Naming) {
   @widths.push_unique(naming.width)
   if @heading.separator_in(naming) is some(separator) { @separators.push_unique(separator) }
-  if naming.width > 1 and not naming.has_lone_name { @has_several_names = true }
+  if naming.plurality is :several { @has_several_names = true }
 }
