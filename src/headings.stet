@@ -29,8 +29,8 @@ pub fn Heading.between_tabs(line: Line) -> Heading? {
   if not line.text.has('\t') or not words.has_words(line) { return none }
   split = try Split.of(line, :tab)
   if line.number_count() == 0 { return Heading.of(line) }
-  is_row = split.naming(line) is some((naming, _)) and naming.is_delimited
-  if is_row or not split.is_sure { return none }
+  is_row = split.fit(line) is some(fit) and fit.naming.is_delimited
+  if is_row or split.may_be_for_looks { return none }
   Heading { at_separators: [split] }
 }
 
@@ -61,14 +61,13 @@ pub fn is_list_of_names(line: Line) -> Bool {
   plurality_of(line.text.split_in(words.separators).count(words.has_letter), ending) is :several
 }
 
-// A heading's names, where a separator parts them. Unless `is_sure`, it may only be there for
-// looks.
+// A heading's names, where a separator parts them.
 pub data Split {
   separator: Separator,
   names: List<[u8]>,
   name_count: Size,  // This leaves out the empty names.
   plurality: Plurality,
-  is_sure: Bool,
+  may_be_for_looks: Bool,  // Whether the separator may not be what parts the columns.
 }
 
 // Returns none if the separator leaves the heading a single name.
@@ -85,13 +84,13 @@ fn Split.of(heading: Line, separator: Separator) -> Split? {
   plurality = plurality_of(name_count, ending)
   if plurality is :single { return none }
 
-  is_sure = match separator {
-    :comma | :semicolon => true
-    :tab => not heading.text.contains("\t\t")  // Tabs may pad the columns.
-    :bar => heading.text.starts_with("|")      // A bar may rule off several columns.
+  may_be_for_looks = match separator {
+    :comma | :semicolon => false
+    :tab => heading.text.contains("\t\t")      // Tabs may pad the columns.
+    :bar => not heading.text.starts_with("|")  // A bar may rule off several columns.
   }
 
-  Split { separator, names, name_count, plurality, is_sure }
+  Split { separator, names, name_count, plurality, may_be_for_looks }
 }
 
 pub fn Split.is_named(self, cell: Int) -> Bool { @names[cell] != unlabeled.bytes }
@@ -111,43 +110,43 @@ pub data Naming {
 pub fn Heading.naming(self, line: Line) -> Naming? {
   from self
 
-  (separated, is_sure) = @by_separator(line) else {
+  Fit { naming: separated, is_trusted } = @by_separator(line) else {
     if not looks_like_row(line) { return none }
     return @by_words(line, words.word_count) else @by_placeholders(line)
   }
 
-  if separated.is_delimited and is_sure { return separated }
+  if separated.is_delimited and is_trusted { return separated }
   if not looks_like_row(line) {
     return if separated.is_delimited { separated } else { none }
   }
 
-  if not is_sure and @by_words(line, words.word_count) is some(worded) {
+  if not is_trusted and @by_words(line, words.word_count) is some(worded) {
     return Naming { ..worded, is_delimited: separated.is_delimited }
   }
 
   separated
 }
 
-// Of the separators that fit the line, one that shows it to be a row comes first, then a sure one.
-fn Heading.by_separator(self, line: Line) -> (Naming, Bool)? {
+// How one separator names a row. Unless `is_trusted`, the row's words and numbers are tried first.
+data Fit { naming: Naming, is_trusted: Bool }
+
+// A separator that shows the line to be a row comes first, and then one that's trusted.
+fn Fit.rank(self) -> (Bool, Bool) { (@naming.is_delimited, @is_trusted) }
+
+fn Heading.by_separator(self, line: Line) -> Fit? {
   from self
 
-  var best: (Naming, Bool)? = none
+  var best: Fit? = none
   for split in @at_separators {
-    (naming, is_sure) = split.naming(line) else continue
-    if best is some((other, was_sure))
-        and (other.is_delimited, was_sure) >= (naming.is_delimited, is_sure) {
-      continue
-    }
-
-    best = (naming, is_sure)
+    fit = split.fit(line) else continue
+    if best is some(other) and other.rank() >= fit.rank() { continue }
+    best = fit
   }
 
   best
 }
 
-// Also returns whether the separator is sure to part this line's cells.
-fn Split.naming(self, line: Line) -> (Naming, Bool)? {
+fn Split.fit(self, line: Line) -> Fit? {
   from self
 
   row_cells = cells.split(line, @separator)
@@ -165,12 +164,14 @@ fn Split.naming(self, line: Line) -> (Naming, Bool)? {
     separator: @separator,
   }
 
-  (naming, @is_sure or (is_delimited and not @may_be_for_looks(row_cells, found)))
+  is_trusted = not @may_be_for_looks or (is_delimited and not @is_contradicted_by(row_cells, found))
+  Fit { naming, is_trusted }
 }
 
-// Tabs that pad the columns leave a filled cell under an empty name. A separator that rules off
-// several columns leaves a number with other words, under several names.
-fn Split.may_be_for_looks(self, row_cells: [[u8]], take numbered: List<Int>) -> Bool {
+// Whether a row suggests that the separator is only there for looks. Tabs that pad the columns
+// leave a filled cell under an empty name. A separator that rules off several columns leaves a
+// number with other words, under several names.
+fn Split.is_contradicted_by(self, row_cells: [[u8]], take numbered: List<Int>) -> Bool {
   is_padding = @separator is :tab
     and any at, cell in row_cells { not @is_named(at) and not cell.trim().is_empty() }
 
@@ -238,7 +239,7 @@ pub fn Heading.outranks(
   other = above.split_at(separator) else return true
 
   // Tabs that may be padding don't show how many columns there are.
-  may_be_padding = separator is :tab and not split.is_sure
+  may_be_padding = separator is :tab and split.may_be_for_looks
   other.plurality is :lone or (other.names.size != size and not may_be_padding)
 }
 

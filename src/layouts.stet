@@ -60,7 +60,7 @@ fn add_heading(edit by_width: Map<Size, Heading>, take line: read Line) {
 // Returns none if the row's tabs are padding.
 fn filled_cells(heading: Heading, row: Line, row_cells: [[u8]]) -> List<FilledCell>? {
   split = try heading.split_at(:tab)
-  if not split.is_sure {
+  if split.may_be_for_looks {
     if row.number_count() == 0 { return none }
     if heading.naming(row) is some(naming) and naming.separator != :tab { return none }
   }
