@@ -3,12 +3,13 @@
 part proofs/unpaired
 
 import ./alignment { Signature }
+import ./groups { Grouper }
 import ./labels { Labeler }
 import ./layouts { Layout }
 import ./lines { Line }
 import ./rules { Group, Selector }
+import ./shared_labels
 import ./tables { Tables }
-import ./normal_form
 
 // The positions of two lines that go together, and of each of their numbers' group in `groups`.
 pub data Pair { before: Int, after: Int, group_ids: List<Size> }
@@ -243,17 +244,15 @@ fn grouped(
     (pair.before, pair.after) == paired[at] and pair.fits(before, after, result.groups)
   }
 
-  var labeler = Labeler.new(), grouper = Grouper {}, pairs = List<Pair>()
+  var labeler = Labeler.new(), grouper = Grouper.new(), pairs = List<Pair>()
   for at, (i, j) in paired {
     invariant pairs.size == at and every k, pair in pairs {
       (pair.before, pair.after) == paired[k] and pair.fits(before, after, grouper.ids.keys())
     }
 
-    in_table = table_labels(old_tables, i, new_tables, j, paired)
-
-    // Only paired lines are labeled, so that a warning in one report can't become a heading. The
-    // two may be padded differently, and only their own text decides which one is read.
-    line = if before[i].text < after[j].text { before[i] } else { after[j] }
+    // Only paired lines are labeled, so that a warning in one report can't become a heading.
+    line = shared_labels.line_to_read(before[i], after[j])
+    in_table = shared_labels.in_table(old_tables, i, new_tables, j, paired)
     group_ids = grouper.ids_of(line, labeler.labels_of(line, in_table))
     pairs.push(Pair { before: i, after: j, group_ids })
   }
@@ -261,84 +260,11 @@ fn grouped(
   Pairing { pairs, groups: grouper.ids.keys() }
 }
 
-// Numbers the groups in the order that they're first seen.
-type Grouper {
-  ids: Map<Group, Size> = Map(),
-  // The latest label of each size at each place on a line, with its group. So a long title isn't
-  // cleaned and hashed again for each row below it.
-  recent: Map<(Size, Int), ([u8], Size)> = Map(),
-}
-  claim every at, entry in @ids.entry_list() { entry.value == at }
-  claim every (_, index), (label, id) in @recent { is_group_of(@ids.keys(), id, label, index) }
-
-spec fn is_group_of(groups: [Group], id: Size, label: [u8], index: Int) -> Bool {
-  id < groups.size and groups[id].column == index + 1 and groups[id].label == normal_form.of(label)
-}
-
-// Returns the group of each of a line's numbers.
-fn Grouper.ids_of(edit self, line: Line, take line_labels: List<[u8]>) -> List<Size> {
-  claim (old @ids).keys().is_prefix_of(@ids.keys())
-  claim result.size == line.number_count()
-    and every index, id in result { is_group_of(@ids.keys(), id, line_labels[index], index) }
-
-  var found = List<Size>()
-  for index in 0..line.number_count() {
-    invariant found.size == index
-      and every done, id in found { is_group_of(@ids.keys(), id, line_labels[done], done) }
-
-    found.push(@id_of(line_labels[index], index))
-  }
-
-  found
-}
-
-fn Grouper.id_of(edit self, take label: [u8], index: Size) -> Size {
-  claim (old @ids).keys().is_prefix_of(@ids.keys())
-  claim is_group_of(@ids.keys(), result, label, index)
-
-  if @recent.get((label.size, index)) is some((seen, id)) and seen == label { return id }
-  id = @ids.get_or_insert(Group { label: normal_form.of(label), column: index + 1 }, @ids.size)
-  @recent[(label.size, index)] = (label, id)
-  id
-}
-
-// Returns the labels that an open table gives to a pair of lines. The reports can disagree, when
-// one has a line that closes a table or keeps it from opening. Then a heading counts only if it's
-// paired, and the nearer one wins.
-fn table_labels(
-  before: Tables,
-  i: Int,
-  after: Tables,
-  j: Int,
-  paired: [(Int, Int)],
-) -> List<[u8]>? {
-  from before, after
-
-  (a, b) = (before.labels_of(i), after.labels_of(j))
-  if a == b { return a }
-  old_heading = find_pair(paired, pair => pair.0, before.heading_of(i))
-  new_heading = find_pair(paired, pair => pair.1, after.heading_of(j))
-  match (old_heading, new_heading) {
-    (none, none) => none
-    (some(x), some(y)) if x == y => if try a < try b { a } else { b }
-    (some(x), some(y)) if x < y => b
-    (some(_), _) => a
-    (none, some(_)) => b
-  }
-}
-
-// Returns the position of the pair that has the line at `index` on one side.
-fn find_pair(paired: [(Int, Int)], side: fn((Int, Int)) -> Int, index: Int?) -> Int? {
-  wanted = try index
-  at = paired.partition_point(pair => side(pair) < wanted)
-  if side(try paired.get(at)) == wanted { at } else { none }
-}
-
 fn signatures(report: [Line], its_tables: Tables, identifiers: [Selector]) -> List<Signature> {
   claim result.size == report.size
     and every at, line in report { result[at].wording == lines.wording_of_line(line) }
 
-  var labeler = Labeler.new(), grouper = Grouper {}, is_marked = List<Bool>()
+  var labeler = Labeler.new(), grouper = Grouper.new(), is_marked = List<Bool>()
   var found = List<Signature>()
   for at, line in report {
     var marked = List<u8>()
