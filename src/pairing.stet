@@ -7,9 +7,9 @@ import ./groups { Grouper }
 import ./labels { Labeler }
 import ./layouts { Layout }
 import ./lines { Line }
+import ./outlines { Outline }
 import ./rules { Group, Selector }
 import ./shared_labels
-import ./tables { Tables }
 
 // The positions of two lines that go together, and of each of their numbers' group in `groups`.
 pub data Pair { before: Int, after: Int, group_ids: List<Size> }
@@ -48,12 +48,11 @@ pub spec fn Pair.fits(self, before: [Line], after: [Line], groups: [Group]) -> B
 
 // Whether no two rows are paired that tabs lay out differently.
 pub spec fn Pairing.keeps_columns(self, before: [Line], after: [Line]) -> Bool {
-  if layouts.of_lines(before, Tables.of(before)) returns a
-      and layouts.of_lines(after, Tables.of(after)) returns b {
+  if Outline.of(before) returns a and Outline.of(after) returns b {
     every pair in @pairs {
-      0 <= pair.before < a.size
-        and 0 <= pair.after < b.size
-        and layouts.agree(a[pair.before], b[pair.after])
+      0 <= pair.before < a.layouts.size
+        and 0 <= pair.after < b.layouts.size
+        and layouts.agree(a.layouts[pair.before], b.layouts[pair.after])
     }
   }
 }
@@ -116,40 +115,37 @@ fn pair_and_group(before: [Line], after: [Line], identifiers: [Selector]) -> Pai
 
   // Reports with the same words are paired in place, unless a column or an identifier fails there.
   claim if has_same_lines(before, after)
-      and Pairing.in_place(before, after, Tables.of(before), Tables.of(after)) returns in_place {
+      and Pairing.in_place(Outline.of(before), Outline.of(after)) returns in_place {
     result == in_place
       or (result.pairs.size != before.size
         and (not in_place.keeps_columns(before, after)
           or in_place.has_changed_identifier(before, after, identifiers)))
   }
 
-  (old_tables, new_tables) = (Tables.of(before), Tables.of(after))
-  (old_layouts, new_layouts) =
-    (layouts.of_lines(before, old_tables), layouts.of_lines(after, new_tables))
-  (worded, has_same_wording) =
-    line_up(signatures(before, old_tables, identifiers), signatures(after, new_tables, identifiers))
+  (a, b) = (Outline.of(before), Outline.of(after))
+  (worded, has_same_wording) = line_up(signatures(a, identifiers), signatures(b, identifiers))
 
   // Each report marks its own lines' identifiers, and padding can make the two disagree. That
   // mustn't pull apart reports that would match.
   if has_same_wording {
-    in_place = Pairing.in_place(before, after, old_tables, new_tables)
+    in_place = Pairing.in_place(a, b)
     if worded.size == before.size
         or not in_place.has_changed_identifier(before, after, identifiers) {
-      kept = in_same_columns(alignment.line_for_line(before.size), old_layouts, new_layouts)
+      kept = in_same_columns(alignment.line_for_line(before.size), a.layouts, b.layouts)
       if kept.size == before.size { return in_place }
-      return grouped(before, after, old_tables, new_tables, kept)
+      return grouped(a, b, kept)
     }
   }
 
   // If rows fall out, an added or a lost one may have shifted them, and their layouts show which.
-  var paired = in_same_columns(worded, old_layouts, new_layouts)
+  var paired = in_same_columns(worded, a.layouts, b.layouts)
   if paired.size < worded.size and not has_same_wording {
     var ids = Map<Layout?, Size>()
     laid_out = alignment.pair_up(
-      with_layouts(signatures(before, old_tables, identifiers), old_layouts, edit ids),
-      with_layouts(signatures(after, new_tables, identifiers), new_layouts, edit ids),
+      with_layouts(signatures(a, identifiers), a.layouts, edit ids),
+      with_layouts(signatures(b, identifiers), b.layouts, edit ids),
     )
-    kept = in_same_columns(laid_out, old_layouts, new_layouts)
+    kept = in_same_columns(laid_out, a.layouts, b.layouts)
     if kept.size > paired.size { paired = kept }
   }
 
@@ -158,7 +154,7 @@ fn pair_and_group(before: [Line], after: [Line], identifiers: [Selector]) -> Pai
     lines.wording_is_the_words(before[i], after[j])
   }
 
-  grouped(before, after, old_tables, new_tables, paired)
+  grouped(a, b, paired)
 }
 
 fn in_same_columns(paired: [(Int, Int)], before: [Layout?], after: [Layout?]) -> List<(Int, Int)> {
@@ -195,18 +191,13 @@ fn line_up(before: List<Signature>, after: List<Signature>) -> (List<(Int, Int)>
   (alignment.pair_up(before, after), alignment.has_same_wording(before, after))
 }
 
-pub fn Pairing.in_place(
-  before: [Line],
-  after: [Line],
-  old_tables: Tables,
-  new_tables: Tables,
-) -> Pairing {
-  proved require has_same_lines(before, after)
+pub fn Pairing.in_place(before: Outline, after: Outline) -> Pairing {
+  proved require has_same_lines(before.lines, after.lines)
 
-  claim result.fits(before, after) and has_no_repeats(result.groups)
-  claim result.is_line_for_line(before.size)
+  claim result.fits(before.lines, after.lines) and has_no_repeats(result.groups)
+  claim result.is_line_for_line(before.lines.size)
 
-  grouped(before, after, old_tables, new_tables, alignment.line_for_line(before.size))
+  grouped(before, after, alignment.line_for_line(before.lines.size))
 }
 
 pub fn Pairing.has_changed_identifier(
@@ -228,31 +219,28 @@ pub fn Pairing.has_changed_identifier(
   }
 }
 
-fn grouped(
-  before: [Line],
-  after: [Line],
-  old_tables: Tables,
-  new_tables: Tables,
-  paired: [(Int, Int)],
-) -> Pairing {
+fn grouped(before: Outline, after: Outline, paired: [(Int, Int)]) -> Pairing {
   proved require every (i, j) in paired {
-    0 <= i < before.size and 0 <= j < after.size and lines.has_same_words(before[i], after[j])
+    0 <= i < before.lines.size
+      and 0 <= j < after.lines.size
+      and lines.has_same_words(before.lines[i], after.lines[j])
   }
 
   claim has_no_repeats(result.groups)
   claim result.pairs.size == paired.size and every at, pair in result.pairs {
-    (pair.before, pair.after) == paired[at] and pair.fits(before, after, result.groups)
+    (pair.before, pair.after) == paired[at] and pair.fits(before.lines, after.lines, result.groups)
   }
 
   var labeler = Labeler.new(), grouper = Grouper.new(), pairs = List<Pair>()
   for at, (i, j) in paired {
     invariant pairs.size == at and every k, pair in pairs {
-      (pair.before, pair.after) == paired[k] and pair.fits(before, after, grouper.ids.keys())
+      (pair.before, pair.after) == paired[k]
+        and pair.fits(before.lines, after.lines, grouper.ids.keys())
     }
 
     // Only paired lines are labeled, so that a warning in one report can't become a heading.
-    line = shared_labels.line_to_read(before[i], after[j])
-    in_table = shared_labels.in_table(old_tables, i, new_tables, j, paired)
+    line = shared_labels.line_to_read(before.lines[i], after.lines[j])
+    in_table = shared_labels.in_table(before.tables, i, after.tables, j, paired)
     group_ids = grouper.ids_of(line, labeler.labels_of(line, in_table))
     pairs.push(Pair { before: i, after: j, group_ids })
   }
@@ -260,16 +248,16 @@ fn grouped(
   Pairing { pairs, groups: grouper.ids.keys() }
 }
 
-fn signatures(report: [Line], its_tables: Tables, identifiers: [Selector]) -> List<Signature> {
-  claim result.size == report.size
-    and every at, line in report { result[at].wording == lines.wording_of_line(line) }
+fn signatures(report: Outline, identifiers: [Selector]) -> List<Signature> {
+  claim result.size == report.lines.size
+    and every at, line in report.lines { result[at].wording == lines.wording_of_line(line) }
 
   var labeler = Labeler.new(), grouper = Grouper.new(), is_marked = List<Bool>()
   var found = List<Signature>()
-  for at, line in report {
+  for at, line in report.lines {
     var marked = List<u8>()
     if not identifiers.is_empty() {
-      for index, id in grouper.ids_of(line, labeler.labels_of(line, its_tables.labels_of(at))) {
+      for index, id in grouper.ids_of(line, labeler.labels_of(line, report.tables.labels_of(at))) {
         if id == is_marked.size {
           is_marked.push(rules.is_marked(grouper.ids.key_at(id), identifiers))
         }

@@ -5,11 +5,11 @@ part proofs/changes, proofs/in_place, proofs/suspects
 import ./comparison { Change, Comparison }
 import ./doubles { Readings }
 import ./lines { Line }
+import ./outlines { Outline }
 import ./pairing { Pair, Pairing }
 import ./pairs { Difference }
 import ./rules { Group }
 import ./settings { Settings }
-import ./tables { Tables }
 import ./verdicts
 
 // Whether the reports have the same words and no line left over, and each pair of numbers is
@@ -147,13 +147,13 @@ pub proof fn lining_up_keeps_the_verdict(
   require pairing.has_same_lines(before, after), not (after < before)
 
   claim if Pairing.of(before, after, settings.identifiers) returns paired
-      and Pairing.in_place(before, after, Tables.of(before), Tables.of(after)) returns in_place {
+      and Pairing.in_place(Outline.of(before), Outline.of(after)) returns in_place {
     matches(before, after, paired, settings, readings)
       == (in_place.keeps_columns(before, after)
         and matches(before, after, in_place, settings, readings))
   }
 
-  if Pairing.in_place(before, after, Tables.of(before), Tables.of(after)) returns in_place {
+  if Pairing.in_place(Outline.of(before), Outline.of(after)) returns in_place {
     a_changed_identifier_fails(before, after, in_place, settings, readings)
   }
 }
