@@ -1,8 +1,11 @@
 // Decides which line of one report goes with which line of the other. No tolerance has a say.
 import ./subsequences
 
+// The `layout_id` of a line that has no layout to go by.
+pub const no_layout = 0
+
 // What a line is recognized by.
-pub data Signature { wording: List<u8>, identifiers: List<u8>, layout_id: Size = 0 }
+pub data Signature { wording: List<u8>, identifiers: List<u8>, layout_id: Size = no_layout }
 
 pub Signature is Ordered
 

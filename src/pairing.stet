@@ -2,7 +2,7 @@
 // claims can compare one call with another.
 part proofs/unpaired
 
-import ./alignment { Signature }
+import ./alignment
 import ./groups { Grouper }
 import ./labels { Labeler }
 import ./layouts { Layout }
@@ -10,6 +10,7 @@ import ./lines { Line }
 import ./outlines { Outline }
 import ./rules { Group, Selector }
 import ./shared_labels
+import ./signatures { Signer }
 
 // The positions of two lines that go together, and of each of their numbers' group in `groups`.
 pub data Pair { before: Int, after: Int, group_ids: List<Size> }
@@ -123,7 +124,7 @@ fn pair_and_group(before: [Line], after: [Line], identifiers: [Selector]) -> Pai
   }
 
   (a, b) = (Outline.of(before), Outline.of(after))
-  (worded, has_same_wording) = line_up(signatures(a, identifiers), signatures(b, identifiers))
+  (worded, has_same_wording) = line_up(a, b, identifiers, uses_layouts: false)
 
   // Each report marks its own lines' identifiers, and padding can make the two disagree. That
   // mustn't pull apart reports that would match.
@@ -140,11 +141,7 @@ fn pair_and_group(before: [Line], after: [Line], identifiers: [Selector]) -> Pai
   // If rows fall out, an added or a lost one may have shifted them, and their layouts show which.
   var paired = in_same_columns(worded, a.layouts, b.layouts)
   if paired.size < worded.size and not has_same_wording {
-    var ids = Map<Layout?, Size>()
-    laid_out = alignment.pair_up(
-      with_layouts(signatures(a, identifiers), a.layouts, edit ids),
-      with_layouts(signatures(b, identifiers), b.layouts, edit ids),
-    )
+    (laid_out, _) = line_up(a, b, identifiers, uses_layouts: true)
     kept = in_same_columns(laid_out, a.layouts, b.layouts)
     if kept.size > paired.size { paired = kept }
   }
@@ -170,25 +167,17 @@ fn in_same_columns(paired: [(Int, Int)], before: [Layout?], after: [Layout?]) ->
   paired.filter(((i, j)) => layouts.agree(before[i], after[j]))
 }
 
-fn with_layouts(
-  take report: List<Signature>,
-  its_layouts: [Layout?],
-  edit ids: Map<Layout?, Size>,
-) -> List<Signature> {
-  claim result.size == report.size
-    and every at, line in report { result[at].wording == line.wording }
-
-  var laid_out = report
-  for at, edit line in laid_out {
-    line.layout_id = ids.get_or_insert(its_layouts[at], ids.size)
-  }
-
-  laid_out
-}
-
 // Also returns whether the wording is the same throughout, so that the signatures can be freed.
-fn line_up(before: List<Signature>, after: List<Signature>) -> (List<(Int, Int)>, Bool) {
-  (alignment.pair_up(before, after), alignment.has_same_wording(before, after))
+fn line_up(
+  before: Outline,
+  after: Outline,
+  identifiers: [Selector],
+  uses_layouts: Bool,
+) -> (List<(Int, Int)>, Bool) {
+  var signer = Signer.new(identifiers, uses_layouts)
+  a = signer.sign(before)
+  b = signer.sign(after)
+  (alignment.pair_up(a, b), alignment.has_same_wording(a, b))
 }
 
 pub fn Pairing.in_place(before: Outline, after: Outline) -> Pairing {
@@ -246,29 +235,4 @@ fn grouped(before: Outline, after: Outline, paired: [(Int, Int)]) -> Pairing {
   }
 
   Pairing { pairs, groups: grouper.ids.keys() }
-}
-
-fn signatures(report: Outline, identifiers: [Selector]) -> List<Signature> {
-  claim result.size == report.lines.size
-    and every at, line in report.lines { result[at].wording == lines.wording_of_line(line) }
-
-  var labeler = Labeler.new(), grouper = Grouper.new(), is_marked = List<Bool>()
-  var found = List<Signature>()
-  for at, line in report.lines {
-    var marked = List<u8>()
-    if not identifiers.is_empty() {
-      for index, id in grouper.ids_of(line, labeler.labels_of(line, report.tables.labels_of(at))) {
-        if id == is_marked.size {
-          is_marked.push(rules.is_marked(grouper.ids.key_at(id), identifiers))
-        }
-
-        number = line.number(index)
-        if is_marked[id] and lines.is_whole(number) { marked += concat([number, " "]) }
-      }
-    }
-
-    found.push(Signature { wording: line.wording(), identifiers: marked })
-  }
-
-  found
 }
