@@ -115,6 +115,11 @@ pub spec fn has_same_words(a: Line, b: Line) -> Bool {
   }
 }
 
+// Whether the reports differ only in their numbers and their padding.
+pub spec fn has_same_lines(before: [Line], after: [Line]) -> Bool {
+  before.size == after.size and every at, line in before { has_same_words(line, after[at]) }
+}
+
 pub spec fn wording_of_line(line: Line) -> [u8] { phrases_of(line).join([number_mark]) }
 
 spec fn phrases_of(line: Line) -> [[u8]] {

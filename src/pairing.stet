@@ -5,12 +5,12 @@ part proofs/unpaired
 import ./alignment
 import ./groups { Grouper }
 import ./labels { Labeler }
-import ./layouts { Layout }
+import ./layouts
 import ./lines { Line }
+import ./lineups { Lineup }
 import ./outlines { Outline }
 import ./rules { Group, Selector }
 import ./shared_labels
-import ./signatures { Signer }
 
 // The positions of two lines that go together, and of each of their numbers' group in `groups`.
 pub data Pair { before: Int, after: Int, group_ids: List<Size> }
@@ -64,7 +64,7 @@ pub spec fn Pairing.is_line_for_line(self, size: Int) -> Bool {
 
 // Whether no line is left over, in reports that have the same words throughout.
 pub spec fn Pairing.is_complete(self, before: [Line], after: [Line]) -> Bool {
-  has_same_lines(before, after) and @is_line_for_line(before.size)
+  lines.has_same_lines(before, after) and @is_line_for_line(before.size)
 }
 
 // The group of a number, by its pair of lines and its position on them.
@@ -81,13 +81,8 @@ pub spec fn has_no_repeats(groups: [Group]) -> Bool {
   }
 }
 
-// Whether the reports differ only in their numbers and their padding.
-pub spec fn has_same_lines(before: [Line], after: [Line]) -> Bool {
-  before.size == after.size and every at, line in before { lines.has_same_words(line, after[at]) }
-}
-
 pub proof fn swapping_keeps_the_groups(before: [Line], after: [Line], identifiers: [Selector]) {
-  require has_same_lines(before, after)
+  require lines.has_same_lines(before, after)
 
   claim if Pairing.of(before, after, identifiers) returns forward
       and Pairing.of(after, before, identifiers) returns backward {
@@ -115,7 +110,7 @@ fn pair_and_group(before: [Line], after: [Line], identifiers: [Selector]) -> Pai
   claim result.keeps_columns(before, after)
 
   // Reports with the same words are paired in place, unless a column or an identifier fails there.
-  claim if has_same_lines(before, after)
+  claim if lines.has_same_lines(before, after)
       and Pairing.in_place(Outline.of(before), Outline.of(after)) returns in_place {
     result == in_place
       or (result.pairs.size != before.size
@@ -124,64 +119,35 @@ fn pair_and_group(before: [Line], after: [Line], identifiers: [Selector]) -> Pai
   }
 
   (a, b) = (Outline.of(before), Outline.of(after))
-  (worded, has_same_wording) = line_up(a, b, identifiers, uses_layouts: false)
-
-  // Each report marks its own lines' identifiers, and padding can make the two disagree. That
-  // mustn't pull apart reports that would match.
-  if has_same_wording {
-    in_place = Pairing.in_place(a, b)
-    if worded.size == before.size
-        or not in_place.has_changed_identifier(before, after, identifiers) {
-      kept = in_same_columns(alignment.line_for_line(before.size), a.layouts, b.layouts)
-      if kept.size == before.size { return in_place }
-      return grouped(a, b, kept)
-    }
-  }
-
-  // If rows fall out, an added or a lost one may have shifted them, and their layouts show which.
-  var paired = in_same_columns(worded, a.layouts, b.layouts)
-  if paired.size < worded.size and not has_same_wording {
-    (laid_out, _) = line_up(a, b, identifiers, uses_layouts: true)
-    kept = in_same_columns(laid_out, a.layouts, b.layouts)
-    if kept.size > paired.size { paired = kept }
-  }
-
-  proof pairs_are_no_more_than_lines(worded, before.size)
-  prove every (i, j) in paired { lines.has_same_words(before[i], after[j]) } by {
-    lines.wording_is_the_words(before[i], after[j])
-  }
-
-  grouped(a, b, paired)
+  lineup = Lineup.of(a, b, identifiers)
+  if lineup.has_same_wording { return pair_alike(a, b, lineup.pairs, identifiers) }
+  grouped(a, b, lineups.most_in_same_columns(lineup.pairs, a, b, identifiers))
 }
 
-fn in_same_columns(paired: [(Int, Int)], before: [Layout?], after: [Layout?]) -> List<(Int, Int)> {
-  proved require alignment.is_rising(paired)
-  proved require every (i, j) in paired { 0 <= i < before.size and 0 <= j < after.size }
-
-  claim alignment.is_rising(result)
-  claim every (i, j) in result { paired.has((i, j)) and layouts.agree(before[i], after[j]) }
-  claim result.size <= paired.size
-  claim (result.size == paired.size)
-    == every (i, j) in paired { layouts.agree(before[i], after[j]) }
-
-  paired.filter(((i, j)) => layouts.agree(before[i], after[j]))
-}
-
-// Also returns whether the wording is the same throughout, so that the signatures can be freed.
-fn line_up(
+// Pairs reports that have the same wording throughout. Each report marks its own lines'
+// identifiers, and padding can make the two disagree. That mustn't pull apart reports that would
+// match, so `lined_up` is only used if an identifier fails in place.
+fn pair_alike(
   before: Outline,
   after: Outline,
+  take lined_up: List<(Int, Int)>,
   identifiers: [Selector],
-  uses_layouts: Bool,
-) -> (List<(Int, Int)>, Bool) {
-  var signer = Signer.new(identifiers, uses_layouts)
-  a = signer.sign(before)
-  b = signer.sign(after)
-  (alignment.pair_up(a, b), alignment.has_same_wording(a, b))
+) -> Pairing {
+  proved require lines.has_same_lines(before.lines, after.lines)
+  proved require lineups.are_partners(lined_up, before, after)
+
+  size = before.lines.size
+  proof pairs_are_no_more_than_lines(lined_up, size)
+  in_place = Pairing.in_place(before, after)
+  has_moved_row = lined_up.size != size
+    and in_place.has_changed_identifier(before.lines, after.lines, identifiers)
+  paired = if has_moved_row { lined_up } else { alignment.line_for_line(size) }
+  kept = lineups.in_same_columns(paired, before.layouts, after.layouts)
+  if kept.size == size { in_place } else { grouped(before, after, kept) }
 }
 
 pub fn Pairing.in_place(before: Outline, after: Outline) -> Pairing {
-  proved require has_same_lines(before.lines, after.lines)
+  proved require lines.has_same_lines(before.lines, after.lines)
 
   claim result.fits(before.lines, after.lines) and has_no_repeats(result.groups)
   claim result.is_line_for_line(before.lines.size)

@@ -124,9 +124,9 @@ pub proof fn swapping_keeps_the_verdict(
       == matches(after, before, backward, settings, readings)
   }
 
-  prove pairing.has_same_lines(before, after) == pairing.has_same_lines(after, before)
+  prove lines.has_same_lines(before, after) == lines.has_same_lines(after, before)
 
-  if pairing.has_same_lines(before, after) {
+  if lines.has_same_lines(before, after) {
     pairing.swapping_keeps_the_groups(before, after, settings.identifiers)
     if Pairing.of(before, after, settings.identifiers) returns forward
         and forward.is_line_for_line(before.size) {
@@ -144,7 +144,7 @@ pub proof fn lining_up_keeps_the_verdict(
   settings: Settings,
   readings: Readings,
 ) {
-  require pairing.has_same_lines(before, after), not (after < before)
+  require lines.has_same_lines(before, after), not (after < before)
 
   claim if Pairing.of(before, after, settings.identifiers) returns paired
       and Pairing.in_place(Outline.of(before), Outline.of(after)) returns in_place {
