@@ -1,7 +1,8 @@
 // Measures how far apart two finite numbers are.
-import ./doubles { Finite }
+import ./doubles { Finite, smallest_double }
 import ./lines
 import ./percents
+import ./printed { Printed }
 
 // The same gap in each of the units that a tolerance can use. A measure is infinite if it doesn't
 // apply, or is too large for a double.
@@ -13,14 +14,6 @@ pub data Distance {
   percent: F64,  // of the number that's nearer to zero, and a little too high
 }
 
-// A decimal number as it's printed, which is `digits` times 10 to the power `place`.
-pub data Printed { digits: Units?, place: i32 }
-
-// The lowest i128 is left out, since its magnitude doesn't fit.
-pub type Units = i128 where it > i128.min_value()
-
-pub const smallest_double = 5e-324
-
 pub fn between(low_text: [u8], low: Finite, high_text: [u8], high: Finite) -> Distance {
   require low.rank < high.rank
 
@@ -31,7 +24,7 @@ pub fn between(low_text: [u8], low: Finite, high_text: [u8], high: Finite) -> Di
   size = max(low.value.abs(), high.value.abs())
   rel = if abs.is_finite() { abs / size } else { high.value / size - low.value / size }
   percent = percents.upper_bound(low.value, high.value)
-  (some(low_printed), some(high_printed)) = (printed(low_text), printed(high_text))
+  (some(low_printed), some(high_printed)) = (Printed.of(low_text), Printed.of(high_text))
     else return Distance { abs, rel, digits: F64.infinity(), ulps, percent }
 
   // Whole numbers are taken for counts, whose last digit wasn't rounded.
@@ -59,34 +52,4 @@ fn exact_gap(low: Printed, high: Printed, place: i32) -> (Int, i128)? {
   high_units = try high.in_units_of(place)
   gap = try Int.of(try high_units.checked_sub(low_units))
   (gap, max(low_units.abs(), high_units.abs()))
-}
-
-pub fn Printed.in_units_of(self, place: i32) -> Units? {
-  var units = try @digits
-  if units == 0 { return 0 }
-  for _ in Int(place)..Int(@place) { units = try units.checked_mul(10) }
-  units
-}
-
-// Returns none for a hexadecimal number, or an exponent in the billions.
-fn printed(text: [u8]) -> Printed? {
-  if text.has('x') or text.has('X') { return none }
-  (mantissa, exponent_text) = lines.cut_exponent(text)
-  exponent = if exponent_text is some(written) { try i32.of(try written.to_int()) } else { 0 }
-  fraction_size = if mantissa.cut('.').1 is some(fraction) { fraction.size } else { 0 }
-  Printed { digits: digits_of(mantissa), place: try i32.of(Int(exponent) - fraction_size) }
-}
-
-// Returns none if there are too many digits to fit.
-pub inline fn digits_of(mantissa: [u8], radix: Int = 10) -> Units? {
-  require radix is 10 | 16
-
-  var total: i128 = 0
-  for byte in mantissa {
-    if byte.to_digit(radix) is some(digit) {
-      total = try (try total.checked_mul(radix)).checked_add(digit)
-    }
-  }
-
-  if mantissa.starts_with("-") { -total } else { total }
 }

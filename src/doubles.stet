@@ -4,6 +4,8 @@ import ./lines
 // How many neighbors away from zero a finite double is, with the double's sign.
 pub type Rank = Int where -0x7ff0_0000_0000_0000 < it < 0x7ff0_0000_0000_0000
 
+pub const smallest_double = 5e-324
+
 pub data Finite { value: F64, rank: Rank }
 
 pub type Double =
@@ -22,10 +24,13 @@ pub port Doubles {
 pub fn read_all(numbers: [[u8]]) -> List<Double> {
   var text = ""
   for number in numbers {
-    is_hex = number.has('x') or number.has('X')
-
     // strtod doesn't know Fortran's exponents, which have a D or no letter at all.
-    (mantissa, exponent) = if is_hex { (number, none) } else { lines.cut_exponent(number) }
+    (mantissa, exponent) = if lines.is_hex(number) {
+      (number, none)
+    } else {
+      lines.cut_exponent(number)
+    }
+
     for byte in mantissa { text.push_char(Char(byte)) }
     if exponent is some(written) {
       text.push('e')

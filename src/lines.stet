@@ -177,6 +177,8 @@ spec fn digits_in(whole: [u8]) -> [u8] {
 
 fn bare(number: [u8]) -> [u8] { number[skip_sign(number, 0)..].trim_end_chars(".") }
 
+pub fn is_hex(number: [u8]) -> Bool { has_hex_prefix(number[skip_sign(number, 0)..]) }
+
 // Splits a decimal number into its mantissa and its exponent, without any letter between them.
 pub fn cut_exponent(number: [u8]) -> ([u8], [u8]?) {
   for at, byte in number {

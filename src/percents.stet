@@ -4,8 +4,8 @@
 // the old number, whichever of the two that is, so swapping the reports changes nothing.
 //
 // A limit stands for the decimal number that its double prints as, so 0.1 is exactly a tenth.
-import ./distances { Printed, Units, smallest_double }
-import ./lines
+import ./doubles { smallest_double }
+import ./printed { Printed }
 
 // 100, with enough to spare for rounding a few operations and the limit itself.
 const safe_hundred = 100.0000000000002
@@ -26,7 +26,7 @@ pub fn upper_bound(low: F64, high: F64) -> F64 {
 // Returns the lowest limit that two unequal numbers meet. It's none if one of them is zero, or
 // their digits don't fit.
 pub fn exactly(a_text: [u8], b_text: [u8]) -> F64? {
-  (a, b) = (try value_of(a_text), try value_of(b_text))
+  (a, b) = (try Printed.value_of(a_text), try Printed.value_of(b_text))
   place = min(a.place, b.place)
   (x, y) = (try a.in_units_of(place), try b.in_units_of(place))
   gap = try max(x, y).checked_sub(min(x, y))
@@ -34,33 +34,6 @@ pub fn exactly(a_text: [u8], b_text: [u8]) -> F64? {
   if gap == 0 or size == 0 { return none }
   (digits, last_place) = try ratio_rounded_up(gap, size)
   lowest_limit_from(digits, last_place + 2)
-}
-
-// Reads a decimal or hexadecimal number, without the zeros that end its fraction.
-fn value_of(text: [u8]) -> Printed? {
-  is_hex = text.has('x') or text.has('X')
-  (padded, exponent_text) = if is_hex {
-    text.cut_in(ascii_set("pP"))
-  } else {
-    lines.cut_exponent(text)
-  }
-
-  exponent = if exponent_text is some(written) { try i32.of(try written.to_int()) } else { 0 }
-  mantissa = if padded.has('.') { padded.trim_end_chars("0") } else { padded }
-  fraction_size = if mantissa.cut('.').1 is some(fraction) { fraction.size } else { 0 }
-  var digits = try distances.digits_of(mantissa, radix: if is_hex { 16 } else { 10 })
-  if digits == 0 { return Printed { digits, place: 0 } }
-  if not is_hex {
-    return Printed { digits, place: try i32.of(Int(exponent) - fraction_size) }
-  }
-
-  // To halve a number is to multiply it by 5, and move the point.
-  twos = Int(exponent) - 4 * fraction_size
-  for _ in 0..twos.abs() {
-    digits = try Units.of(try digits.checked_mul(if twos < 0 { 5 } else { 2 }))
-  }
-
-  Printed { digits, place: try i32.of(min(twos, 0)) }
 }
 
 // Divides to 17 or 18 digits, which is all that a double prints. Returns them with the power of ten
