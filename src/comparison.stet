@@ -25,7 +25,8 @@ pub data Comparison {
 pub fn Comparison.of(before: [Line], after: [Line], identifiers: [Selector]) -> Comparison {
   from before, after
 
-  // A changed word, a missing line or a moved row leaves a line unpaired, and nothing else does.
+  // A line is listed as unpaired exactly when the pairing isn't complete. That comes of a changed
+  // word, a missing line, a moved row, or two rows that tabs lay out differently.
   claim if Pairing.of(before, after, identifiers) returns paired {
     (result.removed.size == 0 and result.added.size == 0) == paired.is_complete(before, after)
   }

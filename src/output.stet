@@ -63,7 +63,7 @@ fn number_section(groups: [Group], failures: [Change], top: Size?) -> Text {
       :apart(gap) => (rounded_up(gap.rel), rounded_up(gap.abs))
       :other_identifier => ("identifier", "-")
       :not_finite => ("not finite", "-")
-      :equal | :same_double => panic("equal numbers never fail")
+      :equal | :equal_with_other_digits => panic("equal numbers never fail")
     }
 
     // This goes last, so that one very long identifier doesn't widen every row.
@@ -118,7 +118,7 @@ fn needed_limits(gap: Distance) -> List<Text> {
     if is_at_least(tolerance.abs, result[0])
         or is_at_least(tolerance.rel, result[1])
         or is_at_least(tolerance.digits, result[2]) {
-      tolerance.allows(gap)
+      tolerance.surely_allows(gap)
     }
   }
 
@@ -147,7 +147,7 @@ fn limit_for(gap: F64) -> Text {
 fn summary(compared: Comparison, verdict: Verdict, left_out: LeftOut) -> Text {
   word = if verdict.is_match { "MATCH" } else { "DIFFER" }
   numbers = compared.pair_count.with_noun("number", "numbers")
-  unequal = compared.changes.count(change => change.difference is not :same_double)
+  unequal = compared.changes.count(change => change.difference is not :equal_with_other_digits)
   tolerated = (unequal - verdict.failures.size).with_commas()
   failed = verdict.failures.size.with_commas()
   unpaired = (compared.removed.size + compared.added.size).with_noun("line", "lines")

@@ -2,14 +2,13 @@
 import ./distances { Distance }
 import ./doubles { Double }
 import ./lines
-import ./percents
-import ./tolerances { Limit, Tolerance }
+import ./tolerances { Tolerance }
 
 pub data Number { text: [u8], double: Double }
 
 pub type Difference =
   | equal
-  | same_double  // They're whole numbers with other digits, but count as equal.
+  | equal_with_other_digits  // They're whole numbers whose digits differ, but read as one double.
   | apart(Distance)
   | other_identifier
   | not_finite  // At least one is NaN, infinite or too large for a double.
@@ -38,7 +37,7 @@ pub fn are_identifiers(a: [u8], b: [u8], is_marked: Bool) -> Bool {
 
 // Judges two spellings of one double.
 fn respelling(a: Number, b: Number) -> Difference {
-  if lines.have_other_digits(a.text, b.text) { :same_double } else { :equal }
+  if lines.have_other_digits(a.text, b.text) { :equal_with_other_digits } else { :equal }
 }
 
 // `a` and `b` are the two numbers as they're printed.
@@ -47,16 +46,10 @@ pub fn Difference.passes(self, a: [u8], b: [u8], tolerance: Tolerance) -> Bool {
   claim terminates
 
   match self {
-    :equal | :same_double => true
-    :apart(distance) => tolerance.allows(distance) or is_within_percent(a, b, tolerance.percent)
+    :equal | :equal_with_other_digits => true
+    :apart(distance) => tolerance.allows(distance, a, b)
     :other_identifier | :not_finite => false
   }
-}
-
-// A Distance's percent is too high to settle a gap at the limit. The exact one is slow, so it's
-// only worked out here, for a tolerance that needs it.
-fn is_within_percent(a: [u8], b: [u8], limit: Limit) -> Bool {
-  limit > 0.0 and percents.exactly(a, b) is some(needed) and needed <= limit
 }
 
 pub proof fn a_number_matches_itself(a: Number, b: Number, is_marked: Bool, tolerance: Tolerance) {

@@ -22,7 +22,7 @@ test "what isn't finite is never near anything" {
 }
 
 test "identifiers that share a double still differ" {
-  expect differ("9007199254740992", "9007199254740993") == :same_double
+  expect differ("9007199254740992", "9007199254740993") == :equal_with_other_digits
   expect differ("9007199254740992", "9007199254740993", is_marked: true) == :other_identifier
   long = "7".repeat(100_000)
   expect differ(long + "1", long + "2", is_marked: true) == :other_identifier
@@ -32,7 +32,7 @@ test "identifiers that share a double still differ" {
 test "an identifier may have a sign, hexadecimal digits or a full stop" {
   (start, end) = each(("-9", ""), ("+9", ""), ("0xFa", ""), ("-0Xf", "."), ("9", "."))
   (a, b) = ("{start}00000000000000000001{end}", "{start}00000000000000000002{end}")
-  expect differ(a, b) == :same_double and differ(a, b).passes(a, b, Tolerance {})
+  expect differ(a, b) == :equal_with_other_digits and differ(a, b).passes(a, b, Tolerance {})
   expect differ(a, b, is_marked: true) == :other_identifier
 }
 

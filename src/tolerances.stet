@@ -1,6 +1,7 @@
 // How far apart two numbers may be, and how a user writes that.
 import ./distances { Distance }
 import ./lines
+import ./percents
 
 pub type Limit = F64 where it >= 0.0 and it.is_finite()
 
@@ -13,8 +14,17 @@ pub data Tolerance {
   percent: Limit = 0.0,
 }
 
-// Meeting one limit is enough, so that `abs` can cover the noise near zero that `rel` can't.
-pub fn Tolerance.allows(self, distance: Distance) -> Bool {
+// Whether the gap between two numbers, which are printed as `a` and `b`, meets a limit. One is
+// enough, so that `abs` can cover the noise near zero that `rel` can't.
+pub fn Tolerance.allows(self, distance: Distance, a: [u8], b: [u8]) -> Bool {
+  // The exact percent is slow, so it's only worked out for a tolerance that needs it.
+  @surely_allows(distance)
+    or (@percent > 0.0 and percents.exactly(a, b) is some(needed) and needed <= @percent)
+}
+
+// The part of that rule that a Distance settles. Its percent is a little too high, so this misses a
+// gap that's right at the `percent` limit.
+pub fn Tolerance.surely_allows(self, distance: Distance) -> Bool {
   distance.abs <= @abs
     or distance.rel <= @rel
     or distance.digits <= @digits

@@ -16,8 +16,8 @@ test "a mistake in a limit is refused" {
 test "meeting any one limit is enough, even exactly" {
   distance = Distance { abs: 0.5, rel: 0.25, digits: 5.0, ulps: 9, percent: 34.0 }
   expect Tolerance.parse(each("abs=0.5", "rel=0.25", "digits=5", "ulps=9", "percent=34"))
-    .allows(distance)
-  expect not Tolerance.parse("abs=0.49,rel=0.24,digits=4,ulps=8,percent=33").allows(distance)
+    .surely_allows(distance)
+  expect not Tolerance.parse("abs=0.49,rel=0.24,digits=4,ulps=8,percent=33").surely_allows(distance)
 }
 
 test "a percent is never rounded up" {

@@ -40,7 +40,10 @@ pub spec fn should_match(compared: Comparison, given: [Rule]) -> Bool {
   }
 }
 
-pub proof fn loosening_keeps_a_match(compared: Comparison, tight: [Rule], loose: [Rule]) {
+// This is about `judge` itself, and holds of any Comparison, whatever C read.
+// `reports.loosening_keeps_the_match` is about `matches`, which the verdict equals only if C always
+// reads a text the same way.
+pub proof fn loosening_keeps_any_judged_match(compared: Comparison, tight: [Rule], loose: [Rule]) {
   require rules.is_loosened(tight, loose)
 
   claim if judge(compared, tight).is_match { judge(compared, loose).is_match }
@@ -117,10 +120,10 @@ spec fn differences_in(changes: [Change], group: Size) -> [Difference] {
 spec fn is_enough(gap: Distance?, differences: [Difference]) -> Bool {
   if gap is some(needed) {
     every tolerance: Tolerance {
-      if tolerance.allows(needed) {
+      if tolerance.surely_allows(needed) {
         every found in differences {
-          found is :equal | :same_double
-            or (found is :apart(distance) and tolerance.allows(distance))
+          found is :equal | :equal_with_other_digits
+            or (found is :apart(distance) and tolerance.surely_allows(distance))
         }
       }
     }
@@ -140,7 +143,7 @@ pub proof fn a_group_passes_with_what_it_needs(
       every change in compared.changes {
         if change.group == entry.group
             and entry.widest is some(needed)
-            and raised.allows(needed)
+            and raised.surely_allows(needed)
             and raised.is_as_loose_as(rules.tolerance_for(given, compared.groups[change.group])) {
           passes(change, raised)
         }
@@ -156,7 +159,7 @@ fn widest(differences: [Difference]) -> Distance? {
 
   var needed = Distance { abs: 0.0, rel: 0.0, digits: 0.0, ulps: 0, percent: 0.0 }
   for difference in differences {
-    if difference is :equal | :same_double { continue }
+    if difference is :equal | :equal_with_other_digits { continue }
     :apart(gap) = difference else return none
     needed = Distance {
       abs: max(needed.abs, gap.abs),
