@@ -120,29 +120,34 @@ fn pair_and_group(before: [Line], after: [Line], identifiers: [Selector]) -> Pai
 
   (a, b) = (Outline.of(before), Outline.of(after))
   lineup = Lineup.of(a, b, identifiers)
-  if lineup.has_same_wording { return pair_alike(a, b, lineup.pairs, identifiers) }
-  grouped(a, b, lineups.most_in_same_columns(lineup.pairs, a, b, identifiers))
+  if not lineup.has_same_wording {
+    return grouped(a, b, lineups.most_in_same_columns(lineup.pairs, a, b, identifiers))
+  }
+
+  if pair_unmoved(a, b, lineup, identifiers) is some(unmoved) { return unmoved }
+  proof pairs_are_no_more_than_lines(lineup.pairs, before.size)
+  grouped(a, b, lineups.in_same_columns(lineup.pairs, a.layouts, b.layouts))
 }
 
-// Pairs reports that have the same wording throughout. Each report marks its own lines'
-// identifiers, and padding can make the two disagree. That mustn't pull apart reports that would
-// match, so `lined_up` is only used if an identifier fails in place.
-fn pair_alike(
+// Pairs reports with the same wording where their lines stand. Returns none if the lineup has moved
+// a row, and an identifier fails in place. The first alone isn't enough, since each report marks
+// its own lines' identifiers, and padding can make two that would match disagree.
+fn pair_unmoved(
   before: Outline,
   after: Outline,
-  take lined_up: List<(Int, Int)>,
+  lineup: Lineup,
   identifiers: [Selector],
-) -> Pairing {
+) -> Pairing? {
   proved require lines.has_same_lines(before.lines, after.lines)
-  proved require lineups.are_partners(lined_up, before, after)
 
   size = before.lines.size
-  proof pairs_are_no_more_than_lines(lined_up, size)
   in_place = Pairing.in_place(before, after)
-  has_moved_row = lined_up.size != size
-    and in_place.has_changed_identifier(before.lines, after.lines, identifiers)
-  paired = if has_moved_row { lined_up } else { alignment.line_for_line(size) }
-  kept = lineups.in_same_columns(paired, before.layouts, after.layouts)
+  if lineup.pairs.size != size
+      and in_place.has_changed_identifier(before.lines, after.lines, identifiers) {
+    return none
+  }
+
+  kept = lineups.in_same_columns(alignment.line_for_line(size), before.layouts, after.layouts)
   if kept.size == size { in_place } else { grouped(before, after, kept) }
 }
 
