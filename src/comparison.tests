@@ -1,19 +1,5 @@
+import ./findings { found, labels_with_tables }
 import ./labels { Labeler }
-
-// Describes each unpaired line and each change.
-fn found(before: Str, after: Str, identifiers: [Str] = []) -> List<Text> {
-  (old_lines, new_lines) = (lines.split(before), lines.split(after))
-  compared = Comparison.of(old_lines, new_lines, identifiers.map(text => Selector.parse(text)))
-  changes = compared.changes.map(change => {
-    group = compared.groups[change.group]
-    concat([group.label, "@{group.column} ", change.before.text, " ", change.after.text])
-      .utf8_lossy()
-  })
-
-  compared.removed.map(line => "-{line.line_number}")
-    + compared.added.map(line => "+{line.line_number}")
-    + changes
-}
 
 test "padding, blank lines and a number's spelling aren't changes" {
   expect found("a  = 1.0\n\nb = nan\n", "a =1.000\r\nb = -nan").is_empty()
@@ -342,12 +328,7 @@ test "a number takes the name above its cell, whatever parts the cells and whate
     for at, cell in row { expected.append(List.filled(cell.text.count("#"), "c{at}")) }
   }
 
-  expect labels_in(report) == expected
-}
-
-// Returns the label of each number that a # stands for.
-fn labels_in(report: Str) -> List<Text> {
-  found(report.replace("#", "1"), report.replace("#", "2")).map(change => "{change.cut('@').0}")
+  expect labels_with_tables(report) == expected
 }
 
 // What a cell of a row with text may hold, written as a Filling is.
@@ -393,7 +374,7 @@ test "a row with a number alone in a cell takes the names above it, whatever tex
       for at, cell in cells { expected.append(List.filled(cell.count("#"), names[at])) }
     }
 
-    expect labels_in(report) == expected
+    expect labels_with_tables(report) == expected
   }
 }
 
@@ -417,22 +398,23 @@ test "a lost job and a new one don't shift the jobs between them" {
 
 test "a line with a colon is a note, unless a number is alone and none follows words or a space" {
   top = "a,b,c\n1,2,3\n"
-  expect labels_in("{top}position: #, #, #") == ["position", "position", "position"]
-  expect labels_in("{top}sizes:, # kg, # kg") == ["sizes", "kg"]
-  expect labels_in("{top}#,error: # #,#") == ["error", "error", "error", "error"]
+  expect labels_with_tables("{top}position: #, #, #") == ["position", "position", "position"]
+  expect labels_with_tables("{top}sizes:, # kg, # kg") == ["sizes", "kg"]
+  expect labels_with_tables("{top}#,error: # #,#") == ["error", "error", "error", "error"]
 }
 
 test "a row with text that ends in a colon is the last of its table" {
-  expect labels_in("job,status\n#,failed:\n#,#") == ["job", "failed", "failed"]
+  expect labels_with_tables("job,status\n#,failed:\n#,#") == ["job", "failed", "failed"]
 }
 
 test "a comma in a name and a cell doesn't outrank the separator that leaves a number alone" {
   report = "job/name, first/energy\n#/Smith, J/#".replace("/", each(";", "\t", "|"))
-  expect labels_in(report) == ["job", "energy"]
+  expect labels_with_tables(report) == ["job", "energy"]
 }
 
 test "bars part a row whose words fit the heading only by chance" {
-  expect labels_in("job | last error | mass | temp\n# | too slow | # kg |") == ["job", "mass"]
+  expect labels_with_tables("job | last error | mass | temp\n# | too slow | # kg |")
+    == ["job", "mass"]
 }
 
 data RaggedRow { width: Width, is_filled: [Bool; 6], has_note_above: Bool }
@@ -462,21 +444,21 @@ test "a comma-separated row of any width takes an open table's names from the le
     }
   }
 
-  expect labels_in(report) == expected
+  expect labels_with_tables(report) == expected
 }
 
 test "a ragged row opens no table, and needs an open one that's comma-separated" {
-  expect labels_in("a,b,c\n#,#\n#,#") == List.filled(4, "unlabeled")
-  expect labels_in("a,b,c\n1,2,3\nend:\n#,#") == ["end", "end"]
-  expect labels_in("{each("a b c\n1 2 3", "a;b, x;c, y\n1;2;3")}\nnote: slow\n#,#,#,#")
+  expect labels_with_tables("a,b,c\n#,#\n#,#") == List.filled(4, "unlabeled")
+  expect labels_with_tables("a,b,c\n1,2,3\nend:\n#,#") == ["end", "end"]
+  expect labels_with_tables("{each("a b c\n1 2 3", "a;b, x;c, y\n1;2;3")}\nnote: slow\n#,#,#,#")
     == List.filled(4, "note: slow")
-  expect labels_in("a,b,c\n1,2,3,\n#,#") == ["a", "b"]
+  expect labels_with_tables("a,b,c\n1,2,3,\n#,#") == ["a", "b"]
 }
 
 test "a ragged row has a comma, no words and at most one number in a cell" {
   top = "a,b,c,d\n1,2,3,4\nnote: much too slow\n"
-  expect labels_in("{top}{each("#", "# 1", "#-1,1", "# 1,1")}") == ["note: much too slow"]
-  expect labels_in("{top}#,ok") == ["ok"]
+  expect labels_with_tables("{top}{each("#", "# 1", "#-1,1", "# 1,1")}") == ["note: much too slow"]
+  expect labels_with_tables("{top}#,ok") == ["ok"]
 }
 
 table Shape     | text: Str {
@@ -509,7 +491,7 @@ test "in rows of any shape, a number has its own column's name or none" (
       }
     }
 
-    labeled = labels_in(report)
+    labeled = labels_with_tables(report)
     expect labeled.size == above.size
     for at, label in labeled { expect label == above[at] or label == "unlabeled" }
   }
@@ -537,8 +519,9 @@ test "a note without a word for each cell changes no label, whatever the row bel
       for word_count in 1..=12 {
         if word_count == cell_count { continue }
         note = "word ".repeat(word_count)
-        expect labels_in("{layout.line(names)}{full_row}{note}\n{layout.line(cells)}{full_row}")
-          == expected
+        expect labels_with_tables(
+          "{layout.line(names)}{full_row}{note}\n{layout.line(cells)}{full_row}"
+        ) == expected
       }
     }
   }
@@ -569,18 +552,19 @@ test "a table's labels don't depend on the table above, unless its heading looks
 
   // The note shows whether the lower table has opened.
   alone = "{lower.heading}\n{lower.row}\nnote: much too slow by far\n{lower.row}"
-  expect labels_in("{upper.heading}\n{upper.row.replace("#", "7")}\n{alone}") == labels_in(alone)
+  expect labels_with_tables("{upper.heading}\n{upper.row.replace("#", "7")}\n{alone}")
+    == labels_with_tables(alone)
 }
 
 test "a heading between tabs closes a table whose own tabs may be padding" {
   top = "mass\t\tcharge\n4\t\t2\n"
-  expect labels_in("{top}velocity\tforce\n#\t\t#") == ["velocity", "force"]
-  expect labels_in("{top}solver restarted\n#\t\t#") == ["mass", "charge"]
+  expect labels_with_tables("{top}velocity\tforce\n#\t\t#") == ["velocity", "force"]
+  expect labels_with_tables("{top}solver restarted\n#\t\t#") == ["mass", "charge"]
 }
 
 test "a line with too few names is a note, even between the table's own separators" {
   report = "a/b/c\n1/2/3{each("", "/")}\nx/y\n#/#/\n#/#/#"
-  expect labels_in(report.replace("/", each(",", ";", "|"))) == ["a", "b", "a", "b", "c"]
+  expect labels_with_tables(report.replace("/", each(",", ";", "|"))) == ["a", "b", "a", "b", "c"]
 }
 
 // What a cell may hold, where words and numbers can pass from one cell to the next.

@@ -1,17 +1,12 @@
-// These tests run the real main, and the real C library, on a simulated machine.
+// Tests the command's frame. A rule's tests are beside its module, even those that run main.
 import server/scenarios { CommandResult, run_command, write_file }
+import ./commands {
+  expect_differences, expect_job_to_fail, failing_lines, table_rows, with_reports,
+}
 
 const demo_old: [u8] = embed "../demo/old.txt"
 const demo_new: [u8] = embed "../demo/new.txt"
 const demo_output: [u8] = embed "../demo/output.txt"
-
-fn with_reports(before: [u8], after: [u8], scene: fn()) {
-  scenarios.run(main, autostart: false, () => {
-    write_file("old", before)
-    write_file("new", after)
-    scene()
-  })
-}
 
 test "the README's example" with scenarios {
   with_reports(demo_old, demo_new, () => {
@@ -70,13 +65,6 @@ test "trouble exits with 2, and gives no verdict" with scenarios {
   with_reports("", "", () => {
     ran = run_command(arguments)
     expect ran.exit_code == 2 and ran.stdout == "" and ran.stderr.contains(message)
-  })
-}
-
-// Runs a command on two reports that differ, and checks all that it prints.
-fn expect_differences(before: Str, after: Str, options: Str, stdout: Str) {
-  with_reports(before, after, () => {
-    expect run_command("old new {options}") == CommandResult { exit_code: 1, stdout }
   })
 }
 
@@ -204,16 +192,6 @@ test "a byte order mark doesn't hide the first column's identifiers" with scenar
     ran = run_command("old new --id job")
     expect ran.exit_code == 1 and ran.stderr == ""
     expect ran.stdout.contains("job@1: 90071992547409920001 -> 90071992547409920002")
-  })
-}
-
-// Checks that a changed job number, which stands where the report has a $, fails as an identifier.
-fn expect_job_to_fail(report: Str) {
-  (old_job, new_job) = ("90071992547409920002", "90071992547409920003")
-  with_reports(report.replace("$", old_job), report.replace("$", new_job), () => {
-    ran = run_command("old new --id job")
-    expect ran.exit_code == 1 and ran.stderr == ""
-    expect ran.stdout.contains("identifier") and ran.stdout.contains("{old_job} -> {new_job}")
   })
 }
 
@@ -1060,16 +1038,6 @@ fn model_passes(row: Row, limits: Limits) -> Bool {
     old_amount => gap * 100 <= limits.percent * old_amount.abs()
   )
   gap <= limits.abs or gap <= limits.digits or gap * 100 <= limits.rel * size or is_within_percent
-}
-
-// Returns the words of each row in the table that has this title.
-fn table_rows(stdout: Str, title: Str) -> List<List<Text>> {
-  section = stdout.split_text("\n\n").first_where(part => part.starts_with(title)) else return []
-  section.lines()[2..].map(row => row.words().map(word => "{word}"))
-}
-
-fn failing_lines(stdout: Str) -> List<Text> {
-  table_rows(stdout, "Numbers").map(row => row[0]).sorted()
 }
 
 test "the same numbers fail as in a plain model, in either order" (
