@@ -1,5 +1,6 @@
 import ./findings { found, labels_with_tables }
 import ./labels { Labeler }
+import ./samples { Cell, NamedCell, Style }
 
 test "padding, blank lines and a number's spelling aren't changes" {
   expect found("a  = 1.0\n\nb = nan\n", "a =1.000\r\nb = -nan").is_empty()
@@ -283,75 +284,36 @@ test "a heading with an empty name still closes a table" {
   expect found("x,\n1,\ny,\n2,", "x,\n1,\ny,\n3,") == ["y@1 2 3"]
 }
 
-// What a cell may hold. Each # stands for a number, and each / for the table's separator.
-table Filling | text: Str            | is_one_word: Bool {
-  number      | "#"                  | true
-  empty       | ""                   | false
-  dash        | "-"                  | true
-  stars       | "*****"              | true
-  word        | "ok"                 | true
-  two_words   | "New York"           | false
-  quoted      | `"Smith/ ""J""/ Jr"` | false
-  date        | "#-#-#"              | false
-  with_unit   | "# kg"               | false
-}
-
-table Layout | separator: Str | padding: Str | border: Str {
-  commas     | ","            | ""           | ""
-  tabs       | "\t"           | ""           | ""
-  semicolons | ";"            | " "          | ""
-  boxed      | "|"            | " "          | "|"
-  spaces     | " "            | ""           | ""
-}
-
-fn Layout.line(self, cells: [Text]) -> Text {
-  padded = cells.map(cell => "{@padding}{cell.replace("/", @separator)}{@padding}")
-  "{@border}{padded.join(@separator)}{@border}\n"
-}
-
 test "a number takes the name above its cell, whatever parts the cells and whatever they hold" (
-  layout: Layout,
-  columns: List<(Filling, Filling)>,
+  columns: List<(NamedCell, NamedCell)>,
   starts_empty: Bool,
   has_note: Bool,
 ) {
-  // Two numbers make each line a row. Spaces can't part a cell that's empty or has a space in it.
-  lead: List<Filling> = if starts_empty { [:empty, :number, :number] } else { [:number, :number] }
-  rows = [lead + columns.map(pair => pair.0), lead + columns.map(pair => pair.1)].map(row => {
-    row.map(cell => if layout is :spaces and not cell.is_one_word { Filling.dash } else { cell })
-  })
+  // Two numbers make each line a row.
+  lead: List<Cell> = if starts_empty { [:empty, :number, :number] } else { [:number, :number] }
+  rows = [lead + columns.map(pair => pair.0), lead + columns.map(pair => pair.1)]
+  for style in Style.all {
+    var report = style.line(List.filled_by(rows[0].size, at => "c{at}")), expected = List<Text>()
+    for row in rows {
+      // Spaces can't part a cell that's empty or has a space in it.
+      cells =
+        row.map(cell => if style is :spaces and not cell.is_one_word { Cell.dash } else { cell })
+      report.add(style.line(cells.map(cell => "{cell.text}")))
+      if has_note { report.add("note: too slow\n") }
+      for at, cell in cells { expected.append(List.filled(cell.text.count("#"), "c{at}")) }
+    }
 
-  var report = layout.line(List.filled_by(rows[0].size, at => "c{at}")), expected = List<Text>()
-  for row in rows {
-    report.add(layout.line(row.map(cell => "{cell.text}")))
-    if has_note { report.add("note: too slow\n") }
-    for at, cell in row { expected.append(List.filled(cell.text.count("#"), "c{at}")) }
+    expect labels_with_tables(report) == expected
   }
-
-  expect labels_with_tables(report) == expected
-}
-
-// What a cell of a row with text may hold, written as a Filling is.
-table Entry     | text: Str         | has_leading_words: Bool {
-  number        | "#"               | false
-  empty         | ""                | false
-  word          | "ann"             | false
-  two_words     | "New York"        | false
-  message       | "error: diverged" | false
-  quoted        | `"Smith/ J"`      | false
-  timestamp     | "#-#-#T12:#:#"    | false
-  date_and_time | "#-#-# #:#"       | false
-  with_unit     | "# kg"            | false
-  setting       | "tries=#"         | true
 }
 
 // A row has one number alone in a cell, at `position`, and `entries` in turn in the others.
-data TextRow { entries: List<Entry>, position: u8, is_quoted: Bool, note_below: Note? }
+data TextRow { entries: List<NamedCell>, position: u8, is_quoted: Bool, note_below: Note? }
 
 fn TextRow.cells(self, width: Width) -> List<Text> {
   alone = Int(@position) % width
   List.filled_by(width, at => {
-    entry = if @entries.is_empty() { Entry.word } else { @entries[at % @entries.size] }
+    entry = if @entries.is_empty() { Cell.word } else { @entries[at % @entries.size] }
     if at == alone {
       return if @is_quoted { "\"#\"" } else { "#" }
     }
@@ -364,12 +326,13 @@ test "a row with a number alone in a cell takes the names above it, whatever tex
   width: Width,
   rows: List<TextRow>,
 ) {
-  for (separator, border) in [(",", ""), ("\t", ""), (";", ""), (" | ", ""), ("|", "|")] {
+  for style in Style.all {
+    if style is :spaces { continue }
     names = List.filled_by(width, at => "c{at}")
-    var report = "{border}{names.join(separator)}{border}\n", expected = List<Text>()
+    var report = style.line(names), expected = List<Text>()
     for row in rows {
       cells = row.cells(width)
-      report.add("{border}{cells.join("/").replace("/", separator)}{border}\n")
+      report.add(style.line(cells))
       if row.note_below is some(note) { report.add("note: {note.text}\n") }
       for at, cell in cells { expected.append(List.filled(cell.count("#"), names[at])) }
     }
@@ -461,31 +424,26 @@ test "a ragged row has a comma, no words and at most one number in a cell" {
   expect labels_with_tables("{top}#,ok") == ["ok"]
 }
 
-table Shape     | text: Str {
-  number        | "#"
-  empty         | ""
-  uncertain     | "# ± #"
-  parenthesized | "# (#)"
-}
-
-type RowShape = List<Shape> where 1 <= it.size <= 7
+// A cell with no words, marks or dates, so that only its numbers could count as cells.
+type NumericCell = Cell where it is :number | :empty or it.loses_names
+type RowShape = List<NumericCell> where 1 <= it.size <= 7
 
 test "in rows of any shape, a number has its own column's name or none" (
   width: Width,
   is_first_named: Bool,
   rows: List<RowShape>,
 ) {
-  for layout in [Layout.commas, :semicolons, :boxed] {
+  for style in [Style.commas, :semicolons, :boxed] {
     // Only commas part a heading that has just one real name.
-    first = if is_first_named or (width == 2 and layout is not :commas) { "c0" } else { "" }
+    first = if is_first_named or (width == 2 and style is not :commas) { "c0" } else { "" }
     names = List.filled_by(width, at => if at == 0 { first } else { "c{at}" })
-    var report = layout.line(names), above = List<Text>()
+    var report = style.line(names), above = List<Text>()
     for row in rows {
       cells = row.map(cell => "{cell.text}")
 
       // A row with a number for each name takes the names in order, wherever its separators are.
       if cells.sum(cell => cell.count("#")) == names.count(name => name != "") { continue }
-      report.add(layout.line(cells))
+      report.add(style.line(cells))
       for at, cell in cells {
         above.append(List.filled(cell.count("#"), names.get(at) else ""))
       }
@@ -501,9 +459,9 @@ test "a note without a word for each cell changes no label, whatever the row bel
   width: Width,
   rows: List<(TextRow, Bool)>,
 ) {
-  for layout in [Layout.commas, :tabs, :semicolons, :boxed] {
+  for style in [Style.commas, :tabs, :semicolons, :boxed] {
     names = List.filled_by(width, at => "c{at}")
-    full_row = layout.line(List.filled(width, "#"))
+    full_row = style.line(List.filled(width, "#"))
     for (row, is_uncertain) in rows.first_items(3) {
       // A row with ± has no names, so its own numbers are left the same.
       cells = row.cells(width).map(cell => {
@@ -515,12 +473,12 @@ test "a note without a word for each cell changes no label, whatever the row bel
       expected.extend(names)
 
       // The borders of a boxed row are two more cells.
-      cell_count = if layout is :boxed { width + 2 } else { width }
+      cell_count = if style is :boxed { width + 2 } else { width }
       for word_count in 1..=12 {
         if word_count == cell_count { continue }
         note = "word ".repeat(word_count)
         expect labels_with_tables(
-          "{layout.line(names)}{full_row}{note}\n{layout.line(cells)}{full_row}"
+          "{style.line(names)}{full_row}{note}\n{style.line(cells)}{full_row}"
         ) == expected
       }
     }
@@ -567,16 +525,6 @@ test "a line with too few names is a note, even between the table's own separato
   expect labels_with_tables(report.replace("/", each(",", ";", "|"))) == ["a", "b", "a", "b", "c"]
 }
 
-// What a cell may hold, where words and numbers can pass from one cell to the next.
-table Piece | text: Str {
-  empty     | ""
-  number    | "7"
-  word      | "ok"
-  with_unit | "7 ok"
-  prefixed  | "ok 7"
-  uncertain | "7 ± 7"
-}
-
 // What comes above a row of three cells. Each / stands for the separator.
 table Above     | text: Str {
   heading       | "a/b/c"
@@ -592,11 +540,14 @@ table Above     | text: Str {
 
 test "two rows with their heading's cells match only if no number moves and no cell is emptied" {
   (above, separator) = (each(Above.all), each("\t", ","))
-  rows = Piece.all.flat_map(a => Piece.all.flat_map(b => Piece.all.map(c => [a, b, c])))
-  texts = rows.map(row => row.map(cell => "{cell.text}").join("/"))
+
+  // These have the same word and the same number, which can pass from one cell to the next.
+  kinds: List<Cell> = [:empty, :number, :word, :with_unit, :prefixed, :uncertain]
+  rows = kinds.flat_map(a => kinds.flat_map(b => kinds.map(c => [a, b, c])))
+  texts = rows.map(row => row.map(cell => cell.text.replace("#", "7")).join("/"))
   reports = texts.map(text => "{above.text}\n{text}".replace("/", separator))
   spaced = texts.map(text => text.replace("/", " ").words().list().join(" "))
-  filled = rows.map(row => row.map(cell => (cell is :empty, cell.text.count("7"))))
+  filled = rows.map(row => row.map(cell => (cell is :empty, cell.text.count("#"))))
   for i, before in reports {
     for j, after in reports {
       // Rows with other words or numbers never match, so only the rest are tried.
