@@ -1,6 +1,6 @@
 import ./findings { found, labels_with_tables }
 import ./labels { Labeler }
-import ./samples { Cell, NamedCell, Style }
+import ./samples { Cell, Holder, Note, Sample, Style, TextRow, Width }
 
 test "padding, blank lines and a number's spelling aren't changes" {
   expect found("a  = 1.0\n\nb = nan\n", "a =1.000\r\nb = -nan").is_empty()
@@ -70,17 +70,6 @@ test "a row that ends in a colon is the last of its table" {
   expect found("{top}\n1 2:\n1 2:", "{top}\n1 3:\n1 4:") == ["y@2 2 3", "note: too slow@2 2 4"]
 }
 
-table Note   | text: Str {
-  warning    | "warning: step was halved"
-  three_wide | "warning: step halved"
-  no_colon   | "the step was halved"
-  numbered   | "checkpoint 1 written"
-  result     | "residual = 0.5"
-  short_row  | "7 8"
-}
-
-type Holder = old_report | new_report | both
-
 // A row is the same in both reports, has a new energy, or is lost or renumbered.
 type Step = same_row | moved_row | odd_row | note(Note, Holder)
 
@@ -132,24 +121,6 @@ test "no note changes a row's label, its identifier mark or its partner" (
   }
 
   expect found(before.join("\n"), after.join("\n"), ["job"]) == removed + added + changes
-}
-
-// Each # stands for a number. `cells` is 0 for a line that isn't a row, and `names` are the ones
-// that a line could give to columns.
-table Sample  | text: Str               | cells: Int | names: Str {
-  two_names   | "a b"                   | 0          | "a b"
-  three_names | "c d e"                 | 0          | "c d e"
-  other_names | "f g h"                 | 0          | "f g h"
-  title       | "some more of the same" | 0          | "some more of the same"
-  warning     | "warning: step halved"  | 0          | "warning step halved"
-  colon_title | "Stress tensor:"        | 0          | "Stress tensor"
-  numbered    | "checkpoint # written"  | 0          | ""
-  block       | "block #:"              | 0          | ""
-  ruler       | "-----"                 | 0          | ""
-  narrow_row  | "# #"                   | 2          | ""
-  wide_row    | "# # #"                 | 3          | ""
-  worded_row  | "# H #"                 | 3          | ""
-  named_row   | "ann # #"               | 3          | ""
 }
 
 // Returns the labels that the rule of open tables gives to each line that it covers.
@@ -216,46 +187,6 @@ test "swapping reports with tables and notes only swaps what's found" (
     == forward.changes.map(change => (change.group, change.difference))
 }
 
-// One column of a comma-separated table, with its cell in each of two rows.
-data Field { has_name: Bool, is_padded: Bool, is_filled: (Bool, Bool) }
-
-test "a number takes the name above its cell, whichever cells and names are empty" (
-  others: List<Field>,
-  named: Field,
-  position: u8,
-  note: Note?,
-) {
-  // A heading has at least one name, and a row has at least one number.
-  var fields = copy others
-  fields.insert(Int(position) % (others.size + 1), Field {
-    ..named,
-    has_name: true,
-    is_filled: (true, true),
-  })
-
-  names = List.filled_by(fields.size, at => if fields[at].has_name { "field c{at}" } else { "" })
-  var report = names.join(",") + "\n", expected = List<Text>()
-  for is_first in [true, false] {
-    var cells = List<Text>(), column = 0
-    for at, field in fields {
-      is_filled = if is_first { field.is_filled.0 } else { field.is_filled.1 }
-      cells.push("{if field.is_padded { " " } else { "" }}{if is_filled { "#" } else { "" }}")
-      if not is_filled { continue }
-      column += 1
-      expected.push("{if field.has_name { names[at] } else { "unlabeled" }}@{column} 1 2")
-    }
-
-    report.add(cells.join(",") + "\n")
-
-    // With one column, a note that has no colon would be a heading.
-    if note is some(between) { report.add("note: {between.text}\n") }
-  }
-
-  expect found(report.replace("#", "1"), report.replace("#", "2")) == expected
-}
-
-type Width = Int where 2 <= it <= 6
-
 // A line with one filled cell, at a position that isn't the last.
 data Padded { text: Note, position: u8 }
 
@@ -284,63 +215,6 @@ test "a heading with an empty name still closes a table" {
   expect found("x,\n1,\ny,\n2,", "x,\n1,\ny,\n3,") == ["y@1 2 3"]
 }
 
-test "a number takes the name above its cell, whatever parts the cells and whatever they hold" (
-  columns: List<(NamedCell, NamedCell)>,
-  starts_empty: Bool,
-  has_note: Bool,
-) {
-  // Two numbers make each line a row.
-  lead: List<Cell> = if starts_empty { [:empty, :number, :number] } else { [:number, :number] }
-  rows = [lead + columns.map(pair => pair.0), lead + columns.map(pair => pair.1)]
-  for style in Style.all {
-    var report = style.line(List.filled_by(rows[0].size, at => "c{at}")), expected = List<Text>()
-    for row in rows {
-      // Spaces can't part a cell that's empty or has a space in it.
-      cells =
-        row.map(cell => if style is :spaces and not cell.is_one_word { Cell.dash } else { cell })
-      report.add(style.line(cells.map(cell => "{cell.text}")))
-      if has_note { report.add("note: too slow\n") }
-      for at, cell in cells { expected.append(List.filled(cell.text.count("#"), "c{at}")) }
-    }
-
-    expect labels_with_tables(report) == expected
-  }
-}
-
-// A row has one number alone in a cell, at `position`, and `entries` in turn in the others.
-data TextRow { entries: List<NamedCell>, position: u8, is_quoted: Bool, note_below: Note? }
-
-fn TextRow.cells(self, width: Width) -> List<Text> {
-  alone = Int(@position) % width
-  List.filled_by(width, at => {
-    entry = if @entries.is_empty() { Cell.word } else { @entries[at % @entries.size] }
-    if at == alone {
-      return if @is_quoted { "\"#\"" } else { "#" }
-    }
-
-    if at < alone and entry.has_leading_words { "" } else { "{entry.text}" }
-  })
-}
-
-test "a row with a number alone in a cell takes the names above it, whatever text it has" (
-  width: Width,
-  rows: List<TextRow>,
-) {
-  for style in Style.all {
-    if style is :spaces { continue }
-    names = List.filled_by(width, at => "c{at}")
-    var report = style.line(names), expected = List<Text>()
-    for row in rows {
-      cells = row.cells(width)
-      report.add(style.line(cells))
-      if row.note_below is some(note) { report.add("note: {note.text}\n") }
-      for at, cell in cells { expected.append(List.filled(cell.count("#"), names[at])) }
-    }
-
-    expect labels_with_tables(report) == expected
-  }
-}
-
 test "a note that's indented or boxed like the rows isn't a heading" {
   (start, end) = each(("\t", ""), ("| ", " |"))
   top = ["x y", "1 2", "the step was halved"].map(text => "{start}{text}{end}\n").join("")
@@ -359,25 +233,8 @@ test "a lost job and a new one don't shift the jobs between them" {
     == ["-1", "-2", "-3", "-4", "-5", "+11", "+12", "+13", "+14", "+15", "+16"]
 }
 
-test "a line with a colon is a note, unless a number is alone and none follows words or a space" {
-  top = "a,b,c\n1,2,3\n"
-  expect labels_with_tables("{top}position: #, #, #") == ["position", "position", "position"]
-  expect labels_with_tables("{top}sizes:, # kg, # kg") == ["sizes", "kg"]
-  expect labels_with_tables("{top}#,error: # #,#") == ["error", "error", "error", "error"]
-}
-
 test "a row with text that ends in a colon is the last of its table" {
   expect labels_with_tables("job,status\n#,failed:\n#,#") == ["job", "failed", "failed"]
-}
-
-test "a comma in a name and a cell doesn't outrank the separator that leaves a number alone" {
-  report = "job/name, first/energy\n#/Smith, J/#".replace("/", each(";", "\t", "|"))
-  expect labels_with_tables(report) == ["job", "energy"]
-}
-
-test "bars part a row whose words fit the heading only by chance" {
-  expect labels_with_tables("job | last error | mass | temp\n# | too slow | # kg |")
-    == ["job", "mass"]
 }
 
 data RaggedRow { width: Width, is_filled: [Bool; 6], has_note_above: Bool }

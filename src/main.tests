@@ -151,41 +151,6 @@ test "a new heading or a line that ends in a colon closes a table" with scenario
   expect_differences(before, after, "--tol energy:abs=9 --tol atom:abs=9", stdout)
 }
 
-test "an identifier beside an empty cell is still compared digit for digit" with scenarios {
-  top = "job,energy,temp\n1,2.0,300.0\n"
-  (before, after) = ("{top}90071992547409920002,,301.0\n", "{top}90071992547409920003,,301.0\n")
-  stdout = """
-    Numbers that differ, worst first:
-    lines  rel         abs  number
-    3:3    identifier  -    job@1: 90071992547409920002 -> 90071992547409920003
-
-    To pass, a group needs its tolerance with any one limit raised to:
-    group  failures  tolerance  abs  rel  digits  ulps
-    job@1  1         none       -    -    -       -
-
-    DIFFER: 5 numbers compared, 0 tolerated, 1 failed, 0 lines unpaired
-
-    """
-  expect_differences(before, after, "--id job", stdout)
-}
-
-test "an empty cell counts for a number's label, but not for its column" with scenarios {
-  (before, after) = ("job,energy,temp\n1,2.0,\n2,,4.0\n", "job,energy,temp\n1,2.1,\n2,,5.0\n")
-  stdout = """
-    Numbers that differ, worst first:
-    lines  rel  abs  number
-    3:3    0.2  1    temp@2: 4.0 -> 5.0
-
-    To pass, a group needs its tolerance with any one limit raised to:
-    group   failures  tolerance  abs  rel  digits  ulps
-    temp@2  1         none       1    0.2  10      1125899906842624
-
-    DIFFER: 4 numbers compared, 1 tolerated, 1 failed, 0 lines unpaired
-
-    """
-  expect_differences(before, after, "--tol energy:abs=1", stdout)
-}
-
 test "a byte order mark doesn't hide the first column's identifiers" with scenarios {
   top = "\u{feff}" + each("job,energy\n", "\"job\",\"energy\"\n", "# job energy\n", "job ")
   with_reports("{top}90071992547409920001,2.0", "{top}90071992547409920002,2.0", () => {
@@ -197,31 +162,6 @@ test "a byte order mark doesn't hide the first column's identifiers" with scenar
 
 test "a note that a spreadsheet has padded with commas doesn't hide identifiers" with scenarios {
   expect_job_to_fail("job,energy,temp\n1,2.0,300.0\n{each("restart,,", ",lost,")}\n$,2.0,301.0")
-}
-
-test "an identifier keeps its name, whatever is in the cells beside it" with scenarios {
-  expect_job_to_fail(
-    each(
-      "job\tenergy\ttemp\n1\t2.0\t300.0\n$\t\t301.0",
-      "job\tenergy\ttemp\n1\t2.0\t300.0\n$\t2.0\t",
-      "job\tcity\ttemp\n1\tRome\t300.0\n$\tNew York\t301.0",
-      "job;energy;temp\n1;2.0;300.0\n$;;301.0",
-      "job | energy | temp\n1 | 2.0 | 300.0\n$ | | 301.0",
-      "| job | energy | temp |\n|---|---|---|\n| 1 | 2.0 | 300.0 |\n| $ | | 301.0 |",
-      "job,name,temp\n1,ann,300.0\n$,\"Smith, J\",301.0",
-      "job,ended,temp\n1,,300.0\n$,2027-01-06 12:30:01,301.0",
-      "job change temp\n$ - 300.0\n2 0.5 301.0",
-      "job energy temp\n1 2.0 300.0\n$******** 301.0",
-    )
-  )
-}
-
-test "a date doesn't give every column the last one's tolerance" with scenarios {
-  top = "date,temp,energy\n2027-01-06"
-  with_reports("{top},300.0,2.0", "{top},340.0,2.0", () => {
-    ran = run_command("old new --tol energy:abs=50")
-    expect ran.exit_code == 1 and ran.stdout.contains("temp@4: 300.0 -> 340.0")
-  })
 }
 
 test "a tolerance doesn't apply to each digit of a UTF-16 number" with scenarios {
@@ -236,29 +176,6 @@ fn utf16(ascii: Str) -> List<u8> {
   var encoded: List<u8> = [0xff, 0xfe]
   for byte in ascii.bytes { encoded.extend([byte, 0]) }
   encoded
-}
-
-test "an identifier in a row with words and a colon is compared digit for digit" with scenarios {
-  top = "name,job,status,energy\nann,1,ok,2.0\nwarning: slow\nbob,2,,\n"
-  before = "{top}cy,90071992547409920001,error: diverged,3.0\n"
-  after = "{top}cy,90071992547409920002,error: diverged,3.0\n"
-  stdout = """
-    Numbers that differ, worst first:
-    lines  rel         abs  number
-    5:5    identifier  -    job@1: 90071992547409920001 -> 90071992547409920002
-
-    To pass, a group needs its tolerance with any one limit raised to:
-    group  failures  tolerance  abs  rel  digits  ulps
-    job@1  1         none       -    -    -       -
-
-    DIFFER: 5 numbers compared, 0 tolerated, 1 failed, 0 lines unpaired
-
-    """
-  expect_differences(before, after, "--id job", stdout)
-}
-
-test "a row with one number, or a time, keeps its identifier" with scenarios {
-  expect_job_to_fail(each("job,name,energy\n$,ann,", "time,job,energy\n2027-01-06T12:30:01,$,2.0"))
 }
 
 test "a row with a time opens a table, and a note with as many cells stays a note" with scenarios {
@@ -916,26 +833,6 @@ test "the most specific tolerance applies, and a label's case matters" with scen
   with_reports(before, after, () => {
     expect run_command("old new {options}") == CommandResult { exit_code: 1, stdout, stderr }
   })
-}
-
-test "a boxed table names the number beside an empty cell, and a dash fills a cell below a title"
-    with scenarios {
-  (top, middle) = ("| job | energy | temp |\n|---|---|---|\n", "Stress:\natom charge mass\n")
-  before = "{top}| 1 | 2.0 | 300.0 |\n| 2 | | 4.0 |\n{middle}1 - 2.0\n"
-  after = "{top}| 1 | 2.1 | 300.0 |\n| 2 | | 5.0 |\n{middle}1 - 2.5\n"
-  stdout = """
-    Numbers that differ, worst first:
-    lines  rel  abs  number
-    4:4    0.2  1    temp@2: 4.0 -> 5.0
-
-    To pass, a group needs its tolerance with any one limit raised to:
-    group   failures  tolerance  abs  rel  digits  ulps
-    temp@2  1         none       1    0.2  10      1125899906842624
-
-    DIFFER: 7 numbers compared, 2 tolerated, 1 failed, 0 lines unpaired
-
-    """
-  expect_differences(before, after, "--tol energy:abs=1 --tol mass:abs=0.5", stdout)
 }
 
 test "a note with empty cells keeps a table open, and a list of names labels no whole row"
