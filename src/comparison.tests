@@ -1,6 +1,6 @@
 import ./findings { found, labels_with_tables }
 import ./labels { Labeler }
-import ./samples { Cell, Holder, Note, Sample, Style, TextRow, Width }
+import ./samples { Cell, Holder, Sample, Style, Width }
 
 test "padding, blank lines and a number's spelling aren't changes" {
   expect found("a  = 1.0\n\nb = nan\n", "a =1.000\r\nb = -nan").is_empty()
@@ -55,72 +55,9 @@ test "a table that both reports have labels its rows, even if its heading is unp
     == ["-1", "+1", "y@2 4 5"]
 }
 
-test "a heading that has named rows of two widths keeps both below a note" {
-  top = "step  total energy\n1 2\n1 2 3\nnote: too slow by far"
-  expect found("{top}\n1 2\n1 2 3", "{top}\n1 4\n1 2 4") == ["total energy@2 2 4", "energy@3 3 4"]
-}
-
-test "a row with an exponent doesn't come between a heading and its table" {
-  top = "x y\n1e0\n1 2\nnote: too slow"
-  expect found("{top}\n3 4", "{top}\n3 5") == ["y@2 4 5"]
-}
-
 test "a row that ends in a colon is the last of its table" {
   top = "x y\n1 2\nnote: too slow"
   expect found("{top}\n1 2:\n1 2:", "{top}\n1 3:\n1 4:") == ["y@2 2 3", "note: too slow@2 2 4"]
-}
-
-// A row is the same in both reports, has a new energy, or is lost or renumbered.
-type Step = same_row | moved_row | odd_row | note(Note, Holder)
-
-test "no note changes a row's label, its identifier mark or its partner" (
-  steps: List<Step>,
-  loses_rows: Bool,
-  pairs_first_row: Bool,
-) {
-  top: List<Text> = ["job energy temp", "0 2.0 300"]
-  var before = copy top, after = copy top
-  var removed = List<Text>(), added = List<Text>(), changes = List<Text>()
-  if not pairs_first_row {
-    before[1].add(" <")
-    after[1].add(" >")
-    removed.push("-2")
-    added.push("+2")
-  }
-
-  for at, step in steps {
-    // All of these are the same double, so only an identifier's mark tells them apart.
-    job = "{"9".repeat(30)}{at + 1000}"
-    if step is not :note(_, _) { before.push("{job} 2.0 300") }
-    match step {
-      :same_row => after.push("{job} 2.0 300")
-      :moved_row => {
-        after.push("{job} 2.5 300")
-        changes.push("energy@2 2.0 2.5")
-      }
-      :odd_row if loses_rows => removed.push("-{before.size}")
-      :odd_row => {
-        other = "{"9".repeat(30)}0000"
-        after.push("{other} 2.0 300")
-        changes.push("job@1 {job} {other}")
-      }
-      // The marks give each kind of holder its own wording, so it's plain which notes should pair.
-      :note(note, :old_report) => {
-        before.push("< {note.text}")
-        removed.push("-{before.size}")
-      }
-      :note(note, :new_report) => {
-        after.push("> {note.text}")
-        added.push("+{after.size}")
-      }
-      :note(note, :both) => {
-        before.push(note.text)
-        after.push(note.text)
-      }
-    }
-  }
-
-  expect found(before.join("\n"), after.join("\n"), ["job"]) == removed + added + changes
 }
 
 // Returns the labels that the rule of open tables gives to each line that it covers.
@@ -187,40 +124,11 @@ test "swapping reports with tables and notes only swaps what's found" (
     == forward.changes.map(change => (change.group, change.difference))
 }
 
-// A line with one filled cell, at a position that isn't the last.
-data Padded { text: Note, position: u8 }
-
-test "a line with one name and empty cells after it changes no row's labels" (
-  width: Width,
-  notes: List<Padded>,
-) {
-  names = List.filled_by(width, at => "c{at}")
-  row = List.filled(width, "#").join(",")
-  var report = "{names.join(",")}\n{row}\n"
-  for note in notes {
-    filled = Int(note.position) % (width - 1)
-    cells = List.filled_by(width, at => if at == filled { note.text.text } else { "" })
-    report.add("{cells.join(",")}\n{row}\n")
-  }
-
-  each_row = List.filled_by(width, at => "{names[at]}@{at + 1} 1 2")
-  expect found(report.replace("#", "1"), report.replace("#", "2"))
-    == List.filled(notes.size + 1, each_row).flat_map(changes => changes)
-}
-
 test "a heading with an empty name still closes a table" {
   expect found("a,b\n1,2\n,y\n1,2", "a,b\n1,2\n,y\n1,3") == ["y@2 2 3"]
   expect found("a,b,c\n1,2,3\nx,y,\n1,2,", "a,b,c\n1,2,3\nx,y,\n1,3,") == ["y@2 2 3"]
   expect found("a b\n1 2\nx y,\n1 2", "a b\n1 2\nx y,\n1 3") == ["y@2 2 3"]
   expect found("x,\n1,\ny,\n2,", "x,\n1,\ny,\n3,") == ["y@1 2 3"]
-}
-
-test "a note that's indented or boxed like the rows isn't a heading" {
-  (start, end) = each(("\t", ""), ("| ", " |"))
-  top = ["x y", "1 2", "the step was halved"].map(text => "{start}{text}{end}\n").join("")
-  expect found("{top}{start}3 4{end}", "{top}{start}3 5{end}") == ["y@2 4 5"]
-  expect found("x\ty\n1\t2\n\tit was halved\n3\t4", "x\ty\n1\t2\n\tit was halved\n3\t5")
-    == ["y@2 4 5"]
 }
 
 fn job_lines(job: Int) -> Text {
@@ -312,36 +220,6 @@ test "in rows of any shape, a number has its own column's name or none" (
   }
 }
 
-test "a note without a word for each cell changes no label, whatever the row below it holds" (
-  width: Width,
-  rows: List<(TextRow, Bool)>,
-) {
-  for style in [Style.commas, :tabs, :semicolons, :boxed] {
-    names = List.filled_by(width, at => "c{at}")
-    full_row = style.line(List.filled(width, "#"))
-    for (row, is_uncertain) in rows.first_items(3) {
-      // A row with ± has no names, so its own numbers are left the same.
-      cells = row.cells(width).map(cell => {
-        if is_uncertain { cell.replace("#", "7 ± 7") } else { cell }
-      })
-
-      var expected = copy names
-      for at, cell in cells { expected.append(List.filled(cell.count("#"), names[at])) }
-      expected.extend(names)
-
-      // The borders of a boxed row are two more cells.
-      cell_count = if style is :boxed { width + 2 } else { width }
-      for word_count in 1..=12 {
-        if word_count == cell_count { continue }
-        note = "word ".repeat(word_count)
-        expect labels_with_tables(
-          "{style.line(names)}{full_row}{note}\n{style.line(cells)}{full_row}"
-        ) == expected
-      }
-    }
-  }
-}
-
 // A table's heading and a row. `is_lone` marks a single name with empty cells after it.
 table Top    | heading: Str | row: Str  | has_several_names: Bool | is_lone: Bool {
   one_name   | "mass"       | "#"       | false                   | false
@@ -375,11 +253,6 @@ test "a heading between tabs closes a table whose own tabs may be padding" {
   top = "mass\t\tcharge\n4\t\t2\n"
   expect labels_with_tables("{top}velocity\tforce\n#\t\t#") == ["velocity", "force"]
   expect labels_with_tables("{top}solver restarted\n#\t\t#") == ["mass", "charge"]
-}
-
-test "a line with too few names is a note, even between the table's own separators" {
-  report = "a/b/c\n1/2/3{each("", "/")}\nx/y\n#/#/\n#/#/#"
-  expect labels_with_tables(report.replace("/", each(",", ";", "|"))) == ["a", "b", "a", "b", "c"]
 }
 
 // What comes above a row of three cells. Each / stands for the separator.

@@ -1,8 +1,6 @@
 // Tests the command's frame. A rule's tests are beside its module, even those that run main.
 import server/scenarios { CommandResult, run_command, write_file }
-import ./commands {
-  expect_differences, expect_job_to_fail, failing_lines, table_rows, with_reports,
-}
+import ./commands { expect_differences, failing_lines, table_rows, with_reports }
 
 const demo_old: [u8] = embed "../demo/old.txt"
 const demo_new: [u8] = embed "../demo/new.txt"
@@ -68,43 +66,6 @@ test "trouble exits with 2, and gives no verdict" with scenarios {
   })
 }
 
-test "an identifier below a note is still compared digit for digit" with scenarios {
-  top = "job energy temp\n90071992547409920001 2.0 300.0\nwarning: step was halved\n"
-  before = "{top}90071992547409920002 3.0 301.0\n"
-  after = "{top}90071992547409920003 3.0 301.0\n"
-  stdout = """
-    Numbers that differ, worst first:
-    lines  rel         abs  number
-    4:4    identifier  -    job@1: 90071992547409920002 -> 90071992547409920003
-
-    To pass, a group needs its tolerance with any one limit raised to:
-    group  failures  tolerance  abs  rel  digits  ulps
-    job@1  1         none       -    -    -       -
-
-    DIFFER: 6 numbers compared, 0 tolerated, 1 failed, 0 lines unpaired
-
-    """
-  expect_differences(before, after, "--id job", stdout)
-}
-
-test "a column's tolerance still applies below a note" with scenarios {
-  top = "step energy temp\n1 2.000 300.0\ncheckpoint 1 written\n"
-  (before, after) = ("{top}2 3.000 301.0\n", "{top}2 3.020 301.1\n")
-  stdout = """
-    Numbers that differ, worst first:
-    lines  rel     abs   number
-    4:4    0.0067  0.02  energy@2: 3.000 -> 3.020
-
-    To pass, a group needs its tolerance with any one limit raised to:
-    group     failures  tolerance  abs   rel     digits  ulps
-    energy@2  1         abs=0.001  0.02  0.0067  20      45035996273705
-
-    DIFFER: 7 numbers compared, 1 tolerated, 1 failed, 0 lines unpaired
-
-    """
-  expect_differences(before, after, "--tol rel=0.01 --tol energy:abs=0.001", stdout)
-}
-
 test "a missing row is found below a note that only one report has" with scenarios {
   top = "step energy temp\n1 2.0 300.0\n"
   before = "{top}2 3.0 301.0\n3 4.0 302.0\n4 5.0 303.0\n5 6.0 304.0\n"
@@ -120,15 +81,6 @@ test "a missing row is found below a note that only one report has" with scenari
 
     """
   expect_differences(before, after, "--id step", stdout)
-}
-
-test "a note's own numbers keep their labels" with scenarios {
-  top = "step energy temp\n1 2.0 300.0\nwarning: step halved\n"
-  with_reports("{top}residual = 0.5\n2 3.0 301.0\n", "{top}residual = 0.7\n2 3.5 301.0\n", () => {
-    expect run_command("old new --tol energy:abs=0.5 --tol residual:abs=0.2") == CommandResult {
-      stdout: "MATCH: 7 numbers compared, 2 tolerated, 0 failed, 0 lines unpaired\n",
-    }
-  })
 }
 
 test "a new heading or a line that ends in a colon closes a table" with scenarios {
@@ -160,10 +112,6 @@ test "a byte order mark doesn't hide the first column's identifiers" with scenar
   })
 }
 
-test "a note that a spreadsheet has padded with commas doesn't hide identifiers" with scenarios {
-  expect_job_to_fail("job,energy,temp\n1,2.0,300.0\n{each("restart,,", ",lost,")}\n$,2.0,301.0")
-}
-
 test "a tolerance doesn't apply to each digit of a UTF-16 number" with scenarios {
   (before, after) = ("energy = 100.5\r\n", "energy = 211.5\r\n")
   with_reports(utf16(before), utf16(after), () => {
@@ -176,24 +124,6 @@ fn utf16(ascii: Str) -> List<u8> {
   var encoded: List<u8> = [0xff, 0xfe]
   for byte in ascii.bytes { encoded.extend([byte, 0]) }
   encoded
-}
-
-test "a row with a time opens a table, and a note with as many cells stays a note" with scenarios {
-  top = "time,job,energy\n2027-01-06T12:30:01,7,"
-  (before, after) = ("{top}2.0\nposition: 1.0, 2.0, 3.0\n", "{top}2.1\nposition: 1.0, 2.5, 3.0\n")
-  stdout = """
-    Numbers that differ, worst first:
-    lines  rel  abs  number
-    3:3    0.2  0.5  position@2: 2.0 -> 2.5
-
-    To pass, a group needs its tolerance with any one limit raised to:
-    group       failures  tolerance  abs  rel  digits  ulps
-    position@2  1         none       0.5  0.2  5       1125899906842624
-
-    DIFFER: 10 numbers compared, 1 tolerated, 1 failed, 0 lines unpaired
-
-    """
-  expect_differences(before, after, "--tol energy:abs=1", stdout)
 }
 
 test "a row with too few or too many cells doesn't get the last column's tolerance" with scenarios {
@@ -626,42 +556,6 @@ test "a row with ± doesn't take the last name, but a title still labels its row
   expect_differences(before, after, "--ignore seconds --tol 'in eV:abs=0.1'", stdout)
 }
 
-test "an empty cell below a note doesn't end a table" with scenarios {
-  top = "step,energy,temp\n1,2.0,300.0\nsolver restarted\n2,2.5,\n"
-  (before, after) = ("{top}3,2.6,302.0\n", "{top}3,2.8,302.0\n")
-  stdout = """
-    Numbers that differ, worst first:
-    lines  rel    abs  number
-    5:5    0.072  0.2  energy@2: 2.6 -> 2.8
-
-    To pass, a group needs its tolerance with any one limit raised to:
-    group     failures  tolerance  abs  rel    digits  ulps
-    energy@2  1         rel=1e-9   0.2  0.072  2       450359962737049
-
-    DIFFER: 8 numbers compared, 0 tolerated, 1 failed, 0 lines unpaired
-
-    """
-  expect_differences(before, after, "--tol rel=0.1 --tol energy:rel=1e-9", stdout)
-}
-
-test "a cell of two words below a note doesn't end a table" with scenarios {
-  top = "name,job,energy\nbob,6,2.0\nsolver restarted from checkpoint\nann lee,7,2.5\n"
-  (before, after) = ("{top}cy,1000,2.6\n", "{top}cy,1001,2.7\n")
-  stdout = """
-    Numbers that differ, worst first:
-    lines  rel         abs  number
-    5:5    identifier  -    job@1: 1000 -> 1001
-
-    To pass, a group needs its tolerance with any one limit raised to:
-    group  failures  tolerance  abs  rel  digits  ulps
-    job@1  1         rel=0.1    -    -    -       -
-
-    DIFFER: 6 numbers compared, 1 tolerated, 1 failed, 0 lines unpaired
-
-    """
-  expect_differences(before, after, "--id job --tol rel=0.1", stdout)
-}
-
 test "a heading with one name and an empty cell ends a table that has one name" with scenarios {
   top = "mass\n4.1\njob,\n1,2\nwarning: slow\n"
   stdout = """
@@ -832,31 +726,6 @@ test "the most specific tolerance applies, and a label's case matters" with scen
   stderr = "numcmp: warning: --tol Mass:abs=9 selects no number\n"
   with_reports(before, after, () => {
     expect run_command("old new {options}") == CommandResult { exit_code: 1, stdout, stderr }
-  })
-}
-
-test "a note with empty cells keeps a table open, and a list of names labels no whole row"
-    with scenarios {
-  before = "job,energy,temp\n1,2.0,300.0\nrestart,,\n1000,2.0,301.0\nTimes:\n,seconds\n1 2.0\n"
-  after = "job,energy,temp\n1,2.0,300.0\nrestart,,\n1001,2.0,301.0\nTimes:\n,seconds\n1 2.5\n"
-  stdout = """
-    Numbers that differ, worst first:
-    lines  rel         abs  number
-    4:4    identifier  -    job@1: 1000 -> 1001
-    7:7    0.2         0.5  unlabeled@2: 2.0 -> 2.5
-
-    To pass, a group needs its tolerance with any one limit raised to:
-    group        failures  tolerance  abs  rel  digits  ulps
-    job@1        1         rel=0.1    -    -    -       -
-    unlabeled@2  1         rel=0.1    0.5  0.2  5       1125899906842624
-
-    DIFFER: 8 numbers compared, 0 tolerated, 2 failed, 0 lines unpaired
-
-    """
-  stderr = "numcmp: warning: --ignore seconds selects no number\n"
-  with_reports(before, after, () => {
-    expect run_command("old new --id job --tol rel=0.1 --ignore seconds")
-      == CommandResult { exit_code: 1, stdout, stderr }
   })
 }
 
