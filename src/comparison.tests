@@ -1,5 +1,4 @@
 import ./findings { found, labels_with_tables }
-import ./labels { Labeler }
 import ./samples { Cell, Holder, Sample, Style, Width }
 
 test "padding, blank lines and a number's spelling aren't changes" {
@@ -55,57 +54,6 @@ test "a table that both reports have labels its rows, even if its heading is unp
     == ["-1", "+1", "y@2 4 5"]
 }
 
-test "a row that ends in a colon is the last of its table" {
-  top = "x y\n1 2\nnote: too slow"
-  expect found("{top}\n1 2:\n1 2:", "{top}\n1 3:\n1 4:") == ["y@2 2 3", "note: too slow@2 2 4"]
-}
-
-// Returns the labels that the rule of open tables gives to each line that it covers.
-fn model_labels(samples: [Sample]) -> List<List<Text>?> {
-  var labeled = List<List<Text>?>(), open = List<Text>()
-  var nearest = Sample.ruler, previous = Sample.ruler
-  for sample in samples {
-    names = nearest.names.words().map(name => "{name}")
-    is_named = sample.cells > 0 and sample.cells == names.size
-    is_new_heading = previous == nearest and not nearest.text.has(':')
-    if is_named and (open.is_empty() or is_new_heading) { open = names }
-
-    labeled.push(match sample {
-      :narrow_row | :wide_row if sample.cells == open.size => open
-      :worded_row if sample.cells == open.size => [open[0], open[2]]
-      else => none
-    })
-
-    if sample.text.ends_with(":") { open = [] }
-    if sample is not :ruler { previous = sample }
-    if not is_named and sample is not :ruler | :narrow_row | :wide_row { nearest = sample }
-  }
-
-  labeled
-}
-
-test "tables open and close as in a plain model, and other lines go by the nearest words" (
-  sections: List<(Sample, Sample)>,
-) {
-  // Rows are made common, so that many tables open.
-  samples = sections.flat_map(((first, second)) => {
-    List<Sample>() + [first, if second.cells > 0 { second } else { :wide_row }, second]
-  })
-
-  report = samples.map(sample => sample.text).join("\n")
-
-  // The letter in an exponent mustn't count as a word.
-  (before, after) = (report.replace("#", "1e0"), report.replace("#", "2"))
-  report_lines = lines.split(before)
-  var labeler = Labeler.new(), expected = List<Text>()
-  for at, in_table in model_labels(samples) {
-    nearby = labeler.labels_of(report_lines[at]).map(label => label.utf8_lossy())
-    for index, label in in_table else nearby { expected.push("{label}@{index + 1} 1e0 2") }
-  }
-
-  expect found(before, after) == expected
-}
-
 test "swapping reports with tables and notes only swaps what's found" (
   edits: List<(Sample, Holder)>,
 ) {
@@ -124,13 +72,6 @@ test "swapping reports with tables and notes only swaps what's found" (
     == forward.changes.map(change => (change.group, change.difference))
 }
 
-test "a heading with an empty name still closes a table" {
-  expect found("a,b\n1,2\n,y\n1,2", "a,b\n1,2\n,y\n1,3") == ["y@2 2 3"]
-  expect found("a,b,c\n1,2,3\nx,y,\n1,2,", "a,b,c\n1,2,3\nx,y,\n1,3,") == ["y@2 2 3"]
-  expect found("a b\n1 2\nx y,\n1 2", "a b\n1 2\nx y,\n1 3") == ["y@2 2 3"]
-  expect found("x,\n1,\ny,\n2,", "x,\n1,\ny,\n3,") == ["y@1 2 3"]
-}
-
 fn job_lines(job: Int) -> Text {
   "job {job}\n" + ["energy", "temp", "pressure", "volume"].map(name => "{name} {job}.5\n").join("")
 }
@@ -139,54 +80,6 @@ test "a lost job and a new one don't shift the jobs between them" {
   (before, after) = ([1, 2, 3].map(job_lines).join(""), [2, 3, 4].map(job_lines).join(""))
   expect found(before, "{after}done", ["job"])
     == ["-1", "-2", "-3", "-4", "-5", "+11", "+12", "+13", "+14", "+15", "+16"]
-}
-
-test "a row with text that ends in a colon is the last of its table" {
-  expect labels_with_tables("job,status\n#,failed:\n#,#") == ["job", "failed", "failed"]
-}
-
-data RaggedRow { width: Width, is_filled: [Bool; 6], has_note_above: Bool }
-
-test "a comma-separated row of any width takes an open table's names from the left" (
-  width: Width,
-  has_long_name: Bool,
-  rows: List<RaggedRow>,
-) {
-  names = List.filled_by(width, at => if has_long_name and at == 0 { "job id" } else { "c{at}" })
-  var report = "{names.join(",")}\n{List.filled(width, "1").join(",")}\n", expected = List<Text>()
-  for row in rows {
-    is_filled = row.is_filled[..row.width]
-    if row.has_note_above { report.add("note: too slow\n") }
-    report.add(is_filled.map(has_number => if has_number { "#" } else { "" }).join(",") + "\n")
-
-    // A row with a number for each name fits the table, wherever its empty cells are.
-    if is_filled.count(has_number => has_number) == width {
-      expected.extend(names)
-      continue
-    }
-
-    for at, has_number in is_filled {
-      if has_number {
-        expected.push(if at < width { names[at] } else { "unlabeled" })
-      }
-    }
-  }
-
-  expect labels_with_tables(report) == expected
-}
-
-test "a ragged row opens no table, and needs an open one that's comma-separated" {
-  expect labels_with_tables("a,b,c\n#,#\n#,#") == List.filled(4, "unlabeled")
-  expect labels_with_tables("a,b,c\n1,2,3\nend:\n#,#") == ["end", "end"]
-  expect labels_with_tables("{each("a b c\n1 2 3", "a;b, x;c, y\n1;2;3")}\nnote: slow\n#,#,#,#")
-    == List.filled(4, "note: slow")
-  expect labels_with_tables("a,b,c\n1,2,3,\n#,#") == ["a", "b"]
-}
-
-test "a ragged row has a comma, no words and at most one number in a cell" {
-  top = "a,b,c,d\n1,2,3,4\nnote: much too slow\n"
-  expect labels_with_tables("{top}{each("#", "# 1", "#-1,1", "# 1,1")}") == ["note: much too slow"]
-  expect labels_with_tables("{top}#,ok") == ["ok"]
 }
 
 // A cell with no words, marks or dates, so that only its numbers could count as cells.
@@ -218,41 +111,6 @@ test "in rows of any shape, a number has its own column's name or none" (
     expect labeled.size == above.size
     for at, label in labeled { expect label == above[at] or label == "unlabeled" }
   }
-}
-
-// A table's heading and a row. `is_lone` marks a single name with empty cells after it.
-table Top    | heading: Str | row: Str  | has_several_names: Bool | is_lone: Bool {
-  one_name   | "mass"       | "#"       | false                   | false
-  long_name  | "total mass" | "#"       | false                   | false
-  boxed_name | "| mass |"   | "| # |"   | false                   | false
-  lone_name  | "job,"       | "#,#"     | false                   | true
-  wider_lone | ",job,"      | "#,#,#"   | false                   | true
-  last_name  | ",energy"    | "#,#"     | true                    | false
-  spaces     | "a b"        | "# #"     | true                    | false
-  commas     | "c,d"        | "#,#"     | true                    | false
-  sparse     | "e,f,g"      | "#,,#"    | true                    | false
-  tabs       | "h\ti"       | "#\t#"    | true                    | false
-  padded     | "j\t\tk"     | "#\t#"    | true                    | false
-  pads_rows  | "l\tm"       | "#\t\t#"  | true                    | false
-  semicolons | "n;o"        | "#;#"     | true                    | false
-  ruled_off  | "p q | r"    | "# # | #" | true                    | false
-  one_bar    | "s | t"      | "# | #"   | true                    | false
-}
-
-test "a table's labels don't depend on the table above, unless its heading looks like a note" {
-  (upper, lower) = (each(Top.all), each(Top.all))
-  if lower.is_lone and upper.has_several_names { return }
-
-  // The note shows whether the lower table has opened.
-  alone = "{lower.heading}\n{lower.row}\nnote: much too slow by far\n{lower.row}"
-  expect labels_with_tables("{upper.heading}\n{upper.row.replace("#", "7")}\n{alone}")
-    == labels_with_tables(alone)
-}
-
-test "a heading between tabs closes a table whose own tabs may be padding" {
-  top = "mass\t\tcharge\n4\t\t2\n"
-  expect labels_with_tables("{top}velocity\tforce\n#\t\t#") == ["velocity", "force"]
-  expect labels_with_tables("{top}solver restarted\n#\t\t#") == ["mass", "charge"]
 }
 
 // What comes above a row of three cells. Each / stands for the separator.

@@ -83,26 +83,6 @@ test "a missing row is found below a note that only one report has" with scenari
   expect_differences(before, after, "--id step", stdout)
 }
 
-test "a new heading or a line that ends in a colon closes a table" with scenarios {
-  top = "step energy\n1 2.0\natom charge\n-----\n"
-  (before, after) = ("{top}1 0.5\nStress:\n4.0 8.0\n", "{top}1 1.0\nStress:\n5.0 8.0\n")
-  stdout = """
-    Numbers that differ, worst first:
-    lines  rel  abs  number
-    5:5    0.5  0.5  charge@2: 0.5 -> 1.0
-    7:7    0.2  1    Stress@1: 4.0 -> 5.0
-
-    To pass, a group needs its tolerance with any one limit raised to:
-    group     failures  tolerance  abs  rel  digits  ulps
-    charge@2  1         none       0.5  0.5  5       4503599627370496
-    Stress@1  1         none       1    0.2  10      1125899906842624
-
-    DIFFER: 6 numbers compared, 0 tolerated, 2 failed, 0 lines unpaired
-
-    """
-  expect_differences(before, after, "--tol energy:abs=9 --tol atom:abs=9", stdout)
-}
-
 test "a byte order mark doesn't hide the first column's identifiers" with scenarios {
   top = "\u{feff}" + each("job,energy\n", "\"job\",\"energy\"\n", "# job energy\n", "job ")
   with_reports("{top}90071992547409920001,2.0", "{top}90071992547409920002,2.0", () => {
@@ -124,26 +104,6 @@ fn utf16(ascii: Str) -> List<u8> {
   var encoded: List<u8> = [0xff, 0xfe]
   for byte in ascii.bytes { encoded.extend([byte, 0]) }
   encoded
-}
-
-test "a row with too few or too many cells doesn't get the last column's tolerance" with scenarios {
-  top = "job,energy,temp\n1,2.0,300.0\n"
-  (before, after) = ("{top}7,2.0\n8,3.0,301.0,0.5\n", "{top}7,2.5\n8,3.0,301.5,1.0\n")
-  stdout = """
-    Numbers that differ, worst first:
-    lines  rel  abs  number
-    4:4    0.5  0.5  unlabeled@4: 0.5 -> 1.0
-    3:3    0.2  0.5  energy@2: 2.0 -> 2.5
-
-    To pass, a group needs its tolerance with any one limit raised to:
-    group        failures  tolerance  abs  rel  digits  ulps
-    unlabeled@4  1         none       0.5  0.5  5       4503599627370496
-    energy@2     1         none       0.5  0.2  5       1125899906842624
-
-    DIFFER: 9 numbers compared, 1 tolerated, 2 failed, 0 lines unpaired
-
-    """
-  expect_differences(before, after, "--tol temp:abs=1", stdout)
 }
 
 test "a last digit's tolerance doesn't hide a changed count" with scenarios {
@@ -554,23 +514,6 @@ test "a row with ± doesn't take the last name, but a title still labels its row
 
     """
   expect_differences(before, after, "--ignore seconds --tol 'in eV:abs=0.1'", stdout)
-}
-
-test "a heading with one name and an empty cell ends a table that has one name" with scenarios {
-  top = "mass\n4.1\njob,\n1,2\nwarning: slow\n"
-  stdout = """
-    Numbers that differ, worst first:
-    lines  rel         abs  number
-    6:6    identifier  -    job@1: 1000 -> 1001
-
-    To pass, a group needs its tolerance with any one limit raised to:
-    group  failures  tolerance  abs  rel  digits  ulps
-    job@1  1         rel=0.1    -    -    -       -
-
-    DIFFER: 5 numbers compared, 0 tolerated, 1 failed, 0 lines unpaired
-
-    """
-  expect_differences("{top}1000,3\n", "{top}1001,3\n", "--id job --tol rel=0.1", stdout)
 }
 
 test "a number that moves between tabs is a difference, but padding isn't" with scenarios {

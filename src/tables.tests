@@ -1,7 +1,8 @@
 import server/scenarios { CommandResult, run_command }
 import ./commands { expect_differences, expect_job_to_fail, with_reports }
 import ./findings { found, labels_with_tables }
-import ./samples { Holder, Note, Style, TextRow, Width }
+import ./labels { Labeler }
+import ./samples { Holder, Note, Sample, Style, TextRow, Width }
 
 // A table stays open below a note.
 
@@ -261,4 +262,206 @@ test "a line with one name and empty cells after it changes no row's labels" (
   each_row = List.filled_by(width, at => "{names[at]}@{at + 1} 1 2")
   expect found(report.replace("#", "1"), report.replace("#", "2"))
     == List.filled(notes.size + 1, each_row).flat_map(changes => changes)
+}
+
+// What closes a table.
+
+test "a new heading or a line that ends in a colon closes a table" with scenarios {
+  top = "step energy\n1 2.0\natom charge\n-----\n"
+  (before, after) = ("{top}1 0.5\nStress:\n4.0 8.0\n", "{top}1 1.0\nStress:\n5.0 8.0\n")
+  stdout = """
+    Numbers that differ, worst first:
+    lines  rel  abs  number
+    5:5    0.5  0.5  charge@2: 0.5 -> 1.0
+    7:7    0.2  1    Stress@1: 4.0 -> 5.0
+
+    To pass, a group needs its tolerance with any one limit raised to:
+    group     failures  tolerance  abs  rel  digits  ulps
+    charge@2  1         none       0.5  0.5  5       4503599627370496
+    Stress@1  1         none       1    0.2  10      1125899906842624
+
+    DIFFER: 6 numbers compared, 0 tolerated, 2 failed, 0 lines unpaired
+
+    """
+  expect_differences(before, after, "--tol energy:abs=9 --tol atom:abs=9", stdout)
+}
+
+test "a row that ends in a colon is the last of its table" {
+  top = "x y\n1 2\nnote: too slow"
+  expect found("{top}\n1 2:\n1 2:", "{top}\n1 3:\n1 4:") == ["y@2 2 3", "note: too slow@2 2 4"]
+}
+
+test "a row with text that ends in a colon is the last of its table" {
+  expect labels_with_tables("job,status\n#,failed:\n#,#") == ["job", "failed", "failed"]
+}
+
+test "a heading with an empty name still closes a table" {
+  expect found("a,b\n1,2\n,y\n1,2", "a,b\n1,2\n,y\n1,3") == ["y@2 2 3"]
+  expect found("a,b,c\n1,2,3\nx,y,\n1,2,", "a,b,c\n1,2,3\nx,y,\n1,3,") == ["y@2 2 3"]
+  expect found("a b\n1 2\nx y,\n1 2", "a b\n1 2\nx y,\n1 3") == ["y@2 2 3"]
+  expect found("x,\n1,\ny,\n2,", "x,\n1,\ny,\n3,") == ["y@1 2 3"]
+}
+
+test "a heading with one name and an empty cell ends a table that has one name" with scenarios {
+  top = "mass\n4.1\njob,\n1,2\nwarning: slow\n"
+  stdout = """
+    Numbers that differ, worst first:
+    lines  rel         abs  number
+    6:6    identifier  -    job@1: 1000 -> 1001
+
+    To pass, a group needs its tolerance with any one limit raised to:
+    group  failures  tolerance  abs  rel  digits  ulps
+    job@1  1         rel=0.1    -    -    -       -
+
+    DIFFER: 5 numbers compared, 0 tolerated, 1 failed, 0 lines unpaired
+
+    """
+  expect_differences("{top}1000,3\n", "{top}1001,3\n", "--id job --tol rel=0.1", stdout)
+}
+
+test "a heading between tabs closes a table whose own tabs may be padding" {
+  top = "mass\t\tcharge\n4\t\t2\n"
+  expect labels_with_tables("{top}velocity\tforce\n#\t\t#") == ["velocity", "force"]
+  expect labels_with_tables("{top}solver restarted\n#\t\t#") == ["mass", "charge"]
+}
+
+// A table's heading and a row. `is_lone` marks a single name with empty cells after it.
+table Top    | heading: Str | row: Str  | has_several_names: Bool | is_lone: Bool {
+  one_name   | "mass"       | "#"       | false                   | false
+  long_name  | "total mass" | "#"       | false                   | false
+  boxed_name | "| mass |"   | "| # |"   | false                   | false
+  lone_name  | "job,"       | "#,#"     | false                   | true
+  wider_lone | ",job,"      | "#,#,#"   | false                   | true
+  last_name  | ",energy"    | "#,#"     | true                    | false
+  spaces     | "a b"        | "# #"     | true                    | false
+  commas     | "c,d"        | "#,#"     | true                    | false
+  sparse     | "e,f,g"      | "#,,#"    | true                    | false
+  tabs       | "h\ti"       | "#\t#"    | true                    | false
+  padded     | "j\t\tk"     | "#\t#"    | true                    | false
+  pads_rows  | "l\tm"       | "#\t\t#"  | true                    | false
+  semicolons | "n;o"        | "#;#"     | true                    | false
+  ruled_off  | "p q | r"    | "# # | #" | true                    | false
+  one_bar    | "s | t"      | "# | #"   | true                    | false
+}
+
+test "a table's labels don't depend on the table above, unless its heading looks like a note" {
+  (upper, lower) = (each(Top.all), each(Top.all))
+  if lower.is_lone and upper.has_several_names { return }
+
+  // The note shows whether the lower table has opened.
+  alone = "{lower.heading}\n{lower.row}\nnote: much too slow by far\n{lower.row}"
+  expect labels_with_tables("{upper.heading}\n{upper.row.replace("#", "7")}\n{alone}")
+    == labels_with_tables(alone)
+}
+
+// Returns the labels that the rule of open tables gives to each line that it covers.
+fn model_labels(samples: [Sample]) -> List<List<Text>?> {
+  var labeled = List<List<Text>?>(), open = List<Text>()
+  var nearest = Sample.ruler, previous = Sample.ruler
+  for sample in samples {
+    names = nearest.names.words().map(name => "{name}")
+    is_named = sample.cells > 0 and sample.cells == names.size
+    is_new_heading = previous == nearest and not nearest.text.has(':')
+    if is_named and (open.is_empty() or is_new_heading) { open = names }
+
+    labeled.push(match sample {
+      :narrow_row | :wide_row if sample.cells == open.size => open
+      :worded_row if sample.cells == open.size => [open[0], open[2]]
+      else => none
+    })
+
+    if sample.text.ends_with(":") { open = [] }
+    if sample is not :ruler { previous = sample }
+    if not is_named and sample is not :ruler | :narrow_row | :wide_row { nearest = sample }
+  }
+
+  labeled
+}
+
+test "tables open and close as in a plain model, and other lines go by the nearest words" (
+  sections: List<(Sample, Sample)>,
+) {
+  // Rows are made common, so that many tables open.
+  samples = sections.flat_map(((first, second)) => {
+    List<Sample>() + [first, if second.cells > 0 { second } else { :wide_row }, second]
+  })
+
+  report = samples.map(sample => sample.text).join("\n")
+
+  // The letter in an exponent mustn't count as a word.
+  (before, after) = (report.replace("#", "1e0"), report.replace("#", "2"))
+  report_lines = lines.split(before)
+  var labeler = Labeler.new(), expected = List<Text>()
+  for at, in_table in model_labels(samples) {
+    nearby = labeler.labels_of(report_lines[at]).map(label => label.utf8_lossy())
+    for index, label in in_table else nearby { expected.push("{label}@{index + 1} 1e0 2") }
+  }
+
+  expect found(before, after) == expected
+}
+
+// Ragged rows.
+
+test "a row with too few or too many cells doesn't get the last column's tolerance" with scenarios {
+  top = "job,energy,temp\n1,2.0,300.0\n"
+  (before, after) = ("{top}7,2.0\n8,3.0,301.0,0.5\n", "{top}7,2.5\n8,3.0,301.5,1.0\n")
+  stdout = """
+    Numbers that differ, worst first:
+    lines  rel  abs  number
+    4:4    0.5  0.5  unlabeled@4: 0.5 -> 1.0
+    3:3    0.2  0.5  energy@2: 2.0 -> 2.5
+
+    To pass, a group needs its tolerance with any one limit raised to:
+    group        failures  tolerance  abs  rel  digits  ulps
+    unlabeled@4  1         none       0.5  0.5  5       4503599627370496
+    energy@2     1         none       0.5  0.2  5       1125899906842624
+
+    DIFFER: 9 numbers compared, 1 tolerated, 2 failed, 0 lines unpaired
+
+    """
+  expect_differences(before, after, "--tol temp:abs=1", stdout)
+}
+
+test "a ragged row opens no table, and needs an open one that's comma-separated" {
+  expect labels_with_tables("a,b,c\n#,#\n#,#") == List.filled(4, "unlabeled")
+  expect labels_with_tables("a,b,c\n1,2,3\nend:\n#,#") == ["end", "end"]
+  expect labels_with_tables("{each("a b c\n1 2 3", "a;b, x;c, y\n1;2;3")}\nnote: slow\n#,#,#,#")
+    == List.filled(4, "note: slow")
+  expect labels_with_tables("a,b,c\n1,2,3,\n#,#") == ["a", "b"]
+}
+
+test "a ragged row has a comma, no words and at most one number in a cell" {
+  top = "a,b,c,d\n1,2,3,4\nnote: much too slow\n"
+  expect labels_with_tables("{top}{each("#", "# 1", "#-1,1", "# 1,1")}") == ["note: much too slow"]
+  expect labels_with_tables("{top}#,ok") == ["ok"]
+}
+
+data RaggedRow { width: Width, is_filled: [Bool; 6], has_note_above: Bool }
+
+test "a comma-separated row of any width takes an open table's names from the left" (
+  width: Width,
+  has_long_name: Bool,
+  rows: List<RaggedRow>,
+) {
+  names = List.filled_by(width, at => if has_long_name and at == 0 { "job id" } else { "c{at}" })
+  var report = "{names.join(",")}\n{List.filled(width, "1").join(",")}\n", expected = List<Text>()
+  for row in rows {
+    is_filled = row.is_filled[..row.width]
+    if row.has_note_above { report.add("note: too slow\n") }
+    report.add(is_filled.map(has_number => if has_number { "#" } else { "" }).join(",") + "\n")
+
+    // A row with a number for each name fits the table, wherever its empty cells are.
+    if is_filled.count(has_number => has_number) == width {
+      expected.extend(names)
+      continue
+    }
+
+    for at, has_number in is_filled {
+      if has_number {
+        expected.push(if at < width { names[at] } else { "unlabeled" })
+      }
+    }
+  }
+
+  expect labels_with_tables(report) == expected
 }
