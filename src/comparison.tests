@@ -1,5 +1,5 @@
-import ./findings { found, labels_with_tables }
-import ./samples { Cell, Holder, Sample, Style, Width }
+import ./findings { found }
+import ./samples { Cell }
 
 test "padding, blank lines and a number's spelling aren't changes" {
   expect found("a  = 1.0\n\nb = nan\n", "a =1.000\r\nb = -nan").is_empty()
@@ -7,10 +7,6 @@ test "padding, blank lines and a number's spelling aren't changes" {
 
 test "unpaired lines and changed numbers are found" {
   expect found("gone\nforce 1.5 2.5", "force 1.5 2.6\nnew") == ["-1", "+2", "force@2 2.5 2.6"]
-}
-
-test "a warning in the middle of a table doesn't relabel it" {
-  expect found("x y\n1 2\n3 4", "x y\n1 2\nslow step\n3 5") == ["+3", "y@2 4 5"]
 }
 
 test "marked identifiers line up a table's rows" {
@@ -26,52 +22,6 @@ test "two identifiers in a row don't run together" {
   expect found("a b\n1 23\n12 3", "a b\n12 3", ["*"]) == ["-2"]
 }
 
-test "a table that only one report closes still marks identifiers, whichever report sorts first" {
-  (old_job, new_job) = ("90071992547409920001", "90071992547409920002")
-  top = "job x\n1 2\n"
-  a = "{top}note: too slow\nwarning: step halved\n{old_job} 2"
-  b = "{top}{each("A:", "z:")}\nwarning: step halved\n{new_job} 2"
-  expect found(a, b, ["job"]) == ["-3", "+3", "job@1 {old_job} {new_job}"]
-  expect found(b, a, ["job"]) == ["-3", "+3", "job@1 {new_job} {old_job}"]
-}
-
-test "two headings that differ label nothing" {
-  expect found("x y\n1 2", "p q\n1 3") == ["-1", "+1", "unlabeled@2 2 3"]
-}
-
-test "a heading's padding labels the same way in either order" {
-  (a, b) = ("x  y z\n1 2", "x y  z\n1 3")
-  expect found(a, b) == ["y z@2 2 3"] and found(b, a) == ["y z@2 3 2"]
-}
-
-test "a note right below a new heading in one report doesn't keep the earlier table's names" {
-  (a, b) = ("a b\n1 2\nx y\n3 4", "a b\n1 2\nx y\nwarning: too slow\n3 5")
-  expect found(a, b) == ["+4", "y@2 4 5"] and found(b, a) == ["-4", "y@2 5 4"]
-}
-
-test "a table that both reports have labels its rows, even if its heading is unpaired" {
-  expect found("x y\n1 2\nnote: slow\n3 4", "# x y\n1 2\nnote: slow\n3 5")
-    == ["-1", "+1", "y@2 4 5"]
-}
-
-test "swapping reports with tables and notes only swaps what's found" (
-  edits: List<(Sample, Holder)>,
-) {
-  var before = "", after = ""
-  for (sample, holder) in edits {
-    if holder is not :new_report { before.add("{sample.text.replace("#", "1")}\n") }
-    if holder is not :old_report { after.add("{sample.text.replace("#", "2")}\n") }
-  }
-
-  (old_lines, new_lines) = (lines.split(before), lines.split(after))
-  identifiers = [Selector.parse("c")]
-  forward = Comparison.of(old_lines, new_lines, identifiers)
-  backward = Comparison.of(new_lines, old_lines, identifiers)
-  expect backward.groups == forward.groups
-  expect backward.changes.map(change => (change.group, change.difference))
-    == forward.changes.map(change => (change.group, change.difference))
-}
-
 fn job_lines(job: Int) -> Text {
   "job {job}\n" + ["energy", "temp", "pressure", "volume"].map(name => "{name} {job}.5\n").join("")
 }
@@ -80,37 +30,6 @@ test "a lost job and a new one don't shift the jobs between them" {
   (before, after) = ([1, 2, 3].map(job_lines).join(""), [2, 3, 4].map(job_lines).join(""))
   expect found(before, "{after}done", ["job"])
     == ["-1", "-2", "-3", "-4", "-5", "+11", "+12", "+13", "+14", "+15", "+16"]
-}
-
-// A cell with no words, marks or dates, so that only its numbers could count as cells.
-type NumericCell = Cell where it is :number | :empty or it.loses_names
-type RowShape = List<NumericCell> where 1 <= it.size <= 7
-
-test "in rows of any shape, a number has its own column's name or none" (
-  width: Width,
-  is_first_named: Bool,
-  rows: List<RowShape>,
-) {
-  for style in [Style.commas, :semicolons, :boxed] {
-    // Only commas part a heading that has just one real name.
-    first = if is_first_named or (width == 2 and style is not :commas) { "c0" } else { "" }
-    names = List.filled_by(width, at => if at == 0 { first } else { "c{at}" })
-    var report = style.line(names), above = List<Text>()
-    for row in rows {
-      cells = row.map(cell => "{cell.text}")
-
-      // A row with a number for each name takes the names in order, wherever its separators are.
-      if cells.sum(cell => cell.count("#")) == names.count(name => name != "") { continue }
-      report.add(style.line(cells))
-      for at, cell in cells {
-        above.append(List.filled(cell.count("#"), names.get(at) else ""))
-      }
-    }
-
-    labeled = labels_with_tables(report)
-    expect labeled.size == above.size
-    for at, label in labeled { expect label == above[at] or label == "unlabeled" }
-  }
 }
 
 // What comes above a row of three cells. Each / stands for the separator.

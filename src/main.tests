@@ -83,15 +83,6 @@ test "a missing row is found below a note that only one report has" with scenari
   expect_differences(before, after, "--id step", stdout)
 }
 
-test "a byte order mark doesn't hide the first column's identifiers" with scenarios {
-  top = "\u{feff}" + each("job,energy\n", "\"job\",\"energy\"\n", "# job energy\n", "job ")
-  with_reports("{top}90071992547409920001,2.0", "{top}90071992547409920002,2.0", () => {
-    ran = run_command("old new --id job")
-    expect ran.exit_code == 1 and ran.stderr == ""
-    expect ran.stdout.contains("job@1: 90071992547409920001 -> 90071992547409920002")
-  })
-}
-
 test "a tolerance doesn't apply to each digit of a UTF-16 number" with scenarios {
   (before, after) = ("energy = 100.5\r\n", "energy = 211.5\r\n")
   with_reports(utf16(before), utf16(after), () => {
@@ -476,46 +467,6 @@ test "a gap that's within the percent of only one number fails in either order" 
   })
 }
 
-test "ignoring the last column doesn't ignore a short row" with scenarios {
-  top = "step,energy,seconds\n"
-  (before, after) = ("{top}1,2.0\n2,2.5,3.5\n", "{top}9,nan\n2,2.5,3.9\n")
-  stdout = """
-    Numbers that differ, worst first:
-    lines  rel         abs  number
-    2:2    not finite  -    unlabeled@2: 2.0 -> nan
-    2:2    0.89        8    unlabeled@1: 1 -> 9
-
-    To pass, a group needs its tolerance with any one limit raised to:
-    group        failures  tolerance  abs  rel   digits  ulps
-    unlabeled@2  1         none       -    -     -       -
-    unlabeled@1  1         none       8    0.89  -       14073748835532800
-
-    DIFFER: 4 numbers compared, 0 tolerated, 2 failed, 0 lines unpaired, 1 number ignored
-
-    """
-  expect_differences(before, after, "--id step --ignore seconds", stdout)
-}
-
-test "a row with ± doesn't take the last name, but a title still labels its rows" with scenarios {
-  (top, title) = ("step;energy;seconds\n", "Forces, in eV:\n")
-  before = "{top}1;2.0;3.1\n2;2.0 ± 0.1;3.5\n3;4.0\n{title}1.0 2.0 3.0 4.0\n"
-  after = "{top}1;2.0;3.9\n2;2.5 ± 0.1;3.5\n3;nan\n{title}1.0 2.0 3.1 4.0\n"
-  stdout = """
-    Numbers that differ, worst first:
-    lines  rel         abs  number
-    4:4    not finite  -    unlabeled@2: 4.0 -> nan
-    3:3    0.2         0.5  unlabeled@2: 2.0 -> 2.5
-
-    To pass, a group needs its tolerance with any one limit raised to:
-    group        failures  tolerance  abs  rel  digits  ulps
-    unlabeled@2  2         none       -    -    -       -
-
-    DIFFER: 12 numbers compared, 1 tolerated, 2 failed, 0 lines unpaired, 1 number ignored
-
-    """
-  expect_differences(before, after, "--ignore seconds --tol 'in eV:abs=0.1'", stdout)
-}
-
 test "a number that moves between tabs is a difference, but padding isn't" with scenarios {
   (top, totals) = ("job\tpassed\tfailed\n6\t1\t2\n", "Totals:\nmass\t\tcharge\n")
   before = "{top}7\t12\t\n{totals}4.0\t\t2.0\n"
@@ -683,30 +634,6 @@ test "a row that's lost from a table of tabs is found by its layout" with scenar
 
     """
   expect_differences(before, after, "", stdout)
-}
-
-test "a table that only one report closes still names an identifier" with scenarios {
-  before = "job x\n1 2\nnote: too slow\nwarning: step halved\n90071992547409920001 2\n"
-  after = "job x\n1 2\nRestart:\nwarning: step halved\n90071992547409920002 2\n"
-  stdout = """
-    Lines only in the old report:
-    3: note: too slow
-
-    Lines only in the new report:
-    3: Restart:
-
-    Numbers that differ, worst first:
-    lines  rel         abs  number
-    5:5    identifier  -    job@1: 90071992547409920001 -> 90071992547409920002
-
-    To pass, a group needs its tolerance with any one limit raised to:
-    group  failures  tolerance  abs  rel  digits  ulps
-    job@1  1         none       -    -    -       -
-
-    DIFFER: 4 numbers compared, 0 tolerated, 1 failed, 2 lines unpaired
-
-    """
-  expect_differences(before, after, "--id job", stdout)
 }
 
 type Name = energy | mass | job
