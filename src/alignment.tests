@@ -1,3 +1,6 @@
+import server/scenarios
+import ./commands { expect_differences }
+
 // Each word stands for a line. Its first letter is the wording, and the rest is an identifier.
 fn signatures(text: Str) -> List<Signature> {
   text.bytes.words().map(word => Signature { wording: word[..1], identifiers: word[1..] })
@@ -82,6 +85,40 @@ test "a step number that happens to be unique doesn't pair one section with anot
   expect pairs == [(0, 0), (1, 1), (2, 2), (4, 3), (5, 4), (6, 5), (7, 6), (8, 7), (9, 8)]
 }
 
+test "600 extra lines don't bury the real difference" with scenarios {
+  var before = "", after = ""
+  for step in 1..=60 {
+    before.add("step {step}\nenergy 1.5\n")
+    after.add("step {step}\nenergy {if step == 50 { "9.5" } else { "1.5" }}\n")
+    if step == 10 {
+      after.add(List.filled_by(600, at => "{at} 0.5 0.25\n").join(""))
+    }
+
+    if step == 30 { before.add("warning: slow\n") }
+  }
+
+  stdout = """
+    Lines only in the old report:
+    61: warning: slow
+
+    Lines only in the new report:
+    21: 0 0.5 0.25
+    ... and 599 more
+
+    Numbers that differ, worst first:
+    lines    rel   abs  number
+    101:700  0.85  8    energy@1: 1.5 -> 9.5
+
+    To pass, a group needs its tolerance with any one limit raised to:
+    group     failures  tolerance  abs  rel   digits  ulps
+    energy@1  1         none       8    0.85  80      12103423998558208
+
+    DIFFER: 126 numbers compared, 0 tolerated, 1 failed, 601 lines unpaired
+
+    """
+  expect_differences("{before}1 2 3\n4 5 6\n", "{after}1 2 3\n4 5 6\n", "--top 1", stdout)
+}
+
 // The most lines that any alignment can pair, by the textbook table.
 fn most_pairs(before: [u8], after: [u8]) -> Int {
   var above = List.filled(after.size + 1, 0)
@@ -107,6 +144,8 @@ fn repeated(cycle: Cycle, size: Size) -> List<u8> {
   List.filled_by(size, at => cycle[at % cycle.size])
 }
 
+fn line_with(wording: u8) -> Signature { Signature { wording: [wording], identifiers: [] } }
+
 test "a long run of extra lines, and a few other changes, leave as many lines paired as can be" (
   log: Cycle,
   ending: Cycle,
@@ -128,5 +167,3 @@ test "a long run of extra lines, and a few other changes, leave as many lines pa
   expect pair_up(short, long).size == most_pairs(before, after)
   expect pair_up(long, short).size == most_pairs(before, after)
 }
-
-fn line_with(wording: u8) -> Signature { Signature { wording: [wording], identifiers: [] } }

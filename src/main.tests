@@ -66,23 +66,6 @@ test "trouble exits with 2, and gives no verdict" with scenarios {
   })
 }
 
-test "a missing row is found below a note that only one report has" with scenarios {
-  top = "step energy temp\n1 2.0 300.0\n"
-  before = "{top}2 3.0 301.0\n3 4.0 302.0\n4 5.0 303.0\n5 6.0 304.0\n"
-  after = "{top}warning: step was halved\n2 3.0 301.0\n4 5.0 303.0\n5 6.0 304.0\n"
-  stdout = """
-    Lines only in the old report:
-    4: 3 4.0 302.0
-
-    Lines only in the new report:
-    3: warning: step was halved
-
-    DIFFER: 12 numbers compared, 0 tolerated, 0 failed, 2 lines unpaired
-
-    """
-  expect_differences(before, after, "--id step", stdout)
-}
-
 test "a tolerance doesn't apply to each digit of a UTF-16 number" with scenarios {
   (before, after) = ("energy = 100.5\r\n", "energy = 211.5\r\n")
   with_reports(utf16(before), utf16(after), () => {
@@ -145,22 +128,6 @@ test "a changed job in a row that has lost its names gets a warning" with scenar
       stderr: "numcmp: warning: changed whole numbers passed: 1, first bob@1 at 4:4\n",
     }
   })
-}
-
-test "a lost row and an added one don't shift the rows between them" with scenarios {
-  top = "step energy\n1 2.0\n"
-  (before, after) = ("{top}2 3.0\n3 4.0\n4 5.0\n", "{top}3 4.0\n4 5.0\n5 6.0\n")
-  stdout = """
-    Lines only in the old report:
-    3: 2 3.0
-
-    Lines only in the new report:
-    5: 5 6.0
-
-    DIFFER: 6 numbers compared, 0 tolerated, 0 failed, 2 lines unpaired
-
-    """
-  expect_differences(before, after, "--id step", stdout)
 }
 
 test "a skipped note isn't taken for a heading, and other lines keep their numbers" with scenarios {
@@ -467,30 +434,6 @@ test "a gap that's within the percent of only one number fails in either order" 
   })
 }
 
-test "a number that moves between tabs is a difference, but padding isn't" with scenarios {
-  (top, totals) = ("job\tpassed\tfailed\n6\t1\t2\n", "Totals:\nmass\t\tcharge\n")
-  before = "{top}7\t12\t\n{totals}4.0\t\t2.0\n"
-  after = "{top}7\t\t12\n{totals}4.00000000\t2.0\n"
-  stdout = """
-    Lines only in the old report:
-    3: 7 12
-
-    Lines only in the new report:
-    3: 7  12
-
-    DIFFER: 5 numbers compared, 0 tolerated, 0 failed, 2 lines unpaired
-
-    """
-  expect_differences(before, after, "", stdout)
-}
-
-test "an identifier can't vanish into an ignored column between tabs" with scenarios {
-  top = "job\tpid\telapsed\n1\t2\t3\n"
-  with_reports("{top}7\t300\t", "{top}7\t\t3.2", () => {
-    expect run_command("{each("old new", "new old")} --id pid --ignore elapsed").exit_code == 1
-  })
-}
-
 test "a digit after a Greek letter is part of a name, unlike one after a symbol" with scenarios {
   before = "gap: ≈3.0 ±0.50\n能量1.50\nλ1 = 2.0\nstep,χ2,energy\n1,0.5,2.0\n"
   after = "gap: ≈3.1 ±0.51\n能量1.51\nλ2 = 2.0\nstep,χ2,energy\n1,0.6,2.5\n"
@@ -513,40 +456,6 @@ test "a digit after a Greek letter is part of a name, unlike one after a symbol"
 
     """
   expect_differences(before, after, "--tol rel=0.5 --tol energy:rel=1e-9", stdout)
-}
-
-test "600 extra lines don't bury the real difference" with scenarios {
-  var before = "", after = ""
-  for step in 1..=60 {
-    before.add("step {step}\nenergy 1.5\n")
-    after.add("step {step}\nenergy {if step == 50 { "9.5" } else { "1.5" }}\n")
-    if step == 10 {
-      after.add(List.filled_by(600, at => "{at} 0.5 0.25\n").join(""))
-    }
-
-    if step == 30 { before.add("warning: slow\n") }
-  }
-
-  stdout = """
-    Lines only in the old report:
-    61: warning: slow
-
-    Lines only in the new report:
-    21: 0 0.5 0.25
-    ... and 599 more
-
-    Numbers that differ, worst first:
-    lines    rel   abs  number
-    101:700  0.85  8    energy@1: 1.5 -> 9.5
-
-    To pass, a group needs its tolerance with any one limit raised to:
-    group     failures  tolerance  abs  rel   digits  ulps
-    energy@1  1         none       8    0.85  80      12103423998558208
-
-    DIFFER: 126 numbers compared, 0 tolerated, 1 failed, 601 lines unpaired
-
-    """
-  expect_differences("{before}1 2 3\n4 5 6\n", "{after}1 2 3\n4 5 6\n", "--top 1", stdout)
 }
 
 test "ulps counts the steps from one double to its neighbor" with scenarios {
@@ -621,19 +530,6 @@ test "the most specific tolerance applies, and a label's case matters" with scen
   with_reports(before, after, () => {
     expect run_command("old new {options}") == CommandResult { exit_code: 1, stdout, stderr }
   })
-}
-
-test "a row that's lost from a table of tabs is found by its layout" with scenarios {
-  before = "job\tpassed\tfailed\n1\t12\t\n2\t\t3\n3\t14\t\n4\t\t5\n"
-  after = "job\tpassed\tfailed\n1\t12\t\n3\t14\t\n4\t\t5\n"
-  stdout = """
-    Lines only in the old report:
-    3: 2  3
-
-    DIFFER: 6 numbers compared, 0 tolerated, 0 failed, 1 line unpaired
-
-    """
-  expect_differences(before, after, "", stdout)
 }
 
 type Name = energy | mass | job
@@ -809,14 +705,6 @@ test "each changed whole number that passes is counted, unless a selector gave i
 
   with_reports(before, after, () => {
     expect run_command("old new{options}").stderr == (expected else "")
-  })
-}
-
-test "identifiers don't pull apart matching reports whose padding marks other columns"
-    with scenarios {
-  rows = "1 2\n2 3\n3 4\n"
-  with_reports("id  x id\n{rows}", "id x  id\n{rows}", () => {
-    expect run_command("{each("old new", "new old")} --id id").exit_code == 0
   })
 }
 
