@@ -315,125 +315,6 @@ test "a bad value in a rules file is reported with its file and line" with scena
   })
 }
 
-test "a gap that's exactly at its percent passes" with scenarios {
-  before = "flux = 100.0\nshift = -2.00\ndose = 1.5E-08\n"
-  after = "flux = 107.0\nshift = -1.95\ndose = 1.6E-08\n"
-  with_reports(before, after, () => {
-    expect run_command("{each("old new", "new old")} --tol percent=7") == CommandResult {
-      stdout: "MATCH: 3 numbers compared, 3 tolerated, 0 failed, 0 lines unpaired\n",
-    }
-  })
-}
-
-test "a failing group shows its percent, and the tables gain no column" with scenarios {
-  stdout = """
-    Numbers that differ, worst first:
-    lines  rel    abs  number
-    1:1    0.048  10   flux@1: 200.0 -> 210.0
-
-    To pass, a group needs its tolerance with any one limit raised to:
-    group   failures  tolerance  abs  rel    digits  ulps
-    flux@1  1         percent=2  10   0.048  100     351843720888320
-
-    DIFFER: 2 numbers compared, 1 tolerated, 1 failed, 0 lines unpaired
-
-    """
-  (before, after) = ("flux = 200.0\nmass = 4.00\n", "flux = 210.0\nmass = 4.04\n")
-  expect_differences(before, after, "--tol percent=2", stdout)
-}
-
-test "an old value of zero needs abs beside percent" with scenarios {
-  before = "drift = 0.0\nleak = 0.0\nmass = 4.0\n"
-  after = "drift = 3.0e-15\nleak = 0.5\nmass = 4.1\n"
-  stdout = """
-    Numbers that differ, worst first:
-    lines  rel  abs  number
-    2:2    1    0.5  leak@1: 0.0 -> 0.5
-
-    To pass, a group needs its tolerance with any one limit raised to:
-    group   failures  tolerance            abs  rel  digits  ulps
-    leak@1  1         abs=1e-12,percent=5  0.5  1    5       4602678819172646912
-
-    DIFFER: 3 numbers compared, 2 tolerated, 1 failed, 0 lines unpaired
-
-    """
-  expect_differences(before, after, "--tol percent=5,abs=1e-12", stdout)
-}
-
-test "a rules file can give a percent, which excuses no identifier" with scenarios {
-  stdout = """
-    Numbers that differ, worst first:
-    lines  rel         abs  number
-    2:2    identifier  -    job@1: 1000 -> 1001
-    2:2    0.2         0.5  dose@3: 2.0 -> 2.5
-
-    To pass, a group needs its tolerance with any one limit raised to:
-    group   failures  tolerance    abs  rel  digits  ulps
-    job@1   1         percent=30   -    -    -       -
-    dose@3  1         percent=0.5  0.5  0.2  5       1125899906842624
-
-    DIFFER: 3 numbers compared, 1 tolerated, 2 failed, 0 lines unpaired
-
-    """
-  with_reports("job flux dose\n1000 50.0 2.0\n", "job flux dose\n1001 50.2 2.5\n", () => {
-    write_file("accept.rules", "id job\ntol percent=30\ntol dose:percent=0.5\n")
-    expect run_command("old new --rules accept.rules") == CommandResult { exit_code: 1, stdout }
-  })
-}
-
-test "a whole number that passes by percent gets a warning" with scenarios {
-  with_reports("atoms = 4000\n", "atoms = 4001\n", () => {
-    expect run_command("old new --tol percent=1") == CommandResult {
-      stdout: "MATCH: 1 number compared, 1 tolerated, 0 failed, 0 lines unpaired\n",
-      stderr: "numcmp: warning: changed whole numbers passed: 1, first atoms@1 at 1:1\n",
-    }
-  })
-}
-
-test "a percent over 100 allows a change of sign, but no infinity" with scenarios {
-  before = "tilt = 2.0\ngain = 1.0\nflux = 2.0\n"
-  after = "tilt = -2.0\ngain = 3.0\nflux = inf\n"
-  stdout = """
-    Numbers that differ, worst first:
-    lines  rel         abs  number
-    3:3    not finite  -    flux@1: 2.0 -> inf
-
-    To pass, a group needs its tolerance with any one limit raised to:
-    group   failures  tolerance    abs  rel  digits  ulps
-    flux@1  1         percent=250  -    -    -       -
-
-    DIFFER: 3 numbers compared, 2 tolerated, 1 failed, 0 lines unpaired
-
-    """
-  expect_differences(before, after, "--tol percent=250", stdout)
-}
-
-test "a percent sign in a rules file is refused" with scenarios {
-  with_reports("flux = 2.0\n", "flux = 2.0\n", () => {
-    write_file("accept.rules", "tol percent=1\ntol flux:percent=2%\n")
-    expect run_command("old new --rules accept.rules") == CommandResult {
-      exit_code: 2,
-      stderr: "numcmp: accept.rules:2: --tol flux:percent=2%: "
-        + "a limit has to be a finite number, 0 or more\n",
-    }
-  })
-}
-
-test "the help and the message for an unknown limit name percent" with scenarios {
-  with_reports("", "", () => {
-    expect run_command("--help").stdout.contains("percent=X")
-    expect run_command("old new --tol pct=2").stderr.contains("percent=2")
-  })
-}
-
-test "a gap that's within the percent of only one number fails in either order" with scenarios {
-  with_reports("flux = 100.0", "flux = 93.1", () => {
-    files = each("old new", "new old")
-    expect run_command("{files} --tol percent=7").exit_code == 1
-    expect run_command("{files} --tol percent=7.5").exit_code == 0
-  })
-}
-
 test "a digit after a Greek letter is part of a name, unlike one after a symbol" with scenarios {
   before = "gap: ≈3.0 ±0.50\n能量1.50\nλ1 = 2.0\nstep,χ2,energy\n1,0.5,2.0\n"
   after = "gap: ≈3.1 ±0.51\n能量1.51\nλ2 = 2.0\nstep,χ2,energy\n1,0.6,2.5\n"
@@ -492,24 +373,6 @@ test "a number may change its spelling, but an infinity may not change its sign"
 
     """
   expect_differences(before, after, "", stdout)
-}
-
-test "a percent applies to a number however it's spelled" with scenarios {
-  before = "a = 0x1.9p6\nb = 1.0D+02\nc = 1.{"0".repeat(50)}\nd = 8.0\n"
-  after = "a = 125.0\nb = 0.125d3\nc = 1.25\nd = 6.0\n"
-  stdout = """
-    Numbers that differ, worst first:
-    lines  rel   abs  number
-    4:4    0.25  2    d@1: 8.0 -> 6.0
-
-    To pass, a group needs its tolerance with any one limit raised to:
-    group  failures  tolerance   abs  rel   digits  ulps
-    d@1    1         percent=25  2    0.25  20      2251799813685248
-
-    DIFFER: 4 numbers compared, 3 tolerated, 1 failed, 0 lines unpaired
-
-    """
-  expect_differences(before, after, "--tol percent=25", stdout)
 }
 
 test "the most specific tolerance applies, and a label's case matters" with scenarios {

@@ -1,4 +1,4 @@
-// What the tests build their tables from.
+// What the tests build their reports from.
 
 // What a cell may hold. Each # stands for a number, and each / for the table's separator.
 pub table Cell  | text: Str            | is_one_word: Bool | has_leading_words: Bool | loses_names: Bool {
@@ -85,4 +85,10 @@ pub fn TextRow.cells(self, width: Width) -> List<Text> {
 
     if at < alone and entry.has_leading_words { "" } else { "{entry.text}" }
   })
+}
+
+pub table Sign | text: Str {
+  unsigned     | ""
+  plus         | "+"
+  minus        | "-"
 }
