@@ -1,3 +1,5 @@
+import server/scenarios { run_command }
+import ./commands { expect_differences, with_reports }
 import ./doubles
 
 fn distance(low_text: Str, high_text: Str) -> Distance {
@@ -38,6 +40,28 @@ test "two whole numbers have no last digit, but have the other measures" {
   expect distance("1", "9".repeat(50)).digits == F64.infinity()
 }
 
+test "a last digit's tolerance doesn't hide a changed count" with scenarios {
+  stdout = """
+    Numbers that differ, worst first:
+    lines  rel  abs  number
+    1:1    1    1    errors@1: 0 -> 1
+
+    To pass, a group needs its tolerance with any one limit raised to:
+    group     failures  tolerance  abs  rel  digits  ulps
+    errors@1  1         digits=1   1    1    -       4607182418800017408
+
+    DIFFER: 2 numbers compared, 1 tolerated, 1 failed, 0 lines unpaired
+
+    """
+  expect_differences("errors 0\nmass 2.00\n", "errors 1\nmass 2.01\n", "--tol digits=1", stdout)
+}
+
+test "a last digit's tolerance doesn't hide a million" with scenarios {
+  with_reports("1,234,567.89", "2,234,567.89", () => {
+    expect run_command("old new --tol digits=1").exit_code == 1
+  })
+}
+
 type Whole = Int where -100_000 <= it <= 100_000
 type Step = Int where 1 <= it <= 100_000
 type Exponent = Int where -200 <= it <= 200
@@ -65,6 +89,24 @@ test "a gap agrees with whole-number arithmetic, however it's spelled" (
 }
 
 test "steps are counted across zero" { expect distance("-5e-324", "5e-324").ulps == 2 }
+
+test "ulps counts the steps from one double to its neighbor" with scenarios {
+  before = "x = 1.0\ny = 1.0\n"
+  after = "x = 1.0000000000000004\ny = 1.0000000000000007\n"
+  stdout = """
+    Numbers that differ, worst first:
+    lines  rel    abs    number
+    2:2    7e-16  7e-16  y@1: 1.0 -> 1.0000000000000007
+
+    To pass, a group needs its tolerance with any one limit raised to:
+    group  failures  tolerance  abs    rel    digits  ulps
+    y@1    1         ulps=2     7e-16  7e-16  7       3
+
+    DIFFER: 2 numbers compared, 1 tolerated, 1 failed, 0 lines unpaired
+
+    """
+  expect_differences(before, after, "--tol ulps=2", stdout)
+}
 
 test "a hexadecimal number has no last digit" {
   expect distance(each("0x1p0", "0X1P0", "0X1"), "2") == from_one_to_two

@@ -1,3 +1,8 @@
+import server/scenarios { run_command }
+import ./commands { expect_differences, with_reports }
+import ./pairs { differ }
+import ./samples { Sign }
+
 // Returns the text with each number that was found in angle brackets.
 fn marked(report: [u8]) -> List<u8> {
   var out = List<u8>()
@@ -47,6 +52,48 @@ test "a sign and three digits are an exponent only in Fortran's form" {
   expect marked("{first}{second}{rest}") == "<{first}><{second}>{rest}"
 }
 
+test "a Fortran exponent with no E is part of its number" with scenarios {
+  before = "x = 0.1234567-100\ny = 0.1000000E-99\nz = 1.50-100.0\n"
+  after = "x = 0.1234567-101\ny = 0.9999999-100\nz = 1.50-100.1\n"
+  stdout = """
+    Numbers that differ, worst first:
+    lines  rel  abs       number
+    1:1    0.9  1.2e-101  x@1: 0.1234567-100 -> 0.1234567-101
+
+    To pass, a group needs its tolerance with any one limit raised to:
+    group  failures  tolerance  abs       rel  digits   ulps
+    x@1    1         digits=1   1.2e-101  0.9  1.2e+07  15067420212795141
+
+    DIFFER: 4 numbers compared, 2 tolerated, 1 failed, 0 lines unpaired
+
+    """
+  expect_differences(before, after, "--tol digits=1", stdout)
+}
+
+type Digit = Int where 0 <= it <= 9
+type LongExponent = Int where 100 <= it <= 999
+
+data Fortran { sign: Sign, unit: Digit?, fraction: u32, is_small: Bool, exponent: LongExponent }
+
+fn Fortran.text(self, letter: Str) -> Text {
+  unit = @unit.map(digit => "{digit}") else ""
+  exponent_sign = if @is_small { "-" } else { "+" }
+  "{@sign.text}{unit}.{Int(@fraction).zero_pad(2)}{letter}{exponent_sign}{@exponent}"
+}
+
+test "a number whose exponent has lost its E is found whole, and judged as if it had one" (
+  a: Fortran,
+  other: Fortran,
+) {
+  for b in [other, Fortran { ..a, fraction: other.fraction }] {
+    text = "x = {a.text("")} {b.text("")}, done"
+    line = split(text)[0]
+    found = List.filled_by(line.number_count(), index => line.number(index).utf8_lossy())
+    expect found == [a.text(""), b.text("")]
+    expect differ(found[0], found[1]) == differ(a.text("E"), b.text("E"))
+  }
+}
+
 test "names, versions and addresses are wording" {
   text = each("H2O", "x86_64", "v1.25", "12.2.0", "10.0.0.1", "info", "nano", "- + . -.")
   expect marked(text) == text
@@ -91,8 +138,46 @@ test "no piece of a number in a wide encoding is taken for a number" (
   expect split(report).all(line => line.number_count() == 0)
 }
 
+fn utf16(ascii: Str) -> List<u8> {
+  var encoded: List<u8> = [0xff, 0xfe]
+  for byte in ascii.bytes { encoded.extend([byte, 0]) }
+  encoded
+}
+
+test "a tolerance doesn't apply to each digit of a UTF-16 number" with scenarios {
+  (before, after) = ("energy = 100.5\r\n", "energy = 211.5\r\n")
+  with_reports(utf16(before), utf16(after), () => {
+    expect run_command("old new --tol digits=1").exit_code == 1
+    expect run_command("old old").exit_code == 0
+  })
+}
+
 test "a name that's padded with zero bytes doesn't hide the numbers on its line" {
   expect marked("mass\u{0}\u{0}1.5 7") == "mass\u{0}\u{0}<1.5> <7>"
+}
+
+test "a digit after a Greek letter is part of a name, unlike one after a symbol" with scenarios {
+  before = "gap: ≈3.0 ±0.50\n能量1.50\nλ1 = 2.0\nstep,χ2,energy\n1,0.5,2.0\n"
+  after = "gap: ≈3.1 ±0.51\n能量1.51\nλ2 = 2.0\nstep,χ2,energy\n1,0.6,2.5\n"
+  stdout = """
+    Lines only in the old report:
+    3: λ1 = 2.0
+
+    Lines only in the new report:
+    3: λ2 = 2.0
+
+    Numbers that differ, worst first:
+    lines  rel  abs  number
+    5:5    0.2  0.5  energy@3: 2.0 -> 2.5
+
+    To pass, a group needs its tolerance with any one limit raised to:
+    group     failures  tolerance  abs  rel  digits  ulps
+    energy@3  1         rel=1e-9   0.5  0.2  5       1125899906842624
+
+    DIFFER: 6 numbers compared, 4 tolerated, 1 failed, 2 lines unpaired
+
+    """
+  expect_differences(before, after, "--tol rel=0.5 --tol energy:rel=1e-9", stdout)
 }
 
 // Each Z stands for a letter that has no meaning in a number.

@@ -66,60 +66,6 @@ test "trouble exits with 2, and gives no verdict" with scenarios {
   })
 }
 
-test "a tolerance doesn't apply to each digit of a UTF-16 number" with scenarios {
-  (before, after) = ("energy = 100.5\r\n", "energy = 211.5\r\n")
-  with_reports(utf16(before), utf16(after), () => {
-    expect run_command("old new --tol digits=1").exit_code == 1
-    expect run_command("old old").exit_code == 0
-  })
-}
-
-fn utf16(ascii: Str) -> List<u8> {
-  var encoded: List<u8> = [0xff, 0xfe]
-  for byte in ascii.bytes { encoded.extend([byte, 0]) }
-  encoded
-}
-
-test "a last digit's tolerance doesn't hide a changed count" with scenarios {
-  stdout = """
-    Numbers that differ, worst first:
-    lines  rel  abs  number
-    1:1    1    1    errors@1: 0 -> 1
-
-    To pass, a group needs its tolerance with any one limit raised to:
-    group     failures  tolerance  abs  rel  digits  ulps
-    errors@1  1         digits=1   1    1    -       4607182418800017408
-
-    DIFFER: 2 numbers compared, 1 tolerated, 1 failed, 0 lines unpaired
-
-    """
-  expect_differences("errors 0\nmass 2.00\n", "errors 1\nmass 2.01\n", "--tol digits=1", stdout)
-}
-
-test "a last digit's tolerance doesn't hide a million" with scenarios {
-  with_reports("1,234,567.89", "2,234,567.89", () => {
-    expect run_command("old new --tol digits=1").exit_code == 1
-  })
-}
-
-test "a Fortran exponent with no E is part of its number" with scenarios {
-  before = "x = 0.1234567-100\ny = 0.1000000E-99\nz = 1.50-100.0\n"
-  after = "x = 0.1234567-101\ny = 0.9999999-100\nz = 1.50-100.1\n"
-  stdout = """
-    Numbers that differ, worst first:
-    lines  rel  abs       number
-    1:1    0.9  1.2e-101  x@1: 0.1234567-100 -> 0.1234567-101
-
-    To pass, a group needs its tolerance with any one limit raised to:
-    group  failures  tolerance  abs       rel  digits   ulps
-    x@1    1         digits=1   1.2e-101  0.9  1.2e+07  15067420212795141
-
-    DIFFER: 4 numbers compared, 2 tolerated, 1 failed, 0 lines unpaired
-
-    """
-  expect_differences(before, after, "--tol digits=1", stdout)
-}
-
 test "a changed job in a row that has lost its names gets a warning" with scenarios {
   top = "name job energy\nann 1 2.0\nwarning: slow\nbob"
   with_reports("{top} 90071992547409920001 2.0\n", "{top} 90071992547409920002 2.0\n", () => {
@@ -313,66 +259,6 @@ test "a bad value in a rules file is reported with its file and line" with scena
         + "a limit has to be a finite number, 0 or more\n",
     }
   })
-}
-
-test "a digit after a Greek letter is part of a name, unlike one after a symbol" with scenarios {
-  before = "gap: ≈3.0 ±0.50\n能量1.50\nλ1 = 2.0\nstep,χ2,energy\n1,0.5,2.0\n"
-  after = "gap: ≈3.1 ±0.51\n能量1.51\nλ2 = 2.0\nstep,χ2,energy\n1,0.6,2.5\n"
-  stdout = """
-    Lines only in the old report:
-    3: λ1 = 2.0
-
-    Lines only in the new report:
-    3: λ2 = 2.0
-
-    Numbers that differ, worst first:
-    lines  rel  abs  number
-    5:5    0.2  0.5  energy@3: 2.0 -> 2.5
-
-    To pass, a group needs its tolerance with any one limit raised to:
-    group     failures  tolerance  abs  rel  digits  ulps
-    energy@3  1         rel=1e-9   0.5  0.2  5       1125899906842624
-
-    DIFFER: 6 numbers compared, 4 tolerated, 1 failed, 2 lines unpaired
-
-    """
-  expect_differences(before, after, "--tol rel=0.5 --tol energy:rel=1e-9", stdout)
-}
-
-test "ulps counts the steps from one double to its neighbor" with scenarios {
-  before = "x = 1.0\ny = 1.0\n"
-  after = "x = 1.0000000000000004\ny = 1.0000000000000007\n"
-  stdout = """
-    Numbers that differ, worst first:
-    lines  rel    abs    number
-    2:2    7e-16  7e-16  y@1: 1.0 -> 1.0000000000000007
-
-    To pass, a group needs its tolerance with any one limit raised to:
-    group  failures  tolerance  abs    rel    digits  ulps
-    y@1    1         ulps=2     7e-16  7e-16  7       3
-
-    DIFFER: 2 numbers compared, 1 tolerated, 1 failed, 0 lines unpaired
-
-    """
-  expect_differences(before, after, "--tol ulps=2", stdout)
-}
-
-test "a number may change its spelling, but an infinity may not change its sign" with scenarios {
-  before = "a = 0x1.8p1\nb = 1.5D+03\nc = nan\nd = -0.0\ne = inf\n"
-  after = "a = 3.0\nb = 1500.0\nc = -NaN\nd = 1e-999\ne = -inf\n"
-  stdout = """
-    Numbers that differ, worst first:
-    lines  rel         abs  number
-    5:5    not finite  -    e@1: inf -> -inf
-
-    To pass, a group needs its tolerance with any one limit raised to:
-    group  failures  tolerance  abs  rel  digits  ulps
-    e@1    1         none       -    -    -       -
-
-    DIFFER: 5 numbers compared, 0 tolerated, 1 failed, 0 lines unpaired
-
-    """
-  expect_differences(before, after, "", stdout)
 }
 
 test "the most specific tolerance applies, and a label's case matters" with scenarios {

@@ -1,4 +1,5 @@
-import ./samples { Sign }
+import server/scenarios
+import ./commands { expect_differences }
 
 pub fn differ(a: Str, b: Str, is_marked: Bool = false) -> Difference {
   values = doubles.read_all([a.bytes, b.bytes])
@@ -19,6 +20,24 @@ test "what isn't finite is never near anything" {
   (a, b) =
     each(("1", "nan"), ("1e308", "inf"), ("inf", "-inf"), ("1e999", "2e999"), ("1e999", "inf"))
   expect differ(a, b) == :not_finite
+}
+
+test "a number may change its spelling, but an infinity may not change its sign" with scenarios {
+  before = "a = 0x1.8p1\nb = 1.5D+03\nc = nan\nd = -0.0\ne = inf\n"
+  after = "a = 3.0\nb = 1500.0\nc = -NaN\nd = 1e-999\ne = -inf\n"
+  stdout = """
+    Numbers that differ, worst first:
+    lines  rel         abs  number
+    5:5    not finite  -    e@1: inf -> -inf
+
+    To pass, a group needs its tolerance with any one limit raised to:
+    group  failures  tolerance  abs  rel  digits  ulps
+    e@1    1         none       -    -    -       -
+
+    DIFFER: 5 numbers compared, 0 tolerated, 1 failed, 0 lines unpaired
+
+    """
+  expect_differences(before, after, "", stdout)
 }
 
 test "identifiers that share a double still differ" {
@@ -43,28 +62,4 @@ test "one whole number is enough to make a marked pair an identifier" {
 
 test "a mark leaves fractions to their tolerance" {
   expect differ("1.0", "1.1", is_marked: true).passes("1.0", "1.1", Tolerance { abs: 0.1 })
-}
-
-type Digit = Int where 0 <= it <= 9
-type LongExponent = Int where 100 <= it <= 999
-
-data Fortran { sign: Sign, unit: Digit?, fraction: u32, is_small: Bool, exponent: LongExponent }
-
-fn Fortran.text(self, letter: Str) -> Text {
-  unit = @unit.map(digit => "{digit}") else ""
-  exponent_sign = if @is_small { "-" } else { "+" }
-  "{@sign.text}{unit}.{Int(@fraction).zero_pad(2)}{letter}{exponent_sign}{@exponent}"
-}
-
-test "a number whose exponent has lost its E is found whole, and judged as if it had one" (
-  a: Fortran,
-  other: Fortran,
-) {
-  for b in [other, Fortran { ..a, fraction: other.fraction }] {
-    text = "x = {a.text("")} {b.text("")}, done"
-    line = lines.split(text)[0]
-    found = List.filled_by(line.number_count(), index => line.number(index).utf8_lossy())
-    expect found == [a.text(""), b.text("")]
-    expect differ(found[0], found[1]) == differ(a.text("E"), b.text("E"))
-  }
 }
