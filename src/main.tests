@@ -1,6 +1,6 @@
 // Tests the command's frame. A rule's tests are beside its module, even those that run main.
 import server/scenarios { CommandResult, run_command, write_file }
-import ./commands { expect_differences, failing_lines, table_rows, with_reports }
+import ./commands { failing_lines, table_rows, with_reports }
 
 const demo_old: [u8] = embed "../demo/old.txt"
 const demo_new: [u8] = embed "../demo/new.txt"
@@ -73,211 +73,6 @@ test "a changed job in a row that has lost its names gets a warning" with scenar
       stdout: "MATCH: 4 numbers compared, 0 tolerated, 0 failed, 0 lines unpaired\n",
       stderr: "numcmp: warning: changed whole numbers passed: 1, first bob@1 at 4:4\n",
     }
-  })
-}
-
-test "a skipped note isn't taken for a heading, and other lines keep their numbers" with scenarios {
-  before = "job energy\n1 2.0\nstep halved\n90071992547409920001 3.0\n"
-  after = "job energy\n1 2.0\n90071992547409920002 3.0\nstep halved twice\n"
-  stdout = """
-    Lines only in the new report:
-    4: step halved twice
-
-    Numbers that differ, worst first:
-    lines  rel         abs  number
-    4:3    identifier  -    job@1: 90071992547409920001 -> 90071992547409920002
-
-    To pass, a group needs its tolerance with any one limit raised to:
-    group  failures  tolerance  abs  rel  digits  ulps
-    job@1  1         none       -    -    -       -
-
-    DIFFER: 4 numbers compared, 0 tolerated, 1 failed, 1 line unpaired, 1 line skipped
-
-    """
-  expect_differences(before, after, "--skip 'step halved' --id job", stdout)
-}
-
-test "a pattern may start with a dash, and one that matches nothing gets no warning"
-    with scenarios {
-  with_reports("--- 3 s\n".repeat(1000), "--- 4 s", () => {
-    expect run_command("old new --skip '---*' --skip other") == CommandResult {
-      stdout: "MATCH: 0 numbers compared, 0 tolerated, 0 failed, 0 lines unpaired"
-        + ", 1,001 lines skipped\n",
-    }
-  })
-}
-
-test "a ruler that ends a block doesn't start another, and each line counts once" with scenarios {
-  before = "=====\npair 0.51\n\nneigh 0.20\n=====\nenergy = 2.0\n=====\ncomm 0.1\n=====\n"
-  after = "=======\nsync 0.7\n=======\nenergy = 2.5\n"
-  stdout = """
-    Numbers that differ, worst first:
-    lines  rel  abs  number
-    6:4    0.2  0.5  energy@1: 2.0 -> 2.5
-
-    To pass, a group needs its tolerance with any one limit raised to:
-    group     failures  tolerance  abs  rel  digits  ulps
-    energy@1  1         none       0.5  0.2  5       1125899906842624
-
-    DIFFER: 1 number compared, 0 tolerated, 1 failed, 0 lines unpaired, 10 lines skipped
-
-    """
-  expect_differences(before, after, "--skip-block '===* => ===*' --skip '===*'", stdout)
-}
-
-test "a crashed run doesn't vanish into a block" with scenarios {
-  before = "mass = 4.0\nTiming:\npair 0.51\nEnd of timing\n"
-  after = "mass = 4.0\nTiming:\nsolver crashed\nTiming:\npair 0.32\nEnd of timing\n"
-    + "Timing:\nout of memory\n"
-  stdout = """
-    Lines only in the new report:
-    2: Timing:
-    3: solver crashed
-    7: Timing:
-    8: out of memory
-
-    DIFFER: 1 number compared, 0 tolerated, 0 failed, 4 lines unpaired, 6 lines skipped
-
-    """
-  stderr = "numcmp: warning: block has no end, new line 2\n"
-  with_reports(before, after, () => {
-    expect run_command("old new --skip-block 'Timing: => End of timing'")
-      == CommandResult { exit_code: 1, stdout, stderr }
-  })
-}
-
-test "each report gets one warning of a block with no end, and may still match" with scenarios {
-  with_reports("a\nb", "\na\nb", () => {
-    expect run_command("old new --skip-block 'b => z' --skip-block 'a => z'") == CommandResult {
-      stdout: "MATCH: 0 numbers compared, 0 tolerated, 0 failed, 0 lines unpaired\n",
-      stderr: "numcmp: warning: block has no end, old line 1\n"
-        + "numcmp: warning: block has no end, new line 2\n",
-    }
-  })
-}
-
-test "a block with no END runs up to a blank line or the report's end" with scenarios {
-  before = "Timing breakdown:\npair 0.51\nneigh 0.20\n\nmass = 4.0\nTiming totals:\nall 0.71\n"
-  after = "Timing breakdown:\npair 0.32\nsync 0.10\ncomm 0.05\n\nmass = 4.0\n"
-  options = each("--skip-block 'Timing*' --skip 'pair *'", "--skip 'pair *' --skip-block 'Timing*'")
-  with_reports(before, after, () => {
-    expect run_command("old new {options}") == CommandResult {
-      stdout: "MATCH: 1 number compared, 0 tolerated, 0 failed, 0 lines unpaired, 9 lines skipped\n",
-    }
-  })
-}
-
-test "a log matches once its dates are skipped and its timings ignored" with scenarios {
-  before = "Run started Mon Nov 30 12:30:01 2026\nenergy = 2.000  wall = 12.3 s\n"
-  after = "  Run  started Wed Jan  6 09:02:44 2027\nNote: underflow is signalling\n"
-    + "energy = 2.001  wall = inf s\n"
-  options = "--skip 'Run started *' --skip 'Note: *' --ignore wall --tol digits=1"
-  with_reports(before, after, () => {
-    expect run_command("old new {options}") == CommandResult {
-      stdout: "MATCH: 1 number compared, 1 tolerated, 0 failed, 0 lines unpaired"
-        + ", 3 lines skipped, 1 number ignored\n",
-    }
-  })
-}
-
-test "an identifier or a more specific tolerance outranks an --ignore" with scenarios {
-  top = "job energy seconds\n"
-  (before, after) = ("{top}7 2.0 12.5\npid = 4100\n", "{top}8 2.5 9.5\npid = 977\n")
-  options = "--ignore @1 --ignore @2 --ignore seconds"
-    + " --tol energy:abs=0.1 --tol seconds:abs=0.1 --id job"
-  stdout = """
-    Numbers that differ, worst first:
-    lines  rel         abs  number
-    2:2    identifier  -    job@1: 7 -> 8
-    2:2    0.2         0.5  energy@2: 2.0 -> 2.5
-
-    To pass, a group needs its tolerance with any one limit raised to:
-    group     failures  tolerance  abs  rel  digits  ulps
-    job@1     1         none       -    -    -       -
-    energy@2  1         abs=0.1    0.5  0.2  5       1125899906842624
-
-    DIFFER: 2 numbers compared, 0 tolerated, 2 failed, 0 lines unpaired, 2 numbers ignored
-
-    """
-  expect_differences(before, after, options, stdout)
-}
-
-test "an ignored number's line has to pair, and an unused --ignore gets a warning" with scenarios {
-  with_reports("wall 3\nwall 4", "wall 5", () => {
-    expect run_command("old new --ignore wall --ignore cpu") == CommandResult {
-      exit_code: 1,
-      stdout: "Lines only in the old report:\n2: wall 4\n\n"
-        + "DIFFER: 0 numbers compared, 0 tolerated, 0 failed, 1 line unpaired, 1 number ignored\n",
-      stderr: "numcmp: warning: --ignore cpu selects no number\n",
-    }
-  })
-}
-
-test "a rules file's options come before the command line's" with scenarios {
-  before = "Host #3 is ann\ntotal energy = 2.0\nmass = 4.0\nwall = 3\n"
-  after = "Host #12 is bob\ntotal energy = 2.5\nmass = 4.1\nwall = 5\n"
-  contents = "# Melt test\r\n\r\n  skip Host #*\r\ntol total energy:abs=1\r\ntol\tdigits=1\r\n"
-    + "ignore   wall  \r\n"
-  stdout = """
-    Numbers that differ, worst first:
-    lines  rel  abs  number
-    2:2    0.2  0.5  total energy@1: 2.0 -> 2.5
-
-    To pass, a group needs its tolerance with any one limit raised to:
-    group           failures  tolerance  abs  rel  digits  ulps
-    total energy@1  1         abs=0.1    0.5  0.2  5       1125899906842624
-
-    DIFFER: 2 numbers compared, 1 tolerated, 1 failed, 0 lines unpaired, 2 lines skipped, 1 number ignored
-
-    """
-  with_reports(before, after, () => {
-    write_file("melt.rules", contents)
-    expect run_command("old new --tol 'total energy:abs=0.1' --rules melt.rules")
-      == CommandResult { exit_code: 1, stdout }
-  })
-}
-
-test "a later rules file wins among equals, and its selectors get warnings too" with scenarios {
-  with_reports("x 1.0", "x 1.5", () => {
-    write_file("tight", "ignore y\ntol abs=0.1")
-    write_file("loose", "tol abs=1")
-    expect run_command("old new --rules loose --rules tight").exit_code == 1
-    expect run_command("old new --id z --rules tight --rules loose") == CommandResult {
-      stdout: "MATCH: 1 number compared, 1 tolerated, 0 failed, 0 lines unpaired\n",
-      stderr: "numcmp: warning: --id z selects no number\n"
-        + "numcmp: warning: --ignore y selects no number\n",
-    }
-  })
-}
-
-test "a bad value in a rules file is reported with its file and line" with scenarios {
-  with_reports("mass = 4.0\n", "mass = 4.0\n", () => {
-    write_file("melt.rules", "# Melt test\n\ntol digits=1\ntol mass:abs=lots\n")
-    expect run_command("old new --rules melt.rules") == CommandResult {
-      exit_code: 2,
-      stderr: "numcmp: melt.rules:4: --tol mass:abs=lots: "
-        + "a limit has to be a finite number, 0 or more\n",
-    }
-  })
-}
-
-test "the most specific tolerance applies, and a label's case matters" with scenarios {
-  before = "free energy = 2.0 4.0\nmass = 2.0 4.0\n"
-  after = "free energy = 2.5 5.0\nmass = 2.5 5.0\n"
-  options = "--tol '*energy@2:abs=1' --tol '*energy:abs=0.1' --tol @1:abs=0.5"
-    + " --tol abs=0.2 --tol Mass:abs=9 --top 0"
-  stdout = """
-    To pass, a group needs its tolerance with any one limit raised to:
-    group          failures  tolerance  abs  rel  digits  ulps
-    mass@2         1         abs=0.2    1    0.2  10      1125899906842624
-    free energy@1  1         abs=0.1    0.5  0.2  5       1125899906842624
-
-    DIFFER: 4 numbers compared, 2 tolerated, 2 failed, 0 lines unpaired
-
-    """
-  stderr = "numcmp: warning: --tol Mass:abs=9 selects no number\n"
-  with_reports(before, after, () => {
-    expect run_command("old new {options}") == CommandResult { exit_code: 1, stdout, stderr }
   })
 }
 
@@ -454,57 +249,6 @@ test "each changed whole number that passes is counted, unless a selector gave i
 
   with_reports(before, after, () => {
     expect run_command("old new{options}").stderr == (expected else "")
-  })
-}
-
-// From the least specific to the most.
-table Aim | selector: Str | rank: Int {
-  column  | "@1"          | 1
-  label   | "job"         | 2
-  both    | "job@1"       | 3
-}
-
-// What becomes of each pair under `abs=1`, if it's neither marked nor ignored.
-table Outcome   | before: Str | after: Str | has_whole: Bool | passes: Bool {
-  same_whole    | "7"         | "7"        | true            | true
-  same_fraction | "0.5"       | "0.5"      | false           | true
-  recounted     | "1"         | "2"        | true            | true
-  half_whole    | "3.5"       | "4"        | true            | true
-  near          | "0.5"       | "0.6"      | false           | true
-  far           | "0.5"       | "9.5"      | false           | false
-  not_finite    | "0.5"       | "nan"      | false           | false
-}
-
-type FewAims = List<Aim> where it.size <= 2
-
-test "the same pairs are ignored, and counted, as in a plain model, in either order" (
-  outcomes: List<Outcome>,
-  ignores: FewAims,
-  aimed: Aim?,
-  is_marked: Bool,
-) with scenarios {
-  var options = ignores.map(aim => " --ignore {aim.selector}").join("") + " -t abs=1"
-  if aimed is some(aim) { options.add(" -t {aim.selector}:abs=1") }
-  if is_marked { options.add(" -i job") }
-
-  is_ignored = ignores.any(aim => aim.rank >= (aimed?.rank else 0))
-  judged = outcomes.filter(pair => not is_ignored or (is_marked and pair.has_whole))
-  changed = judged.filter(pair => pair.before != pair.after)
-  failed = changed.count(pair => not pair.passes or (is_marked and pair.has_whole))
-  var counts = ": {judged.size.with_noun("number")} compared, {changed.size - failed} tolerated"
-    + ", {failed} failed, 0 lines unpaired"
-  ignored = outcomes.size - judged.size
-  if ignored > 0 { counts.add(", {ignored.with_noun("number")} ignored") }
-  is_warned = judged.has(:recounted) and aimed is none and not is_marked
-
-  before = outcomes.map(pair => "job {pair.before}\n").join("")
-  after = outcomes.map(pair => "job {pair.after}\n").join("")
-  with_reports(before, after, () => {
-    for files in ["old new", "new old"] {
-      ran = run_command("{files}{options}")
-      expect ran.exit_code == min(failed, 1) and ran.stdout.ends_with("{counts}\n")
-      expect ran.stderr.contains("changed whole numbers") == is_warned
-    }
   })
 }
 

@@ -1,3 +1,6 @@
+import server/scenarios { CommandResult, run_command }
+import ./commands { expect_differences, with_reports }
+
 fn is_skipped_by(pattern: Str, line: [u8]) -> Bool {
   Remainder.of(line, [Skip.parse_line(pattern)]).lines.is_empty()
 }
@@ -100,4 +103,110 @@ test "what's left is the report with a plain model's lines blank, in either orde
       unended: unended.min(),
     }
   }
+}
+
+// The whole command.
+
+test "a skipped note isn't taken for a heading, and other lines keep their numbers" with scenarios {
+  before = "job energy\n1 2.0\nstep halved\n90071992547409920001 3.0\n"
+  after = "job energy\n1 2.0\n90071992547409920002 3.0\nstep halved twice\n"
+  stdout = """
+    Lines only in the new report:
+    4: step halved twice
+
+    Numbers that differ, worst first:
+    lines  rel         abs  number
+    4:3    identifier  -    job@1: 90071992547409920001 -> 90071992547409920002
+
+    To pass, a group needs its tolerance with any one limit raised to:
+    group  failures  tolerance  abs  rel  digits  ulps
+    job@1  1         none       -    -    -       -
+
+    DIFFER: 4 numbers compared, 0 tolerated, 1 failed, 1 line unpaired, 1 line skipped
+
+    """
+  expect_differences(before, after, "--skip 'step halved' --id job", stdout)
+}
+
+test "a pattern may start with a dash, and one that matches nothing gets no warning"
+    with scenarios {
+  with_reports("--- 3 s\n".repeat(1000), "--- 4 s", () => {
+    expect run_command("old new --skip '---*' --skip other") == CommandResult {
+      stdout: "MATCH: 0 numbers compared, 0 tolerated, 0 failed, 0 lines unpaired"
+        + ", 1,001 lines skipped\n",
+    }
+  })
+}
+
+test "a ruler that ends a block doesn't start another, and each line counts once" with scenarios {
+  before = "=====\npair 0.51\n\nneigh 0.20\n=====\nenergy = 2.0\n=====\ncomm 0.1\n=====\n"
+  after = "=======\nsync 0.7\n=======\nenergy = 2.5\n"
+  stdout = """
+    Numbers that differ, worst first:
+    lines  rel  abs  number
+    6:4    0.2  0.5  energy@1: 2.0 -> 2.5
+
+    To pass, a group needs its tolerance with any one limit raised to:
+    group     failures  tolerance  abs  rel  digits  ulps
+    energy@1  1         none       0.5  0.2  5       1125899906842624
+
+    DIFFER: 1 number compared, 0 tolerated, 1 failed, 0 lines unpaired, 10 lines skipped
+
+    """
+  expect_differences(before, after, "--skip-block '===* => ===*' --skip '===*'", stdout)
+}
+
+test "a crashed run doesn't vanish into a block" with scenarios {
+  before = "mass = 4.0\nTiming:\npair 0.51\nEnd of timing\n"
+  after = "mass = 4.0\nTiming:\nsolver crashed\nTiming:\npair 0.32\nEnd of timing\n"
+    + "Timing:\nout of memory\n"
+  stdout = """
+    Lines only in the new report:
+    2: Timing:
+    3: solver crashed
+    7: Timing:
+    8: out of memory
+
+    DIFFER: 1 number compared, 0 tolerated, 0 failed, 4 lines unpaired, 6 lines skipped
+
+    """
+  stderr = "numcmp: warning: block has no end, new line 2\n"
+  with_reports(before, after, () => {
+    expect run_command("old new --skip-block 'Timing: => End of timing'")
+      == CommandResult { exit_code: 1, stdout, stderr }
+  })
+}
+
+test "each report gets one warning of a block with no end, and may still match" with scenarios {
+  with_reports("a\nb", "\na\nb", () => {
+    expect run_command("old new --skip-block 'b => z' --skip-block 'a => z'") == CommandResult {
+      stdout: "MATCH: 0 numbers compared, 0 tolerated, 0 failed, 0 lines unpaired\n",
+      stderr: "numcmp: warning: block has no end, old line 1\n"
+        + "numcmp: warning: block has no end, new line 2\n",
+    }
+  })
+}
+
+test "a block with no END runs up to a blank line or the report's end" with scenarios {
+  before = "Timing breakdown:\npair 0.51\nneigh 0.20\n\nmass = 4.0\nTiming totals:\nall 0.71\n"
+  after = "Timing breakdown:\npair 0.32\nsync 0.10\ncomm 0.05\n\nmass = 4.0\n"
+  options = each("--skip-block 'Timing*' --skip 'pair *'", "--skip 'pair *' --skip-block 'Timing*'")
+  with_reports(before, after, () => {
+    expect run_command("old new {options}") == CommandResult {
+      stdout: "MATCH: 1 number compared, 0 tolerated, 0 failed, 0 lines unpaired, 9 lines skipped\n",
+    }
+  })
+}
+
+test "a log matches once its dates are skipped and its timings ignored" with scenarios {
+  before = "Run started Mon Nov 30 12:30:01 2026\nenergy = 2.000  wall = 12.3 s\n"
+  after = "  Run  started Wed Jan  6 09:02:44 2027\nNote: underflow is signalling\n"
+    + "energy = 2.001  wall = inf s\n"
+  options = "--skip 'Run started *' --skip 'Note: *' --ignore wall --tol digits=1"
+  with_reports(before, after, () => {
+    expect run_command("old new {options}") == CommandResult {
+      stdout: "MATCH: 1 number compared, 1 tolerated, 0 failed, 0 lines unpaired"
+        + ", 3 lines skipped, 1 number ignored\n",
+    }
+  })
 }
