@@ -27,7 +27,8 @@
 
 ## Other rules
 - Blank lines, spaces beside a number and the width of other gaps are ignored, apart from rule 15.
-  Case matters. Reports needn't be UTF-8. A lone digit beside a zero byte is wording, so UTF-16 and
+  But a gap isn't the same as none, so `1,,2` doesn't pair with `1, ,2`.
+- Case matters. Reports needn't be UTF-8. A lone digit beside a zero byte is wording, so UTF-16 and
   UTF-32 reports have no numbers, and no tolerance applies to them.
 - A number is decimal or hexadecimal as in C, or nan, inf or infinity, or has Fortran's D exponent.
   A comma always separates numbers.

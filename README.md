@@ -65,15 +65,15 @@ standard error counts them and names the earliest. It leaves out those that are 
 Fortran drops the E from a three-digit exponent, so `0.1234567-100` is one number. The form is an
 optional sign, at most one digit, a point, two or more digits, a sign, and 100 to 999, with no
 digit, point or letter straight after. So `1.50-100.0` is two numbers, but a range such as
-`0.25-100` is read as one number.
+`0.25-100` is read as one number. A D exponent needs a point before it, so `1D-8` is the numbers 1
+and 8.
 
 Digits in a name, as in `H2O` or `χ2`, are wording, and so is a sign or a point straight after a
 letter. So `Δ-0.5` holds 0.5, as `node-0.5` does. The letters are Latin, Greek and Cyrillic ones,
 with or without accents, in UTF-8. A number straight after anything else stays a number: a symbol
 such as `±` or `≈`, Chinese or Japanese text, another script, or an accented letter in Latin-1.
 
-NOTES.md has the finer rules. Two reports of a million rows (74 MB each) take about 7 seconds and
-800 MB.
+NOTES.md has the finer rules.
 
 ## Extra and missing lines
 
@@ -198,7 +198,8 @@ number, if the row has no words before its first number.
 - Rows below a note that comes between a heading and its first row, or below a line that ends in a
   colon, even a row such as `7,error:`.
 - Rows below a line that's taken for a heading, as a row with no number is: `bob,,failed`.
-- Rows under a heading that has a number in it.
+- Rows under a heading that has a number in it, or that starts with a byte order mark and then a
+  quoted name with a comma in it.
 
 Such a row takes its own words, or else those of the nearest line above. But if that line has no
 number and no colon, and commas, semicolons or bars part it into several names, the row's numbers
@@ -210,6 +211,14 @@ are `unlabeled`. Three ways remain for a number to get the last column's name, a
   labels a whole row that it doesn't name.
 - A row that has as many words and numbers as the heading has names takes them in order, wherever
   its separators are. So under `step,energy,seconds`, the 0.1 in `2,2.5 ± 0.1` is `seconds`.
+
+## Time and memory
+
+Two reports of a million rows (74 MB each) take about 7 seconds and 800 MB. Two things cost more:
+- Time grows with the number of rules times the number of groups. It's 4 seconds for 5,000 of each,
+  and 15 seconds for 10,000.
+- A long title above a wide row takes memory by its length times the row's numbers. That's 790 MB
+  for 20,000 bytes and 20,000 numbers.
 
 ## What's proved
 
