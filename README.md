@@ -1,11 +1,31 @@
 # numcmp
 
-Compares two numerical reports. It lines up their lines by wording, judges each pair of numbers by
-a tolerance, and prints the real differences, worst first, with the tolerance that each failing
-group would need. It exits with 0 if the reports match, 1 if they differ, and 2 on trouble.
+After a compiler upgrade, a program's saved output may differ in thousands of final digits. numcmp
+finds the differences that matter. It lines up two reports by their wording, judges each pair of
+numbers by a tolerance that you choose, and prints the ones that fail, worst first.
+
+It exits with 0 if the reports match, 1 if they differ, and 2 if it couldn't compare them. Before
+you rely on a match, read [When a MATCH can be wrong](#when-a-match-can-be-wrong). NOTES.md has the
+finer rules.
+
+## Comparing two reports
 
 Build it with `stet build`, which needs a C compiler. Keep tmp/main.foreign beside tmp/main: it's
 the sandboxed C code that calls the C library's `strtod` and `nextafter`.
+
+The report demo/old.txt looks like this, and demo/new.txt is from a later run:
+
+    job 90071992547409920001
+    total energy = -76.0267603 Ha
+    drift = 1.0e-17
+
+    step  pressure  residual
+       1   101.325  1.25E-03
+       2   101.410  4.10E-06
+       3   101.412  9.99E-09
+
+This command lets each number move by 1 in its last digit, lets `drift` move by 1e-12, and requires
+the job number to stay the same:
 
     $ tmp/main demo/old.txt demo/new.txt --tol digits=1 --tol drift:abs=1e-12 --id job
     Lines only in the new report:
@@ -25,7 +45,14 @@ the sandboxed C code that calls the C library's `strtod` and `nextafter`.
 
     DIFFER: 12 numbers compared, 3 tolerated, 3 failed, 1 line unpaired
 
-## Options
+A line that only one report has always fails the comparison. `8:9` means line 8 of the old report
+and line 9 of the new one. The last table says what each group of numbers would need, so adding
+`--tol pressure@2:abs=0.06` would let the pressures pass.
+
+`--top N` lists at most N lines from each report and N numbers. The groups still cover them all.
+Every other option can be repeated.
+
+## Tolerances
 
 `--tol [SELECTOR:]LIMITS` sets a tolerance, as in `--tol 'total energy:abs=1e-12,rel=1e-9'`. A pair
 passes if it meets any one of the limits. With no tolerance, the two have to be the same double.
@@ -42,72 +69,88 @@ passes if it meets any one of the limits. With no tolerance, the two have to be 
 `percent=7`, 100.0 may rise to 107.0, but fall only to about 93.46, since 100.0 is 7 percent more
 than that. A zero leaves no room, so noise near zero needs `abs`. X may be over 100.
 
-`--id SELECTOR` marks whole numbers as identifiers, which are compared digit for digit. They also
-help to line up the reports, so mark a table's key or a log's step counter if rows may be missing.
-
-`--top N` lists at most N lines from each report and N numbers. The groups still cover them all.
-
 A selector is `LABEL`, `@COLUMN` or `LABEL@COLUMN`, which is also how groups are named.
 - A number's label is the words before it, or in a table the heading of its column. The whole label
   has to match, and `*` and `?` are wildcards.
 - Its column is its position among the numbers on its line, from 1.
-- Every option but `--top` can be repeated. Only the most specific `--tol` applies to a number: one
-  with both label and column, then a label, then a column, then neither. Among equals, the last
-  wins.
+
+Only the most specific `--tol` applies to a number: one with both label and column, then a label,
+then a column, then neither. Among equals, the last wins.
+
+## Identifiers
+
+`--id SELECTOR` marks whole numbers as identifiers, which are compared digit for digit, however long
+they are.
 
 An identifier that no `--id` reaches can change and still pass, by a tolerance or because both
 numbers are the same double. So if any whole numbers pass though their digits differ, one line on
 standard error counts them and names the earliest. It leaves out those that are ignored or whose
-`--tol` has a selector, and doesn't change the verdict.
+`--tol` has a selector, even `*`, and doesn't change the verdict.
 
     numcmp: warning: changed whole numbers passed: 1, first bob@1 at 4:4
 
-Fortran drops the E from a three-digit exponent, so `0.1234567-100` is one number. The form is an
-optional sign, at most one digit, a point, two or more digits, a sign, and 100 to 999, with no
-digit, point or letter straight after. So `1.50-100.0` is two numbers, but a range such as
-`0.25-100` is read as one number. A D exponent needs a point before it, so `1D-8` is the numbers 1
-and 8.
-
-Digits in a name, as in `H2O` or `χ2`, are wording, and so is a sign or a point straight after a
-letter. So `Δ-0.5` holds 0.5, as `node-0.5` does. The letters are Latin, Greek and Cyrillic ones,
-with or without accents, in UTF-8. A number straight after anything else stays a number: a symbol
-such as `±` or `≈`, Chinese or Japanese text, another script, or an accented letter in Latin-1.
-
-NOTES.md has the finer rules.
-
-## Extra and missing lines
+Identifiers also help to line up the reports, so mark a table's key or a log's step counter if rows
+may be missing. Otherwise, lines with the same wording pair from the top. It's then the last rows
+that are left over, and those between are judged against the wrong partners.
 
 One run of extra or missing lines, however long, leaves the rest paired, also when other lines
-differ elsewhere. Without `--id`, only the wording lines up the reports, so there are limits:
-- As many lines are paired as can be, if one of the reports then has at most 250 left over. Lines
-  whose wording isn't in the other report at all don't count toward those. Past that, as when each
-  report has a long run of its own, lines that both have may be listed as unpaired, and others may
-  pair wrongly. The verdict is DIFFER either way.
-- Lines with the same wording pair from the top. So if whole steps are cut from a log, or rows from
-  a table, it's the last ones that are left over, and those between are judged against the wrong
-  partners. Mark the step with `--id` to prevent that.
+differ elsewhere. Without `--id`, as many lines are paired as can be, if one of the reports then has
+at most 250 left over. Lines whose wording isn't in the other report at all don't count toward
+those. Past that, lines that both reports have may be listed as unpaired, and others may pair
+wrongly. The verdict is DIFFER either way.
+
+## Tables
+
+In a table, each number takes the name above it as its label. Spaces, commas, tabs, semicolons or
+bars may part the cells. Here are demo/old.csv and demo/new.csv:
+
+    step,energy,seconds     step,energy,seconds
+    1,-76.0210,3.1          1,-76.0211,2.2
+    2,,2.9                  2,,2.0
+    solver restarted        solver restarted
+    3,-76.0268,3.4          3,-76.0291,2.5
+
+    $ tmp/main demo/old.csv demo/new.csv --id step --tol energy:abs=0.001 --ignore seconds
+    Numbers that differ, worst first:
+    lines  rel      abs     number
+    5:5    3.1e-05  0.0023  energy@2: -76.0268 -> -76.0291
+
+    To pass, a group needs its tolerance with any one limit raised to:
+    group     failures  tolerance  abs     rel      digits  ulps
+    energy@2  1         abs=0.001  0.0023  3.1e-05  23      161848111609
+
+    DIFFER: 5 numbers compared, 1 tolerated, 1 failed, 0 lines unpaired, 3 numbers ignored
+
+- A table opens once its heading has named each column of a row. Later rows with as many cells keep
+  those names below any notes, such as `solver restarted`.
+- A new heading closes a table, and so does a line that ends in a colon. Rulers such as `-----` are
+  passed over.
+- Between separators, a cell may be empty or quoted, or hold text or a date and a time. So
+  `cy,7,error: diverged` is a row.
+- An empty cell counts for a number's label, but not for its column. So the 2.9 above is
+  `seconds@2`, and the 3.1 is `seconds@3`. A number under an empty name is `unlabeled`.
+- Two rows don't pair if a number has moved to another cell. So under a heading of three names
+  between tabs, `7\t12\t` doesn't match `7\t\t12`.
+
+Some rows lose their names, and some tabs count as padding.
+[When a MATCH can be wrong](#when-a-match-can-be-wrong) lists those.
 
 ## Leaving out dates and timings
 
 `--skip PATTERN` skips each line that the pattern matches, in either report, as in
 `--skip 'Run started *'`. The whole line has to match, in the same case. `*` and `?` are wildcards,
-and a backslash makes the next character literal. In both line and pattern, outer spaces are
-dropped, and a run of spaces or tabs counts as one space. A skipped line counts as blank, and the
-other lines keep their numbers.
+and a backslash makes the next character literal. A skipped line counts as blank, and the other
+lines keep their numbers.
 
-`--skip-block 'START => END'` is split at the first ` => ` into two such patterns. It skips from
-each line that matches START through the next later line that matches END. Within a block, a line
-that matches both is its END. With no ` => `, a block runs from START up to the next blank line or
-the report's end.
+`--skip-block 'START => END'` takes two such patterns, and skips from each line that matches START
+through the next later line that matches END. With no ` => `, a block runs from START up to the next
+blank line or the report's end.
 
 If another START or the report's end comes before END, the earlier START skips nothing, so a crashed
 run can't vanish into a block. Standard error names the earliest such line in each report, which
 doesn't change the verdict.
 
     numcmp: warning: block has no end, new line 4
-
-Each `--skip` and `--skip-block` looks at the report as it was written, so their order doesn't
-matter. One that matches nothing gets no warning, and an empty pattern exits with 2.
 
 `--ignore SELECTOR` leaves the selected pairs of numbers unjudged, even NaN or infinite ones. Their
 lines still have to pair, and they don't count as compared or tolerated. A pair is still judged:
@@ -133,38 +176,57 @@ The options act as if they came before the command line's own, file by file, so 
 wins among equals. An unreadable file exits with 2. So does any other line or a bad value, with
 `FILE:LINE` in the message.
 
-## Tables
+## When a MATCH can be wrong
 
-Once a heading has named each column of a row, its table is open. Any later row that has as many
-cells, and no words before its first number, takes those names, whatever notes lie between. That
-holds for tolerances, for identifiers and for lining up rows. A note that only one report has is
-still listed as unpaired, and fails the comparison.
+Most of these limits come of a number getting a label that you didn't expect. It then misses the
+`--id` and the `--tol` that you meant for it, and may fall under another label's `--tol` or
+`--ignore`. If it's ignored that way, any change to it passes with no warning, even a new identifier
+or a NaN. A selector such as `--id @1` doesn't depend on labels.
 
-Two things close a table, and any other line is a note:
-- A line that ends in a colon.
-- A new heading, which is a line with no number and no colon that names each column of the row right
-  after it. Rulers such as `-----` are passed over. If the open table's commas, tabs, semicolons or
-  bars split that row into the table's number of cells, counting the empty ones, the line has to
-  name that many cells. So under `step,energy,temp`, `solver restarted` is a note above `2,2.5,`.
+### A row can lose its names
 
-A note can't always be told from a title, so the rule has limits:
-- A note with one word for each column and no colon is taken for a heading. So is one that
-  separators or wide gaps split into one cell for each column. But a single name with empty cells
-  after it, as in `restart,,`, doesn't close a table that has several names.
+Such a row takes its own words for labels, or else those of the nearest line above. If that line is
+a list of names, the row's numbers are `unlabeled`. These rows lose their names:
+- With spaces between cells: a row with too few or too many, as in `7 2.0 converged`, and one with
+  words that has a `:` or `=`, just one number, or words before each number.
+- With separators: the same kinds of row with words, if no cell holds just one number, as in
+  `ann,7 kg`, or the first number has words before it in its cell, as in `run 1,7,error: diverged`.
+- A row with words before its first number below a note, as in `bob 7 2.0` or `run 1,7,2.0`. But
+  `bob,7,2.0` keeps them, since its first number has no words before it in its own cell.
+- A row with a space between two numbers in a cell, as in `7,2.0 ± 0.1,300`.
+- A row with too few or too many cells that has words, a date or no comma, as in `7,ann` or `7`,
+  that's in a table of tabs, semicolons or bars, or that comes before its table's first full row.
+- Rows below a note that comes between a heading and its first row, or below a line that ends in a
+  colon, even a row such as `7,error:`.
+- Rows below a line that's taken for a heading. That happens to a note with no colon or number that
+  has a word or a cell for each column, and to a row with no number, such as `bob,,failed`.
+- Rows under a heading that has a number in it, or that starts with a byte order mark and then a
+  quoted name with a comma in it.
+
+### A number can take another's name
+
+There are three ways to get the last column's name:
+- A row with words goes by those, even if one is also a column's name. So under `step energy time`,
+  all of `7 -1.52 time=3.2` is `time`.
+- A line with a colon, or with just one name as `# | seconds` has, is a title. Its last phrase
+  labels a whole row that it doesn't name.
+- A row that has as many words and numbers as the heading has names takes them in order, wherever
+  its separators are. So under `step,energy,seconds`, the 0.1 in `2,2.5 ± 0.1` is `seconds`.
+
+A name can also reach too far:
 - A title with no colon doesn't close a table, so rows of the same width below it keep the table's
-  names. Nor does a heading whose first row is ragged, or one with fewer names whose first row fits
-  the open table, as `x,y` above `1,2,` does below `a,b,c`.
+  names. Nor does a heading whose first row has too few or too many cells, or one with fewer names
+  whose first row fits the open table, as `x,y` above `1,2,` does below `a,b,c`.
+- Any line that fits an open table's separators may be a row. So far below `step\tseconds`, the
+  number in `Total energy:\t-1.5` is still `seconds`.
+- Bare numbers outside a table take the label above them, so `--ignore Elapsed` also ignores a
+  matrix below `Elapsed: 3.2`.
+- A label is a last phrase without the punctuation around it. So `E+` and `<E>` are both `E`, and
+  `"time, total"` is `total`.
 
-Where commas, tabs, semicolons or bars split a heading and a row into the same number of cells,
-counting the empty ones, each number takes the name above its own cell. A cell may be quoted or hold
-a date and a time, but otherwise no space may part two numbers in it. A number under an empty name
-is `unlabeled`. Its column is still its position among the line's numbers, so under
-`job,energy,temp`, the 301.0 in `2,,301.0` is `temp@2`.
+### A number can move across tabs that count as padding
 
-**Empty cells between tabs.** Where tabs split two rows into as many cells as their heading, the
-rows are unpaired if a cell is empty in just one of them, or a number is in another cell. So
-`7\t12\t` doesn't match `7\t\t12`. That holds even for rows that have lost their names. But tabs are
-padding, and a number can move across them unnoticed:
+Tabs are only spaces, and don't hold a number to its column:
 - If either row has more or fewer cells than its heading, as when an editor drops a final tab.
 - With no heading that tabs part into several names, or below a line that ends in a colon. A line
   with a number alone in a cell, as in `job\t2026\t2027`, is a row and not a heading.
@@ -172,45 +234,21 @@ padding, and a number can move across them unnoticed:
   numbers fit its names as NOTES.md describes. That includes a row such as `bob\t\tfailed` that's
   taken for a heading.
 
-**Rows with text.** A line that's split that way is a row, whatever words or colons it has, if some
-cell holds just one number, quoted or not, and its first number has no words before it in its own
-cell. So `cy,7,error: diverged` is a row, and `position: 1.0, 2.0, 3.0` is a note. Such a row can
-open a table, and an open table covers it below any notes, even if it starts with a word.
+### A number can be read in a way that you didn't mean
 
-**Ragged rows.** An open comma-separated table also covers a row of bare numbers, at most one to a
-cell, that has a comma but too few or too many cells. Unless it has a number for each column, it
-takes the names from the left, and numbers past the last name are `unlabeled`. It opens no table.
+- Fortran drops the E from a three-digit exponent, so `0.1234567-100` is one number. A range such as
+  `0.25-100` is therefore read as one tiny number too.
+- A D exponent needs a point before it, so `1D-8` is the numbers 1 and 8.
+- A comma always separates numbers, so with decimal commas `1,05` matches `1,5`.
+- Numbers that read as the same double are equal, as `1e-400` and `0` are. `--id` changes that only
+  for whole numbers, so it lets `version 3.10` match `version 3.1`.
+- `abs` and `rel` are compared as doubles, so a gap that's over in about its 16th digit may pass.
 
-Elsewhere each word and each number is a cell. So are dashes or stars that stand for a missing
-number, if the row has no words before its first number.
+### A skip can hide more than you meant
 
-**Rows that still lose their names** also lose any `--id` or `--tol` that goes by those names.
-`--id @N` doesn't depend on names. These are such rows:
-- With spaces between cells: a row with too few or too many, as in `7 2.0 converged`, and one with
-  words that has a `:` or `=`, just one number, or words before each number.
-- With separators: the same kinds of row with words, if no cell holds just one number, as in
-  `ann,7 kg`, or the first number has words before it in its cell, as in `run 1,7,error: diverged`.
-- A row with words before its first number below a note, as in `bob 7 2.0` or `run 1,7,2.0`, unless
-  the rule for rows with text covers it.
-- A row with a space between two numbers in a cell, as in `7,2.0 ± 0.1,300`.
-- A ragged row that has words, a date or no comma, as in `7,ann` or `7`, that's in a table of tabs,
-  semicolons or bars, or that comes before its table's first full row.
-- Rows below a note that comes between a heading and its first row, or below a line that ends in a
-  colon, even a row such as `7,error:`.
-- Rows below a line that's taken for a heading, as a row with no number is: `bob,,failed`.
-- Rows under a heading that has a number in it, or that starts with a byte order mark and then a
-  quoted name with a comma in it.
-
-Such a row takes its own words, or else those of the nearest line above. But if that line has no
-number and no colon, and commas, semicolons or bars part it into several names, the row's numbers
-are `unlabeled`. Three ways remain for a number to get the last column's name, and so its `--tol` or
-`--ignore`:
-- A row with words goes by those, even if one is also a column's name. So under `step energy time`,
-  all of `7 -1.52 time=3.2` is `time`.
-- A line with a colon, or with just one name as `# | seconds` has, is a title. Its last phrase
-  labels a whole row that it doesn't name.
-- A row that has as many words and numbers as the heading has names takes them in order, wherever
-  its separators are. So under `step,energy,seconds`, the 0.1 in `2,2.5 ± 0.1` is `seconds`.
+- A block with no ` => ` may run to the report's end, and take a crash message with it.
+- A carriage return alone doesn't end a line, so a skipped progress line takes along whatever was
+  printed over it.
 
 ## Time and memory
 
@@ -227,10 +265,8 @@ code. Of the C code that reads numbers, they assume only that the same text alwa
 double.
 
 They don't say that a number gets the right label. A group is the numbers that were given one label
-and column, and each rule below goes by the label that was given. So a number with the wrong label
-can miss your `--id` and fall under another label's `--tol` or `--ignore`. If it's ignored that way,
-any change to it passes with no warning, even a new identifier or a NaN. "Tables" lists the rows
-that lose their names.
+and column, and each rule below goes by the label that was given.
+[When a MATCH can be wrong](#when-a-match-can-be-wrong) says what that leaves open.
 
 Given which lines each pattern matches, just the lines that `--skip` and `--skip-block` call for are
 skipped. So with `START => END`, a START whose END is missing skips nothing. A block with no ` => `
@@ -239,8 +275,8 @@ that wasn't blank is counted once.
 
 The reports match exactly when what's left has the same words, line for line, no two of those lines
 were found to be laid out differently between tabs, and each pair of numbers is ignored or passes by
-its group's identifier mark and tolerance. From that, for whole files and whatever the options
-(src/reports.stet):
+its group's identifier mark and tolerance. These rules follow from that, for whole files and
+whatever the options (src/reports.stet):
 - A file matches itself, and swapping the two never changes the verdict.
 - Raising limits in any of the rules never makes a pair fail, or turns a match into a failure. Nor
   does adding an `--ignore`.
@@ -257,7 +293,7 @@ its group's identifier mark and tolerance. From that, for whole files and whatev
 Whatever the verdict, a warning is printed if two whole numbers whose digits differ pass in a group
 that isn't ignored, and that no `--tol` has a selector for.
 
-On the way there:
+These steps on the way are proved too:
 - Only lines with the same words are paired, each once and in order, and never two rows whose
   layouts were found to differ. Finding a row's layout is only tested.
 - Each pair of numbers is in one group, which has its column. A selector with no wildcard or
@@ -272,7 +308,7 @@ On the way there:
 - No `digits` limit lets two whole numbers pass that would fail without it.
 - In a pair that isn't ignored, NaN matches only NaN, and an infinity only one with the same sign.
 
-For the advice to a failing group:
+This is proved of the advice to a failing group:
 - The failures are just the changes that don't pass, and each is counted in its group.
 - Loosening the group's tolerance until it allows the widest gap lets the whole group pass, unless
   one of its failures is an identifier or isn't finite. No limit is offered for those.
@@ -283,10 +319,11 @@ For the advice to a failing group:
 
 ## What's only tested
 
+Tests cover the following, and no proof does:
 - Which parts of a line are numbers, and so which are words.
 - Finding tables and labels, including that neither a note nor an empty cell relabels a table's
-  numbers, and that rows with text and ragged rows take the names above them. So that a number gets
-  the label that you'd expect is only tested.
+  numbers, and that rows with text, or with too few or too many cells, take the names above them. So
+  that a number gets the label that you'd expect is only tested.
 - Which rows tabs split into cells, and which of those are filled. So that a number never matches
   one from another column is only tested.
 - Reading numbers in C, measuring the `abs`, `rel` and `digits` gaps, and that a gap over all of

@@ -5,11 +5,21 @@ import ./commands { with_reports }
 const demo_old: [u8] = embed "../demo/old.txt"
 const demo_new: [u8] = embed "../demo/new.txt"
 const demo_output: [u8] = embed "../demo/output.txt"
+const table_old: [u8] = embed "../demo/old.csv"
+const table_new: [u8] = embed "../demo/new.csv"
+const table_output: [u8] = embed "../demo/table_output.txt"
 
 test "the README's example" with scenarios {
   with_reports(demo_old, demo_new, () => {
     expect run_command("old new --tol digits=1 --tol drift:abs=1e-12 --id job")
       == CommandResult { exit_code: 1, stdout: demo_output.utf8_lossy() }
+  })
+}
+
+test "the README's table" with scenarios {
+  with_reports(table_old, table_new, () => {
+    expect run_command("old new --id step --tol energy:abs=0.001 --ignore seconds")
+      == CommandResult { exit_code: 1, stdout: table_output.utf8_lossy() }
   })
 }
 
