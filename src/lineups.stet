@@ -28,8 +28,6 @@ pub fn Lineup.of(
 
   prove every at in 0..min(a.size, b.size) {
     (a[at].wording == b[at].wording) == lines.has_same_words(before.lines[at], after.lines[at])
-  } by {
-    lines.wording_is_the_words(before.lines[at], after.lines[at])
   }
 
   Lineup { pairs, has_same_wording: alignment.has_same_wording(a, b) }
